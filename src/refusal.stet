@@ -1,0 +1,11 @@
+// Why a request was refused. The client gets "ERR", the code and the reason.
+
+pub type Code =
+  | unknown  // There's no such command.
+  | bad      // An argument is missing, malformed or out of range.
+  | exists   // The name is in use.
+  | full     // A quota has been reached.
+
+pub data Refusal { code: Code, reason: Text }
+
+pub fn Refusal.new(code: Code, reason: Str) -> Refusal { Refusal { code, reason } }
