@@ -9,3 +9,45 @@ pub Point is Json, Bytes
 pub Point is Shown {
   fn text(self) -> Text { "{@x},{@y}" }
 }
+
+pub fn list_points(points: [Point]) -> Text { points.map(point => "{point}").join(" ") }
+
+// Positive if the path from a through b to c turns left, and 0 if it's straight.
+pub fn turn(a: Point, b: Point, c: Point) -> Int {
+  (b.x - a.x) * (c.y - a.y) - (b.y - a.y) * (c.x - a.x)
+}
+
+pub fn twice_area(polygon: [Point]) -> Int {
+  var total = 0
+  for i in 2..polygon.size { total += turn(polygon[0], polygon[i - 1], polygon[i]) }
+  total.abs()
+}
+
+// ## Bounds
+
+pub data Bounds { west: Int, east: Int, south: Int, north: Int }
+
+pub Bounds is Json, Bytes
+
+pub Bounds is Shown {
+  fn text(self) -> Text { "x {@west}..{@east} y {@south}..{@north}" }
+}
+
+pub fn bounds_of(points: [Point]) -> Bounds {
+  require points.size > 0
+
+  first = points[0]
+  var bounds = Bounds { west: first.x, east: first.x, south: first.y, north: first.y }
+  for point in points {
+    bounds.west = min(bounds.west, point.x)
+    bounds.east = max(bounds.east, point.x)
+    bounds.south = min(bounds.south, point.y)
+    bounds.north = max(bounds.north, point.y)
+  }
+
+  bounds
+}
+
+pub fn Bounds.overlaps(self, other: Bounds) -> Bool {
+  @west <= other.east and other.west <= @east and @south <= other.north and other.south <= @north
+}

@@ -1,10 +1,8 @@
 // A bone as it lies in the ground. It's one piece until the mapper declares a break in it.
 import bytes { Bytes }
 import json { Json }
-import ./geometry { Point }
-
-pub const max_coordinate = 1_000_000
-pub const max_corners = 64
+import ./geometry { Bounds }
+import ./outlines { Outline }
 
 // The name of a bone or a jacket.
 pub type Name = Text where is_name(it)
@@ -32,6 +30,21 @@ pub PieceId is Shown {
 // Millimeters below the quarry's datum, so the top is the smaller number.
 pub data Depths { top: Int, bottom: Int } where top < bottom
 
-pub type Outline = List<Point> where it.size >= 3
+pub Depths is Json, Bytes
 
-pub data Piece { id: PieceId, outline: Outline, depths: Depths }
+pub Depths is Shown {
+  fn text(self) -> Text { "depth {@top}..{@bottom}" }
+}
+
+pub type Piece {
+  pub readonly id: PieceId,
+  pub readonly outline: Outline,
+  pub readonly bounds: Bounds,
+  pub readonly depths: Depths,
+}
+
+pub Piece is Json, Bytes, Equal
+
+pub fn Piece.new(id: PieceId, outline: Outline, depths: Depths) -> Piece {
+  Piece { id, outline, bounds: geometry.bounds_of(outline), depths }
+}

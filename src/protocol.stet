@@ -1,17 +1,39 @@
 // Parses a line into a request. README.md lists the commands.
 import ./geometry { Point }
-import ./pieces { Depths, max_coordinate, max_corners, Name, Outline }
+import ./outlines { Outline }
+import ./pieces { Depths, Name }
 import ./refusal { Refusal }
+
+// A kilometer each way, which keeps the geometry's products within an Int.
+const max_coordinate = 1_000_000
+const max_corners = 64
+
+pub type Request = query(Query) | command(Command)
+
+pub type Query = help | bones | outline(bone: Name)
 
 pub type Command = | map_bone(bone: Name, depths: Depths, outline: Outline)
 
-pub fn parse(line: Str) -> Command {
+pub table Verb | usage: Str                             | purpose: Str {
+  bone         | "BONE name top bottom x,y x,y x,y ..." | "map a bone"
+  bones        | "BONES"                                | "list every piece"
+  outline      | "OUTLINE bone"                         | "print the corners of a bone's pieces"
+  help         | "HELP"                                 | "print this list"
+}
+
+pub fn parse(line: Str) -> Request {
   lowered = line.lower_ascii()
   words = lowered.words().list()
-  match words[..] {
-    ["bone", bone, top, bottom, ..] =>
-      :map_bone(parse_name(bone), parse_depths(top, bottom), parse_outline(words[4..]))
-    else => fail Refusal(:unknown, "no such command")
+  verb =
+    Verb.from_name(words.first() else "") else fail Refusal(:unknown, "no such command; try HELP")
+
+  match (verb, words[1..]) {
+    (:bone, [bone, top, bottom, ..]) =>
+      :command(:map_bone(parse_name(bone), parse_depths(top, bottom), parse_outline(words[4..])))
+    (:bones, []) => :query(:bones)
+    (:outline, [bone]) => :query(:outline(parse_name(bone)))
+    (:help, []) => :query(:help)
+    else => fail Refusal(:bad, "usage: {verb.usage}")
   }
 }
 
@@ -44,10 +66,10 @@ fn parse_point(word: Str) -> Point {
 }
 
 fn parse_outline(words: [Str]) -> Outline {
-  corners = words.map(parse_point)
-  if not 3 <= corners.size <= max_corners {
+  if not 3 <= words.size <= max_corners {
     fail Refusal(:bad, "an outline has 3 to {max_corners} corners")
   }
 
-  corners
+  outlines.from_corners(words.map(parse_point))
+    else fail Refusal(:bad, "an outline can't be flat, touch itself or repeat a corner")
 }

@@ -2,7 +2,8 @@
 // which is discarded if it's refused, so a method needn't undo its earlier edits.
 import server/saved_state
 import server/store
-import ./pieces { Depths, Name, Outline, Piece, PieceId, PieceKey }
+import ./outlines { Outline }
+import ./pieces { Depths, Name, Piece, PieceId, PieceKey }
 import ./refusal { Refusal }
 
 const max_pieces = 10_000
@@ -21,9 +22,17 @@ pub Quarry is saved_state.Stored {
 
 // ## Bones
 
+pub fn Quarry.all_pieces(self) -> List<Piece> { @pieces.all().values() }
+
+pub fn Quarry.pieces_of(self, bone: Name) -> List<Piece> {
+  found = @pieces.all().under(bone).values()
+  if found.is_empty() { fail Refusal(:missing, "{bone} isn't mapped") }
+  found
+}
+
 pub fn Quarry.map_bone(edit self, bone: Name, depths: Depths, outline: Outline) {
   if @pieces.count_under(bone) > 0 { fail Refusal(:exists, "{bone} is already mapped") }
-  @insert_piece(Piece { id: PieceId { bone }, outline, depths })
+  @insert_piece(Piece(PieceId { bone }, outline, depths))
 }
 
 fn Quarry.insert_piece(edit self, piece: Piece) {

@@ -3,6 +3,7 @@
 pub type Code =
   | unknown  // There's no such command.
   | bad      // An argument is missing, malformed or out of range.
+  | missing  // There's no such bone, piece or jacket.
   | exists   // The name is in use.
   | full     // A quota has been reached.
 

@@ -7,6 +7,7 @@ import ./commands
 import ./protocol
 import ./quarry { database }
 import ./refusal { Refusal }
+import ./reports
 
 const max_line_size = 4_096
 
@@ -47,8 +48,12 @@ pub fn handle_connection(edit connection: listener.Connection) {
 }
 
 fn respond(line: Str) -> Text {
-  command = protocol.parse(line)
-  answer = database.change(rules.no_caller(), (quarry, _) => commands.run(edit quarry, command))
+  answer = match protocol.parse(line) {
+    :query(query) => reports.run(database.state(), query)
+    :command(command) =>
+      database.change(rules.no_caller(), (quarry, _) => commands.run(edit quarry, command))
+  }
+
   "OK {answer}"
 }
 

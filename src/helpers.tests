@@ -1,0 +1,50 @@
+import server/saved_state
+import ./commands
+import ./geometry { Point }
+import ./protocol
+import ./quarry { Quarry }
+import ./reports
+
+// Reads points such as "0,0 5,9".
+pub fn points(text: Str) -> List<Point> {
+  text.words().map(word => {
+    [x, y] = word.split(',').filter_map(number => number.to_int())[..] else panic("not a point")
+    Point { x, y }
+  })
+}
+
+// Answers a line as the server does, but with no disk or network. It panics if a rule is broken.
+pub fn ask(edit quarry: Quarry, line: Str) -> Text {
+  var draft = copy quarry
+  answer = respond(edit draft, line) catch refusal {
+    return "ERR {refusal.code.name} {refusal.reason}"
+  }
+
+  if not is_allowed(quarry, draft) { panic("a command broke one of the quarry's rules") }
+  quarry = draft
+  "OK {answer}"
+}
+
+fn respond(edit quarry: Quarry, line: Str) -> Text {
+  match protocol.parse(line) {
+    :query(query) => reports.run(quarry, query)
+    :command(command) => commands.run(edit quarry, command)
+  }
+}
+
+pub fn is_allowed(before: Quarry, after: Quarry) -> Bool {
+  var tx = saved_state.fake_tx("", Moment.epoch())
+  saved_state.run_rules(before, after, edit tx)
+  tx.broken_rule is none
+}
+
+// Returns the quarry after these lines, each of which has to be accepted.
+pub fn quarry_after(lines: [Str]) -> Quarry {
+  var quarry = Quarry()
+  for line in lines {
+    reply = ask(edit quarry, line)
+    expect reply.starts_with("OK")
+  }
+
+  quarry
+}

@@ -1,0 +1,33 @@
+// A bone's shape seen from above: a polygon that may be concave, but doesn't cross itself.
+import ./geometry { Point, turn }
+
+pub type Outline = List<Point> where it.size >= 3
+
+// Returns none unless the corners enclose one area.
+pub fn from_corners(corners: [Point]) -> Outline? {
+  if corners.size < 3 or geometry.twice_area(corners) == 0 or touches_itself(corners) {
+    return none
+  }
+
+  copy corners
+}
+
+fn touches_itself(corners: [Point]) -> Bool {
+  count = corners.size
+  for i in 0..count {
+    for j in i + 2..count {
+      after_j = (j + 1) % count
+      if after_j != i and edges_meet(corners[i], corners[i + 1], corners[j], corners[after_j]) {
+        return true
+      }
+    }
+  }
+
+  false
+}
+
+fn edges_meet(a: Point, b: Point, c: Point, d: Point) -> Bool {
+  turn(a, b, c).sign() * turn(a, b, d).sign() <= 0
+    and turn(c, d, a).sign() * turn(c, d, b).sign() <= 0
+    and geometry.bounds_of([a, b]).overlaps(geometry.bounds_of([c, d]))
+}
