@@ -17,6 +17,21 @@ pub fn turn(a: Point, b: Point, c: Point) -> Int {
   (b.x - a.x) * (c.y - a.y) - (b.y - a.y) * (c.x - a.x)
 }
 
+// The point that's `part / whole` of the way along an edge, to the nearest millimeter.
+pub fn along(from: Point, to: Point, part: Int, whole: Int) -> Point {
+  Point { x: between(from.x, to.x, part, whole), y: between(from.y, to.y, part, whole) }
+}
+
+fn between(from: Int, to: Int, part: Int, whole: Int) -> Int {
+  from + ((to - from).mul_div(part, whole, :half_even) else panic("the point is on the edge"))
+}
+
+// ## Polygons
+
+pub fn corner_after(polygon: [Point], index: Int) -> Point {
+  polygon[if index + 1 == polygon.size { 0 } else { index + 1 }]
+}
+
 pub fn twice_area(polygon: [Point]) -> Int {
   var total = 0
   for i in 2..polygon.size { total += turn(polygon[0], polygon[i - 1], polygon[i]) }

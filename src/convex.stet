@@ -1,0 +1,106 @@
+// Convex regions, each the overlap of some half-planes. Whether something touches a region is
+// decided exactly. Only the corners that `clip` makes are rounded.
+import ./geometry { Point, turn }
+
+// The direction (x, y), of any length.
+pub data Direction { x: Int, y: Int }
+
+// The points that reach no further than `limit` in the direction `outward`, including its line.
+pub data HalfPlane { outward: Direction, limit: Int }
+
+// The direction on the right of someone who walks from one point to the other. It's in lowest
+// terms, so that parallel lines get equal ones.
+pub fn right_of(from: Point, to: Point) -> Direction {
+  require from != to
+
+  x = to.y - from.y
+  y = from.x - to.x
+  divisor = x.gcd(y)
+  Direction { x: x / divisor, y: y / divisor }
+}
+
+// How far a point is in this direction, times the direction's length.
+pub fn Direction.reach(self, point: Point) -> Int { @x * point.x + @y * point.y }
+
+// The tightest half-plane that faces this way and holds all the points.
+pub fn enclose(points: [Point], outward: Direction) -> HalfPlane {
+  require points.size > 0
+
+  var limit = outward.reach(points[0])
+  for point in points { limit = max(limit, outward.reach(point)) }
+  HalfPlane { outward, limit }
+}
+
+// Positive outside, 0 on the line and negative inside.
+pub fn HalfPlane.excess(self, point: Point) -> Int { @outward.reach(point) - @limit }
+
+// Moves the line outward by at least this distance, and by less than a millimeter more.
+pub fn HalfPlane.widened(self, distance: Int) -> HalfPlane {
+  HalfPlane { ..self, limit: @limit + @outward.scaled_length(distance) }
+}
+
+fn Direction.scaled_length(self, factor: Int) -> Int {
+  square = factor * factor * (@x * @x + @y * @y)
+  root = square.isqrt()
+  if root * root == square { root } else { root + 1 }
+}
+
+// A position along an edge, from 0 at its start to 1 at its end.
+data Fraction { part: Int, whole: Int }
+
+fn Fraction.is_after(self, other: Fraction) -> Bool {
+  i128(@part) * other.whole > i128(other.part) * @whole
+}
+
+pub fn touches_edge(region: [HalfPlane], from: Point, to: Point) -> Bool {
+  var enters = Fraction { part: 0, whole: 1 }, leaves = Fraction { part: 1, whole: 1 }
+  for side in region {
+    start = side.excess(from)
+    end = side.excess(to)
+    if start > 0 and end > 0 { return false }
+
+    if start > 0 {
+      crossing = Fraction { part: start, whole: start - end }
+      if crossing.is_after(enters) { enters = crossing }
+    } else if end > 0 {
+      crossing = Fraction { part: -start, whole: end - start }
+      if leaves.is_after(crossing) { leaves = crossing }
+    }
+  }
+
+  not enters.is_after(leaves)
+}
+
+// The part of a polygon that's in a half-plane. New corners are rounded to the millimeter.
+pub fn clip(polygon: [Point], side: HalfPlane) -> List<Point> {
+  var kept = List<Point>()
+  for i, from in polygon {
+    to = geometry.corner_after(polygon, i)
+    start = side.excess(from)
+    end = side.excess(to)
+    if start <= 0 { kept.push(from) }
+    if start.sign() * end.sign() < 0 { kept.push(geometry.along(from, to, start, start - end)) }
+  }
+
+  kept.dedup()
+  if kept.size > 1 and kept.first() == kept.last() { kept.truncate(kept.size - 1) }
+  kept
+}
+
+// The corners of the convex hull, counterclockwise. The points mustn't all be the same.
+pub fn hull(points: [Point]) -> List<Point> {
+  sorted = points.sorted_by(point => (point.x, point.y))
+  half_hull(sorted) + half_hull(sorted.reversed())
+}
+
+// Leaves out the last corner, which is the other half's first.
+fn half_hull(sorted: [Point]) -> List<Point> {
+  var chain = List<Point>()
+  for point in sorted {
+    while chain[..] is [.., a, b] and turn(a, b, point) <= 0 { _ = chain.pop() }
+    chain.push(point)
+  }
+
+  _ = chain.pop()
+  chain
+}
