@@ -17,6 +17,10 @@ pub fn turn(a: Point, b: Point, c: Point) -> Int {
   (b.x - a.x) * (c.y - a.y) - (b.y - a.y) * (c.x - a.x)
 }
 
+pub fn squared_distance(from: Point, to: Point) -> Int {
+  (to.x - from.x) * (to.x - from.x) + (to.y - from.y) * (to.y - from.y)
+}
+
 // The point that's `part / whole` of the way along an edge, to the nearest millimeter.
 pub fn along(from: Point, to: Point, part: Int, whole: Int) -> Point {
   Point { x: between(from.x, to.x, part, whole), y: between(from.y, to.y, part, whole) }
@@ -36,6 +40,29 @@ pub fn twice_area(polygon: [Point]) -> Int {
   var total = 0
   for i in 2..polygon.size { total += turn(polygon[0], polygon[i - 1], polygon[i]) }
   total.abs()
+}
+
+// Each edge is rounded down to the millimeter.
+pub fn perimeter(polygon: [Point]) -> Int {
+  var total = 0
+  for i, corner in polygon {
+    total += squared_distance(corner, corner_after(polygon, i)).isqrt()
+  }
+
+  total
+}
+
+// Counts the edges that a ray to the east crosses. A point on an edge may get either answer.
+pub fn encloses(polygon: [Point], point: Point) -> Bool {
+  var is_inside = false
+  for i, from in polygon {
+    to = corner_after(polygon, i)
+    if (from.y > point.y) != (to.y > point.y) and (turn(from, to, point) > 0) == (to.y > from.y) {
+      is_inside = not is_inside
+    }
+  }
+
+  is_inside
 }
 
 // ## Bounds
@@ -65,4 +92,20 @@ pub fn bounds_of(points: [Point]) -> Bounds {
 
 pub fn Bounds.overlaps(self, other: Bounds) -> Bool {
   @west <= other.east and other.west <= @east and @south <= other.north and other.south <= @north
+}
+
+pub fn Bounds.widened(self, distance: Int) -> Bounds {
+  Bounds {
+    west: @west - distance,
+    east: @east + distance,
+    south: @south - distance,
+    north: @north + distance,
+  }
+}
+
+pub fn Bounds.corners(self) -> List<Point> {
+  [(@west, @south), (@east, @south), (@east, @north), (@west, @north)].map(((x, y)) => Point {
+    x,
+    y,
+  })
 }

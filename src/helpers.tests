@@ -1,6 +1,7 @@
 import server/saved_state
 import ./commands
 import ./geometry { Point }
+import ./pieces { Depths, Piece, PieceId }
 import ./protocol
 import ./quarry { Quarry }
 import ./reports
@@ -11,6 +12,19 @@ pub fn points(text: Str) -> List<Point> {
     [x, y] = word.split(',').filter_map(number => number.to_int())[..] else panic("not a point")
     Point { x, y }
   })
+}
+
+pub fn piece(bone: Str, outline: Str, top: Int = 100, bottom: Int = 300) -> Piece {
+  Piece(PieceId { bone }, points(outline), Depths { top, bottom })
+}
+
+// The outline of a rectangle whose southwest corner is at x,y.
+pub fn rectangle(x: Int, y: Int, length: Int, width: Int) -> Text {
+  "{x},{y} {x + length},{y} {x + length},{y + width} {x},{y + width}"
+}
+
+pub fn slab(bone: Str, x: Int, y: Int, length: Int, width: Int) -> Piece {
+  piece(bone, rectangle(x, y, length, width))
 }
 
 // Answers a line as the server does, but with no disk or network. It panics if a rule is broken.

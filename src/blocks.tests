@@ -1,0 +1,51 @@
+import ./helpers { piece, slab }
+
+fn block_around(bone: Piece) -> Block { Contents(bone).draw_block(Parameters {}) }
+
+// Its trench reaches x -200..1200 and y -200..400, and goes down to 450.
+fn femur_block() -> Block { block_around(slab("femur", 0, 0, 1_000, 200)) }
+
+test "a block has the margin on every side, above and below" {
+  block = femur_block()
+  expect "{geometry.bounds_of(block.corners)} {block.depths}"
+    == "x -50..1050 y -50..250 depth 50..350"
+}
+
+// By hand, 1.1 by 0.3 m less four corners is 0.3283 square meters, so 0.3 m of rock is 226.5 kg.
+// The perimeter is 2.73 m, so the surface is 1.476 square meters, and its plaster is 36.9 kg.
+expect femur_block().kilograms == 227 + 37
+
+test "a bone's block weighs about the same whichever way it lies" {
+  slanted = block_around(piece("femur", "0,0 960,280 904,472 -56,192"))
+  expect (slanted.kilograms - femur_block().kilograms).abs() <= 2
+}
+
+test "the trench disturbs what it touches, and nothing a millimeter further" {
+  block = femur_block()
+  expect block.disturbs(slab("rib", 0, 400, 500, 30))
+  expect not block.disturbs(slab("rib", 0, 401, 500, 30))
+  expect not block.disturbs(slab("past-the-corner", 1_150, 350, 40, 40))
+}
+
+test "a bone above the block is in the way, and one below the undercut isn't" {
+  block = femur_block()
+  outline = "400,50 500,50 500,150"
+  expect block.disturbs(piece("above", outline, -900, -800))
+  expect block.disturbs(piece("in-the-undercut", outline, 450, 500))
+  expect not block.disturbs(piece("below", outline, 451, 500))
+}
+
+test "a rib that curves around the trench is left alone" {
+  rib = piece("rib", "-300,-300 1300,-300 1300,500 1250,500 1250,-250 -250,-250 -250,500 -300,500")
+  expect not femur_block().disturbs(rib)
+}
+
+test "a trench that lies wholly within a broad bone disturbs it" {
+  expect block_around(slab("tooth", 0, 0, 30, 10)).disturbs(slab("ilium", -900, -900, 2_000, 2_000))
+}
+
+test "a bone as large as the grid can be weighed" {
+  giant = piece("giant", "-1000000,-1000000 1000000,-999999 999999,1000000", -1_000_000, 1_000_000)
+  heavy = Parameters { margin: 1_000, trench: 1_000, density: 10_000, plaster: 1_000 }
+  expect Contents(giant).draw_block(heavy).kilograms / 1_000_000_000_000 == 40
+}
