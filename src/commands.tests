@@ -2,6 +2,10 @@ import ./helpers { ask, quarry_after }
 
 const map_femur = "BONE femur 100 300 0,0 1000,0 1000,200 0,200"
 
+// The femur's trench cuts the rib, and the rib's cuts the tooth.
+const map_rib = "BONE rib 150 200 100,350 900,350 900,390 100,390"
+const map_tooth = "BONE tooth 150 170 500,550 540,550 520,580"
+
 // ## Mapping
 
 test "mapped bones are listed by name, whatever case they were typed in" {
@@ -34,4 +38,46 @@ test "a command with the wrong arguments gets its usage, and HELP lists them all
   expect ask(edit quarry, "OUTLINE") == "ERR bad usage: OUTLINE bone"
   expect ask(edit quarry, "DIG") == "ERR unknown no such command; try HELP"
   expect ask(edit quarry, "HELP").contains("\nOUTLINE bone ")
+}
+
+// ## Planning
+
+test "adding a bone shows which neighbors force the block to grow" {
+  var quarry = quarry_after([map_femur, map_rib, map_tooth])
+  expect ask(edit quarry, "OPEN j1") == "OK j1 open, empty"
+  expect ask(edit quarry, "ADD j1 femur") == """
+    OK j1 open, 3 pieces, 461 kg, 61 kg over the 400 kg limit
+    block x -50..1050 y -50..630 depth 50..350, trench down to 450
+    femur  chosen  +264 kg  = 264 kg
+    rib    pulled  +137 kg  = 401 kg  <- passes the limit
+    tooth  pulled  +60 kg   = 461 kg
+    """
+  expect ask(edit quarry, "BONES").count("in j1") == 3
+}
+
+test "a bone that's mapped in an open jacket's trench is pulled in" {
+  var quarry = quarry_after([map_femur, "OPEN j1", "ADD j1 femur femur"])
+  expect ask(edit quarry, map_tooth) == "OK mapped tooth"
+  expect ask(edit quarry, map_rib).starts_with("OK mapped rib\nredrew j1 open, 3 pieces")
+}
+
+test "a piece can't be chosen for a second jacket, or pulled into one" {
+  var quarry =
+    quarry_after([map_femur, map_tooth, "OPEN j1", "ADD j1 femur", "OPEN j2", "ADD j2 tooth"])
+  expect ask(edit quarry, "ADD j2 femur") == "ERR conflict femur can't be in both j2 and j1"
+  expect ask(edit quarry, map_rib) == "ERR conflict tooth can't be in both j2 and j1"
+
+  expect ask(edit quarry, "BONE claw 150 170 500,-400 540,-400 520,-380") == "OK mapped claw"
+  expect ask(edit quarry, "ADD j2 claw")
+    == "ERR conflict the trench of j2 would cut femur, which j1 needs"
+}
+
+test "a name that's unknown or in use is refused" {
+  var quarry = quarry_after([map_femur, "OPEN j1"])
+  expect ask(edit quarry, "OPEN j1") == "ERR exists there's already a jacket j1"
+  expect ask(edit quarry, "ADD j2 femur") == "ERR missing there's no jacket j2"
+  expect ask(edit quarry, "ADD j1 rib") == "ERR missing rib isn't mapped"
+  expect ask(edit quarry, "ADD j1 femur/1")
+    == "ERR missing femur/1 isn't a piece; that bone is femur"
+  expect ask(edit quarry, "ADD j1 femur/0").starts_with("ERR bad")
 }

@@ -1,7 +1,7 @@
 // Parses a line into a request. README.md lists the commands.
 import ./geometry { Point }
 import ./outlines { Outline }
-import ./pieces { Depths, Name }
+import ./pieces { Depths, Name, PieceId }
 import ./refusal { Refusal }
 
 // A kilometer each way, which keeps the geometry's products within an Int.
@@ -10,14 +10,20 @@ const max_corners = 64
 
 pub type Request = query(Query) | command(Command)
 
-pub type Query = help | bones | outline(bone: Name)
+pub type Query = help | bones | outline(bone: Name) | show(jacket: Name)
 
-pub type Command = | map_bone(bone: Name, depths: Depths, outline: Outline)
+pub type Command =
+  | map_bone(bone: Name, depths: Depths, outline: Outline)
+  | open(jacket: Name)
+  | add(jacket: Name, pieces: List<PieceId>)
 
 pub table Verb | usage: Str                             | purpose: Str {
   bone         | "BONE name top bottom x,y x,y x,y ..." | "map a bone"
   bones        | "BONES"                                | "list every piece"
   outline      | "OUTLINE bone"                         | "print the corners of a bone's pieces"
+  open         | "OPEN jacket"                          | "start an empty jacket"
+  add          | "ADD jacket piece ..."                 | "choose bones or pieces for a jacket"
+  show         | "SHOW jacket"                          | "print its weight, and what made it grow"
   help         | "HELP"                                 | "print this list"
 }
 
@@ -32,6 +38,9 @@ pub fn parse(line: Str) -> Request {
       :command(:map_bone(parse_name(bone), parse_depths(top, bottom), parse_outline(words[4..])))
     (:bones, []) => :query(:bones)
     (:outline, [bone]) => :query(:outline(parse_name(bone)))
+    (:open, [jacket]) => :command(:open(parse_name(jacket)))
+    (:add, [jacket, _, ..]) => :command(:add(parse_name(jacket), words[2..].map(parse_piece)))
+    (:show, [jacket]) => :query(:show(parse_name(jacket)))
     (:help, []) => :query(:help)
     else => fail Refusal(:bad, "usage: {verb.usage}")
   }
@@ -39,6 +48,16 @@ pub fn parse(line: Str) -> Request {
 
 fn parse_name(word: Str) -> Name {
   Name.of(word) else fail Refusal(:bad, "a name is 1 to 32 of a-z, 0-9, '-', '_' and '.'")
+}
+
+fn parse_piece(word: Str) -> PieceId {
+  (bone, suffix) = word.cut('/')
+  digits = suffix else return PieceId { bone: parse_name(bone) }
+  if digits.to_int() is some(number) and number > 0 {
+    return PieceId { bone: parse_name(bone), number }
+  }
+
+  fail Refusal(:bad, "a piece is named like femur or femur/2")
 }
 
 fn parse_number(word: Str, what: Str, least: Int, most: Int) -> Int {

@@ -2,13 +2,30 @@
 // which is discarded if it's refused, so a method needn't undo its earlier edits.
 import server/saved_state
 import server/store
+import ./jackets { Jacket }
 import ./outlines { Outline }
+import ./parameters { Parameters }
 import ./pieces { Depths, Name, Piece, PieceId, PieceKey }
+import ./plans { Plan }
 import ./refusal { Refusal }
 
 const max_pieces = 10_000
+const max_jackets = 2_000
 
-pub type Quarry { pieces: store.Table<PieceKey, Piece> = store.Table() }
+data JacketIndexes { piece: store.Index<PieceKey> }
+
+JacketIndexes is store.Indexes<Name, Jacket> {
+  // The store refuses any change that leaves a piece in two jackets.
+  fn add_keys(edit self, _name: Name, jacket: Jacket) {
+    for member in jacket.members() { @piece.add_unique(member.id.key()) }
+  }
+}
+
+pub type Quarry {
+  pub readonly parameters: Parameters = Parameters {},
+  pieces: store.Table<PieceKey, Piece> = store.Table(),
+  jackets: store.Table<Name, Jacket, store.InMemory, JacketIndexes> = store.Table(),
+}
 
 pub Quarry is store.Tables
 
@@ -30,12 +47,101 @@ pub fn Quarry.pieces_of(self, bone: Name) -> List<Piece> {
   found
 }
 
-pub fn Quarry.map_bone(edit self, bone: Name, depths: Depths, outline: Outline) {
+pub fn Quarry.piece(self, id: PieceId) -> Piece {
+  @pieces.get(id.key()) else {
+    others = @pieces_of(id.bone).map(piece => "{piece.id}").join(", ")
+    fail Refusal(:missing, "{id} isn't a piece; that bone is {others}")
+  }
+}
+
+// A bone's name stands for all of its pieces.
+fn Quarry.expand(self, id: PieceId) -> List<PieceId> {
+  if id.number == 0 { @pieces_of(id.bone).map(piece => piece.id) } else { [@piece(id).id] }
+}
+
+// Returns the jackets that were redrawn.
+pub fn Quarry.map_bone(edit self, bone: Name, depths: Depths, outline: Outline) -> List<Name> {
   if @pieces.count_under(bone) > 0 { fail Refusal(:exists, "{bone} is already mapped") }
-  @insert_piece(Piece(PieceId { bone }, outline, depths))
+  piece = Piece(PieceId { bone }, outline, depths)
+  @insert_piece(piece)
+  @replan(@choices_where(jacket => jacket.disturbs(piece)))
 }
 
 fn Quarry.insert_piece(edit self, piece: Piece) {
   if @pieces.size() >= max_pieces { fail Refusal(:full, "a quarry holds {max_pieces} pieces") }
   @pieces.insert(piece.id.key(), piece)
+}
+
+// ## Jackets
+
+pub fn Quarry.jacket(self, name: Name) -> Jacket {
+  @jackets.get(name) else fail Refusal(:missing, "there's no jacket {name}")
+}
+
+// The jacket that a piece is in.
+pub fn Quarry.holder(self, id: PieceId) -> Name? {
+  @jackets.all_with_key(it => it.piece, id.key()).keys().first()
+}
+
+pub fn Quarry.open(edit self, name: Name) {
+  if @jackets.has(name) { fail Refusal(:exists, "there's already a jacket {name}") }
+  if @jackets.size() >= max_jackets { fail Refusal(:full, "a quarry holds {max_jackets} jackets") }
+  @jackets.insert(name, Jacket())
+}
+
+pub fn Quarry.add(edit self, name: Name, ids: [PieceId]) {
+  var chosen = Set.of(@jacket(name).chosen())
+  for id in ids { chosen.extend(@expand(id)) }
+  _ = @replan([Choice { jacket: name, pieces: chosen.keys() }])
+}
+
+// ## Planning
+
+// The pieces that the mapper wants in a jacket.
+data Choice { jacket: Name, pieces: List<PieceId> }
+
+fn Quarry.choices_where(self, is_affected: fn(Jacket) -> Bool) -> List<Choice> {
+  var choices = List<Choice>()
+  for row in @jackets.all() {
+    jacket = row.value()
+    if is_affected(jacket) {
+      choices.push(Choice { jacket: row.key(), pieces: jacket.chosen() })
+    }
+  }
+
+  choices
+}
+
+// Draws each of these jackets afresh, and returns their names.
+fn Quarry.replan(edit self, choices: [Choice]) -> List<Name> {
+  if choices.is_empty() { return [] }
+
+  // All are emptied first, since a piece that one of them lets go may be pulled in by another.
+  for choice in choices { @set_plan(choice.jacket, none) }
+
+  ground = @all_pieces()
+  for choice in choices {
+    if choice.pieces.is_empty() { continue }
+    plan = plans.grow(choice.pieces.map(id => @piece(id)), ground, @parameters)
+    @check_unclaimed(choice.jacket, plan)
+    @set_plan(choice.jacket, plan)
+  }
+
+  choices.map(choice => choice.jacket)
+}
+
+fn Quarry.check_unclaimed(self, name: Name, plan: Plan) {
+  for member in plan.members {
+    other = @holder(member.id) else continue
+    fail Refusal(:conflict, match member.role {
+      :chosen => "{member.id} can't be in both {name} and {other}"
+      :pulled => "the trench of {name} would cut {member.id}, which {other} needs"
+    })
+  }
+}
+
+fn Quarry.set_plan(edit self, name: Name, take plan: Plan?) {
+  var jacket = @jacket(name)
+  jacket.replan(plan)
+  @jackets.put(name, jacket)
 }

@@ -1,11 +1,12 @@
 // Why a request was refused. The client gets "ERR", the code and the reason.
 
 pub type Code =
-  | unknown  // There's no such command.
-  | bad      // An argument is missing, malformed or out of range.
-  | missing  // There's no such bone, piece or jacket.
-  | exists   // The name is in use.
-  | full     // A quota has been reached.
+  | unknown   // There's no such command.
+  | bad       // An argument is missing, malformed or out of range.
+  | missing   // There's no such bone, piece or jacket.
+  | exists    // The name is in use.
+  | conflict  // Two jackets would need the same piece.
+  | full      // A quota has been reached.
 
 pub data Refusal { code: Code, reason: Text }
 

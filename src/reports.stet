@@ -2,6 +2,7 @@
 import unicode
 import ./geometry
 import ./pieces { Name, Piece }
+import ./plans { Plan }
 import ./protocol { Query, Verb }
 import ./quarry { Quarry }
 
@@ -10,6 +11,7 @@ pub fn run(quarry: Quarry, query: Query) -> Text {
     :help => help()
     :bones => list_bones(quarry)
     :outline(bone) => list_outlines(quarry, bone)
+    :show(jacket) => show(quarry, jacket)
   }
 }
 
@@ -19,16 +21,60 @@ fn help() -> Text {
 }
 
 fn list_bones(quarry: Quarry) -> Text {
-  rows = quarry.all_pieces().map(piece_row)
+  rows = quarry.all_pieces().map(piece => piece_row(quarry, piece))
   with_table(rows.size.with_noun("piece", "pieces"), rows)
 }
 
-fn piece_row(piece: Piece) -> List<Text> { ["{piece.id}", "{piece.bounds}", "{piece.depths}"] }
+fn piece_row(quarry: Quarry, piece: Piece) -> List<Text> {
+  var row: List<Text> = ["{piece.id}", "{piece.bounds}", "{piece.depths}"]
+  if quarry.holder(piece.id) is some(jacket) { row.push("in {jacket}") }
+  row
+}
 
 fn list_outlines(quarry: Quarry, bone: Name) -> Text {
   rows: List<List<Text>> =
     quarry.pieces_of(bone).map(piece => ["{piece.id}", geometry.list_points(piece.outline)])
   with_table(rows.size.with_noun("piece", "pieces"), rows)
+}
+
+pub fn summary(quarry: Quarry, name: Name) -> Text {
+  jacket = quarry.jacket(name)
+  plan = jacket.plan else return "{name} open, empty"
+  kilograms = plan.block.kilograms
+  limit = quarry.parameters.limit
+  verdict = if kilograms > limit { "{kilograms - limit} kg over" } else { "within" }
+  count = plan.members.size.with_noun("piece", "pieces")
+  "{name} open, {count}, {kilograms} kg, {verdict} the {limit} kg limit"
+}
+
+pub fn show(quarry: Quarry, name: Name) -> Text {
+  heading = summary(quarry, name)
+  jacket = quarry.jacket(name)
+  plan = jacket.plan else return heading
+  block = plan.block
+  extent = "block {geometry.bounds_of(block.corners)} {block.depths}"
+  rows = growth_rows(plan, quarry.parameters.limit)
+  with_table("{heading}\n{extent}, trench down to {block.trench.floor}", rows)
+}
+
+// What each piece added to the block, and the weight so far.
+fn growth_rows(plan: Plan, limit: Int) -> List<List<Text>> {
+  var rows = List<List<Text>>(), total = 0
+  for member in plan.members {
+    added = member.added_kilograms
+    sign = if added >= 0 { "+" } else { "" }
+    var row: List<Text> = [
+      "{member.id}",
+      member.role.name,
+      "{sign}{added} kg",
+      "= {total + added} kg",
+    ]
+    if total <= limit < total + added { row.push("<- passes the limit") }
+    rows.push(row)
+    total += added
+  }
+
+  rows
 }
 
 fn with_table(heading: Str, rows: [List<Text>]) -> Text {
