@@ -18,6 +18,14 @@ pub fn run(edit quarry: Quarry, command: Command) -> Text {
       quarry.add(jacket, pieces)
       reports.show(quarry, jacket)
     }
+    :close(jacket) => {
+      quarry.close(jacket)
+      reports.summary(quarry, jacket)
+    }
+    :lift(jacket) => {
+      quarry.lift(jacket)
+      reports.summary(quarry, jacket)
+    }
   }
 }
 

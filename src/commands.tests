@@ -81,3 +81,39 @@ test "a name that's unknown or in use is refused" {
     == "ERR missing femur/1 isn't a piece; that bone is femur"
   expect ask(edit quarry, "ADD j1 femur/0").starts_with("ERR bad")
 }
+
+// ## Closing
+
+fn closed_femur() -> Quarry {
+  quarry_after([map_femur, "OPEN j1", "ADD j1 femur", "CLOSE j1"])
+}
+
+test "a jacket that's empty or too heavy can't be closed or lifted" {
+  var quarry = quarry_after([map_femur, map_rib, "OPEN j1"])
+  expect ask(edit quarry, "CLOSE j1") == "ERR state j1 is empty"
+  expect ask(edit quarry, "ADD j1 femur").starts_with("OK j1 open, 2 pieces, 401 kg, 1 kg over")
+  expect ask(edit quarry, "CLOSE j1") == "ERR heavy j1 is 401 kg, and the limit is 400 kg"
+  expect ask(edit quarry, "LIFT j1") == "ERR state j1 is open, not closed"
+}
+
+test "a closed jacket takes nothing more, chosen or pulled" {
+  var quarry = closed_femur()
+  expect ask(edit quarry, map_tooth) == "OK mapped tooth"
+  expect ask(edit quarry, each("ADD j1 tooth", "CLOSE j1")) == "ERR frozen j1 is closed"
+  expect ask(edit quarry, map_rib)
+    == "ERR frozen rib would be within the trench of j1, which is closed"
+}
+
+test "a bone under a closed jacket can be jacketed once that's lifted" {
+  var quarry = closed_femur()
+  expect ask(edit quarry, "BONE skull 600 700 0,0 400,0 200,300") == "OK mapped skull"
+  expect ask(edit quarry, "OPEN j2") == "OK j2 open, empty"
+  expect ask(edit quarry, "ADD j2 skull")
+    == "ERR conflict the trench of j2 would cut femur, which j1 needs"
+
+  expect ask(edit quarry, "LIFT j1") == "OK j1 lifted, 1 piece, 264 kg, within the 400 kg limit"
+  expect ask(edit quarry, "ADD j2 skull").starts_with("OK j2 open, 1 piece,")
+  expect ask(edit quarry, "ADD j2 femur") == "ERR conflict femur can't be in both j2 and j1"
+  expect ask(edit quarry, "JACKETS").lines().map(line => line.cut(',').0)
+    == ["OK 2 jackets", "j1 lifted", "j2 open"]
+}

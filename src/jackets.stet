@@ -3,9 +3,25 @@ import bytes { Bytes }
 import json { Json }
 import ./pieces { Piece, PieceId }
 import ./plans { Member, Plan }
+import ./refusal { Refusal }
+
+// A jacket keeps the lifting limit that it was closed under.
+pub type Stage = open | closed(limit: Int) | lifted(limit: Int)
+
+pub fn Stage.word(self) -> Str {
+  match self {
+    :open => "open"
+    :closed(_) => "closed"
+    :lifted(_) => "lifted"
+  }
+}
 
 // It has no plan while it's empty.
-pub type Jacket { pub readonly plan: Plan? = none }
+pub type Jacket { pub readonly stage: Stage = :open, pub readonly plan: Plan? = none }
+  // No closed jacket is empty, or heavier than the limit that it was closed under.
+  claim if @stage is :closed(limit) | :lifted(limit) {
+    @plan is some(plan) and plan.block.kilograms <= limit
+  }
 
 pub Jacket is Json, Bytes, Equal
 
@@ -19,8 +35,43 @@ pub fn Jacket.chosen(self) -> List<PieceId> {
   @members().filter(member => member.role is :chosen).map(member => member.id)
 }
 
+// Once a jacket has been lifted, nobody digs its trench any more.
 pub fn Jacket.disturbs(self, piece: Piece) -> Bool {
-  @plan is some(plan) and plan.block.disturbs(piece)
+  @stage is not :lifted(_) and @plan is some(plan) and plan.block.disturbs(piece)
 }
 
-pub fn Jacket.replan(edit self, take plan: Plan?) { @plan = plan }
+// `name` is only for the refusal's words, here and below.
+pub fn Jacket.check_open(self, name: Str) {
+  if @stage is not :open { fail Refusal(:frozen, "{name} is {@stage.word()}") }
+}
+
+pub fn Jacket.replan(edit self, name: Str, take plan: Plan?) {
+  claim if old @stage is not :open { fails and identical(self, old self) }
+
+  @check_open(name)
+  @plan = plan
+}
+
+pub fn Jacket.close(edit self, name: Str, limit: Int) {
+  claim succeeds
+    == (old @stage is :open and old @plan is some(drawn) and drawn.block.kilograms <= limit)
+  claim @stage == if succeeds { :closed(limit) } else { old @stage }
+  claim identical(@plan, old @plan)
+
+  @check_open(name)
+  kilograms = @plan?.block.kilograms else fail Refusal(:state, "{name} is empty")
+  if kilograms > limit {
+    fail Refusal(:heavy, "{name} is {kilograms} kg, and the limit is {limit} kg")
+  }
+
+  @stage = :closed(limit)
+}
+
+pub fn Jacket.lift(edit self, name: Str) {
+  claim succeeds == (old @stage is :closed(_))
+  claim if succeeds { @stage is :lifted(_) } else { @stage == old @stage }
+  claim identical(@plan, old @plan)
+
+  :closed(limit) = @stage else fail Refusal(:state, "{name} is {@stage.word()}, not closed")
+  @stage = :lifted(limit)
+}

@@ -10,12 +10,14 @@ const max_corners = 64
 
 pub type Request = query(Query) | command(Command)
 
-pub type Query = help | bones | outline(bone: Name) | show(jacket: Name)
+pub type Query = help | bones | outline(bone: Name) | jackets | show(jacket: Name)
 
 pub type Command =
   | map_bone(bone: Name, depths: Depths, outline: Outline)
   | open(jacket: Name)
   | add(jacket: Name, pieces: List<PieceId>)
+  | close(jacket: Name)
+  | lift(jacket: Name)
 
 pub table Verb | usage: Str                             | purpose: Str {
   bone         | "BONE name top bottom x,y x,y x,y ..." | "map a bone"
@@ -24,6 +26,9 @@ pub table Verb | usage: Str                             | purpose: Str {
   open         | "OPEN jacket"                          | "start an empty jacket"
   add          | "ADD jacket piece ..."                 | "choose bones or pieces for a jacket"
   show         | "SHOW jacket"                          | "print its weight, and what made it grow"
+  jackets      | "JACKETS"                              | "list every jacket"
+  close        | "CLOSE jacket"                         | "freeze it"
+  lift         | "LIFT jacket"                          | "record that it has left the ground"
   help         | "HELP"                                 | "print this list"
 }
 
@@ -41,6 +46,9 @@ pub fn parse(line: Str) -> Request {
     (:open, [jacket]) => :command(:open(parse_name(jacket)))
     (:add, [jacket, _, ..]) => :command(:add(parse_name(jacket), words[2..].map(parse_piece)))
     (:show, [jacket]) => :query(:show(parse_name(jacket)))
+    (:jackets, []) => :query(:jackets)
+    (:close, [jacket]) => :command(:close(parse_name(jacket)))
+    (:lift, [jacket]) => :command(:lift(parse_name(jacket)))
     (:help, []) => :query(:help)
     else => fail Refusal(:bad, "usage: {verb.usage}")
   }

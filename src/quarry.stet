@@ -41,6 +41,17 @@ pub Quarry is saved_state.Stored {
 
 pub fn Quarry.all_pieces(self) -> List<Piece> { @pieces.all().values() }
 
+fn Quarry.pieces_in_ground(self) -> List<Piece> {
+  var lifted = Set<PieceId>()
+  for jacket in @jackets.all().values() {
+    if jacket.stage is :lifted(_) { lifted.extend(jacket.members().map(member => member.id)) }
+  }
+
+  var pieces = @all_pieces()
+  pieces.retain(piece => not lifted.has(piece.id))
+  pieces
+}
+
 pub fn Quarry.pieces_of(self, bone: Name) -> List<Piece> {
   found = @pieces.all().under(bone).values()
   if found.is_empty() { fail Refusal(:missing, "{bone} isn't mapped") }
@@ -69,10 +80,19 @@ pub fn Quarry.map_bone(edit self, bone: Name, depths: Depths, outline: Outline) 
 
 fn Quarry.insert_piece(edit self, piece: Piece) {
   if @pieces.size() >= max_pieces { fail Refusal(:full, "a quarry holds {max_pieces} pieces") }
+  for row in @jackets.all() {
+    jacket = row.value()
+    if jacket.stage is :closed(_) and jacket.disturbs(piece) {
+      fail Refusal(:frozen, "{piece.id} would be within the trench of {row.key()}, which is closed")
+    }
+  }
+
   @pieces.insert(piece.id.key(), piece)
 }
 
 // ## Jackets
+
+pub fn Quarry.jacket_names(self) -> List<Name> { @jackets.all().keys() }
 
 pub fn Quarry.jacket(self, name: Name) -> Jacket {
   @jackets.get(name) else fail Refusal(:missing, "there's no jacket {name}")
@@ -93,6 +113,18 @@ pub fn Quarry.add(edit self, name: Name, ids: [PieceId]) {
   var chosen = Set.of(@jacket(name).chosen())
   for id in ids { chosen.extend(@expand(id)) }
   _ = @replan([Choice { jacket: name, pieces: chosen.keys() }])
+}
+
+pub fn Quarry.close(edit self, name: Name) {
+  var jacket = @jacket(name)
+  jacket.close(name, @parameters.limit)
+  @jackets.put(name, jacket)
+}
+
+pub fn Quarry.lift(edit self, name: Name) {
+  var jacket = @jacket(name)
+  jacket.lift(name)
+  @jackets.put(name, jacket)
 }
 
 // ## Planning
@@ -119,7 +151,7 @@ fn Quarry.replan(edit self, choices: [Choice]) -> List<Name> {
   // All are emptied first, since a piece that one of them lets go may be pulled in by another.
   for choice in choices { @set_plan(choice.jacket, none) }
 
-  ground = @all_pieces()
+  ground = @pieces_in_ground()
   for choice in choices {
     if choice.pieces.is_empty() { continue }
     plan = plans.grow(choice.pieces.map(id => @piece(id)), ground, @parameters)
@@ -142,6 +174,6 @@ fn Quarry.check_unclaimed(self, name: Name, plan: Plan) {
 
 fn Quarry.set_plan(edit self, name: Name, take plan: Plan?) {
   var jacket = @jacket(name)
-  jacket.replan(plan)
+  jacket.replan(name, plan)
   @jackets.put(name, jacket)
 }

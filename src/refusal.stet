@@ -6,6 +6,9 @@ pub type Code =
   | missing   // There's no such bone, piece or jacket.
   | exists    // The name is in use.
   | conflict  // Two jackets would need the same piece.
+  | heavy     // The jacket is over the lifting limit.
+  | frozen    // It would change a jacket that has been closed.
+  | state     // The command doesn't apply to the jacket as it is now.
   | full      // A quota has been reached.
 
 pub data Refusal { code: Code, reason: Text }

@@ -1,6 +1,7 @@
 // Answers the requests that only read the quarry.
 import unicode
 import ./geometry
+import ./jackets { Jacket }
 import ./pieces { Name, Piece }
 import ./plans { Plan }
 import ./protocol { Query, Verb }
@@ -11,6 +12,7 @@ pub fn run(quarry: Quarry, query: Query) -> Text {
     :help => help()
     :bones => list_bones(quarry)
     :outline(bone) => list_outlines(quarry, bone)
+    :jackets => list_jackets(quarry)
     :show(jacket) => show(quarry, jacket)
   }
 }
@@ -37,14 +39,26 @@ fn list_outlines(quarry: Quarry, bone: Name) -> Text {
   with_table(rows.size.with_noun("piece", "pieces"), rows)
 }
 
+fn list_jackets(quarry: Quarry) -> Text {
+  rows: List<List<Text>> = quarry.jacket_names().map(name => [summary(quarry, name)])
+  with_table(rows.size.with_noun("jacket", "jackets"), rows)
+}
+
+fn limit_for(quarry: Quarry, jacket: Jacket) -> Int {
+  match jacket.stage {
+    :open => quarry.parameters.limit
+    :closed(limit) | :lifted(limit) => limit
+  }
+}
+
 pub fn summary(quarry: Quarry, name: Name) -> Text {
   jacket = quarry.jacket(name)
   plan = jacket.plan else return "{name} open, empty"
   kilograms = plan.block.kilograms
-  limit = quarry.parameters.limit
+  limit = limit_for(quarry, jacket)
   verdict = if kilograms > limit { "{kilograms - limit} kg over" } else { "within" }
   count = plan.members.size.with_noun("piece", "pieces")
-  "{name} open, {count}, {kilograms} kg, {verdict} the {limit} kg limit"
+  "{name} {jacket.stage.word()}, {count}, {kilograms} kg, {verdict} the {limit} kg limit"
 }
 
 pub fn show(quarry: Quarry, name: Name) -> Text {
@@ -53,7 +67,7 @@ pub fn show(quarry: Quarry, name: Name) -> Text {
   plan = jacket.plan else return heading
   block = plan.block
   extent = "block {geometry.bounds_of(block.corners)} {block.depths}"
-  rows = growth_rows(plan, quarry.parameters.limit)
+  rows = growth_rows(plan, limit_for(quarry, jacket))
   with_table("{heading}\n{extent}, trench down to {block.trench.floor}", rows)
 }
 
