@@ -10,6 +10,10 @@ pub fn run(edit quarry: Quarry, command: Command) -> Text {
       redrawn = quarry.map_bone(bone, depths, outline)
       with_redrawn("mapped {bone}", quarry, redrawn)
     }
+    :erase(bone) => {
+      redrawn = quarry.erase_bone(bone)
+      with_redrawn("erased {bone}", quarry, redrawn)
+    }
     :open(jacket) => {
       quarry.open(jacket)
       reports.show(quarry, jacket)
@@ -18,6 +22,14 @@ pub fn run(edit quarry: Quarry, command: Command) -> Text {
       quarry.add(jacket, pieces)
       reports.show(quarry, jacket)
     }
+    :drop(jacket, pieces) => {
+      quarry.drop(jacket, pieces)
+      reports.show(quarry, jacket)
+    }
+    :discard(jacket) => {
+      quarry.discard(jacket)
+      "discarded {jacket}"
+    }
     :close(jacket) => {
       quarry.close(jacket)
       reports.summary(quarry, jacket)
@@ -25,6 +37,10 @@ pub fn run(edit quarry: Quarry, command: Command) -> Text {
     :lift(jacket) => {
       quarry.lift(jacket)
       reports.summary(quarry, jacket)
+    }
+    :set(parameter, value) => {
+      redrawn = quarry.set(parameter, value)
+      with_redrawn("{parameter.name} {value}", quarry, redrawn)
     }
   }
 }

@@ -117,3 +117,51 @@ test "a bone under a closed jacket can be jacketed once that's lifted" {
   expect ask(edit quarry, "JACKETS").lines().map(line => line.cut(',').0)
     == ["OK 2 jackets", "j1 lifted", "j2 open"]
 }
+
+// ## Second thoughts
+
+test "dropping a bone lets go of what it pulled in, but one that's in the trench stays" {
+  var quarry = quarry_after([map_femur, map_rib, "OPEN j1", "ADD j1 femur rib"])
+  expect ask(edit quarry, "DROP j1 rib").contains("\nrib    pulled")
+  expect ask(edit quarry, "DROP j1 rib") == "ERR state rib wasn't chosen for j1"
+  expect ask(edit quarry, "DROP j1 femur") == "OK j1 open, empty"
+}
+
+test "erasing a bone shrinks its jacket, and discarding the jacket frees the rest" {
+  var quarry = quarry_after([map_femur, map_rib, map_tooth, "OPEN j1", "ADD j1 femur rib"])
+  expect ask(edit quarry, "ERASE rib")
+    == "OK erased rib\nredrew j1 open, 1 piece, 264 kg, within the 400 kg limit"
+  expect ask(edit quarry, "DISCARD j1") == "OK discarded j1"
+  expect not ask(edit quarry, "BONES").contains("j1")
+}
+
+test "nothing can be taken out of a closed or lifted jacket" {
+  var quarry = closed_femur()
+  line = each("DROP j1 femur", "ERASE femur", "DISCARD j1")
+  expect ask(edit quarry, line) == "ERR frozen j1 is closed"
+  expect ask(edit quarry, "LIFT j1").starts_with("OK")
+  expect ask(edit quarry, line) == "ERR frozen j1 is lifted"
+}
+
+test "a setting applies to open jackets, and not to closed ones" {
+  var quarry = quarry_after([map_femur, map_rib, "OPEN j1", "ADD j1 femur"])
+  expect ask(edit quarry, "SET trench 99")
+    == "OK trench 99\nredrew j1 open, 1 piece, 264 kg, within the 400 kg limit"
+  expect ask(edit quarry, "SET limit 264").starts_with("OK")
+  expect ask(edit quarry, "CLOSE j1").starts_with("OK j1 closed")
+
+  as_closed = ask(edit quarry, "SHOW j1")
+  expect ask(edit quarry, "SET limit 100") == "OK limit 100"
+  expect ask(edit quarry, "SET margin 500") == "OK margin 500"
+  expect ask(edit quarry, "SHOW j1") == as_closed
+}
+
+test "each setting is kept under its own name, within its range" {
+  var quarry = Quarry()
+  name = each("margin", "trench", "undercut", "density", "plaster", "limit")
+  expect ask(edit quarry, "SET {name} 777") == "OK {name} 777"
+  expect ask(edit quarry, "SET {name} {each(-1, 1_000_001)}").starts_with("ERR bad")
+
+  listing = ask(edit quarry, "SETTINGS")
+  expect listing.lines().filter(line => line.contains("777")).map(line => line.cut(' ').0) == [name]
+}

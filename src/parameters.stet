@@ -1,13 +1,43 @@
 // The quarry's figures for drawing and weighing blocks.
 
-pub type Margin = Int where 1 <= it <= 1_000
-pub type Width = Int where 0 <= it <= 1_000
+pub table Parameter | least: Int | most: Int | meaning: Str {
+  margin            | 1          | 1_000     | "mm of rock left around each bone"
+  trench            | 1          | 1_000     | "mm of trench around the block"
+  undercut          | 0          | 1_000     | "mm that the trench goes below the block"
+  density           | 1          | 10_000    | "kg per cubic meter of rock and bone"
+  plaster           | 0          | 1_000     | "kg per square meter of wrapping"
+  limit             | 1          | 1_000_000 | "kg that the crew can lift"
+}
 
 pub data Parameters {
-  margin: Margin = 50,    // The rock that's left around each bone, in mm.
-  trench: Width = 150,    // The trench's width, in mm.
-  undercut: Width = 100,  // How far the trench goes below the block, in mm.
-  density: Int = 2_300,   // Of rock and bone alike, in kg per cubic meter.
-  plaster: Int = 25,      // The wrapping's weight, in kg per square meter.
-  limit: Int = 400,       // The most that the crew can lift, in kg.
+  margin: Size = 50,
+  trench: Size = 150,
+  undercut: Size = 100,
+  density: Size = 2_300,
+  plaster: Size = 25,
+  limit: Size = 400,
+}
+
+pub fn Parameters.get(self, parameter: Parameter) -> Int {
+  match parameter {
+    :margin => @margin
+    :trench => @trench
+    :undercut => @undercut
+    :density => @density
+    :plaster => @plaster
+    :limit => @limit
+  }
+}
+
+pub fn Parameters.set(edit self, parameter: Parameter, value: Int) {
+  require parameter.least <= value <= parameter.most
+
+  match parameter {
+    :margin => @margin = value
+    :trench => @trench = value
+    :undercut => @undercut = value
+    :density => @density = value
+    :plaster => @plaster = value
+    :limit => @limit = value
+  }
 }

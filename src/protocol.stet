@@ -1,6 +1,7 @@
 // Parses a line into a request. README.md lists the commands.
 import ./geometry { Point }
 import ./outlines { Outline }
+import ./parameters { Parameter }
 import ./pieces { Depths, Name, PieceId }
 import ./refusal { Refusal }
 
@@ -10,25 +11,34 @@ const max_corners = 64
 
 pub type Request = query(Query) | command(Command)
 
-pub type Query = help | bones | outline(bone: Name) | jackets | show(jacket: Name)
+pub type Query = help | bones | outline(bone: Name) | settings | jackets | show(jacket: Name)
 
 pub type Command =
   | map_bone(bone: Name, depths: Depths, outline: Outline)
+  | erase(bone: Name)
   | open(jacket: Name)
   | add(jacket: Name, pieces: List<PieceId>)
+  | drop(jacket: Name, pieces: List<PieceId>)
+  | discard(jacket: Name)
   | close(jacket: Name)
   | lift(jacket: Name)
+  | set(parameter: Parameter, value: Int)
 
 pub table Verb | usage: Str                             | purpose: Str {
   bone         | "BONE name top bottom x,y x,y x,y ..." | "map a bone"
+  erase        | "ERASE bone"                           | "take a bone off the map"
   bones        | "BONES"                                | "list every piece"
   outline      | "OUTLINE bone"                         | "print the corners of a bone's pieces"
   open         | "OPEN jacket"                          | "start an empty jacket"
   add          | "ADD jacket piece ..."                 | "choose bones or pieces for a jacket"
+  drop         | "DROP jacket piece ..."                | "take back that choice"
+  discard      | "DISCARD jacket"                       | "give up an open jacket"
   show         | "SHOW jacket"                          | "print its weight, and what made it grow"
   jackets      | "JACKETS"                              | "list every jacket"
   close        | "CLOSE jacket"                         | "freeze it"
   lift         | "LIFT jacket"                          | "record that it has left the ground"
+  set          | "SET setting value"                    | "change a setting for open and later jackets"
+  settings     | "SETTINGS"                             | "list the margin, the lifting limit and others"
   help         | "HELP"                                 | "print this list"
 }
 
@@ -41,14 +51,19 @@ pub fn parse(line: Str) -> Request {
   match (verb, words[1..]) {
     (:bone, [bone, top, bottom, ..]) =>
       :command(:map_bone(parse_name(bone), parse_depths(top, bottom), parse_outline(words[4..])))
+    (:erase, [bone]) => :command(:erase(parse_name(bone)))
     (:bones, []) => :query(:bones)
     (:outline, [bone]) => :query(:outline(parse_name(bone)))
     (:open, [jacket]) => :command(:open(parse_name(jacket)))
     (:add, [jacket, _, ..]) => :command(:add(parse_name(jacket), words[2..].map(parse_piece)))
+    (:drop, [jacket, _, ..]) => :command(:drop(parse_name(jacket), words[2..].map(parse_piece)))
+    (:discard, [jacket]) => :command(:discard(parse_name(jacket)))
     (:show, [jacket]) => :query(:show(parse_name(jacket)))
     (:jackets, []) => :query(:jackets)
     (:close, [jacket]) => :command(:close(parse_name(jacket)))
     (:lift, [jacket]) => :command(:lift(parse_name(jacket)))
+    (:set, [name, value]) => :command(parse_setting(name, value))
+    (:settings, []) => :query(:settings)
     (:help, []) => :query(:help)
     else => fail Refusal(:bad, "usage: {verb.usage}")
   }
@@ -71,6 +86,11 @@ fn parse_piece(word: Str) -> PieceId {
 fn parse_number(word: Str, what: Str, least: Int, most: Int) -> Int {
   if word.to_int() is some(number) and least <= number <= most { return number }
   fail Refusal(:bad, "{what} is a whole number from {least} to {most}")
+}
+
+fn parse_setting(name: Str, value: Str) -> Command {
+  parameter = Parameter.from_name(name) else fail Refusal(:bad, "no such setting; try SETTINGS")
+  :set(parameter, parse_number(value, "the {name}", parameter.least, parameter.most))
 }
 
 fn parse_millimeters(word: Str, what: Str) -> Int {

@@ -4,7 +4,7 @@ import server/saved_state
 import server/store
 import ./jackets { Jacket }
 import ./outlines { Outline }
-import ./parameters { Parameters }
+import ./parameters { Parameter, Parameters }
 import ./pieces { Depths, Name, Piece, PieceId, PieceKey }
 import ./plans { Plan }
 import ./refusal { Refusal }
@@ -78,6 +78,15 @@ pub fn Quarry.map_bone(edit self, bone: Name, depths: Depths, outline: Outline) 
   @replan(@choices_where(jacket => jacket.disturbs(piece)))
 }
 
+// Returns the jackets that were redrawn.
+pub fn Quarry.erase_bone(edit self, bone: Name) -> List<Name> {
+  for piece in @pieces_of(bone) { @pieces.remove(piece.id.key()) }
+
+  var choices = @choices_where(jacket => jacket.members().any(member => member.id.bone == bone))
+  for edit choice in choices { choice.pieces.retain(id => id.bone != bone) }
+  @replan(choices)
+}
+
 fn Quarry.insert_piece(edit self, piece: Piece) {
   if @pieces.size() >= max_pieces { fail Refusal(:full, "a quarry holds {max_pieces} pieces") }
   for row in @jackets.all() {
@@ -115,6 +124,24 @@ pub fn Quarry.add(edit self, name: Name, ids: [PieceId]) {
   _ = @replan([Choice { jacket: name, pieces: chosen.keys() }])
 }
 
+// A dropped piece is pulled back in if the trench would still cut it.
+pub fn Quarry.drop(edit self, name: Name, ids: [PieceId]) {
+  var chosen = @jacket(name).chosen()
+  for id in ids {
+    dropped = @expand(id)
+    count_before = chosen.size
+    chosen.retain(piece => not dropped.has(piece))
+    if chosen.size == count_before { fail Refusal(:state, "{id} wasn't chosen for {name}") }
+  }
+
+  _ = @replan([Choice { jacket: name, pieces: chosen }])
+}
+
+pub fn Quarry.discard(edit self, name: Name) {
+  @jacket(name).check_open(name)
+  @jackets.remove(name)
+}
+
 pub fn Quarry.close(edit self, name: Name) {
   var jacket = @jacket(name)
   jacket.close(name, @parameters.limit)
@@ -128,6 +155,12 @@ pub fn Quarry.lift(edit self, name: Name) {
 }
 
 // ## Planning
+
+// Returns the jackets that were redrawn.
+pub fn Quarry.set(edit self, parameter: Parameter, value: Int) -> List<Name> {
+  @parameters.set(parameter, value)
+  @replan(@choices_where(jacket => jacket.stage is :open and jacket.plan is not none))
+}
 
 // The pieces that the mapper wants in a jacket.
 data Choice { jacket: Name, pieces: List<PieceId> }

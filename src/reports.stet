@@ -2,6 +2,7 @@
 import unicode
 import ./geometry
 import ./jackets { Jacket }
+import ./parameters { Parameter }
 import ./pieces { Name, Piece }
 import ./plans { Plan }
 import ./protocol { Query, Verb }
@@ -10,6 +11,7 @@ import ./quarry { Quarry }
 pub fn run(quarry: Quarry, query: Query) -> Text {
   match query {
     :help => help()
+    :settings => list_settings(quarry)
     :bones => list_bones(quarry)
     :outline(bone) => list_outlines(quarry, bone)
     :jackets => list_jackets(quarry)
@@ -20,6 +22,15 @@ pub fn run(quarry: Quarry, query: Query) -> Text {
 fn help() -> Text {
   rows: List<List<Text>> = Verb.all.map(verb => [verb.usage, verb.purpose])
   with_table("lengths are whole mm: x east, y north, depth below the datum", rows)
+}
+
+fn list_settings(quarry: Quarry) -> Text {
+  rows: List<List<Text>> = Parameter.all.map(parameter => [
+    parameter.name,
+    "{quarry.parameters.get(parameter)}",
+    parameter.meaning,
+  ])
+  with_table("settings", rows)
 }
 
 fn list_bones(quarry: Quarry) -> Text {
