@@ -10,6 +10,10 @@ pub fn run(edit quarry: Quarry, command: Command) -> Text {
       redrawn = quarry.map_bone(bone, depths, outline)
       with_redrawn("mapped {bone}", quarry, redrawn)
     }
+    :declare_break(piece, from, to) => {
+      redrawn = quarry.declare_break(piece, from, to)
+      with_redrawn(reports.list_outlines(quarry, piece.bone), quarry, redrawn)
+    }
     :erase(bone) => {
       redrawn = quarry.erase_bone(bone)
       with_redrawn("erased {bone}", quarry, redrawn)

@@ -165,3 +165,34 @@ test "each setting is kept under its own name, within its range" {
   listing = ask(edit quarry, "SETTINGS")
   expect listing.lines().filter(line => line.contains("777")).map(line => line.cut(' ').0) == [name]
 }
+
+// ## Breaks
+
+test "a break numbers its two pieces, and a piece can be broken again" {
+  var quarry = quarry_after([map_femur, "BREAK femur 400,0 400,200"])
+  expect ask(edit quarry, "BREAK femur/2 700,0 701,3") == """
+    OK 3 pieces
+    femur/1  0,0 400,0 400,200 0,200
+    femur/3  400,0 700,0 767,200 400,200
+    femur/4  700,0 1000,0 1000,200 767,200
+    """
+  expect ask(edit quarry, "BREAK femur/1 {each("500,0 500,9", "400,0 400,9", "5,5 5,5")}")
+    .starts_with("ERR bad")
+  expect ask(edit quarry, map_femur) == "ERR exists femur is already mapped"
+}
+
+test "a bone that's broken in an open jacket stays in it, and one in a closed jacket can't be" {
+  var quarry = quarry_after([map_femur, "OPEN j1", "ADD j1 femur", "BREAK femur 400,0 400,200"])
+  expect ask(edit quarry, "SHOW j1").count("chosen") == 2
+  expect ask(edit quarry, "CLOSE j1").starts_with("OK j1 closed, 2 pieces, 264 kg")
+  expect ask(edit quarry, "BREAK femur/1 200,0 200,200") == "ERR frozen j1 is closed"
+}
+
+test "a bone has at most 64 pieces" {
+  var quarry = quarry_after([map_femur, "BREAK femur 10,0 10,1"])
+  for i in 2..64 {
+    expect ask(edit quarry, "BREAK femur/{2 * i - 2} {10 * i},0 {10 * i},1").starts_with("OK")
+  }
+
+  expect ask(edit quarry, "BREAK femur/126 900,0 900,1") == "ERR full a bone has at most 64 pieces"
+}

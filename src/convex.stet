@@ -31,6 +31,9 @@ pub fn enclose(points: [Point], outward: Direction) -> HalfPlane {
   HalfPlane { outward, limit }
 }
 
+// What's on the left of someone who walks from one point to the other.
+pub fn left_of(from: Point, to: Point) -> HalfPlane { enclose([from], right_of(from, to)) }
+
 // Positive outside, 0 on the line and negative inside.
 pub fn HalfPlane.excess(self, point: Point) -> Int { @outward.reach(point) - @limit }
 
@@ -78,7 +81,10 @@ pub fn clip(polygon: [Point], side: HalfPlane) -> List<Point> {
     to = geometry.corner_after(polygon, i)
     start = side.excess(from)
     end = side.excess(to)
-    if start <= 0 { kept.push(from) }
+
+    // A corner on the line needs an edge that leads inside, or it would be the tip of a spike.
+    previous = polygon[(i - 1).floor_mod(polygon.size)]
+    if start < 0 or (start == 0 and min(side.excess(previous), end) < 0) { kept.push(from) }
     if start.sign() * end.sign() < 0 { kept.push(geometry.along(from, to, start, start - end)) }
   }
 

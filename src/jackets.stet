@@ -31,6 +31,8 @@ pub fn Jacket.members(self) -> [Member] {
   if @plan is some(plan) { plan.members } else { [] }
 }
 
+pub fn Jacket.holds(self, id: PieceId) -> Bool { @members().any(member => member.id == id) }
+
 pub fn Jacket.chosen(self) -> List<PieceId> {
   @members().filter(member => member.role is :chosen).map(member => member.id)
 }

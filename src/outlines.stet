@@ -1,4 +1,5 @@
 // A bone's shape seen from above: a polygon that may be concave, but doesn't cross itself.
+import ./convex { HalfPlane }
 import ./geometry { Point, turn }
 
 pub type Outline = List<Point> where it.size >= 3
@@ -10,6 +11,16 @@ pub fn from_corners(corners: [Point]) -> Outline? {
   }
 
   copy corners
+}
+
+// The part on one side of a line. Returns none unless the line crosses the bone in just one place.
+pub fn part_within(outline: Outline, side: HalfPlane) -> Outline? {
+  var runs = outline.map(corner => side.excess(corner).sign()).filter(sign => sign != 0)
+  runs.dedup()
+
+  // There's a third run if the outline begins and ends on the same side.
+  if not 2 <= runs.size <= 3 { return none }
+  from_corners(convex.clip(outline, side))
 }
 
 fn touches_itself(corners: [Point]) -> Bool {

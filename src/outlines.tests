@@ -18,3 +18,21 @@ test "an outline that's flat, crosses itself or doubles back is refused" {
   )
   expect from_corners(points(corners)) is none
 }
+
+fn part_left_of(outline: Str, line: Str) -> Outline? {
+  ends = points(line)
+  part_within(points(outline), convex.left_of(ends[0], ends[1]))
+}
+
+test "a break may pass through corners, or carry on from an edge" {
+  expect part_left_of("0,0 9,0 9,9 0,9", "0,0 9,9") == points("0,0 9,9 0,9")
+
+  hook = "0,0 30,0 30,30 20,30 20,10 0,10"
+  expect part_left_of(hook, "0,10 1,10") == points("30,10 30,30 20,30 20,10")
+  expect part_left_of(hook, "1,10 0,10") == points("0,0 30,0 30,10 0,10")
+}
+
+test "a line that misses a bone, grazes it or crosses it twice doesn't part it" {
+  horseshoe = "0,0 30,0 30,30 20,30 20,10 10,10 10,30 0,30"
+  expect part_left_of(horseshoe, each("0,-5 1,-5", "0,0 1,0", "0,20 30,21", "30,21 0,20")) is none
+}

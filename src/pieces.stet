@@ -1,7 +1,8 @@
 // A bone as it lies in the ground. It's one piece until the mapper declares a break in it.
 import bytes { Bytes }
 import json { Json }
-import ./geometry { Bounds }
+import ./convex { HalfPlane }
+import ./geometry { Bounds, Point }
 import ./outlines { Outline }
 
 // The name of a bone or a jacket.
@@ -36,15 +37,28 @@ pub Depths is Shown {
   fn text(self) -> Text { "depth {@top}..{@bottom}" }
 }
 
+// An upright crack along the line through two points. `side` is the one that the piece is on.
+pub data Break { from: Point, to: Point, side: HalfPlane }
+
 pub type Piece {
   pub readonly id: PieceId,
   pub readonly outline: Outline,
   pub readonly bounds: Bounds,
   pub readonly depths: Depths,
+  pub readonly breaks: List<Break> = [],
 }
 
 pub Piece is Json, Bytes, Equal
 
 pub fn Piece.new(id: PieceId, outline: Outline, depths: Depths) -> Piece {
   Piece { id, outline, bounds: geometry.bounds_of(outline), depths }
+}
+
+// The part that's on the left of a break, for someone who walks from one point to the other.
+pub fn Piece.part_left_of(self, from: Point, to: Point, number: Int) -> Piece? {
+  side = convex.left_of(from, to)
+  outline = try outlines.part_within(@outline, side)
+  var left = Piece(PieceId { bone: @id.bone, number }, outline, @depths)
+  left.breaks = @breaks + [Break { from, to, side }]
+  left
 }

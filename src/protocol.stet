@@ -15,6 +15,7 @@ pub type Query = help | bones | outline(bone: Name) | settings | jackets | show(
 
 pub type Command =
   | map_bone(bone: Name, depths: Depths, outline: Outline)
+  | declare_break(piece: PieceId, from: Point, to: Point)
   | erase(bone: Name)
   | open(jacket: Name)
   | add(jacket: Name, pieces: List<PieceId>)
@@ -26,6 +27,7 @@ pub type Command =
 
 pub table Verb | usage: Str                             | purpose: Str {
   bone         | "BONE name top bottom x,y x,y x,y ..." | "map a bone"
+  break        | "BREAK piece x,y x,y"                  | "declare a break along that line"
   erase        | "ERASE bone"                           | "take a bone off the map"
   bones        | "BONES"                                | "list every piece"
   outline      | "OUTLINE bone"                         | "print the corners of a bone's pieces"
@@ -51,6 +53,7 @@ pub fn parse(line: Str) -> Request {
   match (verb, words[1..]) {
     (:bone, [bone, top, bottom, ..]) =>
       :command(:map_bone(parse_name(bone), parse_depths(top, bottom), parse_outline(words[4..])))
+    (:break, [piece, from, to]) => :command(parse_break(piece, from, to))
     (:erase, [bone]) => :command(:erase(parse_name(bone)))
     (:bones, []) => :query(:bones)
     (:outline, [bone]) => :query(:outline(parse_name(bone)))
@@ -110,6 +113,13 @@ fn parse_depths(top_word: Str, bottom_word: Str) -> Depths {
 fn parse_point(word: Str) -> Point {
   (x, some(y)) = word.cut(',') else fail Refusal(:bad, "a point is X,Y with no space")
   Point { x: parse_millimeters(x, "a coordinate"), y: parse_millimeters(y, "a coordinate") }
+}
+
+fn parse_break(piece: Str, from_word: Str, to_word: Str) -> Command {
+  from = parse_point(from_word)
+  to = parse_point(to_word)
+  if from == to { fail Refusal(:bad, "a line needs two different points") }
+  :declare_break(parse_piece(piece), from, to)
 }
 
 fn parse_outline(words: [Str]) -> Outline {

@@ -2,6 +2,7 @@
 // which is discarded if it's refused, so a method needn't undo its earlier edits.
 import server/saved_state
 import server/store
+import ./geometry { Point }
 import ./jackets { Jacket }
 import ./outlines { Outline }
 import ./parameters { Parameter, Parameters }
@@ -10,6 +11,7 @@ import ./plans { Plan }
 import ./refusal { Refusal }
 
 const max_pieces = 10_000
+const max_pieces_per_bone = 64
 const max_jackets = 2_000
 
 data JacketIndexes { piece: store.Index<PieceKey> }
@@ -76,6 +78,37 @@ pub fn Quarry.map_bone(edit self, bone: Name, depths: Depths, outline: Outline) 
   piece = Piece(PieceId { bone }, outline, depths)
   @insert_piece(piece)
   @replan(@choices_where(jacket => jacket.disturbs(piece)))
+}
+
+// Returns the jackets that were redrawn. If the piece was chosen for one, both of its parts are.
+pub fn Quarry.declare_break(edit self, id: PieceId, from: Point, to: Point) -> List<Name> {
+  piece = @piece(id)
+  if @holder(id) is some(name) { @jacket(name).check_open(name) }
+
+  siblings = @pieces_of(id.bone)
+  if siblings.size >= max_pieces_per_bone {
+    fail Refusal(:full, "a bone has at most {max_pieces_per_bone} pieces")
+  }
+
+  number = siblings[siblings.size - 1].id.number + 1
+  (some(left), some(right)) = (
+    piece.part_left_of(from, to, number),
+    piece.part_left_of(to, from, number + 1),
+  ) else fail Refusal(:bad, "that line doesn't cut {id} into exactly two pieces")
+
+  @pieces.remove(id.key())
+  @insert_piece(left)
+  @insert_piece(right)
+
+  var choices =
+    @choices_where(jacket => jacket.holds(id) or jacket.disturbs(left) or jacket.disturbs(right))
+  for edit choice in choices {
+    at = choice.pieces.find(id) else continue
+    choice.pieces[at] = left.id
+    choice.pieces.insert(at + 1, right.id)
+  }
+
+  @replan(choices)
 }
 
 // Returns the jackets that were redrawn.

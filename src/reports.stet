@@ -44,7 +44,7 @@ fn piece_row(quarry: Quarry, piece: Piece) -> List<Text> {
   row
 }
 
-fn list_outlines(quarry: Quarry, bone: Name) -> Text {
+pub fn list_outlines(quarry: Quarry, bone: Name) -> Text {
   rows: List<List<Text>> =
     quarry.pieces_of(bone).map(piece => ["{piece.id}", geometry.list_points(piece.outline)])
   with_table(rows.size.with_noun("piece", "pieces"), rows)
