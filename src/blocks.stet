@@ -12,18 +12,39 @@ const max_fitted_walls = 16
 const compass = [(1, 0), (1, 1), (0, 1), (-1, 1), (-1, 0), (-1, -1), (0, -1), (1, -1)]
 
 // What a block has to enclose.
-pub type Contents { hull: List<Point>, depths: Depths }
+pub type Contents {
+  parameters: Parameters,
+  pieces: List<Piece> = [],
+  hull: List<Point> = [],
+  depths: Depths,
 
-pub fn Contents.new(first: Piece) -> Contents {
-  Contents { hull: convex.hull(first.outline), depths: first.depths }
+  // The breaks at which the block is split off, with no margin and no trench beyond them.
+  faces: List<HalfPlane> = [],
+}
+
+pub fn Contents.new(first: Piece, parameters: Parameters) -> Contents {
+  var contents = Contents { parameters, depths: first.depths }
+  contents.add(first)
+  contents
 }
 
 pub fn Contents.add(edit self, piece: Piece) {
+  @pieces.push(piece)
   @hull = convex.hull(@hull + piece.outline)
   @depths = Depths {
     top: min(@depths.top, piece.depths.top),
     bottom: max(@depths.bottom, piece.depths.bottom),
   }
+
+  margin = @parameters.margin
+  @faces.retain(face => piece.allows_face(face, margin))
+  for crack in piece.breaks {
+    if not @faces.has(crack.side) and @allows_face(crack.side) { @faces.push(crack.side) }
+  }
+}
+
+pub fn Contents.allows_face(self, side: HalfPlane) -> Bool {
+  @pieces.all(piece => piece.allows_face(side, @parameters.margin))
 }
 
 // A convex prism with upright walls.
@@ -31,24 +52,31 @@ pub data Block { corners: List<Point>, depths: Depths, kilograms: Int, trench: T
 
 // All the ground that's dug or lifted to free a block. It reaches from the surface to `floor`, and
 // takes in the block itself and the rock above it.
-pub type Trench { pub readonly walls: List<HalfPlane>, pub readonly floor: Int, bounds: Bounds }
+pub type Trench {
+  pub readonly walls: List<HalfPlane>,
+  faces: List<HalfPlane>,
+  pub readonly floor: Int,
+  bounds: Bounds,
+}
 
 pub Trench is Json, Bytes, Equal
 
-pub fn Contents.draw_block(self, parameters: Parameters) -> Block {
+pub fn Contents.draw_block(self) -> Block {
+  parameters = @parameters
   margin = parameters.margin
   walls = wall_directions(@hull).map(outward => convex.enclose(@hull, outward).widened(margin))
   bounds = geometry.bounds_of(@hull).widened(margin)
   depths = Depths { top: @depths.top - margin, bottom: @depths.bottom + margin }
 
   var corners = bounds.corners()
-  for wall in walls { corners = convex.clip(corners, wall) }
+  for wall in walls + @faces { corners = convex.clip(corners, wall) }
 
   // This evens out the dents that rounding leaves.
   corners = convex.hull(corners + @hull)
 
   trench = Trench {
-    walls: walls.map(wall => wall.widened(parameters.trench)),
+    walls: walls.map(wall => wall.widened(parameters.trench)) + @faces,
+    faces: @faces,
     floor: depths.bottom + parameters.undercut,
     bounds: bounds.widened(parameters.trench),
   }
@@ -82,6 +110,9 @@ fn weigh(corners: [Point], depths: Depths, parameters: Parameters) -> Int {
 // Whether freeing this block would damage a piece, if that piece weren't part of it.
 pub fn Block.disturbs(self, piece: Piece) -> Bool {
   if piece.depths.top > @trench.floor or not piece.bounds.overlaps(@trench.bounds) { return false }
+
+  // The far side of a break touches the block, and is the one place where that's allowed.
+  if piece.breaks.any(crack => @trench.faces.has(crack.side.flipped())) { return false }
 
   for i, corner in piece.outline {
     if convex.touches_edge(@trench.walls, corner, geometry.corner_after(piece.outline, i)) {

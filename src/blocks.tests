@@ -1,6 +1,6 @@
 import ./helpers { piece, slab }
 
-fn block_around(bone: Piece) -> Block { Contents(bone).draw_block(Parameters {}) }
+fn block_around(bone: Piece) -> Block { Contents(bone, Parameters {}).draw_block() }
 
 // Its trench reaches x -200..1200 and y -200..400, and goes down to 450.
 fn femur_block() -> Block { block_around(slab("femur", 0, 0, 1_000, 200)) }
@@ -47,5 +47,5 @@ test "a trench that lies wholly within a broad bone disturbs it" {
 test "a bone as large as the grid can be weighed" {
   giant = piece("giant", "-1000000,-1000000 1000000,-999999 999999,1000000", -1_000_000, 1_000_000)
   heavy = Parameters { margin: 1_000, trench: 1_000, density: 10_000, plaster: 1_000 }
-  expect Contents(giant).draw_block(heavy).kilograms / 1_000_000_000_000 == 40
+  expect Contents(giant, heavy).draw_block().kilograms / 1_000_000_000_000 == 40
 }

@@ -196,3 +196,15 @@ test "a bone has at most 64 pieces" {
 
   expect ask(edit quarry, "BREAK femur/126 900,0 900,1") == "ERR full a bone has at most 64 pieces"
 }
+
+test "a bone that's too heavy comes out in two jackets that meet at a slanted break" {
+  var quarry = quarry_after([map_femur, "SET limit 150", "OPEN west", "ADD west femur"])
+  expect ask(edit quarry, "CLOSE west").starts_with("ERR heavy")
+  for line in ["BREAK femur 470,0 473,11", "DROP west femur/2", "CLOSE west", "OPEN east"] {
+    expect ask(edit quarry, line).starts_with("OK")
+  }
+
+  expect ask(edit quarry, "BREAK femur/2 470,0 473,11").starts_with("ERR bad")
+  expect ask(edit quarry, "ADD east femur/2").starts_with("OK east open, 1 piece")
+  expect ask(edit quarry, "CLOSE east").starts_with("OK east closed")
+}

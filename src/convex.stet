@@ -37,6 +37,11 @@ pub fn left_of(from: Point, to: Point) -> HalfPlane { enclose([from], right_of(f
 // Positive outside, 0 on the line and negative inside.
 pub fn HalfPlane.excess(self, point: Point) -> Int { @outward.reach(point) - @limit }
 
+// The other side of the same line.
+pub fn HalfPlane.flipped(self) -> HalfPlane {
+  HalfPlane { outward: Direction { x: -@outward.x, y: -@outward.y }, limit: -@limit }
+}
+
 // Moves the line outward by at least this distance, and by less than a millimeter more.
 pub fn HalfPlane.widened(self, distance: Int) -> HalfPlane {
   HalfPlane { ..self, limit: @limit + @outward.scaled_length(distance) }

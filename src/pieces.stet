@@ -54,9 +54,23 @@ pub fn Piece.new(id: PieceId, outline: Outline, depths: Depths) -> Piece {
   Piece { id, outline, bounds: geometry.bounds_of(outline), depths }
 }
 
+// Whether a declared break runs along this line, with the piece on its inner side.
+pub fn Piece.is_broken_at(self, side: HalfPlane) -> Bool {
+  @breaks.any(crack => crack.side == side)
+}
+
+// Whether a block that holds this piece may end at a line. Only its own break needs no margin.
+pub fn Piece.allows_face(self, side: HalfPlane, margin: Int) -> Bool {
+  @is_broken_at(side) or convex.enclose(@outline, side.outward).widened(margin).limit <= side.limit
+}
+
 // The part that's on the left of a break, for someone who walks from one point to the other.
 pub fn Piece.part_left_of(self, from: Point, to: Point, number: Int) -> Piece? {
   side = convex.left_of(from, to)
+
+  // A rounded corner may be just past a break, so the same line could shave off a sliver.
+  if @is_broken_at(side) or @is_broken_at(side.flipped()) { return none }
+
   outline = try outlines.part_within(@outline, side)
   var left = Piece(PieceId { bone: @id.bone, number }, outline, @depths)
   left.breaks = @breaks + [Break { from, to, side }]

@@ -23,24 +23,34 @@ pub fn grow(chosen: [Piece], ground: [Piece], parameters: Parameters) -> Plan {
     if in_the_way.is_empty() { return draft.plan }
 
     // Each piece moves the trench, which may then miss the next one.
-    for piece in in_the_way {
+    for piece in in_pulling_order(in_the_way, draft.contents, parameters.margin) {
       if draft.cuts(piece) { draft.add(piece, :pulled) }
     }
   }
 }
 
-type Draft { plan: Plan, held: Set<PieceId>, contents: Contents, parameters: Parameters }
+// A broken neighbor brings its break, and the block may then end there. So the pieces that would
+// spoil the most such breaks go last, by which time the trench may no longer reach them.
+fn in_pulling_order(pieces: [Piece], contents: Contents, margin: Int) -> List<Piece> {
+  var faces = Set.of(pieces.flat_map(piece => piece.breaks.map(crack => crack.side)))
+  faces.retain(face => contents.allows_face(face))
+
+  spoiled = pieces.map(piece => faces.count(face => not piece.allows_face(face, margin)))
+  List.filled_by(pieces.size, i => i).sorted_by(i => spoiled[i]).map(i => pieces[i])
+}
+
+type Draft { plan: Plan, held: Set<PieceId>, contents: Contents }
 
 fn Draft.new(first: Piece, parameters: Parameters) -> Draft {
-  contents = Contents(first)
-  block = contents.draw_block(parameters)
+  contents = Contents(first, parameters)
+  block = contents.draw_block()
   member = Member { id: first.id, role: :chosen, added_kilograms: block.kilograms }
-  Draft { plan: Plan { members: [member], block }, held: Set.of([first.id]), contents, parameters }
+  Draft { plan: Plan { members: [member], block }, held: Set.of([first.id]), contents }
 }
 
 fn Draft.add(edit self, piece: Piece, role: Role) {
   @contents.add(piece)
-  block = @contents.draw_block(@parameters)
+  block = @contents.draw_block()
   added_kilograms = block.kilograms - @plan.block.kilograms
   @plan.members.push(Member { id: piece.id, role, added_kilograms })
   @plan.block = block

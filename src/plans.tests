@@ -1,3 +1,4 @@
+import ./geometry { Point }
 import ./helpers { piece, slab }
 
 // Chooses the first piece, and returns the names of the plan's members.
@@ -32,4 +33,44 @@ test "a bone between two chosen ones is pulled in, and the members account for t
   plan = grow(ground[..2], ground, Parameters {})
   expect plan.members[2] == Member { id: ground[2].id, role: :pulled, added_kilograms: 0 }
   expect plan.members.sum(member => member.added_kilograms) == plan.block.kilograms
+}
+
+// Breaks a piece along a line that runs north, and returns its western and eastern parts.
+fn broken_at(whole: Piece, x: Int, number: Int = 1) -> (Piece, Piece) {
+  south = Point { x, y: 0 }
+  north = Point { x, y: whole.bounds.north + 1 }
+  west = whole.part_left_of(south, north, number) else panic("the line crosses it")
+  east = whole.part_left_of(north, south, number + 1) else panic("the line crosses it")
+  (west, east)
+}
+
+test "a block ends at a break, and leaves the far piece in the ground" {
+  (west, east) = broken_at(slab("femur", 0, 0, 1_000, 200), 400)
+  expect members_from([west, east]) == "femur/1"
+  expect members_from([east, west]) == "femur/2"
+
+  plan = grow([west], [west, east], Parameters {})
+  expect "{geometry.bounds_of(plan.block.corners)}" == "x -50..400 y -50..250"
+}
+
+test "a neighbor that lies across a break's line spoils it, unless it's broken there too" {
+  (west, east) = broken_at(slab("femur", 0, 0, 1_000, 200), 400)
+  rib = slab("rib", 300, 250, 200, 30)
+  expect members_from([west, east, rib]) == "femur/1 rib femur/2"
+
+  (rib_west, rib_east) = broken_at(rib, 400)
+  expect members_from([west, east, rib_west, rib_east]) == "femur/1 rib/1"
+}
+
+test "a break isn't used if it would take another bone's margin" {
+  (west, east) = broken_at(slab("femur", 0, 0, 1_000, 200), 400)
+  expect members_from([west, east, slab("tooth", 330, 250, 20, 20)]) == "femur/1 tooth"
+  expect members_from([west, east, slab("tooth", 331, 250, 20, 20)]) == "femur/1 tooth femur/2"
+}
+
+test "of a broken neighbor, only the nearest piece is pulled in" {
+  (near, rest) = broken_at(slab("rib", 150, 0, 2_000, 30), 200)
+  (middle, far) = broken_at(rest, 250, 3)
+  beyond = slab("beyond", 260, 60, 20, 20)
+  expect members_from([slab("a", 0, 0, 100, 100), beyond, far, middle, near]) == "a rib/1"
 }
