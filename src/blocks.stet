@@ -107,6 +107,14 @@ fn weigh(corners: [Point], depths: Depths, parameters: Parameters) -> Int {
   rock + (surface * parameters.plaster).ceil_div(1_000_000)
 }
 
+// Whether an edge of the block is on one of its breaks, allowing for the rounding of its ends.
+pub fn Block.is_split_along(self, from: Point, to: Point) -> Bool {
+  @trench.faces.any(face => {
+    near = face.flipped().widened(2)
+    near.excess(from) <= 0 and near.excess(to) <= 0
+  })
+}
+
 // Whether freeing this block would damage a piece, if that piece weren't part of it.
 pub fn Block.disturbs(self, piece: Piece) -> Bool {
   if piece.depths.top > @trench.floor or not piece.bounds.overlaps(@trench.bounds) { return false }

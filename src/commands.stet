@@ -36,7 +36,7 @@ pub fn run(edit quarry: Quarry, command: Command) -> Text {
     }
     :close(jacket) => {
       quarry.close(jacket)
-      reports.summary(quarry, jacket)
+      reports.map(quarry, jacket)
     }
     :lift(jacket) => {
       quarry.lift(jacket)

@@ -11,7 +11,14 @@ const max_corners = 64
 
 pub type Request = query(Query) | command(Command)
 
-pub type Query = help | bones | outline(bone: Name) | settings | jackets | show(jacket: Name)
+pub type Query =
+  | help
+  | bones
+  | outline(bone: Name)
+  | settings
+  | jackets
+  | show(jacket: Name)
+  | map(jacket: Name)
 
 pub type Command =
   | map_bone(bone: Name, depths: Depths, outline: Outline)
@@ -37,7 +44,8 @@ pub table Verb | usage: Str                             | purpose: Str {
   discard      | "DISCARD jacket"                       | "give up an open jacket"
   show         | "SHOW jacket"                          | "print its weight, and what made it grow"
   jackets      | "JACKETS"                              | "list every jacket"
-  close        | "CLOSE jacket"                         | "freeze it"
+  close        | "CLOSE jacket"                         | "freeze it, and print its map"
+  map          | "MAP jacket"                           | "print its map"
   lift         | "LIFT jacket"                          | "record that it has left the ground"
   set          | "SET setting value"                    | "change a setting for open and later jackets"
   settings     | "SETTINGS"                             | "list the margin, the lifting limit and others"
@@ -64,6 +72,7 @@ pub fn parse(line: Str) -> Request {
     (:show, [jacket]) => :query(:show(parse_name(jacket)))
     (:jackets, []) => :query(:jackets)
     (:close, [jacket]) => :command(:close(parse_name(jacket)))
+    (:map, [jacket]) => :query(:map(parse_name(jacket)))
     (:lift, [jacket]) => :command(:lift(parse_name(jacket)))
     (:set, [name, value]) => :command(parse_setting(name, value))
     (:settings, []) => :query(:settings)

@@ -2,6 +2,7 @@
 import unicode
 import ./geometry
 import ./jackets { Jacket }
+import ./lab_map
 import ./parameters { Parameter }
 import ./pieces { Name, Piece }
 import ./plans { Plan }
@@ -16,6 +17,7 @@ pub fn run(quarry: Quarry, query: Query) -> Text {
     :outline(bone) => list_outlines(quarry, bone)
     :jackets => list_jackets(quarry)
     :show(jacket) => show(quarry, jacket)
+    :map(jacket) => map(quarry, jacket)
   }
 }
 
@@ -100,6 +102,13 @@ fn growth_rows(plan: Plan, limit: Int) -> List<List<Text>> {
   }
 
   rows
+}
+
+pub fn map(quarry: Quarry, name: Name) -> Text {
+  jacket = quarry.jacket(name)
+  plan = jacket.plan else return summary(quarry, name)
+  pieces = plan.members.map(member => quarry.piece(member.id))
+  "{summary(quarry, name)}\n{lab_map.draw(plan.block, pieces)}"
 }
 
 fn with_table(heading: Str, rows: [List<Text>]) -> Text {

@@ -1,0 +1,78 @@
+import ./blocks { Contents }
+import ./helpers { ask, piece, quarry_after, slab }
+import ./parameters { Parameters }
+
+fn map_of(bones: [Piece]) -> Text {
+  var contents = Contents(bones[0], Parameters {})
+  for bone in bones[1..] { contents.add(bone) }
+  draw(contents.draw_block(), bones)
+}
+
+test "closing a jacket prints its map, and MAP prints it again" {
+  var quarry = quarry_after([
+    "BONE femur 100 300 0,0 250,60 1350,60 1600,0 1600,280 1350,220 250,220 0,280",
+    "BONE rib 150 190 100,380 350,450 600,400 610,440 350,500 90,420",
+    "BREAK femur 800,0 800,300",
+    "OPEN j1",
+    "ADD j1 femur/1",
+  ])
+  printed = ask(edit quarry, "CLOSE j1")
+  expect printed == """
+    OK j1 closed, 2 pieces, 330 kg, within the 400 kg limit
+    block x -50..800 y -50..550 depth 50..350
+    seen from above, north is up; a column is 15 mm, a row 30 mm
+                        ###############
+                 #######....BBBBB......#########
+           ######.....BBBBBBBBBBBBBBBBBBBB......###
+          #.....BBBBBBBBBBBBBBBBBBBBBBBBBBBBBBBBB..##
+        ##...BBBBBBBBBBBBB...........BBBBBBBBBBB.....##
+       #.....BBBBB.............................B.......##
+      #.................................................##
+    ##....................................................##
+    #.......................................................#
+    #..AAAAAAAAA............................................!
+    #..AAAAAAAAAAAAAAAAA....................................!
+    #..AAAAAAAAAAAAAAAAAAAAAAAAAAAAAAAAAAAAAAAAAAAAAAAAAAAAAA
+    #..AAAAAAAAAAAAAAAAAAAAAAAAAAAAAAAAAAAAAAAAAAAAAAAAAAAAAA
+    #..AAAAAAAAAAAAAAAAAAAAAAAAAAAAAAAAAAAAAAAAAAAAAAAAAAAAAA
+    #..AAAAAAAAAAAAAAAAAAAAAAAAAAAAAAAAAAAAAAAAAAAAAAAAAAAAAA
+    #..AAAAAAAAAAAAAAAAAAAAAAAAAAAAAAAAAAAAAAAAAAAAAAAAAAAAAA
+    #..AAAAAAAAAAAAAAAAAAAAAAAAAAAAAAAAAAAAAAAAAAAAAAAAAAAAAA
+    #..AAAAAAAAAAAA.........................................!
+    #..AAA.........................#########################!
+    #...###########################
+     ###
+    # plaster   . rock   ! split at a break, bone right under the plaster
+    A  femur/1  x 0..800 y 0..280     50..250 mm below the top
+    B  rib      x 90..610 y 380..500  100..140 mm below the top
+    femur/1 is broken along 800,0 800,300
+    block corners -50,-21 -21,-50 2,-50 800,10 800,297 645,476 635,486 356,550 342,550 63,464 51,452 -50,295
+    """
+
+  for line in ["SET margin 80", "BREAK femur/2 1200,0 1200,300"] {
+    expect ask(edit quarry, line).starts_with("OK")
+  }
+
+  expect ask(edit quarry, "MAP j1") == printed
+}
+
+test "a tiny bone shows on top of a broad one, and is listed as hidden under it" {
+  ilium = slab("ilium", 0, 0, 3_000, 3_000)
+  above = map_of([ilium, piece("tooth", "900,900 902,900 901,903", 90, 95)])
+  expect above.contains("ABA") and not above.contains("hidden")
+
+  below = map_of([ilium, piece("tooth", "900,900 902,900 901,903", 310, 315)])
+  expect below.contains("260..265 mm below the top  (hidden)")
+}
+
+test "a sketch of any shape fits a page, and has no empty line to end the reply early" {
+  sizes = [1, 260, 1_340, 1_000_000]
+  lines = map_of([slab("bone", 0, 0, each(sizes), each(sizes))]).lines().map(line => line.size)
+  expect lines.size <= 36 + 5
+  expect lines[2..lines.size - 3].all(size => 1 <= size <= 72)
+}
+
+test "the legend lists every piece, even when the marks run out" {
+  map = map_of(List.filled_by(70, i => slab("scute-{i}", 100 * i, 0, 50, 50)))
+  expect map.count("mm below the top") == 70 and map.contains("\n*  scute-69  x 6900..6950")
+}
