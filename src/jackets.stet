@@ -42,6 +42,8 @@ pub fn Jacket.disturbs(self, piece: Piece) -> Bool {
   @stage is not :lifted(_) and @plan is some(plan) and plan.block.disturbs(piece)
 }
 
+pub fn Jacket.cuts(self, piece: Piece) -> Bool { @disturbs(piece) and not @holds(piece.id) }
+
 // `name` is only for the refusal's words, here and below.
 pub fn Jacket.check_open(self, name: Str) {
   if @stage is not :open { fail Refusal(:frozen, "{name} is {@stage.word()}") }

@@ -36,7 +36,54 @@ pub const database = saved_state.Database<Quarry>.new()
 pub fn Quarry.new() -> Quarry { Quarry {} }
 
 pub Quarry is saved_state.Stored {
-  fn rules(_before: Quarry, _after: Quarry, edit _tx: saved_state.Tx) {}
+  // This runs after every change, and nothing is saved if a rule is broken.
+  fn rules(before: Quarry, after: Quarry, edit tx: saved_state.Tx) {
+    tx.guard_rule("no trench crosses a bone", trenches_are_clear(before, after))
+    tx.guard_rule("no jacket is closed above the limit", closes_within_limit(before, after))
+    tx.guard_rule("what's in a closed jacket never changes", keeps_closed_jackets(before, after))
+  }
+}
+
+// ## Rules
+
+fn trenches_are_clear(before: Quarry, after: Quarry) -> Bool {
+  new_pieces_are_clear = after.pieces.all_changes(before.pieces, (_, _, changed) => {
+    piece = changed else return true
+    not after.jackets.all().any(row => row.value().cuts(piece))
+  })
+
+  if not new_pieces_are_clear { return false }
+
+  // Reading the whole ground is slow, and most changes draw no trench.
+  if after.jackets.all_changes(before.jackets, (_, _, changed) => changed?.plan is none) {
+    return true
+  }
+
+  ground = after.pieces_in_ground()
+  after.jackets.all_changes(before.jackets, (_, _, changed) => {
+    jacket = changed else return true
+    not ground.any(piece => jacket.cuts(piece))
+  })
+}
+
+fn closes_within_limit(before: Quarry, after: Quarry) -> Bool {
+  after.jackets.all_changes(before.jackets, (_, earlier, later) => {
+    jacket = later else return true
+    if jacket.stage is :open or (earlier is some(was) and was.stage is not :open) { return true }
+    jacket.plan is some(plan) and plan.block.kilograms <= after.parameters.limit
+  })
+}
+
+fn keeps_closed_jackets(before: Quarry, after: Quarry) -> Bool {
+  keeps_plans = after.jackets.all_changes(before.jackets, (_, earlier, later) => {
+    was = earlier else return true
+    was.stage is :open or (later is some(now) and now.stage is not :open and now.plan == was.plan)
+  })
+
+  keeps_plans and after.pieces.all_old_rows(before.pieces, piece => {
+    name = before.holder(piece.id) else return true
+    before.jackets.get(name)?.stage is some(:open)
+  })
 }
 
 // ## Bones

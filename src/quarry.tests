@@ -1,0 +1,48 @@
+// These tests break each of the store's rules on purpose, which the commands never do.
+import ./helpers { is_allowed, quarry_after, rectangle, slab }
+
+// Whether the rules allow this edit of a quarry with one closed jacket and one open one.
+fn allows(make_edit: fn(edit Quarry) fails Refusal) -> Bool {
+  before = quarry_after([
+    "BONE femur 100 300 {rectangle(0, 0, 1_000, 200)}",
+    "BONE tibia 100 300 {rectangle(0, 1_000, 800, 200)}",
+    "OPEN shut",
+    "ADD shut femur",
+    "CLOSE shut",
+    "OPEN ajar",
+    "ADD ajar tibia",
+  ])
+  var after = copy before
+  make_edit(edit after)
+  is_allowed(before, after)
+}
+
+fn Quarry.put_piece(edit self, piece: Piece) { @pieces.put(piece.id.key(), piece) }
+
+test "a bone can't be put in a trench" {
+  expect allows(quarry => quarry.put_piece(slab("rib", 0, 500, 100, 30)))
+  y = each(300, 900)
+  expect not allows(quarry => quarry.put_piece(slab("rib", 0, y, 100, 30)))
+}
+
+test "a trench can't be drawn through a bone" {
+  expect not allows(quarry => {
+    blind = plans.grow(quarry.pieces_of("tibia"), [], Parameters { trench: 900 })
+    quarry.set_plan("ajar", blind)
+  })
+}
+
+test "a jacket can't be closed under a higher limit than the quarry's" {
+  expect allows(quarry => quarry.close("ajar"))
+  expect not allows(quarry => {
+    quarry.close("ajar")
+    quarry.parameters.limit = 10
+  })
+}
+
+test "a closed jacket can't be removed or reopened, and its bones can't be moved or erased" {
+  expect not allows(quarry => quarry.jackets.remove("shut"))
+  expect not allows(quarry => quarry.jackets.put("shut", Jacket()))
+  expect not allows(quarry => quarry.put_piece(slab("femur", 1, 0, 999, 200)))
+  expect not allows(quarry => quarry.pieces.remove(("femur", 0)))
+}
