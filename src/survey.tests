@@ -1,0 +1,168 @@
+// Random digs, inspected after each command as a surveyor would do it, with a tape measure. The
+// inspection is written from the spec's words, in floats, and uses none of the planner's geometry.
+import random
+import ./geometry { Point }
+import ./helpers { ask }
+import ./parameters { Parameters }
+import ./pieces { Break, Piece, PieceId }
+import ./plans { Plan }
+import ./quarry { Quarry }
+
+// Corners are rounded to the millimeter, and one corner can be cut from another.
+const rounding = 2.0
+
+// ## The tape measure
+
+data Spot { x: F64, y: F64 }
+
+fn spot(point: Point) -> Spot { Spot { x: F64(point.x), y: F64(point.y) } }
+
+fn mix(a: Spot, b: Spot, share: F64) -> Spot {
+  Spot { x: a.x + (b.x - a.x) * share, y: a.y + (b.y - a.y) * share }
+}
+
+fn distance(a: Spot, b: Spot) -> F64 { ((a.x - b.x).powi(2) + (a.y - b.y).powi(2)).sqrt() }
+
+fn edges(polygon: [Point]) -> List<(Spot, Spot)> {
+  List.filled_by(polygon.size, i => (spot(polygon[i]), spot(polygon[(i + 1) % polygon.size])))
+}
+
+fn spots_along(polygon: [Point]) -> List<Spot> {
+  edges(polygon).flat_map(((a, b)) => List.filled_by(16, i => mix(a, b, F64(i) / 16.0)))
+}
+
+fn distance_to_edge(at: Spot, a: Spot, b: Spot) -> F64 {
+  share = ((at.x - a.x) * (b.x - a.x) + (at.y - a.y) * (b.y - a.y)) / distance(a, b).powi(2)
+  distance(at, mix(a, b, share.clamp(0.0, 1.0)))
+}
+
+fn distance_right_of(at: Spot, a: Spot, b: Spot) -> F64 {
+  ((b.y - a.y) * (at.x - a.x) - (b.x - a.x) * (at.y - a.y)) / distance(a, b)
+}
+
+fn distance_past(at: Spot, crack: Break) -> F64 {
+  distance_right_of(at, spot(crack.from), spot(crack.to))
+}
+
+// ## The inspection
+
+fn inspect_trench(plan: Plan, inside: [Piece], other: Piece, parameters: Parameters) {
+  if other.depths.top > plan.block.depths.bottom + parameters.undercut { return }
+
+  walls = edges(plan.block.corners)
+  splits = inside
+    .flat_map(piece => piece.breaks)
+    .filter(crack => walls.all(((corner, _)) => distance_past(corner, crack) < rounding))
+  for at in spots_along(other.outline) {
+    is_dug = walls.all(((a, b)) => distance_right_of(at, a, b) < 0.0)
+      or walls.any(((a, b)) => distance_to_edge(at, a, b) < F64(parameters.trench) - rounding)
+    expect not is_dug or splits.any(crack => distance_past(at, crack) > -rounding)
+  }
+}
+
+fn inspect_margin(plan: Plan, piece: Piece, margin: Int) {
+  expect plan.block.depths.top <= piece.depths.top - margin
+  expect plan.block.depths.bottom >= piece.depths.bottom + margin
+
+  for (a, b) in edges(plan.block.corners) {
+    if piece.breaks.any(
+      crack => min(distance_past(a, crack), distance_past(b, crack)) > -rounding
+    ) {
+      continue
+    }
+
+    for corner in piece.outline {
+      expect distance_right_of(spot(corner), a, b) <= 0.0
+      expect distance_to_edge(spot(corner), a, b) > F64(margin) - rounding
+    }
+  }
+}
+
+fn inspect(quarry: Quarry) {
+  jackets = quarry.jacket_names().map(name => quarry.jacket(name))
+  var held = Set<PieceId>(), lifted = Set<PieceId>()
+  for jacket in jackets {
+    for member in jacket.members() {
+      expect held.add(member.id)
+      if jacket.stage is :lifted(_) { lifted.add(member.id) }
+    }
+  }
+
+  for jacket in jackets {
+    plan = jacket.plan else continue
+    inside = plan.members.map(member => quarry.piece(member.id))
+    for piece in inside { inspect_margin(plan, piece, quarry.parameters.margin) }
+    if jacket.stage is :lifted(_) { continue }
+
+    for other in quarry.all_pieces() {
+      if not inside.has(other) and not lifted.has(other.id) {
+        inspect_trench(plan, inside, other, quarry.parameters)
+      }
+    }
+  }
+}
+
+// ## The dig
+
+fn point_near(edit rng: random.Rng, center: Point, reach: Int) -> Point {
+  Point {
+    x: center.x - reach + rng.below(2 * reach + 1),
+    y: center.y - reach + rng.below(2 * reach + 1),
+  }
+}
+
+fn random_bone(edit rng: random.Rng) -> Text {
+  center = point_near(edit rng, Point { x: 0, y: 0 }, 900)
+  reach = [4, 60, 300, 500][rng.below(4)]
+  top = rng.below(600)
+  var line = "BONE b{rng.below(40)} {top} {top + 1 + rng.below(100)}"
+  for _ in 0..3 + rng.below(4) { line.add(" {point_near(edit rng, center, reach)}") }
+  line
+}
+
+fn random_command(edit rng: random.Rng, quarry: Quarry) -> Text {
+  pieces = quarry.all_pieces()
+  piece = rng.choice(pieces) else return random_bone(edit rng)
+  jacket = "j{rng.below(8)}"
+  bounds = piece.bounds
+  middle = Point { x: (bounds.west + bounds.east) / 2, y: (bounds.south + bounds.north) / 2 }
+  match rng.below(22) {
+    0..=5 => random_bone(edit rng)
+    6..=8 => "BREAK {piece.id} {middle} {point_near(edit rng, middle, 40)}"
+    9..=11 => "OPEN {jacket}"
+    12..=15 => "ADD {jacket} {piece.id}"
+    16..=17 => "DROP {quarry.holder(piece.id) else "j0"} {piece.id}"
+    18 => "CLOSE {jacket}"
+    19 => "LIFT {jacket}"
+    20 => "DISCARD {jacket}"
+    else => "ERASE {piece.id.bone}"
+  }
+}
+
+fn dig(seed: u64) {
+  var rng = random.new(seed), quarry = Quarry(), closed_maps = Map<Text, Text>()
+  for name in ["margin", "trench", "undercut", "limit"] {
+    expect ask(edit quarry, "SET {name} {1 + rng.below(200)}").starts_with("OK")
+  }
+
+  for _ in 0..100 {
+    if ask(edit quarry, random_command(edit rng, quarry)).starts_with("ERR") { continue }
+    inspect(quarry)
+
+    for name in quarry.jacket_names() {
+      jacket = quarry.jacket(name)
+      if jacket.stage is :open { continue }
+      expect jacket.plan is some(plan) and plan.block.kilograms <= quarry.parameters.limit
+      if not closed_maps.has(name) { closed_maps[name] = map_body(edit quarry, name) }
+    }
+  }
+
+  for name, as_closed in closed_maps { expect map_body(edit quarry, name) == as_closed }
+}
+
+// Leaves out the heading, which changes from "closed" to "lifted".
+fn map_body(edit quarry: Quarry, name: Str) -> Text {
+  ask(edit quarry, "MAP {name}").lines()[1..].join("\n")
+}
+
+test "every rule holds throughout a random dig" (seed: u64) { dig(seed) }
