@@ -1,9 +1,13 @@
 // These tests run the real main on a simulated network, disk and clock.
+import tasks
 import server/scenarios { power_loss, set_disk_fault, start, write_bytes }
 
 with scenarios
 
 const map_femur = "BONE femur 100 300 0,0 1000,0 1000,200 0,200"
+
+// It's in the femur's trench, and together they weigh 401 kg.
+const map_rib = "BONE rib 150 200 100,350 900,350 900,390 100,390"
 
 fn with_server(scenario: fn()) {
   scenarios.run(main, settings: ["--listen", "127.0.0.1:8090"], scenario)
@@ -46,5 +50,65 @@ test "a client that begins in another protocol is cut off, but a later typing mi
 test "a line that's too long is refused" {
   with_server(() => {
     expect send("mapper", "BONE {"x".repeat(5_000)}") == "ERR bad a line holds 4096 bytes"
+  })
+}
+
+fn prepare(lines: [Str]) {
+  for line in lines { expect send("mapper", line).starts_with("OK") }
+}
+
+test "a command that's refused partway changes nothing" {
+  with_server(() => {
+    prepare([map_femur, "OPEN j1", "ADD j1 femur", "CLOSE j1"])
+    expect send("mapper", "ERASE femur") == "ERR frozen j1 is closed"
+    expect send("mapper", "BONES") == "OK 1 piece\nfemur  x 0..1000 y 0..200  depth 100..300  in j1"
+  })
+}
+
+test "when three consoles add one bone to their own jackets at once, only one gets it" {
+  with_server(() => {
+    prepare([map_femur, "OPEN j0", "OPEN j1", "OPEN j2"])
+    replies = simulate(only: [], () => tasks.map_index(3, i => send("crew-{i}", "ADD j{i} femur")))
+    expect replies.count(reply => reply.starts_with("OK")) == 1
+    expect replies.count(reply => reply.starts_with("ERR conflict")) == 2
+    expect send("mapper", "JACKETS").count("empty") == 2
+  })
+}
+
+test "when a bone is mapped in a trench just as its jacket is closed, one of the two is refused" {
+  with_server(() => {
+    prepare([map_femur, "OPEN j1", "ADD j1 femur"])
+    (closing, mapping) = simulate(only: [], () => {
+      tasks.all(() => send("crew", "CLOSE j1"), () => send("finder", map_rib))
+    })
+
+    expect (closing.starts_with("OK j1 closed, 1 piece") and mapping.starts_with("ERR frozen"))
+      or (closing.starts_with("ERR heavy") and mapping.starts_with("OK mapped rib"))
+  })
+}
+
+test "whatever fails, a bone is mapped and pulled in together, and a confirmed one is kept" {
+  with_server(() => {
+    prepare([map_femur, "OPEN j1", "ADD j1 femur"])
+    reply = simulate(() => send("mapper", map_rib))
+
+    listing = send("reader", "BONES")
+    was_saved = listing.starts_with("OK 2 pieces") and listing.count("in j1") == 2
+    was_dropped =
+      listing.starts_with("OK 1 piece") and send("reader", "SHOW j1").contains("1 piece")
+    expect was_saved or (was_dropped and not reply.starts_with("OK"))
+    if reply.starts_with("ERR down") { expect was_dropped }
+  })
+}
+
+test "a closed jacket, its breaks and the settings survive a power failure" {
+  with_server(() => {
+    prepare([map_femur, "SET margin 70", "BREAK femur 400,0 430,200", "OPEN j1", "ADD j1 femur/1"])
+    printed = send("mapper", "CLOSE j1")
+    power_loss()
+    start([])
+    expect send("lab", "MAP j1") == printed
+    expect send("lab", "SETTINGS").contains("margin    70 ")
+    expect send("lab", "ADD j1 femur/2") == "ERR frozen j1 is closed"
   })
 }
