@@ -30,9 +30,7 @@ pub fn slab(bone: Str, x: Int, y: Int, length: Int, width: Int) -> Piece {
 // Answers a line as the server does, but with no disk or network. It panics if a rule is broken.
 pub fn ask(edit quarry: Quarry, line: Str) -> Text {
   var draft = copy quarry
-  answer = respond(edit draft, line) catch refusal {
-    return "ERR {refusal.code.name} {refusal.reason}"
-  }
+  answer = respond(edit draft, line) catch refusal { return refusal.reply() }
 
   if not is_allowed(quarry, draft) { panic("a command broke one of the quarry's rules") }
   quarry = draft

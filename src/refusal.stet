@@ -1,4 +1,4 @@
-// Why a request was refused. The client gets "ERR", the code and the reason.
+// Why a request was refused.
 
 pub type Code =
   | unknown   // There's no such command.
@@ -9,8 +9,12 @@ pub type Code =
   | heavy     // The jacket is over the lifting limit.
   | frozen    // It would change a jacket that has been closed.
   | state     // The command doesn't apply to the jacket as it is now.
+  | down      // The server couldn't do it just now.
+  | unsure    // The disk failed, and the change may or may not have been saved.
   | full      // A quota has been reached.
 
 pub data Refusal { code: Code, reason: Text }
 
 pub fn Refusal.new(code: Code, reason: Str) -> Refusal { Refusal { code, reason } }
+
+pub fn Refusal.reply(self) -> Text { "ERR {@code.name} {@reason}" }

@@ -1,4 +1,5 @@
 // Handles one connection. A change gets its reply only once it's safely on disk.
+import cores
 import error
 import net
 import server/listener
@@ -21,25 +22,14 @@ pub fn handle_connection(edit connection: listener.Connection) {
     line = connection.read_line(max_line_size).utf8_lossy()
     if line.is_blank() { continue }
 
-    reply = respond(line) catch e {
-      match e {
-        Refusal(refusal) => {
-          text = "ERR {refusal.code.name} {refusal.reason}"
-
-          // A client that begins with something else speaks another protocol, so its later lines
-          // mustn't run as commands. After that, an unknown command is just a typing mistake.
-          if is_first_line and refusal.code is :unknown { return connection.send(frame(text)) }
-          text
-        }
-        error.Error(failure) => {
-          Log.line("can't save a change: {failure}")
-          if failure.had_no_effect() {
-            "ERR down nothing was saved"
-          } else {
-            "ERR unsure it may have been saved"
-          }
-        }
+    reply = respond(line) catch refusal {
+      // A client that begins with something else speaks another protocol, so its later lines
+      // mustn't run as commands. After that, an unknown command is just a typing mistake.
+      if is_first_line and refusal.code is :unknown {
+        return connection.send(frame(refusal.reply()))
       }
+
+      refusal.reply()
     }
 
     connection.send(frame(reply))
@@ -49,12 +39,27 @@ pub fn handle_connection(edit connection: listener.Connection) {
 
 fn respond(line: Str) -> Text {
   answer = match protocol.parse(line) {
-    :query(query) => reports.run(database.state(), query)
-    :command(command) =>
-      database.change(rules.no_caller(), (quarry, _) => commands.run(edit quarry, command))
+    :query(query) => {
+      // A huge jacket's map takes seconds to draw, and other consoles shouldn't wait for it.
+      quarry = database.state()
+      cores.compute(() => reports.run(quarry, query))
+        else fail Refusal(:down, "the server is busy or stopping")
+    }
+    :command(command) => save(command)
   }
 
   "OK {answer}"
+}
+
+fn save(command: protocol.Command) -> Text {
+  database.change(
+    rules.no_caller(),
+    (quarry, _) => commands.run(edit quarry, command),
+  ) catch error.Error(failure) {
+    Log.line("can't save a change: {failure}")
+    if failure.had_no_effect() { fail Refusal(:down, "nothing was saved") }
+    fail Refusal(:unsure, "it may have been saved")
+  }
 }
 
 // An empty line ends each reply.
