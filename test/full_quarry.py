@@ -1,0 +1,67 @@
+#!/usr/bin/env python3
+"""Fills the built server to its quotas over real sockets, kills it, and reads the quarry back."""
+import math
+import os
+import socket
+import subprocess
+
+PORT = int(os.environ["PORT"])
+
+
+def start():
+    command = [os.environ["PROGRAM"], "--listen", f"127.0.0.1:{PORT}"]
+    server = subprocess.Popen(command, stdout=subprocess.PIPE, text=True)
+    assert server.stdout.readline().startswith("listening on")
+    return server
+
+
+def connect():
+    return socket.create_connection(("127.0.0.1", PORT), timeout=120).makefile("rw")
+
+
+def ask(console, line, expected="OK"):
+    console.write(line + "\n")
+    console.flush()
+    reply = []
+    while (received := console.readline()) != "\n":
+        assert received, f"the connection closed after {line}"
+        reply.append(received)
+    assert reply[0].startswith(expected), f"{line} gave {reply[0]}"
+    return reply
+
+
+def disc(x, y):
+    angles = (i * math.tau / 64 for i in range(64))
+    return " ".join(f"{x + round(90 * math.cos(a))},{y + round(90 * math.sin(a))}" for a in angles)
+
+
+server = start()
+try:
+    console = connect()
+
+    # A bone bed so dense that any one bone pulls in all the rest.
+    for i in range(10_000):
+        ask(console, f"BONE b{i} 0 100 {disc(i % 100 * 300, i // 100 * 300)}")
+    ask(console, "BONE extra 0 9 0,0 9,0 0,9", "ERR full")
+    ask(console, "BREAK b0 0,0 0,1", "ERR full")
+
+    for i in range(2_000):
+        ask(console, f"OPEN j{i}")
+    ask(console, "OPEN extra", "ERR full")
+
+    ask(console, "ADD j0 b0", "OK j0 open, 10,000 pieces")
+    ask(console, "CLOSE j0", "ERR heavy")
+    ask(console, "SET limit 1000000")
+    printed = ask(console, "CLOSE j0", "OK j0 closed")
+
+    server.kill()
+    server.wait()
+    server = start()
+    console = connect()
+    assert ask(console, "MAP j0") == printed
+    assert len(ask(console, "BONES")) == 1 + 10_000
+
+    server.terminate()
+    assert server.wait(10) == 0
+finally:
+    server.kill()
