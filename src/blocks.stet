@@ -21,6 +21,10 @@ pub type Contents {
   // The breaks at which the block is split off, with no margin and no trench beyond them.
   faces: List<HalfPlane> = [],
 }
+  // No break takes away the margin of a bone that isn't broken there.
+  claim every face in @faces {
+    every piece in @pieces { piece.allows_face(face, @parameters.margin) }
+  }
 
 pub fn Contents.new(first: Piece, parameters: Parameters) -> Contents {
   var contents = Contents { parameters, depths: first.depths }

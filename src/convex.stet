@@ -25,6 +25,8 @@ pub fn Direction.reach(self, point: Point) -> Int { @x * point.x + @y * point.y 
 // The tightest half-plane that faces this way and holds all the points.
 pub fn enclose(points: [Point], outward: Direction) -> HalfPlane {
   require points.size > 0
+  claim result.outward == outward
+  claim every point in points { outward.reach(point) <= result.limit }
 
   var limit = outward.reach(points[0])
   for point in points { limit = max(limit, outward.reach(point)) }
@@ -47,7 +49,57 @@ pub fn HalfPlane.widened(self, distance: Int) -> HalfPlane {
   HalfPlane { ..self, limit: @limit + @outward.scaled_length(distance) }
 }
 
+// A wall that's drawn around some points and then widened has a whole disc around each one.
+pub proof fn wall_leaves_margin(
+  points: [Point],
+  outward: Direction,
+  margin: Size,
+  at: Size,
+  near: Point,
+) {
+  require at < points.size
+  require geometry.squared_distance(points[at], near) <= margin * margin
+  claim enclose(points, outward).widened(margin).excess(near) <= 0
+
+  corner = points[at]
+  slack = outward.scaled_length(margin)
+  reach_is_bounded(
+    outward.x,
+    outward.y,
+    near.x - corner.x,
+    near.y - corner.y,
+    margin * margin,
+    slack,
+  )
+  prove outward.reach(near) <= outward.reach(corner) + slack
+}
+
+// The Cauchy-Schwarz inequality, for a direction (a, b) and a step (x, y).
+proof fn reach_is_bounded(a: Int, b: Int, x: Int, y: Int, squared_step: Int, bound: Int) {
+  require x * x + y * y <= squared_step
+  require bound >= 0 and bound * bound >= squared_step * (a * a + b * b)
+  claim a * x + b * y <= bound
+
+  along = a * x + b * y
+  across = a * y - b * x
+  prove along * along + across * across == (x * x + y * y) * (a * a + b * b)
+  scaling_keeps_order(x * x + y * y, squared_step, a * a + b * b)
+  leg_is_bounded(along, across, bound)
+}
+
+proof fn scaling_keeps_order(low: Int, high: Int, factor: Int) {
+  require low <= high and factor >= 0
+  claim low * factor <= high * factor
+}
+
+proof fn leg_is_bounded(leg: Int, other_leg: Int, bound: Int) {
+  require bound >= 0 and leg * leg + other_leg * other_leg <= bound * bound
+  claim leg <= bound
+}
+
 fn Direction.scaled_length(self, factor: Int) -> Int {
+  claim result >= 0 and result * result >= factor * factor * (@x * @x + @y * @y)
+
   square = factor * factor * (@x * @x + @y * @y)
   root = square.isqrt()
   if root * root == square { root } else { root + 1 }
@@ -60,9 +112,32 @@ fn Fraction.is_after(self, other: Fraction) -> Bool {
   i128(@part) * other.whole > i128(other.part) * @whole
 }
 
+// The excess changes evenly from `start` to `end` along an edge.
+spec fn is_outside_at(start: Int, end: Int, at: Fraction) -> Bool {
+  start * at.whole + (end - start) * at.part > 0
+}
+
 pub fn touches_edge(region: [HalfPlane], from: Point, to: Point) -> Bool {
+  // If an edge is said to miss, each point along it is outside the region.
+  claim if not result {
+    every at: Fraction {
+      if 0 <= at.part <= at.whole and at.whole > 0 {
+        any side in region { is_outside_at(side.excess(from), side.excess(to), at) }
+      }
+    }
+  }
+
   var enters = Fraction { part: 0, whole: 1 }, leaves = Fraction { part: 1, whole: 1 }
   for side in region {
+    invariant enters.whole > 0 and leaves.whole > 0
+    invariant enters.part == 0 or any wall in region {
+      wall.excess(from) == enters.part and wall.excess(to) == enters.part - enters.whole
+    }
+
+    invariant leaves.part == leaves.whole or any wall in region {
+      wall.excess(from) == -leaves.part and wall.excess(to) == leaves.whole - leaves.part
+    }
+
     start = side.excess(from)
     end = side.excess(to)
     if start > 0 and end > 0 { return false }
@@ -74,6 +149,10 @@ pub fn touches_edge(region: [HalfPlane], from: Point, to: Point) -> Bool {
       crossing = Fraction { part: -start, whole: end - start }
       if leaves.is_after(crossing) { leaves = crossing }
     }
+  }
+
+  prove every at: Fraction {
+    if at.whole > 0 and enters.is_after(leaves) { enters.is_after(at) or at.is_after(leaves) }
   }
 
   not enters.is_after(leaves)

@@ -31,7 +31,7 @@ pub fn Jacket.members(self) -> [Member] {
   if @plan is some(plan) { plan.members } else { [] }
 }
 
-pub fn Jacket.holds(self, id: PieceId) -> Bool { @members().any(member => member.id == id) }
+pub fn Jacket.holds(self, id: PieceId) -> Bool { @plan is some(plan) and plan.holds(id) }
 
 pub fn Jacket.chosen(self) -> List<PieceId> {
   @members().filter(member => member.role is :chosen).map(member => member.id)

@@ -11,9 +11,15 @@ pub data Member { id: PieceId, role: Role, added_kilograms: Int }
 // The members are in the order that they joined.
 pub data Plan { members: List<Member>, block: Block }
 
+pub fn Plan.holds(self, id: PieceId) -> Bool { @members.any(member => member.id == id) }
+
 // `ground` is every piece that's still in the quarry.
 pub fn grow(chosen: [Piece], ground: [Piece], parameters: Parameters) -> Plan {
   require chosen.size > 0
+
+  // The block holds all that was chosen, and its trench disturbs no piece that's left out.
+  claim every piece in chosen { result.holds(piece.id) }
+  claim every piece in ground { result.holds(piece.id) or not result.block.disturbs(piece) }
 
   var draft = Draft(chosen[0], parameters)
   for piece in chosen[1..] { draft.add(piece, :chosen) }
@@ -40,6 +46,7 @@ fn in_pulling_order(pieces: [Piece], contents: Contents, margin: Int) -> List<Pi
 }
 
 type Draft { plan: Plan, held: Set<PieceId>, contents: Contents }
+  claim every id in @held { @plan.holds(id) }
 
 fn Draft.new(first: Piece, parameters: Parameters) -> Draft {
   contents = Contents(first, parameters)
