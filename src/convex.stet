@@ -82,14 +82,10 @@ proof fn reach_is_bounded(a: Int, b: Int, x: Int, y: Int, squared_step: Int, bou
 
   along = a * x + b * y
   across = a * y - b * x
-  prove along * along + across * across == (x * x + y * y) * (a * a + b * b)
-  scaling_keeps_order(x * x + y * y, squared_step, a * a + b * b)
-  leg_is_bounded(along, across, bound)
-}
 
-proof fn scaling_keeps_order(low: Int, high: Int, factor: Int) {
-  require low <= high and factor >= 0
-  claim low * factor <= high * factor
+  // This is Pythagoras, with the step taken along the direction and across it.
+  prove along * along + across * across == (x * x + y * y) * (a * a + b * b)
+  leg_is_bounded(along, across, bound)
 }
 
 proof fn leg_is_bounded(leg: Int, other_leg: Int, bound: Int) {
