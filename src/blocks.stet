@@ -111,12 +111,9 @@ fn weigh(corners: [Point], depths: Depths, parameters: Parameters) -> Int {
   rock + (surface * parameters.plaster).ceil_div(1_000_000)
 }
 
-// Whether an edge of the block is on one of its breaks, allowing for the rounding of its ends.
+// Whether an edge of the block is on one of its breaks.
 pub fn Block.is_split_along(self, from: Point, to: Point) -> Bool {
-  @trench.faces.any(face => {
-    near = face.flipped().widened(2)
-    near.excess(from) <= 0 and near.excess(to) <= 0
-  })
+  @trench.faces.any(face => face.is_reached_by(from) and face.is_reached_by(to))
 }
 
 // Whether freeing this block would damage a piece, if that piece weren't part of it.

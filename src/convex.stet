@@ -49,6 +49,11 @@ pub fn HalfPlane.widened(self, distance: Int) -> HalfPlane {
   HalfPlane { ..self, limit: @limit + @outward.scaled_length(distance) }
 }
 
+// Whether a corner gets as far as the line, allowing for its rounding.
+pub fn HalfPlane.is_reached_by(self, corner: Point) -> Bool {
+  @flipped().widened(2).excess(corner) <= 0
+}
+
 // A wall that's drawn around some points and then widened has a whole disc around each one.
 pub proof fn wall_leaves_margin(
   points: [Point],

@@ -76,3 +76,15 @@ test "the legend lists every piece, even when the marks run out" {
   map = map_of(List.filled_by(70, i => slab("scute-{i}", 100 * i, 0, 50, 50)))
   expect map.count("mm below the top") == 70 and map.contains("\n*  scute-69  x 6900..6950")
 }
+
+test "a map names only the breaks that its pieces touch" {
+  var quarry = quarry_after([
+    "BONE femur 100 300 0,0 1000,0 1000,200 0,200",
+    "BREAK femur 300,0 300,200",
+    "BREAK femur/2 700,0 730,200",
+    "OPEN j1",
+    "ADD j1 femur/4",
+  ])
+  expect ask(edit quarry, "MAP j1").lines().filter(line => line.contains("is broken"))
+    == ["femur/4 is broken along 730,200 700,0"]
+}
