@@ -3,6 +3,8 @@
 ## Open questions
 - **How does a trench cross a break?** A trench of full width would destroy the bone on the far side. So the block is split off along the break's line, with no margin and no trench beyond that line.
 - **When does a jacket stop being in the way?** SPEC.md ends at closing, but the bones under a closed jacket have to come out too. So it stays in the ground until the mapper says that it's lifted.
+- **What if two jackets need the same piece?** They aren't merged. The command is refused, even if it only maps a new bone, and the mapper first discards one jacket or drops pieces from it.
+- **Should a trench keep a margin from the bones that it leaves?** SPEC.md pulls in only what would be cut. So a trench may pass a millimeter from a neighbor, even through the margin of another jacket's block.
 - **Who may use the console?** SPEC.md names only the mapper, so there's no sign-in, and anyone who can reach the port may do everything.
 
 ## Rules that must always hold
@@ -10,5 +12,16 @@
 2. Each bone piece belongs to at most one jacket.
 3. A jacket estimated above the lifting limit can't be closed.
 4. What's in a closed jacket never changes, and neither does its map.
-5. Every bone in a jacket has the whole margin of rock around it, except at its own breaks.
+5. A block is drawn with the whole margin around each of its bones, except at that bone's own breaks.
 6. Nothing that the console has confirmed is lost, and a refused command changes nothing.
+
+## Other rules
+- A bone that only touches a trench counts as cut.
+- An open jacket is redrawn when a setting changes, a bone is mapped in its trench, or one of its pieces is broken or erased. A closed one keeps the block and the limit that it was closed with.
+- A bone can't be mapped within a closed jacket's trench until that jacket is lifted.
+- Breaking a chosen piece leaves both parts chosen. A dropped piece is pulled back in if the trench would still cut it.
+- A break is straight and upright, and its whole line has to cross the piece in just one place. The new corners are rounded to the millimeter.
+- An outline may be concave. It has 3 to 64 corners, doesn't repeat the first at the end, and can't touch itself.
+- Commands and names ignore case. A name is 1 to 32 ASCII letters, digits, `-`, `_` and `.`.
+- Coordinates and depths are within a kilometer of the datum. A quarry holds 10,000 pieces and 2,000 jackets, lifted ones included, and a bone has at most 64 pieces.
+- A connection is closed after an idle hour, after a line of over 4,096 bytes, or if its first line isn't a command.
