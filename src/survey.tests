@@ -1,6 +1,7 @@
 // Random digs, inspected after each command as a surveyor would do it, with a tape measure. The
 // inspection is written from the spec's words, in floats, and uses none of the planner's geometry.
 import random
+import ./blocks { Block }
 import ./geometry { Point }
 import ./helpers { ask }
 import ./parameters { Parameters }
@@ -78,6 +79,20 @@ fn inspect_margin(plan: Plan, piece: Piece, margin: Int) {
   }
 }
 
+// The estimate rounds the rock and the plaster up to a kilogram each, and each wall's length down
+// to a millimeter.
+fn inspect_weight(block: Block, parameters: Parameters) {
+  walls = edges(block.corners)
+  area = walls.sum(((a, b)) => (a.x - b.x) * (a.y + b.y) / 2.0) / 1e6
+  girth = walls.sum(((a, b)) => distance(a, b)) / 1e3
+  height = F64(block.depths.bottom - block.depths.top) / 1e3
+  plaster = F64(parameters.plaster)
+  weight = area * height * F64(parameters.density) + (2.0 * area + girth * height) * plaster
+
+  unmeasured_plaster = F64(walls.size) / 1e3 * height * plaster
+  expect weight - unmeasured_plaster - 1e-6 <= F64(block.kilograms) < weight + 2.0
+}
+
 fn inspect(quarry: Quarry) {
   jackets = quarry.jacket_names().map(name => quarry.jacket(name))
   var held = Set<PieceId>(), lifted = Set<PieceId>()
@@ -92,6 +107,8 @@ fn inspect(quarry: Quarry) {
     plan = jacket.plan else continue
     inside = plan.members.map(member => quarry.piece(member.id))
     for piece in inside { inspect_margin(plan, piece, quarry.parameters.margin) }
+    inspect_weight(plan.block, quarry.parameters)
+    expect plan.members.sum(member => member.added_kilograms) == plan.block.kilograms
     if jacket.stage is :lifted(_) { continue }
 
     for other in quarry.all_pieces() {
@@ -141,8 +158,9 @@ fn random_command(edit rng: random.Rng, quarry: Quarry) -> Text {
 
 fn dig(seed: u64) {
   var rng = random.new(seed), quarry = Quarry(), closed_maps = Map<Text, Text>()
-  for name in ["margin", "trench", "undercut", "limit"] {
-    expect ask(edit quarry, "SET {name} {1 + rng.below(200)}").starts_with("OK")
+  for name in ["margin", "trench", "undercut", "density", "plaster", "limit"] {
+    most = if name == "density" { 3_000 } else { 200 }
+    expect ask(edit quarry, "SET {name} {1 + rng.below(most)}").starts_with("OK")
   }
 
   for _ in 0..100 {
