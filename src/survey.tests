@@ -4,7 +4,7 @@ import random
 import ./blocks { Block }
 import ./geometry { Point }
 import ./helpers { ask }
-import ./parameters { Parameters }
+import ./parameters { Parameter, Parameters }
 import ./pieces { Break, Piece, PieceId }
 import ./plans { Plan }
 import ./quarry { Quarry }
@@ -93,7 +93,10 @@ fn inspect_weight(block: Block, parameters: Parameters) {
   expect weight - unmeasured_plaster - 1e-6 <= F64(block.kilograms) < weight + 2.0
 }
 
-fn inspect(quarry: Quarry) {
+// What the surveyor wrote down when a jacket was closed.
+data Closing { parameters: Parameters, map: Text }
+
+fn inspect(quarry: Quarry, closings: Map<Text, Closing>) {
   jackets = quarry.jacket_names().map(name => quarry.jacket(name))
   var held = Set<PieceId>(), lifted = Set<PieceId>()
   for jacket in jackets {
@@ -103,17 +106,20 @@ fn inspect(quarry: Quarry) {
     }
   }
 
-  for jacket in jackets {
+  for name in quarry.jacket_names() {
+    jacket = quarry.jacket(name)
     plan = jacket.plan else continue
+    parameters = closings.get(name)?.parameters else quarry.parameters
     inside = plan.members.map(member => quarry.piece(member.id))
-    for piece in inside { inspect_margin(plan, piece, quarry.parameters.margin) }
-    inspect_weight(plan.block, quarry.parameters)
+    for piece in inside { inspect_margin(plan, piece, parameters.margin) }
+    inspect_weight(plan.block, parameters)
     expect plan.members.sum(member => member.added_kilograms) == plan.block.kilograms
+    expect jacket.stage is :open or plan.block.kilograms <= parameters.limit
     if jacket.stage is :lifted(_) { continue }
 
     for other in quarry.all_pieces() {
       if not inside.has(other) and not lifted.has(other.id) {
-        inspect_trench(plan, inside, other, quarry.parameters)
+        inspect_trench(plan, inside, other, parameters)
       }
     }
   }
@@ -137,13 +143,25 @@ fn random_bone(edit rng: random.Rng) -> Text {
   line
 }
 
+// It's now and then at an end of its range, but mostly one that lets jackets be closed.
+fn random_setting(edit rng: random.Rng, parameter: Parameter) -> Text {
+  usual_most = if parameter is :density | :limit { 3_000 } else { 200 }
+  value = match rng.below(12) {
+    0 => parameter.least
+    1 => parameter.most
+    else => rng.between(1, usual_most)
+  }
+
+  "SET {parameter.name} {value}"
+}
+
 fn random_command(edit rng: random.Rng, quarry: Quarry) -> Text {
   pieces = quarry.all_pieces()
   piece = rng.choice(pieces) else return random_bone(edit rng)
   jacket = "j{rng.below(8)}"
   bounds = piece.bounds
   middle = Point { x: (bounds.west + bounds.east) / 2, y: (bounds.south + bounds.north) / 2 }
-  match rng.below(22) {
+  match rng.below(25) {
     0..=5 => random_bone(edit rng)
     6..=8 => "BREAK {piece.id} {middle} {point_near(edit rng, middle, 40)}"
     9..=11 => "OPEN {jacket}"
@@ -152,30 +170,29 @@ fn random_command(edit rng: random.Rng, quarry: Quarry) -> Text {
     18 => "CLOSE {jacket}"
     19 => "LIFT {jacket}"
     20 => "DISCARD {jacket}"
+    21..=23 => random_setting(edit rng, Parameter.all[rng.below(Parameter.all.size)])
     else => "ERASE {piece.id.bone}"
   }
 }
 
 fn dig(seed: u64) {
-  var rng = random.new(seed), quarry = Quarry(), closed_maps = Map<Text, Text>()
-  for name in ["margin", "trench", "undercut", "density", "plaster", "limit"] {
-    most = if name == "density" { 3_000 } else { 200 }
-    expect ask(edit quarry, "SET {name} {1 + rng.below(most)}").starts_with("OK")
+  var rng = random.new(seed), quarry = Quarry(), closings = Map<Text, Closing>()
+  for parameter in Parameter.all {
+    expect ask(edit quarry, random_setting(edit rng, parameter)).starts_with("OK")
   }
 
   for _ in 0..100 {
     if ask(edit quarry, random_command(edit rng, quarry)).starts_with("ERR") { continue }
-    inspect(quarry)
 
     for name in quarry.jacket_names() {
-      jacket = quarry.jacket(name)
-      if jacket.stage is :open { continue }
-      expect jacket.plan is some(plan) and plan.block.kilograms <= quarry.parameters.limit
-      if not closed_maps.has(name) { closed_maps[name] = map_body(edit quarry, name) }
+      if quarry.jacket(name).stage is :open or closings.has(name) { continue }
+      closings[name] = Closing { parameters: quarry.parameters, map: map_body(edit quarry, name) }
     }
+
+    inspect(quarry, closings)
   }
 
-  for name, as_closed in closed_maps { expect map_body(edit quarry, name) == as_closed }
+  for name, closing in closings { expect map_body(edit quarry, name) == closing.map }
 }
 
 // Leaves out the heading, which changes from "closed" to "lifted".
