@@ -2,6 +2,9 @@
 // decided exactly. Only the corners that `clip` makes are rounded.
 import ./geometry { Point, turn }
 
+// How many millimeters a rounded corner may be from the line that it was cut along.
+pub const rounding = 2
+
 // The direction (x, y), of any length.
 pub data Direction { x: Int, y: Int }
 
@@ -22,6 +25,10 @@ pub fn right_of(from: Point, to: Point) -> Direction {
 // How far a point is in this direction, times the direction's length.
 pub fn Direction.reach(self, point: Point) -> Int { @x * point.x + @y * point.y }
 
+pub fn Direction.turned_left(self) -> Direction { Direction { x: -@y, y: @x } }
+
+pub fn Direction.opposite(self) -> Direction { Direction { x: -@x, y: -@y } }
+
 // The tightest half-plane that faces this way and holds all the points.
 pub fn enclose(points: [Point], outward: Direction) -> HalfPlane {
   require points.size > 0
@@ -41,7 +48,7 @@ pub fn HalfPlane.excess(self, point: Point) -> Int { @outward.reach(point) - @li
 
 // The other side of the same line.
 pub fn HalfPlane.flipped(self) -> HalfPlane {
-  HalfPlane { outward: Direction { x: -@outward.x, y: -@outward.y }, limit: -@limit }
+  HalfPlane { outward: @outward.opposite(), limit: -@limit }
 }
 
 // Moves the line outward by at least this distance, and by less than a millimeter more.
@@ -51,7 +58,7 @@ pub fn HalfPlane.widened(self, distance: Int) -> HalfPlane {
 
 // Whether a corner gets as far as the line, allowing for its rounding.
 pub fn HalfPlane.is_reached_by(self, corner: Point) -> Bool {
-  @flipped().widened(2).excess(corner) <= 0
+  @flipped().widened(rounding).excess(corner) <= 0
 }
 
 // A wall that's drawn around some points and then widened has a whole disc around each one.

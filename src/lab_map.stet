@@ -33,8 +33,7 @@ pub fn draw(block: Block, pieces: [Piece]) -> Text {
   lines.push(unicode.format_table(legend, []).trim_end())
   for piece in pieces {
     for crack in piece.breaks {
-      // A piece that was broken off another inherits its breaks, and may not touch them all.
-      if piece.outline.any(corner => crack.side.is_reached_by(corner)) {
+      if piece.touches(crack) {
         lines.push("{piece.id} is broken along {crack.from} {crack.to}")
       }
     }

@@ -88,3 +88,15 @@ test "a map names only the breaks that its pieces touch" {
   expect ask(edit quarry, "MAP j1").lines().filter(line => line.contains("is broken"))
     == ["femur/4 is broken along 730,200 700,0"]
 }
+
+test "a map doesn't call a tip broken because it reaches the line of a break elsewhere" {
+  var quarry = quarry_after([
+    "BONE u 100 200 0,0 1000,0 1000,100 100,100 100,500 499,500 499,600 0,600",
+    "BREAK u 500,0 500,100",
+    "BREAK u/1 0,300 100,300",
+    "OPEN j1",
+    "ADD j1 u/3",
+  ])
+  expect ask(edit quarry, "MAP j1").lines().filter(line => line.contains("is broken"))
+    == ["u/3 is broken along 0,300 100,300"]
+}

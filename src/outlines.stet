@@ -23,6 +23,27 @@ pub fn part_within(outline: Outline, side: HalfPlane) -> Outline? {
   from_corners(convex.clip(outline, side))
 }
 
+// The two ends of the cut, for a line that crosses the bone in just one place.
+pub fn ends_of_cut(outline: Outline, side: HalfPlane) -> (Point, Point) {
+  entries = points_of_exit(outline, side.flipped())
+  points_of_exit(outline, side)
+      .flat_map(exit => entries.map(entry => (exit, entry)))
+      .min_by(((exit, entry)) => geometry.squared_distance(exit, entry))
+    else panic("the outline goes out and comes back")
+}
+
+// Where the outline leaves a half-plane. That's several corners if it first runs along the line.
+fn points_of_exit(outline: Outline, side: HalfPlane) -> List<Point> {
+  start = outline.find_where(corner => side.excess(corner) < 0) else return []
+  walk = outline[start..] + outline[..start]
+  first_out = walk.find_where(corner => side.excess(corner) > 0) else return []
+  last_in = walk[..first_out].find_last_where(corner => side.excess(corner) < 0) else return []
+  if first_out > last_in + 1 { return copy walk[last_in + 1..first_out] }
+
+  (from, to) = (walk[last_in], walk[first_out])
+  [geometry.along(from, to, side.excess(from), side.excess(from) - side.excess(to))]
+}
+
 fn touches_itself(corners: [Point]) -> Bool {
   count = corners.size
   for i in 0..count {

@@ -38,7 +38,17 @@ pub Depths is Shown {
 }
 
 // An upright crack along the line through two points. `side` is the one that the piece is on.
-pub data Break { from: Point, to: Point, side: HalfPlane }
+// `ends` is where the crack itself starts and stops, which the first release didn't save.
+pub data Break { from: Point, to: Point, side: HalfPlane, ends: (Point, Point)? = none }
+
+// Whether a corner is on the crack or straight behind it, and not further along its line.
+fn Break.spans(self, corner: Point) -> Bool {
+  (first, last) = @ends else return @side.is_reached_by(corner)
+  along = @side.outward.turned_left()
+  [along, along.opposite()].all(outward => {
+    convex.enclose([first, last], outward).widened(convex.rounding).excess(corner) <= 0
+  })
+}
 
 pub type Piece {
   pub readonly id: PieceId,
@@ -52,6 +62,11 @@ pub Piece is Json, Bytes, Equal
 
 pub fn Piece.new(id: PieceId, outline: Outline, depths: Depths) -> Piece {
   Piece { id, outline, bounds: geometry.bounds_of(outline), depths }
+}
+
+// A piece that was broken off another inherits its breaks, and may not touch them all.
+pub fn Piece.touches(self, crack: Break) -> Bool {
+  @outline.any(corner => crack.side.is_reached_by(corner) and crack.spans(corner))
 }
 
 // Whether a declared break runs along this line, with the piece on its inner side.
@@ -73,6 +88,6 @@ pub fn Piece.part_left_of(self, from: Point, to: Point, number: Int) -> Piece? {
 
   outline = try outlines.part_within(@outline, side)
   var left = Piece(PieceId { bone: @id.bone, number }, outline, @depths)
-  left.breaks = @breaks + [Break { from, to, side }]
+  left.breaks = @breaks + [Break { from, to, side, ends: outlines.ends_of_cut(@outline, side) }]
   left
 }
