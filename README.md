@@ -83,7 +83,7 @@ A reply begins with `OK`, or with `ERR` and a code from src/refusal.stet, and en
 ## How a block is drawn
 - A block is convex, with upright walls, and has the margin beside, above and below its bones.
 - Its trench is dug from the surface to the undercut below it. So a bone above the block is pulled in too, and one below the undercut is left.
-- At a break the block is split off, with no margin or trench past the line. That only works if every piece in the jacket is broken along that same line, on the same side, or lies a full margin short of it. Otherwise the trench goes on, and pulls in the far piece.
+- At a break the block is split off, with no margin or trench past the line. That only works if every piece in the jacket is broken along that same line, on the same side, or lies a full margin short of it. A broken piece's other tips, beside the break and not straight behind it, have to be a full margin short too. Otherwise the trench goes on, and pulls in the far piece.
 - The estimate is the block's volume of rock, plus plaster on all of its surface.
 
 ## What's proved

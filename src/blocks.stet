@@ -42,8 +42,8 @@ pub fn Contents.add(edit self, piece: Piece) {
 
   margin = @parameters.margin
   @faces.retain(face => piece.allows_face(face, margin))
-  for crack in piece.breaks {
-    if not @faces.has(crack.side) and @allows_face(crack.side) { @faces.push(crack.side) }
+  for side in piece.broken_sides() {
+    if not @faces.has(side) and @allows_face(side) { @faces.push(side) }
   }
 }
 

@@ -208,3 +208,38 @@ test "a bone that's too heavy comes out in two jackets that meet at a slanted br
   expect ask(edit quarry, "ADD east femur/2").starts_with("OK east open, 1 piece")
   expect ask(edit quarry, "CLOSE east").starts_with("OK east closed")
 }
+
+// Its short arm ends at `tip`, well to the north of the break in its long arm at x = 500.
+fn broken_horseshoe(tip: Int) -> Quarry {
+  quarry_after([
+    "BONE u 100 200 0,0 1000,0 1000,100 100,100 100,500 {tip},500 {tip},600 0,600",
+    "BREAK u 500,0 500,100",
+    "OPEN j",
+  ])
+}
+
+test "an unbroken tip keeps its margin across the line of a break that its piece doesn't touch" {
+  tip = each(451, 495, 499, 500)
+  var quarry = broken_horseshoe(tip)
+  expect ask(edit quarry, "BREAK u/1 0,300 100,300").starts_with("OK")
+  expect ask(edit quarry, "ADD j u/3").contains("\nblock x -50..{tip + 50} y 300..650 ")
+}
+
+test "a piece isn't split off at its own break if that would take an unbroken tip's margin" {
+  var clear = broken_horseshoe(450)
+  expect ask(edit clear, "ADD j u/1").contains("\nblock x -50..500 ")
+
+  var tight = broken_horseshoe(each(451, 495, 499, 500))
+  expect ask(edit tight, "ADD j u/1").contains("\nu/2  pulled")
+  expect ask(edit tight, "BREAK u/1 0,300 100,300").starts_with("OK")
+  expect ask(edit tight, "DROP j u/3").contains("\nblock x -50..500 y -50..300 ")
+}
+
+test "a block still ends at a break that's very slanted, or has another just behind it" {
+  var quarry = quarry_after([map_femur, "BREAK femur 100,0 900,200", "OPEN j", "ADD j femur/1"])
+  expect ask(edit quarry, "SHOW j").starts_with("OK j open, 1 piece")
+
+  quarry = quarry_after([map_femur, "BREAK femur 400,0 400,200", "OPEN j", "ADD j femur/1"])
+  expect ask(edit quarry, "BREAK femur/1 390,0 390,200").contains("redrew j open, 2 pieces")
+  expect ask(edit quarry, "SHOW j").contains("\nblock x -50..400 ")
+}

@@ -175,7 +175,7 @@ pub fn clip(polygon: [Point], side: HalfPlane) -> List<Point> {
     end = side.excess(to)
 
     // A corner on the line needs an edge that leads inside, or it would be the tip of a spike.
-    previous = polygon[(i - 1).floor_mod(polygon.size)]
+    previous = geometry.corner_before(polygon, i)
     if start < 0 or (start == 0 and min(side.excess(previous), end) < 0) { kept.push(from) }
     if start.sign() * end.sign() < 0 { kept.push(geometry.along(from, to, start, start - end)) }
   }

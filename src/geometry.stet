@@ -36,6 +36,10 @@ pub fn corner_after(polygon: [Point], index: Int) -> Point {
   polygon[if index + 1 == polygon.size { 0 } else { index + 1 }]
 }
 
+pub fn corner_before(polygon: [Point], index: Int) -> Point {
+  polygon[if index == 0 { polygon.size - 1 } else { index - 1 }]
+}
+
 pub fn twice_area(polygon: [Point]) -> Int {
   var total = 0
   for i in 2..polygon.size { total += turn(polygon[0], polygon[i - 1], polygon[i]) }

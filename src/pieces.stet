@@ -1,7 +1,7 @@
 // A bone as it lies in the ground. It's one piece until the mapper declares a break in it.
 import bytes { Bytes }
 import json { Json }
-import ./convex { HalfPlane }
+import ./convex { Direction, HalfPlane }
 import ./geometry { Bounds, Point }
 import ./outlines { Outline }
 
@@ -69,14 +69,36 @@ pub fn Piece.touches(self, crack: Break) -> Bool {
   @outline.any(corner => crack.side.is_reached_by(corner) and crack.spans(corner))
 }
 
-// Whether a declared break runs along this line, with the piece on its inner side.
+// Whether the piece ends at a declared break along this line, and is on its inner side.
 pub fn Piece.is_broken_at(self, side: HalfPlane) -> Bool {
-  @breaks.any(crack => crack.side == side)
+  @breaks.any(crack => crack.side == side and @touches(crack))
 }
 
-// Whether a block that holds this piece may end at a line. Only its own break needs no margin.
+pub fn Piece.broken_sides(self) -> List<HalfPlane> {
+  @breaks.filter(crack => @touches(crack)).map(crack => crack.side)
+}
+
+// Whether a block that holds this piece may end at a line. Each tip that points at the line has to
+// be a full margin short of it, unless the bone's own break is straight ahead of that tip.
 pub fn Piece.allows_face(self, side: HalfPlane, margin: Int) -> Bool {
-  @is_broken_at(side) or convex.enclose(@outline, side.outward).widened(margin).limit <= side.limit
+  if convex.enclose(@outline, side.outward).widened(margin).limit <= side.limit { return true }
+
+  crack = @breaks.first_where(crack => crack.side == side) else return false
+  for i, corner in @outline {
+    is_clear = convex.enclose([corner], side.outward).widened(margin).limit <= side.limit
+    if not is_clear and is_tip(@outline, i, side.outward) and not crack.spans(corner) {
+      return false
+    }
+  }
+
+  true
+}
+
+// Whether neither of the corners next to this one is further in a direction.
+fn is_tip(outline: [Point], index: Int, outward: Direction) -> Bool {
+  reach = outward.reach(outline[index])
+  outward.reach(geometry.corner_before(outline, index)) <= reach
+    and outward.reach(geometry.corner_after(outline, index)) <= reach
 }
 
 // The part that's on the left of a break, for someone who walks from one point to the other.
@@ -84,7 +106,7 @@ pub fn Piece.part_left_of(self, from: Point, to: Point, number: Int) -> Piece? {
   side = convex.left_of(from, to)
 
   // A rounded corner may be just past a break, so the same line could shave off a sliver.
-  if @is_broken_at(side) or @is_broken_at(side.flipped()) { return none }
+  if @breaks.any(crack => crack.side == side or crack.side == side.flipped()) { return none }
 
   outline = try outlines.part_within(@outline, side)
   var left = Piece(PieceId { bone: @id.bone, number }, outline, @depths)

@@ -38,7 +38,7 @@ pub fn grow(chosen: [Piece], ground: [Piece], parameters: Parameters) -> Plan {
 // A broken neighbor brings its break, and the block may then end there. So the pieces that would
 // spoil the most such breaks go last, by which time the trench may no longer reach them.
 fn in_pulling_order(pieces: [Piece], contents: Contents, margin: Int) -> List<Piece> {
-  var faces = Set.of(pieces.flat_map(piece => piece.breaks.map(crack => crack.side)))
+  var faces = Set.of(pieces.flat_map(piece => piece.broken_sides()))
   faces.retain(face => contents.allows_face(face))
 
   spoiled = pieces.map(piece => faces.count(face => not piece.allows_face(face, margin)))

@@ -32,9 +32,18 @@ fn spots_along(polygon: [Point]) -> List<Spot> {
   edges(polygon).flat_map(((a, b)) => List.filled_by(16, i => mix(a, b, F64(i) / 16.0)))
 }
 
+fn share_along(at: Spot, a: Spot, b: Spot) -> F64 {
+  ((at.x - a.x) * (b.x - a.x) + (at.y - a.y) * (b.y - a.y)) / distance(a, b).powi(2)
+}
+
 fn distance_to_edge(at: Spot, a: Spot, b: Spot) -> F64 {
-  share = ((at.x - a.x) * (b.x - a.x) + (at.y - a.y) * (b.y - a.y)) / distance(a, b).powi(2)
-  distance(at, mix(a, b, share.clamp(0.0, 1.0)))
+  distance(at, mix(a, b, share_along(at, a, b).clamp(0.0, 1.0)))
+}
+
+fn distance_to_outline(at: Spot, polygon: [Point]) -> F64 {
+  var least = F64.infinity()
+  for (a, b) in edges(polygon) { least = min(least, distance_to_edge(at, a, b)) }
+  least
 }
 
 fn distance_right_of(at: Spot, a: Spot, b: Spot) -> F64 {
@@ -61,20 +70,39 @@ fn inspect_trench(plan: Plan, inside: [Piece], other: Piece, parameters: Paramet
   }
 }
 
-fn inspect_margin(plan: Plan, piece: Piece, margin: Int) {
-  expect plan.block.depths.top <= piece.depths.top - margin
-  expect plan.block.depths.bottom >= piece.depths.bottom + margin
+// Whether the same bone goes on from the far side of a break, straight ahead of this spot.
+fn is_behind_crack(at: Spot, crack: Break, bone: [Piece]) -> Bool {
+  (a, b) = (spot(crack.from), spot(crack.to))
+  ahead = mix(a, b, share_along(at, a, b))
+  bone.any(piece => {
+    piece.breaks.any(other => other.from == crack.to and other.to == crack.from)
+      and distance_to_outline(ahead, piece.outline) < 2.0 * rounding
+  })
+}
 
-  for (a, b) in edges(plan.block.corners) {
-    if piece.breaks.any(
+// Whether a corner is behind a break, or on a side that slopes toward it.
+fn leads_to_crack(piece: Piece, index: Int, crack: Break, bone: [Piece]) -> Bool {
+  at = spot(piece.outline[index])
+  is_behind_crack(at, crack, bone) or [-1, 1].any(step => {
+    next = (index + step).floor_mod(piece.outline.size)
+    distance_past(spot(piece.outline[next]), crack) > distance_past(at, crack)
+      and leads_to_crack(piece, next, crack, bone)
+  })
+}
+
+// `bone` is all the pieces of the same bone.
+fn inspect_margin(block: Block, piece: Piece, bone: [Piece], margin: Int) {
+  expect block.depths.top <= piece.depths.top - margin
+  expect block.depths.bottom >= piece.depths.bottom + margin
+
+  for (a, b) in edges(block.corners) {
+    splits = piece.breaks.filter(
       crack => min(distance_past(a, crack), distance_past(b, crack)) > -rounding
-    ) {
-      continue
-    }
-
-    for corner in piece.outline {
+    )
+    for i, corner in piece.outline {
       expect distance_right_of(spot(corner), a, b) <= 0.0
       expect distance_to_edge(spot(corner), a, b) > F64(margin) - rounding
+        or splits.any(crack => leads_to_crack(piece, i, crack, bone))
     }
   }
 }
@@ -111,7 +139,10 @@ fn inspect(quarry: Quarry, closings: Map<Text, Closing>) {
     plan = jacket.plan else continue
     parameters = closings.get(name)?.parameters else quarry.parameters
     inside = plan.members.map(member => quarry.piece(member.id))
-    for piece in inside { inspect_margin(plan, piece, parameters.margin) }
+    for piece in inside {
+      inspect_margin(plan.block, piece, quarry.pieces_of(piece.id.bone), parameters.margin)
+    }
+
     inspect_weight(plan.block, parameters)
     expect plan.members.sum(member => member.added_kilograms) == plan.block.kilograms
     expect jacket.stage is :open or plan.block.kilograms <= parameters.limit
