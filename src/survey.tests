@@ -5,9 +5,10 @@ import ./blocks { Block }
 import ./geometry { Point }
 import ./helpers { ask }
 import ./parameters { Parameter, Parameters }
-import ./pieces { Break, Piece, PieceId }
+import ./pieces { Break, Name, Piece, PieceId }
 import ./plans { Plan }
 import ./quarry { Quarry }
+import ./reports
 
 // Corners are rounded to the millimeter, and one corner can be cut from another.
 const rounding = 2.0
@@ -54,6 +55,16 @@ fn distance_past(at: Spot, crack: Break) -> F64 {
   distance_right_of(at, spot(crack.from), spot(crack.to))
 }
 
+// Adds up the angles that the edges make, which come to a whole turn from inside.
+fn is_inside(at: Spot, polygon: [Point]) -> Bool {
+  turned = edges(polygon).sum(((a, b)) => {
+    cross = (a.x - at.x) * (b.y - at.y) - (a.y - at.y) * (b.x - at.x)
+    cross.atan2((a.x - at.x) * (b.x - at.x) + (a.y - at.y) * (b.y - at.y))
+  })
+
+  turned.abs() > 4.0
+}
+
 // ## The inspection
 
 fn inspect_trench(plan: Plan, inside: [Piece], other: Piece, parameters: Parameters) {
@@ -63,7 +74,8 @@ fn inspect_trench(plan: Plan, inside: [Piece], other: Piece, parameters: Paramet
   splits = inside
     .flat_map(piece => piece.breaks)
     .filter(crack => walls.all(((corner, _)) => distance_past(corner, crack) < rounding))
-  for at in spots_along(other.outline) {
+  covered = walls.map(((corner, _)) => corner).filter(corner => is_inside(corner, other.outline))
+  for at in spots_along(other.outline) + covered {
     is_dug = walls.all(((a, b)) => distance_right_of(at, a, b) < 0.0)
       or walls.any(((a, b)) => distance_to_edge(at, a, b) < F64(parameters.trench) - rounding)
     expect not is_dug or splits.any(crack => distance_past(at, crack) > -rounding)
@@ -165,13 +177,25 @@ fn point_near(edit rng: random.Rng, center: Point, reach: Int) -> Point {
   }
 }
 
+// It opens to the east, and its northern arm is the shorter.
+fn random_horseshoe(edit rng: random.Rng) -> List<Point> {
+  (arm, gap, short) = (rng.between(5, 80), rng.between(5, 300), rng.between(100, 400))
+  long = short + rng.between(50, 300)
+  south = [(0, 0), (long, 0), (long, arm), (arm, arm)]
+  north = [(arm, arm + gap), (short, arm + gap), (short, 2 * arm + gap), (0, 2 * arm + gap)]
+  (south[..] + north).map(((x, y)) => Point { x, y })
+}
+
+fn random_outline(edit rng: random.Rng, center: Point, reach: Int) -> Text {
+  geometry.list_points(List.filled_by(rng.between(3, 6), _ => point_near(edit rng, center, reach)))
+}
+
 fn random_bone(edit rng: random.Rng) -> Text {
   center = point_near(edit rng, Point { x: 0, y: 0 }, 900)
-  reach = [4, 60, 300, 500][rng.below(4)]
+  reach = [4, 4, 60, 60, 300, 300, 500, 1_500][rng.below(8)]
   top = rng.below(600)
-  var line = "BONE b{rng.below(40)} {top} {top + 1 + rng.below(100)}"
-  for _ in 0..3 + rng.below(4) { line.add(" {point_near(edit rng, center, reach)}") }
-  line
+  outline = random_outline(edit rng, center, reach)
+  "BONE b{rng.below(40)} {top} {top + 1 + rng.below(100)} {outline}"
 }
 
 // It's now and then at an end of its range, but mostly one that lets jackets be closed.
@@ -206,29 +230,54 @@ fn random_command(edit rng: random.Rng, quarry: Quarry) -> Text {
   }
 }
 
-fn dig(seed: u64) {
-  var rng = random.new(seed), quarry = Quarry(), closings = Map<Text, Closing>()
-  for parameter in Parameter.all {
-    expect ask(edit quarry, random_setting(edit rng, parameter)).starts_with("OK")
+type Dig { quarry: Quarry = Quarry(), closings: Map<Text, Closing> = Map() }
+
+// Gives a command, and inspects the quarry if it's accepted.
+fn Dig.order(edit self, line: Str) {
+  if ask(edit @quarry, line).starts_with("ERR") { return }
+
+  for name in @quarry.jacket_names() {
+    if @quarry.jacket(name).stage is :open or @closings.has(name) { continue }
+    @closings[name] = Closing { parameters: @quarry.parameters, map: map_body(@quarry, name) }
   }
 
-  for _ in 0..100 {
-    if ask(edit quarry, random_command(edit rng, quarry)).starts_with("ERR") { continue }
-
-    for name in quarry.jacket_names() {
-      if quarry.jacket(name).stage is :open or closings.has(name) { continue }
-      closings[name] = Closing { parameters: quarry.parameters, map: map_body(edit quarry, name) }
-    }
-
-    inspect(quarry, closings)
-  }
-
-  for name, closing in closings { expect map_body(edit quarry, name) == closing.map }
+  inspect(@quarry, @closings)
 }
 
 // Leaves out the heading, which changes from "closed" to "lifted".
-fn map_body(edit quarry: Quarry, name: Str) -> Text {
-  ask(edit quarry, "MAP {name}").lines()[1..].join("\n")
+fn map_body(quarry: Quarry, name: Name) -> Text {
+  reports.map(quarry, name).lines()[1..].join("\n")
 }
 
-test "every rule holds throughout a random dig" (seed: u64) { dig(seed) }
+test "every rule holds throughout a random dig" (seed: u64) {
+  var rng = random.new(seed), dig = Dig {}
+  for parameter in Parameter.all { dig.order(random_setting(edit rng, parameter)) }
+  for _ in 0..100 { dig.order(random_command(edit rng, dig.quarry)) }
+
+  for name, closing in dig.closings { expect map_body(dig.quarry, name) == closing.map }
+}
+
+// A whole dig seldom puts a tip or a neighbor within a margin of a break, so these aim for that.
+test "every rule holds when a tip and some neighbors crowd a break" (seed: u64) {
+  var rng = random.new(seed)
+  for _ in 0..10 {
+    var dig = Dig {}
+    margin = rng.between(10, 100)
+    outline = random_horseshoe(edit rng)
+    tip = outline[5]
+    from = Point { x: tip.x + rng.below(2 * margin), y: tip.y }
+    to = Point { x: from.x + rng.between(-30, 30), y: 0 }
+
+    dig.order("SET margin {margin}")
+    dig.order("BONE u 100 200 {geometry.list_points(outline)}")
+    dig.order("BREAK u {to} {from}")
+    dig.order("OPEN j")
+    dig.order("ADD j u/1")
+    dig.order("BREAK u/1 0,{tip.y - 2} 1,{tip.y - 2}")
+    dig.order("DROP j u/{rng.between(3, 4)}")
+    for i in 0..3 {
+      center = Point { x: to.x - rng.below(margin + 20), y: -rng.between(20, 200) }
+      dig.order("BONE n{i} 100 200 {random_outline(edit rng, center, 15)}")
+    }
+  }
+}
