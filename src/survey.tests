@@ -119,6 +119,25 @@ fn inspect_margin(block: Block, piece: Piece, bone: [Piece], margin: Int) {
   }
 }
 
+// How far each corner is along a compass bearing.
+fn distances_along(bearing: F64, pieces: [Piece]) -> List<F64> {
+  corners = pieces.flat_map(piece => piece.outline.map(spot))
+  corners.map(corner => corner.x * bearing.sin() + corner.y * bearing.cos())
+}
+
+// A pulled piece has to be within a trench's reach of the pieces that are listed before it.
+fn inspect_pull(earlier: [Piece], pulled: Piece, parameters: Parameters) {
+  depth = parameters.margin + parameters.undercut
+  expect earlier.any(piece => pulled.depths.top <= piece.depths.bottom + depth)
+
+  reach = F64(parameters.margin + parameters.trench) + rounding
+  for degrees in 0..360 by 45 {
+    bearing = F64(degrees).to_radians()
+    limits = distances_along(bearing, earlier).map(furthest => furthest + reach)
+    expect distances_along(bearing, [pulled]).any(at => limits.any(limit => at <= limit))
+  }
+}
+
 // The estimate rounds the rock and the plaster up to a kilogram each, and each wall's length down
 // to a millimeter.
 fn inspect_weight(block: Block, parameters: Parameters) {
@@ -153,6 +172,10 @@ fn inspect(quarry: Quarry, closings: Map<Text, Closing>) {
     inside = plan.members.map(member => quarry.piece(member.id))
     for piece in inside {
       inspect_margin(plan.block, piece, quarry.pieces_of(piece.id.bone), parameters.margin)
+    }
+
+    for i, member in plan.members {
+      if member.role is :pulled { inspect_pull(inside[..i], inside[i], parameters) }
     }
 
     inspect_weight(plan.block, parameters)
