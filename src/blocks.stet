@@ -121,7 +121,7 @@ pub fn Block.disturbs(self, piece: Piece) -> Bool {
   if piece.depths.top > @trench.floor or not piece.bounds.overlaps(@trench.bounds) { return false }
 
   // The far side of a break touches the block, and is the one place where that's allowed.
-  if piece.breaks.any(crack => @trench.faces.has(crack.side.flipped())) { return false }
+  if @trench.faces.any(face => piece.is_beyond(face)) { return false }
 
   for i, corner in piece.outline {
     if convex.touches_edge(@trench.walls, corner, geometry.corner_after(piece.outline, i)) {

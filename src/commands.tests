@@ -243,3 +243,21 @@ test "a block still ends at a break that's very slanted, or has another just beh
   expect ask(edit quarry, "BREAK femur/1 390,0 390,200").contains("redrew j open, 2 pieces")
   expect ask(edit quarry, "SHOW j").contains("\nblock x -50..400 ")
 }
+
+// Each of these cuts rounds a new corner a little further over the first break.
+test "a far piece whose rounded corners creep into a block is no longer excused by its break" {
+  var quarry = quarry_after([
+    "BONE slab 100 101 0,0 2000,0 2000,477 0,477",
+    "BREAK slab 0,0 2000,477",
+    "OPEN j",
+    "ADD j slab/1",
+    "CLOSE j",
+    "BREAK slab/2 1239,0 1239,1",
+    "BREAK slab/3 810,0 810,1",
+    "BREAK slab/6 972,0 972,1",
+    "BREAK slab/7 916,0 916,1",
+    "BREAK slab/10 940,0 940,1",
+  ])
+  expect ask(edit quarry, "BREAK slab/11 930,0 930,1")
+    == "ERR frozen slab/13 would be within the trench of j, which is closed"
+}

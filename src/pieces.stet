@@ -74,6 +74,12 @@ pub fn Piece.is_broken_at(self, side: HalfPlane) -> Bool {
   @breaks.any(crack => crack.side == side and @touches(crack))
 }
 
+// Whether the piece is on the far side of the break at a block's face. Its corners are measured,
+// since one that's cut from other rounded corners can creep over the line.
+pub fn Piece.is_beyond(self, face: HalfPlane) -> Bool {
+  @is_broken_at(face.flipped()) and @outline.all(corner => face.is_reached_by(corner))
+}
+
 pub fn Piece.broken_sides(self) -> List<HalfPlane> {
   @breaks.filter(crack => @touches(crack)).map(crack => crack.side)
 }
