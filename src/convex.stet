@@ -44,7 +44,15 @@ pub fn enclose(points: [Point], outward: Direction) -> HalfPlane {
 pub fn left_of(from: Point, to: Point) -> HalfPlane { enclose([from], right_of(from, to)) }
 
 // Positive outside, 0 on the line and negative inside.
-pub fn HalfPlane.excess(self, point: Point) -> Int { @outward.reach(point) - @limit }
+pub fn HalfPlane.excess(self, point: Point) -> Int {
+  claim result == @exact_excess(point)
+
+  @outward.reach(point) - @limit
+}
+
+pub spec fn HalfPlane.exact_excess(self, point: Point) -> Int {
+  @outward.x * point.x + @outward.y * point.y - @limit
+}
 
 // The other side of the same line.
 pub fn HalfPlane.flipped(self) -> HalfPlane {
@@ -120,30 +128,30 @@ fn Fraction.is_after(self, other: Fraction) -> Bool {
   i128(@part) * other.whole > i128(other.part) * @whole
 }
 
-// The excess changes evenly from `start` to `end` along an edge.
-spec fn is_outside_at(start: Int, end: Int, at: Fraction) -> Bool {
-  start * at.whole + (end - start) * at.part > 0
+// The same for claims, at any precision.
+pub spec data Share { part: Int, whole: Int }
+
+// Whether the point that's this share of the way along an edge is in a region. A side's excess
+// changes evenly along the edge.
+pub spec fn meets_at(region: [HalfPlane], from: Point, to: Point, at: Share) -> Bool {
+  0 <= at.part <= at.whole and at.whole > 0 and every side in region {
+    side.exact_excess(from) * (at.whole - at.part) + side.exact_excess(to) * at.part <= 0
+  }
+}
+
+pub spec fn meets(region: [HalfPlane], from: Point, to: Point) -> Bool {
+  any at: Share { meets_at(region, from, to, at) }
 }
 
 pub fn touches_edge(region: [HalfPlane], from: Point, to: Point) -> Bool {
-  // If an edge is said to miss, each point along it is outside the region.
-  claim if not result {
-    every at: Fraction {
-      if 0 <= at.part <= at.whole and at.whole > 0 {
-        any side in region { is_outside_at(side.excess(from), side.excess(to), at) }
-      }
-    }
-  }
+  claim result == meets(region, from, to)
 
   var enters = Fraction { part: 0, whole: 1 }, leaves = Fraction { part: 1, whole: 1 }
-  for side in region {
+  for i, side in region {
     invariant enters.whole > 0 and leaves.whole > 0
-    invariant enters.part == 0 or any wall in region {
-      wall.excess(from) == enters.part and wall.excess(to) == enters.part - enters.whole
-    }
-
-    invariant leaves.part == leaves.whole or any wall in region {
-      wall.excess(from) == -leaves.part and wall.excess(to) == leaves.whole - leaves.part
+    invariant 0 <= enters.part <= enters.whole and 0 <= leaves.part <= leaves.whole
+    invariant every at: Share {
+      meets_at(region[..i], from, to, at) == is_between(enters, at, leaves)
     }
 
     start = side.excess(from)
@@ -159,11 +167,15 @@ pub fn touches_edge(region: [HalfPlane], from: Point, to: Point) -> Bool {
     }
   }
 
-  prove every at: Fraction {
-    if at.whole > 0 and enters.is_after(leaves) { enters.is_after(at) or at.is_after(leaves) }
-  }
-
+  spec first = Share { part: enters.part, whole: enters.whole }
+  prove meets_at(region, from, to, first) == not enters.is_after(leaves)
   not enters.is_after(leaves)
+}
+
+spec fn is_between(first: Fraction, at: Share, last: Fraction) -> Bool {
+  at.whole > 0
+    and first.part * at.whole <= at.part * first.whole
+    and at.part * last.whole <= last.part * at.whole
 }
 
 // The part of a polygon that's in a half-plane. New corners are rounded to the millimeter.
