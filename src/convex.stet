@@ -1,6 +1,8 @@
 // Convex regions, each the overlap of some half-planes. Whether something touches a region is
 // decided exactly. Only the corners that `clip` makes are rounded.
-import ./geometry { Point, turn }
+import ./geometry { Point, exact_turn, is_inside, passes_east, turn, walked }
+
+part proofs/enclosure
 
 // How many millimeters a rounded corner may be from the line that it was cut along.
 pub const rounding = 2
@@ -121,6 +123,10 @@ fn Direction.scaled_length(self, factor: Int) -> Int {
   if root * root == square { root } else { root + 1 }
 }
 
+pub spec fn is_within(region: [HalfPlane], point: Point) -> Bool {
+  every side in region { side.exact_excess(point) <= 0 }
+}
+
 // A position along an edge, from 0 at its start to 1 at its end.
 data Fraction { part: Int, whole: Int }
 
@@ -141,6 +147,10 @@ pub spec fn meets_at(region: [HalfPlane], from: Point, to: Point, at: Share) -> 
 
 pub spec fn meets(region: [HalfPlane], from: Point, to: Point) -> Bool {
   any at: Share { meets_at(region, from, to, at) }
+}
+
+pub spec fn meets_outline(region: [HalfPlane], polygon: [Point]) -> Bool {
+  any i, corner in polygon { meets(region, corner, walked(polygon, i + 1)) }
 }
 
 pub fn touches_edge(region: [HalfPlane], from: Point, to: Point) -> Bool {

@@ -14,8 +14,17 @@ pub fn list_points(points: [Point]) -> Text { points.map(point => "{point}").joi
 
 // Positive if the path from a through b to c turns left, and 0 if it's straight.
 pub fn turn(a: Point, b: Point, c: Point) -> Int {
+  claim result == exact_turn(a, b, c)
+
   (b.x - a.x) * (c.y - a.y) - (b.y - a.y) * (c.x - a.x)
 }
+
+// Twice the triangle's area by the shoelace formula, which is negative if it runs clockwise.
+pub spec fn exact_turn(a: Point, b: Point, c: Point) -> Int {
+  shoelace(a, b) + shoelace(b, c) + shoelace(c, a)
+}
+
+spec fn shoelace(from: Point, to: Point) -> Int { from.x * to.y - to.x * from.y }
 
 pub fn squared_distance(from: Point, to: Point) -> Int {
   (to.x - from.x) * (to.x - from.x) + (to.y - from.y) * (to.y - from.y)
@@ -34,6 +43,13 @@ fn between(from: Int, to: Int, part: Int, whole: Int) -> Int {
 
 pub fn corner_after(polygon: [Point], index: Int) -> Point {
   polygon[if index + 1 == polygon.size { 0 } else { index + 1 }]
+}
+
+// The corner that a walk around a polygon has come to after this many edges.
+pub spec fn walked(polygon: [Point], edges: Int) -> Point {
+  require 0 <= edges <= polygon.size, polygon.size > 0
+
+  polygon[if edges == polygon.size { 0 } else { edges }]
 }
 
 pub fn corner_before(polygon: [Point], index: Int) -> Point {
@@ -56,17 +72,46 @@ pub fn perimeter(polygon: [Point]) -> Int {
   total
 }
 
-// Counts the edges that a ray to the east crosses. A point on an edge may get either answer.
+// Whether a ray to the east crosses an odd number of edges. A point on an edge gets either answer.
 pub fn encloses(polygon: [Point], point: Point) -> Bool {
-  var is_inside = false
+  claim result == is_inside(polygon, point)
+    or any i in 0..polygon.size { runs_through(polygon[i], corner_after(polygon, i), point) }
+
+  var is_odd = false
   for i, from in polygon {
+    invariant is_odd == (crossings(polygon, point, i) % 2 == 1)
+      or any j in 0..i { runs_through(polygon[j], corner_after(polygon, j), point) }
+
     to = corner_after(polygon, i)
     if (from.y > point.y) != (to.y > point.y) and (turn(from, to, point) > 0) == (to.y > from.y) {
-      is_inside = not is_inside
+      is_odd = not is_odd
     }
   }
 
-  is_inside
+  is_odd
+}
+
+pub spec fn is_inside(polygon: [Point], point: Point) -> Bool {
+  crossings(polygon, point, polygon.size) % 2 == 1
+}
+
+// How many of a polygon's first edges pass to the east of a point.
+pub spec fn crossings(polygon: [Point], point: Point, count: Int) -> Int {
+  claim result >= 0
+
+  if not 0 < count <= polygon.size { return 0 }
+  to = walked(polygon, count)
+  crossings(polygon, point, count - 1)
+    + if passes_east(polygon[count - 1], to, point) { 1 } else { 0 }
+}
+
+pub spec fn passes_east(from: Point, to: Point, point: Point) -> Bool {
+  (from.y <= point.y < to.y and exact_turn(from, to, point) > 0)
+    or (to.y <= point.y < from.y and exact_turn(from, to, point) < 0)
+}
+
+pub spec fn runs_through(from: Point, to: Point, point: Point) -> Bool {
+  (from.y > point.y) != (to.y > point.y) and exact_turn(from, to, point) == 0
 }
 
 // ## Bounds
