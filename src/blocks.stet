@@ -62,6 +62,8 @@ pub type Trench {
   pub readonly floor: Int,
   bounds: Bounds,
 }
+  claim convex.is_bounded(@walls, @bounds)
+  claim @faces.size <= @walls.size and @walls[@walls.size - @faces.size..] == @faces
 
 pub Trench is Json, Bytes, Equal
 
@@ -78,8 +80,17 @@ pub fn Contents.draw_block(self) -> Block {
   // This evens out the dents that rounding leaves.
   corners = convex.hull(corners + @hull)
 
+  outer_walls = walls.map(wall => wall.widened(parameters.trench)) + @faces
+  prove outer_walls[0].outward == Direction { x: 1, y: 0 }
+    and outer_walls[0].limit <= bounds.east + parameters.trench
+  prove outer_walls[2].outward == Direction { x: 0, y: 1 }
+    and outer_walls[2].limit <= bounds.north + parameters.trench
+  prove outer_walls[4].outward == Direction { x: -1, y: 0 }
+    and outer_walls[4].limit <= -bounds.west + parameters.trench
+  prove outer_walls[6].outward == Direction { x: 0, y: -1 }
+    and outer_walls[6].limit <= -bounds.south + parameters.trench
   trench = Trench {
-    walls: walls.map(wall => wall.widened(parameters.trench)) + @faces,
+    walls: outer_walls,
     faces: @faces,
     floor: depths.bottom + parameters.undercut,
     bounds: bounds.widened(parameters.trench),
@@ -89,6 +100,9 @@ pub fn Contents.draw_block(self) -> Block {
 }
 
 fn wall_directions(hull: [Point]) -> List<Direction> {
+  claim result.size >= compass.size
+  claim every i, point in compass { result[i].x == point.0 and result[i].y == point.1 }
+
   var edges = List.filled_by(hull.size, i => (hull[i], geometry.corner_after(hull, i)))
   edges.sort_by_int(((from, to)) => -geometry.squared_distance(from, to))
 
@@ -118,17 +132,47 @@ pub fn Block.is_split_along(self, from: Point, to: Point) -> Bool {
 
 // Whether freeing this block would damage a piece, if that piece weren't part of it.
 pub fn Block.disturbs(self, piece: Piece) -> Bool {
-  if piece.depths.top > @trench.floor or not piece.bounds.overlaps(@trench.bounds) { return false }
+  // A piece that the trench reaches is always found, unless it's only met at its own break.
+  claim if @trench.reaches(piece) and not result {
+    any wall in @trench.walls { piece.stops_at(wall) }
+  }
+
+  // No other piece is, nor one that's beyond a break.
+  claim if result { @trench.reaches(piece) or @is_rounded_onto(piece) }
+  claim if result {
+    every face in @trench.faces { not piece.is_beyond(face) }
+  }
+
+  if piece.depths.top > @trench.floor { return false }
+  if not piece.bounds.overlaps(@trench.bounds) {
+    proof convex.apart_bounds_miss(@trench.walls, @trench.bounds, piece.outline, piece.bounds)
+    return false
+  }
 
   // The far side of a break touches the block, and is the one place where that's allowed.
   if @trench.faces.any(face => piece.is_beyond(face)) { return false }
 
-  for i, corner in piece.outline {
-    if convex.touches_edge(@trench.walls, corner, geometry.corner_after(piece.outline, i)) {
-      return true
-    }
+  walls = @trench.walls
+  if @corners.first_where(corner => convex.holds(walls, corner)) is some(inner) {
+    return convex.touches_polygon(walls, inner, piece.outline)
   }
 
-  // No edge reaches the trench, but the whole trench may lie within a broad bone's outline.
-  @corners.any(corner => geometry.encloses(piece.outline, corner))
+  // Every corner is on a break and was rounded over it, so the trench is taken as far as one.
+  stretched = convex.stretch(walls, @corners[0])
+  proof convex.stretching_keeps_overlap(walls, @corners[0], stretched, piece.outline)
+  convex.touches_polygon(stretched, @corners[0], piece.outline)
+}
+
+pub spec fn Trench.reaches(self, piece: Piece) -> Bool {
+  piece.depths.top <= @floor and convex.overlaps(@walls, piece.outline)
+}
+
+// Whether all the corners are outside the trench, which would reach a piece if it took one in.
+pub spec fn Block.is_rounded_onto(self, piece: Piece) -> Bool {
+  is_all_outside = every corner in @corners { not convex.is_within(@trench.walls, corner) }
+  is_all_outside and piece.depths.top <= @trench.floor and any corner in @corners {
+    any region: List<HalfPlane> {
+      convex.is_stretched(@trench.walls, corner, region) and convex.overlaps(region, piece.outline)
+    }
+  }
 }

@@ -1,4 +1,4 @@
-import ./helpers { piece, slab }
+import ./helpers { piece, points, slab }
 
 fn block_around(bone: Piece) -> Block { Contents(bone, Parameters {}).draw_block() }
 
@@ -48,4 +48,21 @@ test "a bone as large as the grid can be weighed" {
   giant = piece("giant", "-1000000,-1000000 1000000,-999999 999999,1000000", -1_000_000, 1_000_000)
   heavy = Parameters { margin: 1_000, trench: 1_000, density: 10_000, plaster: 1_000 }
   expect Contents(giant, heavy).draw_block().kilograms / 1_000_000_000_000 == 40
+}
+
+// The block around what's left of a broad bone, after a break along each side of this triangle.
+fn block_split_on_all_sides(triangle: Str) -> Block {
+  corners = points(triangle)
+  var part = slab("ilium", -2_000, -2_000, 4_000, 4_000)
+  for i, from in corners {
+    part = part.part_left_of(from, geometry.corner_after(corners, i), i + 1) else panic("it's cut")
+  }
+
+  block_around(part)
+}
+
+test "a block that's split off on all sides disturbs a bone over it, and not one beside it" {
+  block = block_split_on_all_sides("0,0 901,{each(1..30)} 300,703")
+  expect block.disturbs(piece("over", "-900,-900 1900,-900 500,1900", 0, 50))
+  expect not block.disturbs(slab("beside", 800, 600, 20, 20))
 }

@@ -1,8 +1,8 @@
 // Convex regions, each the overlap of some half-planes. Whether something touches a region is
 // decided exactly. Only the corners that `clip` makes are rounded.
-import ./geometry { Point, exact_turn, is_inside, passes_east, turn, walked }
+import ./geometry { Bounds, Point, exact_turn, is_inside, passes_east, turn, walked }
 
-part proofs/enclosure
+part proofs/bounds, proofs/enclosure
 
 // How many millimeters a rounded corner may be from the line that it was cut along.
 pub const rounding = 2
@@ -36,6 +36,7 @@ pub fn enclose(points: [Point], outward: Direction) -> HalfPlane {
   require points.size > 0
   claim result.outward == outward
   claim every point in points { outward.reach(point) <= result.limit }
+  claim any point in points { outward.reach(point) == result.limit }
 
   var limit = outward.reach(points[0])
   for point in points { limit = max(limit, outward.reach(point)) }
@@ -63,12 +64,33 @@ pub fn HalfPlane.flipped(self) -> HalfPlane {
 
 // Moves the line outward by at least this distance, and by less than a millimeter more.
 pub fn HalfPlane.widened(self, distance: Int) -> HalfPlane {
+  claim if @outward.x.abs() + @outward.y.abs() == 1 { result.limit == @limit + distance.abs() }
+
   HalfPlane { ..self, limit: @limit + @outward.scaled_length(distance) }
 }
 
 // Whether a corner gets as far as the line, allowing for its rounding.
 pub fn HalfPlane.is_reached_by(self, corner: Point) -> Bool {
+  claim if result { @is_nearly_reached_by(corner) }
+
+  spec slack = @outward.opposite().scaled_length(rounding)
+  proof slack_is_small(
+    -@exact_excess(corner),
+    slack,
+    @outward.x * @outward.x + @outward.y * @outward.y,
+  )
   @flipped().widened(rounding).excess(corner) <= 0
+}
+
+// Whether a corner is at most 3 mm short of the line.
+pub spec fn HalfPlane.is_nearly_reached_by(self, corner: Point) -> Bool {
+  excess = @exact_excess(corner)
+  excess >= 0 or excess * excess <= 3 * 3 * (@outward.x * @outward.x + @outward.y * @outward.y)
+}
+
+proof fn slack_is_small(short: Int, slack: Int, squared_length: Int) {
+  require slack >= 0, slack == 0 or (slack - 1) * (slack - 1) < 4 * squared_length
+  claim if 0 < short <= slack { short * short <= 9 * squared_length }
 }
 
 // A wall that's drawn around some points and then widened has a whole disc around each one.
@@ -117,6 +139,7 @@ proof fn leg_is_bounded(leg: Int, other_leg: Int, bound: Int) {
 
 fn Direction.scaled_length(self, factor: Int) -> Int {
   claim result >= 0 and result * result >= factor * factor * (@x * @x + @y * @y)
+  claim result == 0 or (result - 1) * (result - 1) < factor * factor * (@x * @x + @y * @y)
 
   square = factor * factor * (@x * @x + @y * @y)
   root = square.isqrt()
@@ -125,6 +148,40 @@ fn Direction.scaled_length(self, factor: Int) -> Int {
 
 pub spec fn is_within(region: [HalfPlane], point: Point) -> Bool {
   every side in region { side.exact_excess(point) <= 0 }
+}
+
+pub fn holds(region: [HalfPlane], point: Point) -> Bool {
+  claim result == is_within(region, point)
+
+  region.all(side => side.excess(point) <= 0)
+}
+
+// Moves out each side that a point is beyond, just as far as that point.
+pub fn stretch(region: [HalfPlane], point: Point) -> List<HalfPlane> {
+  claim is_stretched(region, point, result) and is_within(result, point)
+
+  region.map(side => HalfPlane { ..side, limit: side.limit + max(side.excess(point), 0) })
+}
+
+pub spec fn is_stretched(region: [HalfPlane], point: Point, wider: [HalfPlane]) -> Bool {
+  wider.size == region.size and every i, side in region {
+    wider[i].outward == side.outward
+      and wider[i].limit == side.limit + max(side.exact_excess(point), 0)
+  }
+}
+
+// Whether a region has a side that keeps it within each of the four bounds.
+pub spec fn is_bounded(region: [HalfPlane], bounds: Bounds) -> Bool {
+  has_side(region, 1, 0, bounds.east)
+    and has_side(region, -1, 0, -bounds.west)
+    and has_side(region, 0, 1, bounds.north)
+    and has_side(region, 0, -1, -bounds.south)
+}
+
+spec fn has_side(region: [HalfPlane], x: Int, y: Int, most: Int) -> Bool {
+  any side in region {
+    side.outward.x == x and side.outward.y == y and side.limit <= most
+  }
 }
 
 // A position along an edge, from 0 at its start to 1 at its end.
@@ -151,6 +208,40 @@ pub spec fn meets(region: [HalfPlane], from: Point, to: Point) -> Bool {
 
 pub spec fn meets_outline(region: [HalfPlane], polygon: [Point]) -> Bool {
   any i, corner in polygon { meets(region, corner, walked(polygon, i + 1)) }
+}
+
+// Whether a polygon's outline, or the area within it, has any point in a region.
+pub spec fn overlaps(region: [HalfPlane], polygon: [Point]) -> Bool {
+  meets_outline(region, polygon)
+    or any point: Point { is_within(region, point) and is_inside(polygon, point) }
+}
+
+// `inner` is any one point of the region.
+pub fn touches_polygon(region: [HalfPlane], inner: Point, polygon: [Point]) -> Bool {
+  proved require is_within(region, inner)
+  claim result == overlaps(region, polygon)
+
+  for i, corner in polygon {
+    if touches_edge(region, corner, geometry.corner_after(polygon, i)) { return true }
+  }
+
+  // No edge reaches the region, but all of it may lie within the polygon.
+  prove not meets_outline(region, polygon)
+  prove every i, corner in polygon {
+    not geometry.runs_through(corner, walked(polygon, i + 1), inner)
+  } by {
+    if geometry.runs_through(corner, walked(polygon, i + 1), inner) {
+      edge_through_point_meets(region, corner, walked(polygon, i + 1), inner)
+    }
+  }
+
+  prove every point: Point {
+    if is_within(region, point) { is_inside(polygon, point) == is_inside(polygon, inner) }
+  } by {
+    covers_all_or_none(region, polygon, point, inner)
+  }
+
+  geometry.encloses(polygon, inner)
 }
 
 pub fn touches_edge(region: [HalfPlane], from: Point, to: Point) -> Bool {

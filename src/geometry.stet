@@ -126,6 +126,7 @@ pub Bounds is Shown {
 
 pub fn bounds_of(points: [Point]) -> Bounds {
   require points.size > 0
+  claim every point in points { result.holds(point) }
 
   first = points[0]
   var bounds = Bounds { west: first.x, east: first.x, south: first.y, north: first.y }
@@ -137,6 +138,10 @@ pub fn bounds_of(points: [Point]) -> Bounds {
   }
 
   bounds
+}
+
+pub fn Bounds.holds(self, point: Point) -> Bool {
+  @west <= point.x <= @east and @south <= point.y <= @north
 }
 
 pub fn Bounds.overlaps(self, other: Bounds) -> Bool {

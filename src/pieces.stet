@@ -57,6 +57,7 @@ pub type Piece {
   pub readonly depths: Depths,
   pub readonly breaks: List<Break> = [],
 }
+  claim every corner in @outline { @bounds.holds(corner) }
 
 pub Piece is Json, Bytes, Equal
 
@@ -77,7 +78,20 @@ pub fn Piece.is_broken_at(self, side: HalfPlane) -> Bool {
 // Whether the piece is on the far side of the break at a block's face. Its corners are measured,
 // since one that's cut from other rounded corners can creep over the line.
 pub fn Piece.is_beyond(self, face: HalfPlane) -> Bool {
+  claim if result { @stops_at(face) }
+
   @is_broken_at(face.flipped()) and @outline.all(corner => face.is_reached_by(corner))
+}
+
+// Whether the piece was broken off along a wall's line, and no corner is over 3 mm inside it.
+pub spec fn Piece.stops_at(self, wall: HalfPlane) -> Bool {
+  is_declared = any crack in @breaks {
+    crack.side.outward.x == -wall.outward.x
+      and crack.side.outward.y == -wall.outward.y
+      and crack.side.limit == -wall.limit
+  }
+
+  is_declared and every corner in @outline { wall.is_nearly_reached_by(corner) }
 }
 
 pub fn Piece.broken_sides(self) -> List<HalfPlane> {

@@ -1,7 +1,7 @@
 // Why one point settles whether a polygon covers a convex region that none of its edges meets.
 part of convex
 
-pub proof fn covers_all_or_none(region: [HalfPlane], polygon: [Point], p: Point, q: Point) {
+proof fn covers_all_or_none(region: [HalfPlane], polygon: [Point], p: Point, q: Point) {
   require not meets_outline(region, polygon), is_within(region, p), is_within(region, q)
   claim is_inside(polygon, p) == is_inside(polygon, q)
 
@@ -90,7 +90,7 @@ proof fn signs_agree(a: Int, b: Int, p: Int, q: Int, sa: Int, sb: Int, tp: Int, 
 }
 
 // A point that's in a region isn't on an edge that misses it.
-pub proof fn edge_through_point_meets(region: [HalfPlane], a: Point, b: Point, p: Point) {
+proof fn edge_through_point_meets(region: [HalfPlane], a: Point, b: Point, p: Point) {
   require is_within(region, p), geometry.runs_through(a, b, p)
   claim meets(region, a, b)
 
