@@ -2,7 +2,7 @@
 // decided exactly. Only the corners that `clip` makes are rounded.
 import ./geometry { Bounds, Point, exact_turn, is_inside, passes_east, turn, walked }
 
-part proofs/bounds, proofs/enclosure
+part proofs/bounds, proofs/enclosure, proofs/hull
 
 // How many millimeters a rounded corner may be from the line that it was cut along.
 pub const rounding = 2
@@ -300,18 +300,62 @@ pub fn clip(polygon: [Point], side: HalfPlane) -> List<Point> {
 
 // The corners of the convex hull, counterclockwise. The points mustn't all be the same.
 pub fn hull(points: [Point]) -> List<Point> {
+  require points.size >= 2
+  claim result.size >= 2 and every corner in result { points.has(corner) }
+
+  // No wall can hold all the corners and leave out a point.
+  claim every side: HalfPlane {
+    if side.holds_all(result) { side.holds_all(points) }
+  }
+
   sorted = points.sorted_by(point => (point.x, point.y))
-  half_hull(sorted) + half_hull(sorted.reversed())
+  reversed = sorted.reversed()
+  prove every side: HalfPlane {
+    if side.outward.y <= 0 { runs_past(sorted, side) } else { runs_past(reversed, side) }
+  }
+
+  half_hull(sorted) + half_hull(reversed)
+}
+
+pub spec fn HalfPlane.holds_all(self, points: [Point]) -> Bool {
+  every point in points { @exact_excess(point) <= 0 }
 }
 
 // Leaves out the last corner, which is the other half's first.
 fn half_hull(sorted: [Point]) -> List<Point> {
+  require sorted.size >= 2
+  claim result.size >= 1 and result[0] == sorted[0]
+  claim every corner in result { sorted.has(corner) }
+  claim every side: HalfPlane {
+    if runs_past(sorted, side) and side.holds_all(result + [sorted[sorted.size - 1]]) {
+      side.holds_all(sorted)
+    }
+  }
+
   var chain = List<Point>()
-  for point in sorted {
-    while chain[..] is [.., a, b] and turn(a, b, point) <= 0 { _ = chain.pop() }
+  for i, point in sorted {
+    invariant chain.size >= min(i, 2) and chain.size <= i
+    invariant if i > 0 {
+      chain[0] == sorted[0] and chain[chain.size - 1] == sorted[i - 1]
+    }
+
+    invariant stands_for(chain, sorted, i)
+
+    proof may_push(chain, sorted, i)
+    while chain[..] is [.., a, b] and turn(a, b, point) <= 0 {
+      invariant if i > 0 { chain.size > 0 and chain[0] == sorted[0] }
+      invariant chain.size <= i
+      invariant stands_for(chain + [point], sorted, i + 1)
+
+      proof may_pop(chain, point, sorted, i + 1)
+      _ = chain.pop()
+    }
+
     chain.push(point)
   }
 
+  spec whole = chain
   _ = chain.pop()
+  prove whole == chain + [sorted[sorted.size - 1]]
   chain
 }
