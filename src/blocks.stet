@@ -13,8 +13,8 @@ const compass = [(1, 0), (1, 1), (0, 1), (-1, 1), (-1, 0), (-1, -1), (0, -1), (1
 
 // What a block has to enclose.
 pub type Contents {
-  parameters: Parameters,
-  pieces: List<Piece> = [],
+  pub readonly parameters: Parameters,
+  pub readonly pieces: List<Piece> = [],
   hull: List<Point> = [],
   depths: Depths,
 
@@ -68,6 +68,8 @@ pub type Trench {
 pub Trench is Json, Bytes, Equal
 
 pub fn Contents.draw_block(self) -> Block {
+  claim is_estimate(result.kilograms, result.corners, result.depths, @parameters)
+
   parameters = @parameters
   margin = parameters.margin
   walls = wall_directions(@hull).map(outward => convex.enclose(@hull, outward).widened(margin))
@@ -116,6 +118,8 @@ fn wall_directions(hull: [Point]) -> List<Direction> {
 
 // The rock, plus plaster on every side. Each is rounded up.
 fn weigh(corners: [Point], depths: Depths, parameters: Parameters) -> Int {
+  claim is_estimate(result, corners, depths, parameters)
+
   height = depths.bottom - depths.top
   twice_area = geometry.twice_area(corners)
   surface = twice_area + geometry.perimeter(corners) * height
@@ -123,6 +127,25 @@ fn weigh(corners: [Point], depths: Depths, parameters: Parameters) -> Int {
   rock = twice_area.mul_div(height * parameters.density, 2_000_000_000, :ceiling)
     else panic("the whole grid weighs less than an Int holds")
   rock + (surface * parameters.plaster).ceil_div(1_000_000)
+}
+
+// Whether a figure is no less than a block's weight, and less than 2 kg more.
+pub spec fn is_estimate(
+  kilograms: Int,
+  corners: [Point],
+  depths: Depths,
+  parameters: Parameters,
+) -> Bool {
+  height = depths.bottom - depths.top
+  lid_and_base = geometry.exact_twice_area(corners)
+  sides = geometry.paced(corners, corners.size) * height
+
+  // A kilogram per cubic meter is a microgram per cubic millimeter, and one per square meter is a
+  // thousand per square millimeter. Both are doubled here, since the area is.
+  rock = lid_and_base * height * parameters.density
+  plaster = 2 * (lid_and_base + sides) * 1_000 * parameters.plaster
+  kilogram = 2 * 1_000_000_000
+  (kilograms - 2) * kilogram < rock + plaster <= kilograms * kilogram
 }
 
 // Whether an edge of the block is on one of its breaks.

@@ -57,19 +57,58 @@ pub fn corner_before(polygon: [Point], index: Int) -> Point {
 }
 
 pub fn twice_area(polygon: [Point]) -> Int {
+  claim result == exact_twice_area(polygon)
+
   var total = 0
-  for i in 2..polygon.size { total += turn(polygon[0], polygon[i - 1], polygon[i]) }
+  for i in 2..polygon.size {
+    invariant if polygon.size >= 2 {
+      total == swept(polygon, i - 1) + shoelace(polygon[i - 1], polygon[0])
+    }
+
+    total += turn(polygon[0], polygon[i - 1], polygon[i])
+  }
+
   total.abs()
+}
+
+pub spec fn exact_twice_area(polygon: [Point]) -> Int {
+  max(swept(polygon, polygon.size), -swept(polygon, polygon.size))
+}
+
+// The shoelace formula, over a polygon's first edges.
+spec fn swept(polygon: [Point], count: Int) -> Int {
+  if not 0 < count <= polygon.size { return 0 }
+  swept(polygon, count - 1) + shoelace(polygon[count - 1], walked(polygon, count))
 }
 
 // Each edge is rounded down to the millimeter.
 pub fn perimeter(polygon: [Point]) -> Int {
+  claim result == paced(polygon, polygon.size)
+
   var total = 0
   for i, corner in polygon {
+    invariant total == paced(polygon, i)
+
     total += squared_distance(corner, corner_after(polygon, i)).isqrt()
   }
 
   total
+}
+
+// The whole millimeters in each of a polygon's first edges, added up.
+pub spec fn paced(polygon: [Point], count: Int) -> Int {
+  if not 0 < count <= polygon.size { return 0 }
+  (from, to) = (polygon[count - 1], walked(polygon, count))
+  paced(polygon, count - 1)
+    + whole_root((to.x - from.x) * (to.x - from.x) + (to.y - from.y) * (to.y - from.y))
+}
+
+spec fn whole_root(square: Int) -> Int {
+  claim result >= 0 and result * result <= max(square, 0) < (result + 1) * (result + 1)
+
+  if square <= 0 { return 0 }
+  root = whole_root(square - 1)
+  if (root + 1) * (root + 1) <= square { root + 1 } else { root }
 }
 
 // Whether a ray to the east crosses an odd number of edges. A point on an edge gets either answer.
