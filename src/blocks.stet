@@ -14,40 +14,68 @@ const compass = [(1, 0), (1, 1), (0, 1), (-1, 1), (-1, 0), (-1, -1), (0, -1), (1
 // What a block has to enclose.
 pub type Contents {
   pub readonly parameters: Parameters,
-  pub readonly pieces: List<Piece> = [],
-  hull: List<Point> = [],
+  pub readonly pieces: List<Piece>,
+  hull: List<Point>,
   depths: Depths,
 
   // The breaks at which the block is split off, with no margin and no trench beyond them.
-  faces: List<HalfPlane> = [],
+  faces: List<HalfPlane>,
 }
-  // No break takes away the margin of a bone that isn't broken there.
-  claim every face in @faces {
-    every piece in @pieces { piece.allows_face(face, @parameters.margin) }
+  claim @pieces.size > 0 and @hull.size >= 2
+
+  // The hull and the depths are just large enough for the pieces.
+  claim every side: HalfPlane {
+    side.holds_all(@hull) == every piece in @pieces { side.holds_all(piece.outline) }
+  }
+  claim every piece in @pieces {
+    @depths.top <= piece.depths.top and piece.depths.bottom <= @depths.bottom
+  }
+  claim any piece in @pieces { piece.depths.top == @depths.top }
+  claim any piece in @pieces { piece.depths.bottom == @depths.bottom }
+
+  // The block ends at each break that one piece touches and all of them allow, and at no other.
+  claim every side: HalfPlane {
+    @faces.has(side)
+      == ((any piece in @pieces { piece.ends_at_break(side) })
+        and every piece in @pieces { piece.keeps_margin(side, @parameters.margin) })
   }
 
 pub fn Contents.new(first: Piece, parameters: Parameters) -> Contents {
-  var contents = Contents { parameters, depths: first.depths }
-  contents.add(first)
-  contents
+  claim result.pieces == [first] and result.parameters == parameters
+
+  faces = first.broken_sides().filter(side => first.allows_face(side, parameters.margin))
+  Contents {
+    parameters,
+    pieces: [first],
+    hull: convex.hull(first.outline),
+    depths: first.depths,
+    faces,
+  }
 }
 
 pub fn Contents.add(edit self, piece: Piece) {
+  claim @pieces == old @pieces + [piece] and @parameters == old @parameters
+
+  margin = @parameters.margin
+  var faces = @faces.filter(face => piece.allows_face(face, margin))
+  faces.extend(
+    piece.broken_sides().filter(
+      side => not faces.has(side) and piece.allows_face(side, margin) and @allows_face(side)
+    )
+  )
+
+  @faces = faces
   @pieces.push(piece)
   @hull = convex.hull(@hull + piece.outline)
   @depths = Depths {
     top: min(@depths.top, piece.depths.top),
     bottom: max(@depths.bottom, piece.depths.bottom),
   }
-
-  margin = @parameters.margin
-  @faces.retain(face => piece.allows_face(face, margin))
-  for side in piece.broken_sides() {
-    if not @faces.has(side) and @allows_face(side) { @faces.push(side) }
-  }
 }
 
 pub fn Contents.allows_face(self, side: HalfPlane) -> Bool {
+  claim result == every piece in @pieces { piece.keeps_margin(side, @parameters.margin) }
+
   @pieces.all(piece => piece.allows_face(side, @parameters.margin))
 }
 

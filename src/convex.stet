@@ -5,7 +5,7 @@ import ./geometry { Bounds, Point, exact_turn, is_inside, passes_east, turn, wal
 part proofs/bounds, proofs/enclosure, proofs/hull
 
 // How many millimeters a rounded corner may be from the line that it was cut along.
-pub const rounding = 2
+const rounding = 2
 
 // The direction (x, y), of any length.
 pub data Direction { x: Int, y: Int }
@@ -26,6 +26,18 @@ pub fn right_of(from: Point, to: Point) -> Direction {
 
 // How far a point is in this direction, times the direction's length.
 pub fn Direction.reach(self, point: Point) -> Int { @x * point.x + @y * point.y }
+
+pub spec fn Direction.squared_length(self) -> Int { @x * @x + @y * @y }
+
+// These compare the gap between two reaches with a distance in millimeters. The second rounds the
+// distance up to a whole reach, which adds less than a millimeter.
+pub spec fn Direction.is_at_least(self, gap: Int, distance: Int) -> Bool {
+  gap >= 0 and gap * gap >= distance * distance * @squared_length()
+}
+
+pub spec fn Direction.is_at_most(self, gap: Int, distance: Int) -> Bool {
+  gap <= 0 or not @is_at_least(gap - 1, distance)
+}
 
 pub fn Direction.turned_left(self) -> Direction { Direction { x: -@y, y: @x } }
 
@@ -59,38 +71,63 @@ pub spec fn HalfPlane.exact_excess(self, point: Point) -> Int {
 
 // The other side of the same line.
 pub fn HalfPlane.flipped(self) -> HalfPlane {
+  claim result.outward.squared_length() == @outward.squared_length()
+  claim every point: Point { result.exact_excess(point) == -@exact_excess(point) }
+
   HalfPlane { outward: @outward.opposite(), limit: -@limit }
 }
 
 // Moves the line outward by at least this distance, and by less than a millimeter more.
-pub fn HalfPlane.widened(self, distance: Int) -> HalfPlane {
-  claim if @outward.x.abs() + @outward.y.abs() == 1 { result.limit == @limit + distance.abs() }
+pub fn HalfPlane.widened(self, distance: Size) -> HalfPlane {
+  claim result.outward == @outward and @outward.is_at_least(result.limit - @limit, distance)
+  claim if @outward.x.abs() + @outward.y.abs() == 1 { result.limit == @limit + distance }
+  claim every point: Point {
+    (result.exact_excess(point) <= 0) == @outward.is_at_most(@exact_excess(point), distance)
+  }
 
-  HalfPlane { ..self, limit: @limit + @outward.scaled_length(distance) }
+  slack = @outward.scaled_length(distance)
+  prove every point: Point {
+    (@exact_excess(point) <= slack) == @outward.is_at_most(@exact_excess(point), distance)
+  } by {
+    compares_by_squares(@outward, distance, slack, @exact_excess(point))
+  }
+
+  HalfPlane { ..self, limit: @limit + slack }
+}
+
+// The points that are at least this distance short of the line.
+pub fn HalfPlane.narrowed(self, distance: Size) -> HalfPlane {
+  claim every point: Point {
+    (result.exact_excess(point) <= 0) == @clears(point, distance)
+  }
+
+  slack = @outward.scaled_length(distance)
+  prove every point: Point { (-@exact_excess(point) >= slack) == @clears(point, distance) } by {
+    compares_by_squares(@outward, distance, slack, -@exact_excess(point))
+  }
+
+  HalfPlane { ..self, limit: @limit - slack }
+}
+
+pub spec fn HalfPlane.clears(self, point: Point, distance: Int) -> Bool {
+  @outward.is_at_least(-@exact_excess(point), distance)
 }
 
 // Whether a corner gets as far as the line, allowing for its rounding.
 pub fn HalfPlane.is_reached_by(self, corner: Point) -> Bool {
-  claim if result { @is_nearly_reached_by(corner) }
+  claim result == @is_nearly_reached_by(corner)
 
-  spec slack = @outward.opposite().scaled_length(rounding)
-  proof slack_is_small(
-    -@exact_excess(corner),
-    slack,
-    @outward.x * @outward.x + @outward.y * @outward.y,
-  )
   @flipped().widened(rounding).excess(corner) <= 0
 }
 
-// Whether a corner is at most 3 mm short of the line.
 pub spec fn HalfPlane.is_nearly_reached_by(self, corner: Point) -> Bool {
-  excess = @exact_excess(corner)
-  excess >= 0 or excess * excess <= 3 * 3 * (@outward.x * @outward.x + @outward.y * @outward.y)
+  @outward.is_at_most(-@exact_excess(corner), 2)
 }
 
-proof fn slack_is_small(short: Int, slack: Int, squared_length: Int) {
-  require slack >= 0, slack == 0 or (slack - 1) * (slack - 1) < 4 * squared_length
-  claim if 0 < short <= slack { short * short <= 9 * squared_length }
+proof fn compares_by_squares(outward: Direction, distance: Int, slack: Int, gap: Int) {
+  require outward.is_at_least(slack, distance), outward.is_at_most(slack, distance)
+  claim (gap >= slack) == outward.is_at_least(gap, distance)
+  claim (gap <= slack) == outward.is_at_most(gap, distance)
 }
 
 // A wall that's drawn around some points and then widened has a whole disc around each one.
@@ -138,8 +175,7 @@ proof fn leg_is_bounded(leg: Int, other_leg: Int, bound: Int) {
 }
 
 fn Direction.scaled_length(self, factor: Int) -> Int {
-  claim result >= 0 and result * result >= factor * factor * (@x * @x + @y * @y)
-  claim result == 0 or (result - 1) * (result - 1) < factor * factor * (@x * @x + @y * @y)
+  claim @is_at_least(result, factor) and @is_at_most(result, factor)
 
   square = factor * factor * (@x * @x + @y * @y)
   root = square.isqrt()

@@ -43,11 +43,33 @@ pub data Break { from: Point, to: Point, side: HalfPlane, ends: (Point, Point)? 
 
 // Whether a corner is on the crack or straight behind it, and not further along its line.
 fn Break.spans(self, corner: Point) -> Bool {
+  claim result == @is_ahead_of(corner)
+
   (first, last) = @ends else return @side.is_reached_by(corner)
   along = @side.outward.turned_left()
-  [along, along.opposite()].all(outward => {
-    convex.enclose([first, last], outward).widened(convex.rounding).excess(corner) <= 0
-  })
+  start = convex.enclose([first], along)
+  stop = convex.enclose([last], along)
+
+  // These steps keep the proof quick.
+  spec outward = @side.outward
+  prove along.squared_length() == outward.squared_length()
+  prove -start.exact_excess(corner)
+    == outward.x * (first.y - corner.y) - outward.y * (first.x - corner.x)
+  prove -stop.exact_excess(corner)
+    == outward.x * (last.y - corner.y) - outward.y * (last.x - corner.x)
+
+  (start.is_reached_by(corner) or stop.is_reached_by(corner))
+    and (start.flipped().is_reached_by(corner) or stop.flipped().is_reached_by(corner))
+}
+
+// Whether a corner is between the crack's ends, or within rounding of one, along its line.
+pub spec fn Break.is_ahead_of(self, corner: Point) -> Bool {
+  (first, last) = @ends else return @side.is_nearly_reached_by(corner)
+  outward = @side.outward
+  to_first = outward.x * (first.y - corner.y) - outward.y * (first.x - corner.x)
+  to_last = outward.x * (last.y - corner.y) - outward.y * (last.x - corner.x)
+  (outward.is_at_most(to_first, 2) or outward.is_at_most(to_last, 2))
+    and (outward.is_at_most(-to_first, 2) or outward.is_at_most(-to_last, 2))
 }
 
 pub type Piece {
@@ -67,7 +89,19 @@ pub fn Piece.new(id: PieceId, outline: Outline, depths: Depths) -> Piece {
 
 // A piece that was broken off another inherits its breaks, and may not touch them all.
 pub fn Piece.touches(self, crack: Break) -> Bool {
+  claim result == @has_corner_on(crack)
+
   @outline.any(corner => crack.side.is_reached_by(corner) and crack.spans(corner))
+}
+
+pub spec fn Piece.has_corner_on(self, crack: Break) -> Bool {
+  any corner in @outline {
+    crack.side.is_nearly_reached_by(corner) and crack.is_ahead_of(corner)
+  }
+}
+
+pub spec fn Piece.ends_at_break(self, side: HalfPlane) -> Bool {
+  any crack in @breaks { crack.side == side and @has_corner_on(crack) }
 }
 
 // Whether the piece ends at a declared break along this line, and is on its inner side.
@@ -83,7 +117,7 @@ pub fn Piece.is_beyond(self, face: HalfPlane) -> Bool {
   @is_broken_at(face.flipped()) and @outline.all(corner => face.is_reached_by(corner))
 }
 
-// Whether the piece was broken off along a wall's line, and no corner is over 3 mm inside it.
+// Whether the piece was broken off along a wall's line, and is inside it by no more than rounding.
 pub spec fn Piece.stops_at(self, wall: HalfPlane) -> Bool {
   is_declared = any crack in @breaks {
     crack.side.outward.x == -wall.outward.x
@@ -95,23 +129,48 @@ pub spec fn Piece.stops_at(self, wall: HalfPlane) -> Bool {
 }
 
 pub fn Piece.broken_sides(self) -> List<HalfPlane> {
+  claim every side: HalfPlane { result.has(side) == @ends_at_break(side) }
+
   @breaks.filter(crack => @touches(crack)).map(crack => crack.side)
 }
 
 // Whether a block that holds this piece may end at a line. Each tip that points at the line has to
 // be a full margin short of it, unless the bone's own break is straight ahead of that tip.
-pub fn Piece.allows_face(self, side: HalfPlane, margin: Int) -> Bool {
-  if convex.enclose(@outline, side.outward).widened(margin).limit <= side.limit { return true }
+pub fn Piece.allows_face(self, side: HalfPlane, margin: Size) -> Bool {
+  claim result == @keeps_margin(side, margin)
 
-  crack = @breaks.first_where(crack => crack.side == side) else return false
+  clear = side.narrowed(margin)
   for i, corner in @outline {
-    is_clear = convex.enclose([corner], side.outward).widened(margin).limit <= side.limit
-    if not is_clear and is_tip(@outline, i, side.outward) and not crack.spans(corner) {
-      return false
-    }
+    invariant every j in 0..i { @keeps_margin_at(j, side, margin) }
+
+    is_allowed = clear.excess(corner) <= 0 or @breaks.any(crack => {
+      crack.side == side and (not is_tip(@outline, i, side.outward) or crack.spans(corner))
+    })
+
+    prove is_allowed == @keeps_margin_at(i, side, margin)
+    if not is_allowed { return false }
   }
 
   true
+}
+
+pub spec fn Piece.keeps_margin(self, wall: HalfPlane, margin: Int) -> Bool {
+  every i in 0..@outline.size { @keeps_margin_at(i, wall, margin) }
+}
+
+// A corner may be short of its margin only if the bone was broken along that wall, and the corner
+// is behind the crack or on a side that slopes toward the wall. A slope ends at a corner that isn't
+// on one, so each leads to the crack.
+pub spec fn Piece.keeps_margin_at(self, index: Int, wall: HalfPlane, margin: Int) -> Bool {
+  require 0 <= index < @outline.size
+
+  corner = @outline[index]
+  before = @outline[if index == 0 { @outline.size - 1 } else { index - 1 }]
+  after = geometry.walked(@outline, index + 1)
+  is_on_slope = max(wall.exact_excess(before), wall.exact_excess(after)) > wall.exact_excess(corner)
+  wall.clears(corner, margin) or any crack in @breaks {
+    crack.side == wall and (is_on_slope or crack.is_ahead_of(corner))
+  }
 }
 
 // Whether neither of the corners next to this one is further in a direction.

@@ -37,7 +37,7 @@ pub fn grow(chosen: [Piece], ground: [Piece], parameters: Parameters) -> Plan {
 
 // A broken neighbor brings its break, and the block may then end there. So the pieces that would
 // spoil the most such breaks go last, by which time the trench may no longer reach them.
-fn in_pulling_order(pieces: [Piece], contents: Contents, margin: Int) -> List<Piece> {
+fn in_pulling_order(pieces: [Piece], contents: Contents, margin: Size) -> List<Piece> {
   var faces = Set.of(pieces.flat_map(piece => piece.broken_sides()))
   faces.retain(face => contents.allows_face(face))
 
