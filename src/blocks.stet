@@ -33,12 +33,16 @@ pub type Contents {
   claim any piece in @pieces { piece.depths.top == @depths.top }
   claim any piece in @pieces { piece.depths.bottom == @depths.bottom }
 
-  // The block ends at each break that one piece touches and all of them allow, and at no other.
+  // The block ends at each break where it may, and nowhere else.
   claim every side: HalfPlane {
-    @faces.has(side)
-      == ((any piece in @pieces { piece.ends_at_break(side) })
-        and every piece in @pieces { piece.keeps_margin(side, @parameters.margin) })
+    @faces.has(side) == may_split_at(side, @pieces, @parameters.margin)
   }
+
+// One piece has to be broken there, and none may lose a margin except at its own break.
+pub spec fn may_split_at(side: HalfPlane, pieces: [Piece], margin: Int) -> Bool {
+  (any piece in pieces { piece.ends_at_break(side) })
+    and every piece in pieces { piece.keeps_margin(side, margin) }
+}
 
 pub fn Contents.new(first: Piece, parameters: Parameters) -> Contents {
   claim result.pieces == [first] and result.parameters == parameters
@@ -96,11 +100,12 @@ pub type Trench {
 pub Trench is Json, Bytes, Equal
 
 pub fn Contents.draw_block(self) -> Block {
+  claim result.frees(@pieces, @parameters)
   claim is_estimate(result.kilograms, result.corners, result.depths, @parameters)
 
   parameters = @parameters
   margin = parameters.margin
-  walls = wall_directions(@hull).map(outward => convex.enclose(@hull, outward).widened(margin))
+  walls = @walls()
   bounds = geometry.bounds_of(@hull).widened(margin)
   depths = Depths { top: @depths.top - margin, bottom: @depths.bottom + margin }
 
@@ -127,6 +132,55 @@ pub fn Contents.draw_block(self) -> Block {
   }
 
   Block { corners, depths, kilograms: weigh(corners, depths, parameters), trench }
+}
+
+// Whether a block holds these pieces, with the margin above and below them, and its trench has room
+// for both a margin and a trench beside them, except where they may be split off at a break.
+pub spec fn Block.frees(self, pieces: [Piece], parameters: Parameters) -> Bool {
+  margin = parameters.margin
+  is_held = every side: HalfPlane {
+    if side.holds_all(@corners) {
+      every piece in pieces { side.holds_all(piece.outline) }
+    }
+  }
+
+  is_deep_enough = every piece in pieces {
+    @depths.top <= piece.depths.top - margin and piece.depths.bottom + margin <= @depths.bottom
+  }
+
+  is_wide_enough = every wall in @trench.walls {
+    clears_all(wall, pieces, margin + parameters.trench) or may_split_at(wall, pieces, margin)
+  }
+
+  is_held
+    and is_deep_enough
+    and is_wide_enough
+    and @trench.floor == @depths.bottom + parameters.undercut
+}
+
+spec fn clears_all(wall: HalfPlane, pieces: [Piece], distance: Int) -> Bool {
+  every piece in pieces {
+    every corner in piece.outline { wall.clears(corner, distance) }
+  }
+}
+
+// The block's walls, other than its faces.
+fn Contents.walls(self) -> List<HalfPlane> {
+  claim every wall in result { clears_all(wall, @pieces, @parameters.margin) }
+
+  // The compass's walls come first, and the trench's bounds rely on four of them.
+  claim result.size >= compass.size and every i, point in compass {
+    result[i].outward.x == point.0 and result[i].outward.y == point.1
+  }
+
+  claim every i in 0..compass.size by 2 {
+    any corner in @hull { result[i].exact_excess(corner) == -@parameters.margin }
+  }
+
+  tight = wall_directions(@hull).map(outward => convex.enclose(@hull, outward))
+  prove every wall in tight { wall.holds_all(@hull) }
+  prove every wall in tight { clears_all(wall, @pieces, 0) }
+  tight.map(wall => wall.widened(@parameters.margin))
 }
 
 fn wall_directions(hull: [Point]) -> List<Direction> {

@@ -2,7 +2,7 @@
 // decided exactly. Only the corners that `clip` makes are rounded.
 import ./geometry { Bounds, Point, exact_turn, is_inside, passes_east, turn, walked }
 
-part proofs/bounds, proofs/enclosure, proofs/hull
+part proofs/bounds, proofs/distances, proofs/enclosure, proofs/hull
 
 // How many millimeters a rounded corner may be from the line that it was cut along.
 const rounding = 2
@@ -79,7 +79,13 @@ pub fn HalfPlane.flipped(self) -> HalfPlane {
 
 // Moves the line outward by at least this distance, and by less than a millimeter more.
 pub fn HalfPlane.widened(self, distance: Size) -> HalfPlane {
-  claim result.outward == @outward and @outward.is_at_least(result.limit - @limit, distance)
+  claim result.outward == @outward
+  claim every point: Point {
+    every room: Size {
+      if @clears(point, room) { result.clears(point, room + distance) }
+    }
+  }
+
   claim if @outward.x.abs() + @outward.y.abs() == 1 { result.limit == @limit + distance }
   claim every point: Point {
     (result.exact_excess(point) <= 0) == @outward.is_at_most(@exact_excess(point), distance)
@@ -90,6 +96,16 @@ pub fn HalfPlane.widened(self, distance: Size) -> HalfPlane {
     (@exact_excess(point) <= slack) == @outward.is_at_most(@exact_excess(point), distance)
   } by {
     compares_by_squares(@outward, distance, slack, @exact_excess(point))
+  }
+
+  prove every point: Point {
+    every room: Size {
+      if @clears(point, room) {
+        @outward.is_at_least(slack - @exact_excess(point), room + distance)
+      }
+    }
+  } by {
+    distances_add(@outward, -@exact_excess(point), room, slack, distance)
   }
 
   HalfPlane { ..self, limit: @limit + slack }
@@ -124,12 +140,6 @@ pub spec fn HalfPlane.is_nearly_reached_by(self, corner: Point) -> Bool {
   @outward.is_at_most(-@exact_excess(corner), 2)
 }
 
-proof fn compares_by_squares(outward: Direction, distance: Int, slack: Int, gap: Int) {
-  require outward.is_at_least(slack, distance), outward.is_at_most(slack, distance)
-  claim (gap >= slack) == outward.is_at_least(gap, distance)
-  claim (gap <= slack) == outward.is_at_most(gap, distance)
-}
-
 // A wall that's drawn around some points and then widened has a whole disc around each one.
 pub proof fn wall_leaves_margin(
   points: [Point],
@@ -153,25 +163,6 @@ pub proof fn wall_leaves_margin(
     slack,
   )
   prove outward.reach(near) <= outward.reach(corner) + slack
-}
-
-// The Cauchy-Schwarz inequality, for a direction (a, b) and a step (x, y).
-proof fn reach_is_bounded(a: Int, b: Int, x: Int, y: Int, squared_step: Int, bound: Int) {
-  require x * x + y * y <= squared_step
-  require bound >= 0 and bound * bound >= squared_step * (a * a + b * b)
-  claim a * x + b * y <= bound
-
-  along = a * x + b * y
-  across = a * y - b * x
-
-  // This is Pythagoras, with the step taken along the direction and across it.
-  prove along * along + across * across == (x * x + y * y) * (a * a + b * b)
-  leg_is_bounded(along, across, bound)
-}
-
-proof fn leg_is_bounded(leg: Int, other_leg: Int, bound: Int) {
-  require bound >= 0 and leg * leg + other_leg * other_leg <= bound * bound
-  claim leg <= bound
 }
 
 fn Direction.scaled_length(self, factor: Int) -> Int {
