@@ -21,15 +21,32 @@ pub fn grow(chosen: [Piece], ground: [Piece], parameters: Parameters) -> Plan {
   claim every piece in chosen { result.holds(piece.id) }
   claim every piece in ground { result.holds(piece.id) or not result.block.disturbs(piece) }
 
+  // Each other piece that it holds was disturbed by the block around those before it.
+  claim any history: History {
+    history.explains(result, parameters) and history.is_drawn_from(result, chosen, ground)
+  }
+
   var draft = Draft(chosen[0], parameters)
-  for piece in chosen[1..] { draft.add(piece, :chosen) }
+  for i, piece in chosen[1..] {
+    invariant draft.contents.parameters == parameters
+    invariant draft.history.is_drawn_from(draft.plan, chosen[..i + 1], ground)
+    invariant draft.plan.members.size == i + 1
+
+    draft.add(piece, :chosen)
+  }
 
   loop {
+    invariant draft.contents.parameters == parameters
+    invariant draft.history.is_drawn_from(draft.plan, chosen, ground)
+
     in_the_way = ground.filter(piece => draft.cuts(piece))
     if in_the_way.is_empty() { return draft.plan }
 
     // Each piece moves the trench, which may then miss the next one.
     for piece in in_pulling_order(in_the_way, draft.contents, parameters.margin) {
+      invariant draft.contents.parameters == parameters
+      invariant draft.history.is_drawn_from(draft.plan, chosen, ground)
+
       if draft.cuts(piece) { draft.add(piece, :pulled) }
     }
   }
@@ -38,6 +55,8 @@ pub fn grow(chosen: [Piece], ground: [Piece], parameters: Parameters) -> Plan {
 // A broken neighbor brings its break, and the block may then end there. So the pieces that would
 // spoil the most such breaks go last, by which time the trench may no longer reach them.
 fn in_pulling_order(pieces: [Piece], contents: Contents, margin: Size) -> List<Piece> {
+  claim every piece in result { pieces.has(piece) }
+
   var faces = Set.of(pieces.flat_map(piece => piece.broken_sides()))
   faces.retain(face => contents.allows_face(face))
 
@@ -45,25 +64,94 @@ fn in_pulling_order(pieces: [Piece], contents: Contents, margin: Size) -> List<P
   List.filled_by(pieces.size, i => i).sorted_by(i => spoiled[i]).map(i => pieces[i])
 }
 
-type Draft { plan: Plan, held: Set<PieceId>, contents: Contents }
+type Draft { plan: Plan, held: Set<PieceId>, contents: Contents, history: ProofOnly<History> }
   claim every id in @held { @plan.holds(id) }
+  claim every member in @plan.members { @held.has(member.id) }
+  claim @history.explains(@plan, @contents.parameters) and @history.pieces == @contents.pieces
 
 fn Draft.new(first: Piece, parameters: Parameters) -> Draft {
+  claim result.contents.parameters == parameters and result.history.pieces == [first]
+  claim result.plan.members.size == 1 and result.plan.members[0].role is :chosen
+
   contents = Contents(first, parameters)
   block = contents.draw_block()
   member = Member { id: first.id, role: :chosen, added_kilograms: block.kilograms }
-  Draft { plan: Plan { members: [member], block }, held: Set.of([first.id]), contents }
+  spec start = History { pieces: [first], stages: [contents], blocks: [block] }
+  Draft {
+    plan: Plan { members: [member], block },
+    held: Set.of([first.id]),
+    contents,
+    history: proof_only(start),
+  }
 }
 
 fn Draft.add(edit self, piece: Piece, role: Role) {
+  proved require role is :chosen or (@plan.block.disturbs(piece) and not @held.has(piece.id))
+  claim @contents.parameters == old @contents.parameters
+  claim @history.pieces == old @history.pieces + [piece]
+  claim @plan.members.size == old @plan.members.size + 1
+  claim every i, member in old @plan.members { @plan.members[i] == member }
+  claim @plan.members[@plan.members.size - 1].role == role
+
   @contents.add(piece)
   block = @contents.draw_block()
   added_kilograms = block.kilograms - @plan.block.kilograms
   @plan.members.push(Member { id: piece.id, role, added_kilograms })
   @plan.block = block
   @held.add(piece.id)
+  @history = proof_only(
+    History {
+      pieces: @history.pieces + [piece],
+      stages: @history.stages + [@contents],
+      blocks: @history.blocks + [@plan.block],
+    }
+  )
 }
 
 fn Draft.cuts(self, piece: Piece) -> Bool {
   @plan.block.disturbs(piece) and not @held.has(piece.id)
+}
+
+// ## How a plan came about
+
+// The pieces in the order that they joined, with the contents and the block after each one did.
+pub spec data History { pieces: List<Piece>, stages: List<Contents>, blocks: List<Block> }
+
+pub spec fn History.explains(self, plan: Plan, parameters: Parameters) -> Bool {
+  count = plan.members.size
+  if count == 0 or not (count == @pieces.size == @stages.size == @blocks.size) { return false }
+
+  is_each_block_drawn = every i, contents in @stages {
+    contents.pieces == @pieces[..i + 1]
+      and contents.parameters == parameters
+      and contents.draw_block() == @blocks[i]
+  }
+
+  is_each_weight_shown = every i, member in plan.members {
+    before = if i == 0 { 0 } else { @blocks[i - 1].kilograms }
+    member.id == @pieces[i].id and member.added_kilograms == @blocks[i].kilograms - before
+  }
+
+  is_each_pull_forced = every i, member in plan.members {
+    is_new = every j in 0..i { @pieces[j].id != member.id }
+    member.role is :chosen or (i > 0 and is_new and @blocks[i - 1].disturbs(@pieces[i]))
+  }
+
+  plan.block == @blocks[count - 1]
+    and is_each_block_drawn
+    and is_each_weight_shown
+    and is_each_pull_forced
+}
+
+// Whether the chosen pieces came first, and all the rest were pulled from the ground.
+pub spec fn History.is_drawn_from(self, plan: Plan, chosen: [Piece], ground: [Piece]) -> Bool {
+  chosen.size <= @pieces.size
+    and @pieces.size == plan.members.size
+    and every i, member in plan.members {
+      if i < chosen.size {
+        member.role is :chosen and @pieces[i] == chosen[i]
+      } else {
+        member.role is :pulled and ground.has(@pieces[i])
+      }
+    }
 }
