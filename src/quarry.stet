@@ -77,7 +77,11 @@ fn closes_within_limit(before: Quarry, after: Quarry) -> Bool {
 fn keeps_closed_jackets(before: Quarry, after: Quarry) -> Bool {
   keeps_plans = after.jackets.all_changes(before.jackets, (_, earlier, later) => {
     was = earlier else return true
-    was.stage is :open or (later is some(now) and now.stage is not :open and now.plan == was.plan)
+    if was.stage is :open { return true }
+
+    now = later else return false
+    is_being_lifted = was.stage is :closed(limit) and now.stage == :lifted(limit)
+    now.plan == was.plan and (now.stage == was.stage or is_being_lifted)
   })
 
   keeps_plans and after.pieces.all_old_rows(before.pieces, piece => {

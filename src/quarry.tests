@@ -1,4 +1,7 @@
 // These tests break each of the store's rules on purpose, which the commands never do.
+import error
+import system { FakeDisk }
+import server/rules
 import ./helpers { is_allowed, quarry_after, rectangle, slab }
 
 // Whether the rules allow this edit of a quarry with one closed jacket and one open one.
@@ -45,4 +48,37 @@ test "a closed jacket can't be removed or reopened, and its bones can't be moved
   expect not allows(quarry => quarry.jackets.put("shut", Jacket()))
   expect not allows(quarry => quarry.put_piece(slab("femur", 1, 0, 999, 200)))
   expect not allows(quarry => quarry.pieces.remove(("femur", 0)))
+}
+
+test "a lifted jacket can't go back in the ground, nor a closed one take another limit" {
+  closed = quarry_after(["BONE femur 100 300 0,0 900,0 0,200", "OPEN j", "ADD j femur", "CLOSE j"])
+  var lifted = copy closed
+  lifted.lift("j")
+  expect is_allowed(closed, lifted) and not is_allowed(lifted, closed)
+
+  var reclosed = Jacket()
+  reclosed.replan("j", copy closed.jacket("j").plan)
+  reclosed.close("j", 999)
+  var relaxed = copy closed
+  relaxed.jackets.put("j", reclosed)
+  expect not is_allowed(closed, relaxed)
+}
+
+// The index refuses this when the change is saved, so it takes a real store.
+test "a change can't leave a piece in two jackets"
+    with Fs, Disk, FileInfo, FileControl = FakeDisk.new() {
+  with saved_state.Store = database.open_in("data") {
+    database.change(rules.no_caller(), (quarry, _) => {
+      quarry.put_piece(slab("femur", 0, 0, 1_000, 200))
+      quarry.open("first")
+      quarry.open("twin")
+      quarry.add("first", [PieceId { bone: "femur" }])
+    })
+
+    expect database.change(rules.no_caller(), (quarry, _) => {
+      quarry.set_plan("twin", copy quarry.jacket("first").plan)
+    }) fails error.Error { status: 409, .. }
+
+    expect database.state().jacket("twin").plan is none
+  }
 }
