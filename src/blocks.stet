@@ -258,14 +258,21 @@ pub fn Block.disturbs(self, piece: Piece) -> Bool {
   if @trench.faces.any(face => piece.is_beyond(face)) { return false }
 
   walls = @trench.walls
+  if convex.touches_outline(walls, piece.outline) { return true }
+
+  // No edge reaches the trench, but the whole trench may lie within a broad bone's outline.
   if @corners.first_where(corner => convex.holds(walls, corner)) is some(inner) {
-    return convex.touches_polygon(walls, inner, piece.outline)
+    proof convex.one_point_settles(walls, piece.outline, inner)
+    return geometry.encloses(piece.outline, inner)
   }
 
   // Every corner is on a break and was rounded over it, so the trench is taken as far as one.
   stretched = convex.stretch(walls, @corners[0])
   proof convex.stretching_keeps_overlap(walls, @corners[0], stretched, piece.outline)
-  convex.touches_polygon(stretched, @corners[0], piece.outline)
+  if convex.touches_outline(stretched, piece.outline) { return true }
+
+  proof convex.one_point_settles(stretched, piece.outline, @corners[0])
+  geometry.encloses(piece.outline, @corners[0])
 }
 
 pub spec fn Trench.reaches(self, piece: Piece) -> Bool {

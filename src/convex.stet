@@ -243,32 +243,14 @@ pub spec fn overlaps(region: [HalfPlane], polygon: [Point]) -> Bool {
     or any point: Point { is_within(region, point) and is_inside(polygon, point) }
 }
 
-// `inner` is any one point of the region.
-pub fn touches_polygon(region: [HalfPlane], inner: Point, polygon: [Point]) -> Bool {
-  proved require is_within(region, inner)
-  claim result == overlaps(region, polygon)
+pub fn touches_outline(region: [HalfPlane], polygon: [Point]) -> Bool {
+  claim result == meets_outline(region, polygon)
 
   for i, corner in polygon {
     if touches_edge(region, corner, geometry.corner_after(polygon, i)) { return true }
   }
 
-  // No edge reaches the region, but all of it may lie within the polygon.
-  prove not meets_outline(region, polygon)
-  prove every i, corner in polygon {
-    not geometry.runs_through(corner, walked(polygon, i + 1), inner)
-  } by {
-    if geometry.runs_through(corner, walked(polygon, i + 1), inner) {
-      edge_through_point_meets(region, corner, walked(polygon, i + 1), inner)
-    }
-  }
-
-  prove every point: Point {
-    if is_within(region, point) { is_inside(polygon, point) == is_inside(polygon, inner) }
-  } by {
-    covers_all_or_none(region, polygon, point, inner)
-  }
-
-  geometry.encloses(polygon, inner)
+  false
 }
 
 pub fn touches_edge(region: [HalfPlane], from: Point, to: Point) -> Bool {

@@ -1,6 +1,28 @@
 // Why one point settles whether a polygon covers a convex region that none of its edges meets.
 part of convex
 
+pub proof fn one_point_settles(region: [HalfPlane], polygon: [Point], inner: Point) {
+  require not meets_outline(region, polygon), is_within(region, inner)
+  claim overlaps(region, polygon) == is_inside(polygon, inner)
+  claim every i, corner in polygon {
+    not geometry.runs_through(corner, walked(polygon, i + 1), inner)
+  }
+
+  prove every i, corner in polygon {
+    not geometry.runs_through(corner, walked(polygon, i + 1), inner)
+  } by {
+    if geometry.runs_through(corner, walked(polygon, i + 1), inner) {
+      edge_through_point_meets(region, corner, walked(polygon, i + 1), inner)
+    }
+  }
+
+  prove every point: Point {
+    if is_within(region, point) { is_inside(polygon, point) == is_inside(polygon, inner) }
+  } by {
+    covers_all_or_none(region, polygon, point, inner)
+  }
+}
+
 proof fn covers_all_or_none(region: [HalfPlane], polygon: [Point], p: Point, q: Point) {
   require not meets_outline(region, polygon), is_within(region, p), is_within(region, q)
   claim is_inside(polygon, p) == is_inside(polygon, q)
