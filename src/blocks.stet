@@ -116,6 +116,8 @@ pub fn Contents.draw_block(self) -> Block {
   corners = convex.hull(corners + @hull)
 
   outer_walls = walls.map(wall => wall.widened(parameters.trench)) + @faces
+
+  // The north, east, south and west walls keep the trench within its bounds.
   prove outer_walls[0].outward == Direction { x: 1, y: 0 }
     and outer_walls[0].limit <= bounds.east + parameters.trench
   prove outer_walls[2].outward == Direction { x: 0, y: 1 }
@@ -178,7 +180,6 @@ fn Contents.walls(self) -> List<HalfPlane> {
   }
 
   tight = wall_directions(@hull).map(outward => convex.enclose(@hull, outward))
-  prove every wall in tight { wall.holds_all(@hull) }
   prove every wall in tight { clears_all(wall, @pieces, 0) }
   tight.map(wall => wall.widened(@parameters.margin))
 }
@@ -271,6 +272,7 @@ pub fn Block.disturbs(self, piece: Piece) -> Bool {
   proof convex.stretching_keeps_overlap(walls, @corners[0], stretched, piece.outline)
   if convex.touches_outline(stretched, piece.outline) { return true }
 
+  // That corner is within the stretched trench, so it settles the matter as above.
   proof convex.one_point_settles(stretched, piece.outline, @corners[0])
   geometry.encloses(piece.outline, @corners[0])
 }

@@ -92,11 +92,6 @@ pub fn HalfPlane.widened(self, distance: Size) -> HalfPlane {
   }
 
   slack = @outward.scaled_length(distance)
-  prove every point: Point {
-    (@exact_excess(point) <= slack) == @outward.is_at_most(@exact_excess(point), distance)
-  } by {
-    compares_by_squares(@outward, distance, slack, @exact_excess(point))
-  }
 
   prove every point: Point {
     every room: Size {
@@ -118,10 +113,6 @@ pub fn HalfPlane.narrowed(self, distance: Size) -> HalfPlane {
   }
 
   slack = @outward.scaled_length(distance)
-  prove every point: Point { (-@exact_excess(point) >= slack) == @clears(point, distance) } by {
-    compares_by_squares(@outward, distance, slack, -@exact_excess(point))
-  }
-
   HalfPlane { ..self, limit: @limit - slack }
 }
 
@@ -162,7 +153,6 @@ pub proof fn wall_leaves_margin(
     margin * margin,
     slack,
   )
-  prove outward.reach(near) <= outward.reach(corner) + slack
 }
 
 fn Direction.scaled_length(self, factor: Int) -> Int {
@@ -343,19 +333,13 @@ fn half_hull(sorted: [Point]) -> List<Point> {
 
   var chain = List<Point>()
   for i, point in sorted {
-    invariant chain.size >= min(i, 2) and chain.size <= i
     invariant if i > 0 {
       chain[0] == sorted[0] and chain[chain.size - 1] == sorted[i - 1]
     }
 
     invariant stands_for(chain, sorted, i)
 
-    proof may_push(chain, sorted, i)
     while chain[..] is [.., a, b] and turn(a, b, point) <= 0 {
-      invariant if i > 0 { chain.size > 0 and chain[0] == sorted[0] }
-      invariant chain.size <= i
-      invariant stands_for(chain + [point], sorted, i + 1)
-
       proof may_pop(chain, point, sorted, i + 1)
       _ = chain.pop()
     }
@@ -363,8 +347,6 @@ fn half_hull(sorted: [Point]) -> List<Point> {
     chain.push(point)
   }
 
-  spec whole = chain
   _ = chain.pop()
-  prove whole == chain + [sorted[sorted.size - 1]]
   chain
 }

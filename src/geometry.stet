@@ -87,8 +87,6 @@ pub fn perimeter(polygon: [Point]) -> Int {
 
   var total = 0
   for i, corner in polygon {
-    invariant total == paced(polygon, i)
-
     total += squared_distance(corner, corner_after(polygon, i)).isqrt()
   }
 
@@ -118,9 +116,6 @@ pub fn encloses(polygon: [Point], point: Point) -> Bool {
 
   var is_odd = false
   for i, from in polygon {
-    invariant is_odd == (crossings(polygon, point, i) % 2 == 1)
-      or any j in 0..i { runs_through(polygon[j], corner_after(polygon, j), point) }
-
     to = corner_after(polygon, i)
     if (from.y > point.y) != (to.y > point.y) and (turn(from, to, point) > 0) == (to.y > from.y) {
       is_odd = not is_odd

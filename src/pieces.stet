@@ -50,14 +50,6 @@ fn Break.spans(self, corner: Point) -> Bool {
   start = convex.enclose([first], along)
   stop = convex.enclose([last], along)
 
-  // These steps keep the proof quick.
-  spec outward = @side.outward
-  prove along.squared_length() == outward.squared_length()
-  prove -start.exact_excess(corner)
-    == outward.x * (first.y - corner.y) - outward.y * (first.x - corner.x)
-  prove -stop.exact_excess(corner)
-    == outward.x * (last.y - corner.y) - outward.y * (last.x - corner.x)
-
   (start.is_reached_by(corner) or stop.is_reached_by(corner))
     and (start.flipped().is_reached_by(corner) or stop.flipped().is_reached_by(corner))
 }
@@ -147,7 +139,6 @@ pub fn Piece.allows_face(self, side: HalfPlane, margin: Size) -> Bool {
       crack.side == side and (not is_tip(@outline, i, side.outward) or crack.spans(corner))
     })
 
-    prove is_allowed == @keeps_margin_at(i, side, margin)
     if not is_allowed { return false }
   }
 

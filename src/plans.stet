@@ -28,7 +28,6 @@ pub fn grow(chosen: [Piece], ground: [Piece], parameters: Parameters) -> Plan {
 
   var draft = Draft(chosen[0], parameters)
   for i, piece in chosen[1..] {
-    invariant draft.contents.parameters == parameters
     invariant draft.history.is_drawn_from(draft.plan, chosen[..i + 1], ground)
     invariant draft.plan.members.size == i + 1
 
@@ -36,7 +35,6 @@ pub fn grow(chosen: [Piece], ground: [Piece], parameters: Parameters) -> Plan {
   }
 
   loop {
-    invariant draft.contents.parameters == parameters
     invariant draft.history.is_drawn_from(draft.plan, chosen, ground)
 
     in_the_way = ground.filter(piece => draft.cuts(piece))
@@ -44,9 +42,6 @@ pub fn grow(chosen: [Piece], ground: [Piece], parameters: Parameters) -> Plan {
 
     // Each piece moves the trench, which may then miss the next one.
     for piece in in_pulling_order(in_the_way, draft.contents, parameters.margin) {
-      invariant draft.contents.parameters == parameters
-      invariant draft.history.is_drawn_from(draft.plan, chosen, ground)
-
       if draft.cuts(piece) { draft.add(piece, :pulled) }
     }
   }

@@ -10,11 +10,9 @@ pub proof fn apart_bounds_miss(region: [HalfPlane], outer: Bounds, polygon: [Poi
     every corner in polygon { side.exact_excess(corner) > 0 }
   }
 
-  prove not meets_outline(region, polygon)
   prove every point: Point {
     if is_within(region, point) { not is_inside(polygon, point) }
   } by {
-    prove not box.holds(point)
     crossings_from_outside(polygon, box, point, polygon.size)
   }
 }
@@ -35,8 +33,6 @@ proof fn crossings_from_outside(polygon: [Point], box: Bounds, point: Point, cou
 proof fn edge_from_outside(a: Point, b: Point, box: Bounds, p: Point) {
   require box.holds(a), box.holds(b), not box.holds(p)
   claim passes_east(a, b, p) == (p.x < box.west and (a.y > p.y) != (b.y > p.y))
-
-  prove exact_turn(a, b, p) == (a.x - p.x) * (b.y - p.y) - (b.x - p.x) * (a.y - p.y)
 }
 
 pub proof fn stretching_keeps_overlap(
@@ -47,10 +43,6 @@ pub proof fn stretching_keeps_overlap(
 ) {
   require is_stretched(region, point, wider)
   claim if overlaps(region, polygon) { overlaps(wider, polygon) }
-
-  prove every inner: Point {
-    if is_within(region, inner) { is_within(wider, inner) }
-  }
 
   prove every i, corner in polygon {
     every at: Share {

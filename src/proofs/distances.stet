@@ -21,12 +21,6 @@ proof fn products_compare(a: Int, above_a: Int, b: Int, above_b: Int) {
   claim a * b <= above_a * above_b
 }
 
-proof fn compares_by_squares(outward: Direction, distance: Int, slack: Int, gap: Int) {
-  require outward.is_at_least(slack, distance), outward.is_at_most(slack, distance)
-  claim (gap >= slack) == outward.is_at_least(gap, distance)
-  claim (gap <= slack) == outward.is_at_most(gap, distance)
-}
-
 // The Cauchy-Schwarz inequality, for a direction (a, b) and a step (x, y).
 proof fn reach_is_bounded(a: Int, b: Int, x: Int, y: Int, squared_step: Int, bound: Int) {
   require x * x + y * y <= squared_step

@@ -62,9 +62,6 @@ proof fn edge_crosses_band(region: [HalfPlane], a: Point, b: Point, p: Point, q:
   (sa, sb) = (exact_turn(p, q, a), exact_turn(p, q, b))
   (tp, tq) = (exact_turn(a, b, p), exact_turn(a, b, q))
   if are_crossed(sa, sb, tp, tq) { crossed_edge_meets(region, a, b, p, q) }
-  prove not are_crossed(sa, sb, tp, tq)
-  prove sb - sa == tp - tq
-  prove a.y * sb - b.y * sa == q.y * tp - p.y * tq
   signs_agree(a.y, b.y, p.y, q.y, sa, sb, tp, tq)
 }
 
@@ -104,11 +101,6 @@ proof fn signs_agree(a: Int, b: Int, p: Int, q: Int, sa: Int, sb: Int, tp: Int, 
   claim (((a <= p < b and tp > 0) or (b <= p < a and tp < 0))
       == ((a <= q < b and tq > 0) or (b <= q < a and tq < 0)))
     == ((p < a <= q and sa < 0) == (p < b <= q and sb < 0))
-
-  prove (a - b) * sb == (q - b) * tp - (p - b) * tq
-  prove (a - b) * sa == (q - a) * tp - (p - a) * tq
-  prove (a - p) * sb - (b - p) * sa == (q - p) * tp
-  prove (a - q) * sb - (b - q) * sa == (q - p) * tq
 }
 
 // A point that's in a region isn't on an edge that misses it.

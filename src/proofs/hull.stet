@@ -31,11 +31,7 @@ spec fn stands_for(chain: [Point], sorted: [Point], count: Int) -> Bool {
     }
 }
 
-proof fn may_push(chain: [Point], sorted: [Point], count: Int) {
-  require stands_for(chain, sorted, count), count < sorted.size
-  claim stands_for(chain + [sorted[count]], sorted, count + 1)
-}
-
+// A corner where the chain doesn't turn left is held by any wall that holds its two neighbors.
 proof fn may_pop(chain: [Point], next: Point, sorted: [Point], count: Int) {
   require chain.size >= 2, stands_for(chain + [next], sorted, count)
   require exact_turn(chain[chain.size - 2], chain[chain.size - 1], next) <= 0
@@ -44,20 +40,11 @@ proof fn may_pop(chain: [Point], next: Point, sorted: [Point], count: Int) {
   (a, b) = (chain[chain.size - 2], chain[chain.size - 1])
   longer = chain + [next]
   shorter = chain[..chain.size - 1] + [next]
-  prove longer[chain.size - 2] == a and longer[chain.size - 1] == b and longer[chain.size] == next
-  prove shorter[chain.size - 2] == a and shorter[chain.size - 1] == next
-  prove every i in 0..shorter.size {
-    shorter[i] == longer[if i < chain.size - 1 { i } else { i + 1 }]
-  }
 
   prove every side: HalfPlane {
     if runs_past(longer, side) and side.holds_all(shorter) { side.holds_all(longer) }
   } by {
     dent_is_held(a, b, next, side)
-  }
-
-  prove every side: HalfPlane {
-    if runs_past(longer, side) { runs_past(shorter, side) }
   }
 }
 
