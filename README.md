@@ -87,11 +87,27 @@ A reply begins with `OK`, or with `ERR` and a code from src/refusal.stet, and en
 - The estimate is the block's volume of rock, plus plaster on all of its surface.
 
 ## What's proved
+Each proof is about calls that return, and "within rounding" means less than 3 mm. The proofs end at the planner and at a single jacket. That the commands give them the right pieces and settings, and print their answers, is only tested.
+
+**What a trench cuts**
+- A grown jacket holds every chosen piece, and every piece in the ground that its trench reaches. A trench reaches a piece that's no deeper than its floor if any point of the outline, or any whole-millimeter point inside it, is within the trench's walls. The one exception is a piece that was broken off along a wall, and is inside that wall by no more than rounding.
+- The trench's floor is the undercut below the block. Each of its walls is at least a margin and a trench from every corner of the jacket's bones, unless the block is split off there. That it's no wider than it has to be is only tested.
+
+**What makes a block grow**
+- The chosen pieces are listed first. Each of the others was reached by the trench of the block around the pieces that are listed before it, and is shown with exactly the kilograms that it added. If all of a block's corners were rounded out of its trench, the trench is taken as far as one of them.
+- That the far piece at a break is left in the ground is only tested, and so is the order in which neighbors are pulled.
+
+**The margin**
+- A block holds all of its bones, with the margin above and below them. Its walls are drawn a whole margin from every corner, except at a break.
+- It's split off at a break exactly when one of its pieces touches that break, and no piece loses a margin anywhere else. So a corner that's less than a margin from the line belongs to a bone that was broken there, and is either behind the crack, within rounding, or on a side that slopes toward the line.
+- Working out the block's rounded corners from its walls is only tested, and so are dividing a bone and finding where its crack ends.
+
+**The weight**
+- The estimate is no less than the weight of the block's rock and plaster, and less than 2 kg more. That weight comes from the block's corners and depths, with each side measured in whole millimeters, rounded down.
 - Closing a jacket succeeds exactly when it's open, isn't empty and is estimated at no more than the limit that it's given. After that, its list of pieces and its block can't be redrawn.
-- A grown block holds every chosen piece, and every piece in the ground that its trench is found to disturb. Of that finding, one part is proved: an edge that's said to miss the trench's walls has no point within them. The rest (depths, the quick test by bounding box, the far side of a break, and a trench within a broad bone) is only tested.
-- A wall leaves the whole margin around each point that it's drawn from. That those points cover the bones is only tested.
-- A block ends at a break only if each of its pieces passes the test for that, which is described above.
 
-These are checked on every change, which isn't saved if one fails: no piece is in two jackets, no trench is found to disturb a piece outside its jacket, no jacket is closed above the quarry's limit, and no closed jacket or piece of one is changed or removed.
+### Checked at run time
+These are checked on every change, which isn't saved if one fails: no piece is in two jackets, no trench reaches a piece in the ground outside its jacket (with the exception above), no jacket is closed above the quarry's limit, and a closed jacket and its pieces never change, except that it can be lifted. The check on trenches shares the planner's list of which pieces are still in the ground, and that list is only tested.
 
-Everything else is only tested, including the weight, dividing a bone, the map, consoles that race and recovery from a crash. src/survey.tests measures the margins and trenches of random digs with geometry of its own.
+### Only tested
+Everything else is only tested, including the map, redrawing after a change, consoles that race and recovery from a crash. src/survey.tests runs random digs, with settings that change as they go, and crowds breaks with tips and neighbors. After each command it uses geometry of its own to measure the margins, trenches and weights, and to see that each pulled piece was near enough.
