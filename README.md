@@ -99,8 +99,8 @@ Each proof is about calls that return, and "within rounding" means less than 3 m
 
 **The margin**
 - A block holds all of its bones, with the margin above and below them. Its walls are drawn a whole margin from every corner, except at a break.
-- It's split off at a break exactly when one of its pieces touches that break, and no piece loses a margin anywhere else. So a corner that's less than a margin from the line belongs to a bone that was broken there, and is either behind the crack, within rounding, or on a side that slopes toward the line.
-- Working out the block's rounded corners from its walls is only tested, and so are dividing a bone and finding where its crack ends.
+- Its trench stops at a break exactly when one of its pieces touches that break, and no piece loses a margin anywhere else. So a corner that's less than a margin from the line belongs to a bone that was broken there, and is either behind the crack, within rounding, or on a side that slopes toward the line.
+- Working out the block's rounded corners from its walls and breaks is only tested, and so are dividing a bone and finding where its crack ends.
 
 **The weight**
 - The estimate is no less than the weight of the block's rock and plaster, and less than 2 kg more. That weight comes from the block's corners and depths, with each side measured in whole millimeters, rounded down.

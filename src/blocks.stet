@@ -101,6 +101,7 @@ pub Trench is Json, Bytes, Equal
 
 pub fn Contents.draw_block(self) -> Block {
   claim result.frees(@pieces, @parameters)
+  claim every face in @faces { result.trench.walls.has(face) }
   claim is_estimate(result.kilograms, result.corners, result.depths, @parameters)
 
   parameters = @parameters
