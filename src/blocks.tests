@@ -20,6 +20,26 @@ test "a bone's block weighs about the same whichever way it lies" {
   expect (slanted.kilograms - femur_block().kilograms).abs() <= 2
 }
 
+// It's 2 m long and lies to the north-northeast. Its western side has a few more corners.
+fn unevenly_traced_rib() -> Piece {
+  east = List.filled_by(17, i => (120 * i, -i * (17 - i)))
+  west = List.filled_by(20, i => (2_040 - 102 * i, i * (20 - i)))
+  corners = (east + west).map(((along, aside)) => Point {
+    x: (5 * along - 12 * aside) / 13,
+    y: (12 * along + 5 * aside) / 13,
+  })
+
+  piece("rib", geometry.list_points(corners))
+}
+
+test "a block follows both sides of a bone, however finely each was traced" {
+  block = block_around(unevenly_traced_rib())
+
+  // The nearer tooth is 167 mm from the rib, and the other is 373 mm from it.
+  expect block.disturbs(slab("near", 130, 1_030, 10, 10))
+  expect not block.disturbs(slab("far", -60, 1_110, 10, 10))
+}
+
 test "the trench disturbs what it touches, and nothing a millimeter further" {
   block = femur_block()
   expect block.disturbs(slab("rib", 0, 400, 500, 30))
