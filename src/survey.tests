@@ -119,6 +119,22 @@ fn inspect_margin(block: Block, piece: Piece, bone: [Piece], margin: Int) {
   }
 }
 
+fn girth(block: Block) -> F64 { edges(block.corners).sum(((a, b)) => distance(a, b)) }
+
+// How far straight walls may stray from a string around the bones, if they're meant to be `gap`
+// from it. An octagon's corners are 9% further out than its sides, and a curve takes a little more.
+fn loosely(gap: Int, block: Block) -> F64 { 1.09 * F64(gap) + girth(block) / 100.0 + rounding }
+
+// A block has no more rock than it needs, so each corner is near a line between two of the bones'.
+fn inspect_fit(block: Block, inside: [Piece], margin: Int) {
+  corners = inside.flat_map(piece => piece.outline.map(spot))
+  most = loosely(margin, block)
+  for at in block.corners.map(spot) {
+    expect corners.any(a => distance(at, a) <= most)
+      or corners.any(a => corners.any(b => a != b and distance_to_edge(at, a, b) <= most))
+  }
+}
+
 // How far each corner is along a compass bearing.
 fn distances_along(bearing: F64, pieces: [Piece]) -> List<F64> {
   corners = pieces.flat_map(piece => piece.outline.map(spot))
@@ -126,12 +142,13 @@ fn distances_along(bearing: F64, pieces: [Piece]) -> List<F64> {
 }
 
 // A pulled piece has to be within a trench's reach of the pieces that are listed before it.
-fn inspect_pull(earlier: [Piece], pulled: Piece, parameters: Parameters) {
+fn inspect_pull(block: Block, earlier: [Piece], pulled: Piece, parameters: Parameters) {
   depth = parameters.margin + parameters.undercut
   expect earlier.any(piece => pulled.depths.top <= piece.depths.bottom + depth)
 
-  reach = F64(parameters.margin + parameters.trench) + rounding
-  for degrees in 0..360 by 45 {
+  gap = parameters.margin + parameters.trench
+  for degrees in 0..360 by 9 {
+    reach = if degrees % 45 == 0 { F64(gap) + rounding } else { loosely(gap, block) }
     bearing = F64(degrees).to_radians()
     limits = distances_along(bearing, earlier).map(furthest => furthest + reach)
     expect distances_along(bearing, [pulled]).any(at => limits.any(limit => at <= limit))
@@ -143,10 +160,10 @@ fn inspect_pull(earlier: [Piece], pulled: Piece, parameters: Parameters) {
 fn inspect_weight(block: Block, parameters: Parameters) {
   walls = edges(block.corners)
   area = walls.sum(((a, b)) => (a.x - b.x) * (a.y + b.y) / 2.0) / 1e6
-  girth = walls.sum(((a, b)) => distance(a, b)) / 1e3
   height = F64(block.depths.bottom - block.depths.top) / 1e3
+  sides = girth(block) / 1e3 * height
   plaster = F64(parameters.plaster)
-  weight = area * height * F64(parameters.density) + (2.0 * area + girth * height) * plaster
+  weight = area * height * F64(parameters.density) + (2.0 * area + sides) * plaster
 
   unmeasured_plaster = F64(walls.size) / 1e3 * height * plaster
   expect weight - unmeasured_plaster - 1e-6 <= F64(block.kilograms) < weight + 2.0
@@ -175,9 +192,10 @@ fn inspect(quarry: Quarry, closings: Map<Text, Closing>) {
     }
 
     for i, member in plan.members {
-      if member.role is :pulled { inspect_pull(inside[..i], inside[i], parameters) }
+      if member.role is :pulled { inspect_pull(plan.block, inside[..i], inside[i], parameters) }
     }
 
+    inspect_fit(plan.block, inside, parameters.margin)
     inspect_weight(plan.block, parameters)
     expect plan.members.sum(member => member.added_kilograms) == plan.block.kilograms
     expect jacket.stage is :open or plan.block.kilograms <= parameters.limit
@@ -207,6 +225,25 @@ fn random_horseshoe(edit rng: random.Rng) -> List<Point> {
   south = [(0, 0), (long, 0), (long, arm), (arm, arm)]
   north = [(arm, arm + gap), (short, arm + gap), (short, 2 * arm + gap), (0, 2 * arm + gap)]
   (south[..] + north).map(((x, y)) => Point { x, y })
+}
+
+// A long bone that lies any way round, with up to 32 corners on each of its two curved sides.
+fn random_lens(edit rng: random.Rng) -> List<Point> {
+  (length, bearing) = (F64(rng.between(300, 2_000)), F64(rng.below(360)).to_radians())
+  var corners = List<Point>()
+  for side in [1.0, -1.0] {
+    (count, bulge) = (rng.between(2, 32), F64(rng.between(10, 200)))
+    for i in 0..count {
+      share = 2.0 * F64(i) / F64(count) - 1.0
+      (along, aside) = (side * share * length / 2.0, side * (1.0 - share * share) * bulge)
+      corners.push(Point {
+        x: (along * bearing.sin() + aside * bearing.cos()).to_int_clamped(-9_999, 9_999),
+        y: (along * bearing.cos() - aside * bearing.sin()).to_int_clamped(-9_999, 9_999),
+      })
+    }
+  }
+
+  corners
 }
 
 fn random_outline(edit rng: random.Rng, center: Point, reach: Int) -> Text {
@@ -300,6 +337,20 @@ test "every rule holds when a tip and some neighbors crowd a break" (seed: u64) 
     dig.order("DROP j u/{rng.between(3, 4)}")
     for i in 0..3 {
       center = Point { x: to.x - rng.below(margin + 20), y: -rng.between(20, 200) }
+      dig.order("BONE n{i} 100 200 {random_outline(edit rng, center, 15)}")
+    }
+  }
+}
+
+test "every rule holds around a bone that has many corners" (seed: u64) {
+  var rng = random.new(seed)
+  for _ in 0..5 {
+    var dig = Dig {}
+    dig.order("BONE lens 100 200 {geometry.list_points(random_lens(edit rng))}")
+    dig.order("OPEN j")
+    dig.order("ADD j lens")
+    for i in 0..3 {
+      center = point_near(edit rng, Point { x: 0, y: 0 }, 700)
       dig.order("BONE n{i} 100 200 {random_outline(edit rng, center, 15)}")
     }
   }
