@@ -6,9 +6,9 @@ import ./geometry { Bounds, Point }
 import ./parameters { Parameters }
 import ./pieces { Depths, Piece }
 
-// A block has a wall along each of its contents' longest sides, so that a long bone gets a narrow
-// block whichever way it lies. The compass's eight walls take off the sharp corners.
-const max_fitted_walls = 16
+// A block has walls along its contents' sides, so that a long bone gets a narrow block whichever
+// way it lies. The compass's eight walls take off the sharp corners.
+const max_fitted_walls = 32
 const compass = [(1, 0), (1, 1), (0, 1), (-1, 1), (-1, 0), (-1, -1), (0, -1), (1, -1)]
 
 // What a block has to enclose.
@@ -189,12 +189,21 @@ fn wall_directions(hull: [Point]) -> List<Direction> {
   claim result.size >= compass.size
   claim every i, point in compass { result[i].x == point.0 and result[i].y == point.1 }
 
-  var edges = List.filled_by(hull.size, i => (hull[i], geometry.corner_after(hull, i)))
-  edges.sort_by_int(((from, to)) => -geometry.squared_distance(from, to))
+  // If there are too many sides for each to have a wall, the walls are spaced evenly around them.
+  spacing = if hull.size > max_fitted_walls {
+    geometry.perimeter(hull) / max_fitted_walls
+  } else {
+    0
+  }
 
-  var directions = compass.map(((x, y)) => Direction { x, y })
-  for (from, to) in edges.first_items(max_fitted_walls) {
-    directions.push_unique(convex.right_of(from, to))
+  var directions = compass.map(((x, y)) => Direction { x, y }), unwalled = 0
+  for i, from in hull {
+    to = geometry.corner_after(hull, i)
+    unwalled += geometry.squared_distance(from, to).isqrt()
+    if unwalled > spacing {
+      directions.push_unique(convex.right_of(from, to))
+      unwalled = 0
+    }
   }
 
   directions
