@@ -261,3 +261,19 @@ test "a far piece whose rounded corners creep into a block is no longer excused 
   expect ask(edit quarry, "BREAK slab/11 930,0 930,1")
     == "ERR frozen slab/13 would be within the trench of j, which is closed"
 }
+
+test "a block isn't split off at a break that its own piece has crept over" {
+  var quarry = quarry_after([
+    "BONE slab 100 101 0,0 2000,0 2000,477 0,477",
+    "BREAK slab 0,0 2000,477",
+    "BREAK slab/2 1239,0 1239,1",
+    "BREAK slab/3 810,0 810,1",
+    "BREAK slab/6 972,0 972,1",
+    "BREAK slab/7 916,0 916,1",
+    "BREAK slab/10 940,0 940,1",
+    "BREAK slab/11 930,0 930,1",
+    "BONE tooth 50 60 930,222 928,240 920,240",
+    "OPEN j",
+  ])
+  expect ask(edit quarry, "ADD j slab/13").contains("\ntooth ")
+}
