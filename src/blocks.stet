@@ -138,7 +138,8 @@ pub fn Contents.draw_block(self) -> Block {
 }
 
 // Whether a block holds these pieces, with the margin above and below them, and its trench has room
-// for both a margin and a trench beside them, except where they may be split off at a break.
+// for both a margin and a trench beside them, except where they may be split off at a break. Even
+// there, none of them stands out of the trench, where it could hide a neighbor from it.
 pub spec fn Block.frees(self, pieces: [Piece], parameters: Parameters) -> Bool {
   margin = parameters.margin
   is_held = every side: HalfPlane {
@@ -155,7 +156,14 @@ pub spec fn Block.frees(self, pieces: [Piece], parameters: Parameters) -> Bool {
     clears_all(wall, pieces, margin + parameters.trench) or may_split_at(wall, pieces, margin)
   }
 
+  is_within_trench = every wall in @trench.walls {
+    every piece in pieces {
+      every corner in piece.outline { wall.outward.is_at_most(wall.exact_excess(corner), 2) }
+    }
+  }
+
   is_held
+    and is_within_trench
     and is_deep_enough
     and is_wide_enough
     and @trench.floor == @depths.bottom + parameters.undercut
