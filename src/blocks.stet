@@ -118,6 +118,9 @@ pub fn Contents.draw_block(self) -> Block {
 
   outer_walls = walls.map(wall => wall.widened(parameters.trench)) + @faces
 
+  prove every wall in @faces { nearly_holds_all(wall, @pieces) }
+  prove every wall in outer_walls { nearly_holds_all(wall, @pieces) }
+
   // The north, east, south and west walls keep the trench within its bounds.
   prove outer_walls[0].outward == Direction { x: 1, y: 0 }
     and outer_walls[0].limit <= bounds.east + parameters.trench
@@ -156,11 +159,7 @@ pub spec fn Block.frees(self, pieces: [Piece], parameters: Parameters) -> Bool {
     clears_all(wall, pieces, margin + parameters.trench) or may_split_at(wall, pieces, margin)
   }
 
-  is_within_trench = every wall in @trench.walls {
-    every piece in pieces {
-      every corner in piece.outline { wall.outward.is_at_most(wall.exact_excess(corner), 2) }
-    }
-  }
+  is_within_trench = every wall in @trench.walls { nearly_holds_all(wall, pieces) }
 
   is_held
     and is_within_trench
@@ -172,6 +171,14 @@ pub spec fn Block.frees(self, pieces: [Piece], parameters: Parameters) -> Bool {
 spec fn clears_all(wall: HalfPlane, pieces: [Piece], distance: Int) -> Bool {
   every piece in pieces {
     every corner in piece.outline { wall.clears(corner, distance) }
+  }
+}
+
+spec fn nearly_holds_all(wall: HalfPlane, pieces: [Piece]) -> Bool {
+  every piece in pieces {
+    every i in 0..piece.outline.size {
+      wall.outward.is_at_most(wall.exact_excess(piece.outline[i]), 2)
+    }
   }
 }
 

@@ -120,11 +120,18 @@ pub spec fn HalfPlane.clears(self, point: Point, distance: Int) -> Bool {
   @outward.is_at_least(-@exact_excess(point), distance)
 }
 
+// Whether a corner goes no further than the line, allowing for its rounding.
+pub fn HalfPlane.nearly_holds(self, corner: Point) -> Bool {
+  claim result == @outward.is_at_most(@exact_excess(corner), 2)
+
+  @widened(rounding).excess(corner) <= 0
+}
+
 // Whether a corner gets as far as the line, allowing for its rounding.
 pub fn HalfPlane.is_reached_by(self, corner: Point) -> Bool {
   claim result == @is_nearly_reached_by(corner)
 
-  @flipped().widened(rounding).excess(corner) <= 0
+  @flipped().nearly_holds(corner)
 }
 
 pub spec fn HalfPlane.is_nearly_reached_by(self, corner: Point) -> Bool {

@@ -135,11 +135,13 @@ pub fn Piece.allows_face(self, side: HalfPlane, margin: Size) -> Bool {
   for i, corner in @outline {
     invariant every j in 0..i { @keeps_margin_at(j, side, margin) }
 
-    is_allowed = clear.excess(corner) <= 0 or @breaks.any(crack => {
+    if clear.excess(corner) <= 0 { continue }
+
+    is_excused = side.nearly_holds(corner) and @breaks.any(crack => {
       crack.side == side and (not is_tip(@outline, i, side.outward) or crack.spans(corner))
     })
 
-    if not is_allowed { return false }
+    if not is_excused { return false }
   }
 
   true
@@ -151,7 +153,7 @@ pub spec fn Piece.keeps_margin(self, wall: HalfPlane, margin: Int) -> Bool {
 
 // A corner may be short of its margin only if the bone was broken along that wall, and the corner
 // is behind the crack or on a side that slopes toward the wall. A slope ends at a corner that isn't
-// on one, so each leads to the crack.
+// on one, so each leads to the crack. No corner may be past the wall by more than rounding.
 pub spec fn Piece.keeps_margin_at(self, index: Int, wall: HalfPlane, margin: Int) -> Bool {
   require 0 <= index < @outline.size
 
@@ -159,9 +161,11 @@ pub spec fn Piece.keeps_margin_at(self, index: Int, wall: HalfPlane, margin: Int
   before = @outline[if index == 0 { @outline.size - 1 } else { index - 1 }]
   after = geometry.walked(@outline, index + 1)
   is_on_slope = max(wall.exact_excess(before), wall.exact_excess(after)) > wall.exact_excess(corner)
-  wall.clears(corner, margin) or any crack in @breaks {
+  is_excused = wall.outward.is_at_most(wall.exact_excess(corner), 2) and any crack in @breaks {
     crack.side == wall and (is_on_slope or crack.is_ahead_of(corner))
   }
+
+  wall.clears(corner, margin) or is_excused
 }
 
 // Whether neither of the corners next to this one is further in a direction.
