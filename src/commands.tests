@@ -277,3 +277,19 @@ test "a block isn't split off at a break that its own piece has crept over" {
   ])
   expect ask(edit quarry, "ADD j slab/13").contains("\ntooth ")
 }
+
+// The rib's northern side rises so gently that no one slice takes it up by half a millimeter.
+test "a trench still finds the side of a bone that has been broken many times" {
+  var quarry = quarry_after([
+    "BONE rib 100 200 0,0 2000,0 2000,116 0,100",
+    "BONE tooth 100 200 1000,305 1100,305 1050,350",
+    "BREAK rib 30,0 30,1",
+    "OPEN j",
+  ])
+  for i in 2..=35 {
+    expect ask(edit quarry, "BREAK rib/{2 * i - 2} {30 * i},0 {30 * i},1").starts_with("OK")
+  }
+
+  expect ask(edit quarry, "ADD j tooth").contains("\nrib/70 ")
+  expect ask(edit quarry, "OUTLINE rib").ends_with("1050,0 2000,0 2000,116 1050,108")
+}
