@@ -3,14 +3,14 @@
 import random
 import ./blocks { Block }
 import ./geometry { Point }
-import ./helpers { ask }
+import ./helpers { ask, points }
 import ./parameters { Parameter, Parameters }
 import ./pieces { Break, Name, Piece, PieceId }
 import ./plans { Plan }
 import ./quarry { Quarry }
 import ./reports
 
-// Corners are rounded to the millimeter, and one corner can be cut from another.
+// Corners are rounded to the millimeter, and so are the walls that they lie between.
 const rounding = 2.0
 
 // ## The tape measure
@@ -169,6 +169,22 @@ fn inspect_weight(block: Block, parameters: Parameters) {
   expect weight - unmeasured_plaster - 1e-6 <= F64(block.kilograms) < weight + 2.0
 }
 
+// However often a bone is broken, its pieces have the sides that were mapped, and end at its
+// breaks.
+fn inspect_pieces(mapped: [Point], bone: [Piece]) {
+  for at in spots_along(mapped) {
+    expect bone.any(piece => distance_to_outline(at, piece.outline) < 1.0)
+  }
+
+  for piece in bone {
+    for at in piece.outline.map(spot) {
+      expect piece.breaks.all(crack => distance_past(at, crack) < 1.0)
+      expect distance_to_outline(at, mapped) < 1.0
+        or piece.breaks.any(crack => distance_past(at, crack) > -1.0)
+    }
+  }
+}
+
 // What the surveyor wrote down when a jacket was closed.
 data Closing { parameters: Parameters, map: Text }
 
@@ -270,15 +286,19 @@ fn random_setting(edit rng: random.Rng, parameter: Parameter) -> Text {
   "SET {parameter.name} {value}"
 }
 
+fn random_break(edit rng: random.Rng, piece: Piece) -> Text {
+  bounds = piece.bounds
+  middle = Point { x: (bounds.west + bounds.east) / 2, y: (bounds.south + bounds.north) / 2 }
+  "BREAK {piece.id} {middle} {point_near(edit rng, middle, 40)}"
+}
+
 fn random_command(edit rng: random.Rng, quarry: Quarry) -> Text {
   pieces = quarry.all_pieces()
   piece = rng.choice(pieces) else return random_bone(edit rng)
   jacket = "j{rng.below(8)}"
-  bounds = piece.bounds
-  middle = Point { x: (bounds.west + bounds.east) / 2, y: (bounds.south + bounds.north) / 2 }
   match rng.below(25) {
     0..=5 => random_bone(edit rng)
-    6..=8 => "BREAK {piece.id} {middle} {point_near(edit rng, middle, 40)}"
+    6..=8 => random_break(edit rng, piece)
     9..=11 => "OPEN {jacket}"
     12..=15 => "ADD {jacket} {piece.id}"
     16..=17 => "DROP {quarry.holder(piece.id) else "j0"} {piece.id}"
@@ -354,4 +374,17 @@ test "every rule holds around a bone that has many corners" (seed: u64) {
       dig.order("BONE n{i} 100 200 {random_outline(edit rng, center, 15)}")
     }
   }
+}
+
+test "a bone keeps its shape however it's broken" (seed: u64) {
+  var rng = random.new(seed), quarry = Quarry()
+  outline = random_outline(edit rng, Point { x: 0, y: 0 }, [8, 60, 1_500, 900_000][rng.below(4)])
+  if ask(edit quarry, "BONE b 100 200 {outline}").starts_with("ERR") { return }
+
+  for _ in 0..80 {
+    piece = rng.choice(quarry.all_pieces()) else panic("the bone is mapped")
+    _ = ask(edit quarry, random_break(edit rng, piece))
+  }
+
+  inspect_pieces(points(outline), quarry.all_pieces())
 }
