@@ -110,11 +110,11 @@ pub fn Contents.draw_block(self) -> Block {
   bounds = geometry.bounds_of(@hull).widened(margin)
   depths = Depths { top: @depths.top - margin, bottom: @depths.bottom + margin }
 
-  var corners = bounds.corners()
-  for wall in walls + @faces { corners = convex.clip(corners, wall) }
+  var edges = convex.edges_of(bounds.corners())
+  for wall in walls + @faces { edges = convex.clip(edges, wall) }
 
   // This evens out the dents that rounding leaves.
-  corners = convex.hull(corners + @hull)
+  corners = convex.hull(convex.corners_of(edges) + @hull)
 
   outer_walls = walls.map(wall => wall.widened(parameters.trench)) + @faces
 

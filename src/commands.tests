@@ -244,8 +244,7 @@ test "a block still ends at a break that's very slanted, or has another just beh
   expect ask(edit quarry, "SHOW j").contains("\nblock x -50..400 ")
 }
 
-// Each of these cuts rounds a new corner a little further over the first break.
-test "a far piece whose rounded corners creep into a block is no longer excused by its break" {
+test "a far piece can be broken again and again beside a closed jacket" {
   var quarry = quarry_after([
     "BONE slab 100 101 0,0 2000,0 2000,477 0,477",
     "BREAK slab 0,0 2000,477",
@@ -259,23 +258,17 @@ test "a far piece whose rounded corners creep into a block is no longer excused 
     "BREAK slab/10 940,0 940,1",
   ])
   expect ask(edit quarry, "BREAK slab/11 930,0 930,1")
-    == "ERR frozen slab/13 would be within the trench of j, which is closed"
+    .contains("\nslab/13  916,0 930,0 930,222 916,218\n")
 }
 
-test "a block isn't split off at a break that its own piece has crept over" {
-  var quarry = quarry_after([
-    "BONE slab 100 101 0,0 2000,0 2000,477 0,477",
-    "BREAK slab 0,0 2000,477",
-    "BREAK slab/2 1239,0 1239,1",
-    "BREAK slab/3 810,0 810,1",
-    "BREAK slab/6 972,0 972,1",
-    "BREAK slab/7 916,0 916,1",
-    "BREAK slab/10 940,0 940,1",
-    "BREAK slab/11 930,0 930,1",
-    "BONE tooth 50 60 930,222 928,240 920,240",
-    "OPEN j",
-  ])
-  expect ask(edit quarry, "ADD j slab/13").contains("\ntooth ")
+test "a tip that touches a closed jacket's trench can't be parted from the break that excuses it" {
+  var quarry = broken_horseshoe(500)
+  for line in ["SET trench 500", "ADD j u/2", "CLOSE j"] {
+    expect ask(edit quarry, line).starts_with("OK")
+  }
+
+  expect ask(edit quarry, "BREAK u/1 0,300 100,300")
+    == "ERR frozen u/3 would be within the trench of j, which is closed"
 }
 
 // The rib's northern side rises so gently that no one slice takes it up by half a millimeter.

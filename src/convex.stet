@@ -285,22 +285,74 @@ spec fn is_between(first: Fraction, at: Share, last: Fraction) -> Bool {
     and at.part * last.whole <= last.part * at.whole
 }
 
+// One edge of a polygon, which runs to where the next one starts. It keeps the line that it was
+// drawn or cut along, so that cutting it again doesn't add to the rounding of its corners.
+pub data Edge { from: Point, line: HalfPlane }
+
+pub fn edges_of(polygon: [Point]) -> List<Edge> {
+  List.filled_by(polygon.size, i => Edge {
+    from: polygon[i],
+    line: left_of(polygon[i], geometry.corner_after(polygon, i)),
+  })
+}
+
+pub fn corners_of(edges: [Edge]) -> List<Point> { edges.map(edge => edge.from) }
+
+// Where an edge crosses a line that has its ends on either side, to the nearest millimeter.
+pub fn Edge.crossing(self, to: Point, side: HalfPlane) -> Point {
+  // If only rounding took one end over the line, that end is as good as on it.
+  if @side_beside(@from, side) * @side_beside(to, side) >= 0 {
+    return if side.excess(@from).abs() <= side.excess(to).abs() { @from } else { to }
+  }
+
+  (own, other) = (@line.outward, side.outward)
+  (own_excess, other_excess) = (i128(@line.excess(@from)), i128(side.excess(@from)))
+  slant = i128(own.x) * other.y - i128(own.y) * other.x
+  (some(east), some(north)) = (
+    (other_excess * own.y - own_excess * other.y).div_round(slant, :half_even),
+    (own_excess * other.x - other_excess * own.x).div_round(slant, :half_even),
+  ) else panic("lines that cross aren't parallel")
+
+  Point { x: @from.x + Int(east), y: @from.y + Int(north) }
+}
+
+// The sign of a half-plane's excess, at the point on the edge's line that's nearest to a corner.
+fn Edge.side_beside(self, corner: Point, side: HalfPlane) -> i128 {
+  (own, other) = (@line.outward, side.outward)
+  at_corner = i128(side.excess(corner)) * (own.x * own.x + own.y * own.y)
+  (at_corner - i128(@line.excess(corner)) * (own.x * other.x + own.y * other.y)).sign()
+}
+
 // The part of a polygon that's in a half-plane. New corners are rounded to the millimeter.
-pub fn clip(polygon: [Point], side: HalfPlane) -> List<Point> {
-  var kept = List<Point>()
-  for i, from in polygon {
-    to = geometry.corner_after(polygon, i)
-    start = side.excess(from)
+pub fn clip(edges: [Edge], side: HalfPlane) -> List<Edge> {
+  var kept = List<Edge>()
+  for i, edge in edges {
+    to = edges[(i + 1) % edges.size].from
+    start = side.excess(edge.from)
     end = side.excess(to)
 
     // A corner on the line needs an edge that leads inside, or it would be the tip of a spike.
-    previous = geometry.corner_before(polygon, i)
-    if start < 0 or (start == 0 and min(side.excess(previous), end) < 0) { kept.push(from) }
-    if start.sign() * end.sign() < 0 { kept.push(geometry.along(from, to, start, start - end)) }
+    if start < 0 or (start == 0 and end < 0) {
+      kept.push(edge)
+    } else if start == 0 and side.excess(edges[(i - 1).floor_mod(edges.size)].from) < 0 {
+      kept.push(Edge { ..edge, line: side })
+    }
+
+    if start.sign() * end.sign() < 0 {
+      onward = if start < 0 { side } else { edge.line }
+      kept.push(Edge { from: edge.crossing(to, side), line: onward })
+    }
   }
 
-  kept.dedup()
-  if kept.size > 1 and kept.first() == kept.last() { kept.truncate(kept.size - 1) }
+  without_empty_edges(kept)
+}
+
+fn without_empty_edges(edges: [Edge]) -> List<Edge> {
+  var kept = List<Edge>()
+  for i, edge in edges {
+    if edge.from != edges[(i + 1) % edges.size].from { kept.push(edge) }
+  }
+
   kept
 }
 

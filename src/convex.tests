@@ -27,10 +27,14 @@ test "widening a slanted line rounds outward" {
   expect enclose(points("0,0"), Direction { x: 1, y: 1 }).widened(10).limit == 15
 }
 
+fn clipped(polygon: Str, side: HalfPlane) -> List<Point> {
+  corners_of(clip(edges_of(points(polygon)), side))
+}
+
 test "clipping adds a corner where an edge crosses the line" {
   side = HalfPlane { outward: Direction { x: 1, y: 0 }, limit: 4 }
-  expect clip(points("0,0 10,0 0,11"), side) == points("0,0 4,0 4,7 0,11")
-  expect clip(points("0,0 4,0 9,5 4,9"), side) == points("0,0 4,0 4,9")
+  expect clipped("0,0 10,0 0,11", side) == points("0,0 4,0 4,7 0,11")
+  expect clipped("0,0 4,0 9,5 4,9", side) == points("0,0 4,0 4,9")
 }
 
 test "a hull holds every point, and its corners are among them" (pairs: List<(Small, Small)>) {

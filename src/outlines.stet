@@ -1,5 +1,5 @@
 // A bone's shape seen from above: a polygon that may be concave, but doesn't cross itself.
-import ./convex { HalfPlane }
+import ./convex { Edge, HalfPlane }
 import ./geometry { Point, turn }
 
 pub type Outline = List<Point> where it.size >= 3
@@ -14,34 +14,33 @@ pub fn from_corners(corners: [Point]) -> Outline? {
 }
 
 // The part on one side of a line. Returns none unless the line crosses the bone in just one place.
-pub fn part_within(outline: Outline, side: HalfPlane) -> Outline? {
-  var runs = outline.map(corner => side.excess(corner).sign()).filter(sign => sign != 0)
+pub fn part_within(edges: [Edge], side: HalfPlane) -> List<Edge>? {
+  var runs = edges.map(edge => side.excess(edge.from).sign()).filter(sign => sign != 0)
   runs.dedup()
 
   // There's a third run if the outline begins and ends on the same side.
   if not 2 <= runs.size <= 3 { return none }
-  from_corners(convex.clip(outline, side))
+  convex.clip(edges, side)
 }
 
 // The two ends of the cut, for a line that crosses the bone in just one place.
-pub fn ends_of_cut(outline: Outline, side: HalfPlane) -> (Point, Point) {
-  entries = points_of_exit(outline, side.flipped())
-  points_of_exit(outline, side)
+pub fn ends_of_cut(edges: [Edge], side: HalfPlane) -> (Point, Point) {
+  entries = points_of_exit(edges, side.flipped())
+  points_of_exit(edges, side)
       .flat_map(exit => entries.map(entry => (exit, entry)))
       .min_by(((exit, entry)) => geometry.squared_distance(exit, entry))
     else panic("the outline goes out and comes back")
 }
 
 // Where the outline leaves a half-plane. That's several corners if it first runs along the line.
-fn points_of_exit(outline: Outline, side: HalfPlane) -> List<Point> {
-  start = outline.find_where(corner => side.excess(corner) < 0) else return []
-  walk = outline[start..] + outline[..start]
-  first_out = walk.find_where(corner => side.excess(corner) > 0) else return []
-  last_in = walk[..first_out].find_last_where(corner => side.excess(corner) < 0) else return []
-  if first_out > last_in + 1 { return copy walk[last_in + 1..first_out] }
+fn points_of_exit(edges: [Edge], side: HalfPlane) -> List<Point> {
+  start = edges.find_where(edge => side.excess(edge.from) < 0) else return []
+  walk = edges[start..] + edges[..start]
+  first_out = walk.find_where(edge => side.excess(edge.from) > 0) else return []
+  last_in = walk[..first_out].find_last_where(edge => side.excess(edge.from) < 0) else return []
+  if first_out > last_in + 1 { return convex.corners_of(walk[last_in + 1..first_out]) }
 
-  (from, to) = (walk[last_in], walk[first_out])
-  [geometry.along(from, to, side.excess(from), side.excess(from) - side.excess(to))]
+  [walk[last_in].crossing(walk[first_out].from, side)]
 }
 
 fn touches_itself(corners: [Point]) -> Bool {

@@ -21,7 +21,8 @@ test "an outline that's flat, crosses itself or doubles back is refused" {
 
 fn part_left_of(outline: Str, line: Str) -> Outline? {
   ends = points(line)
-  part_within(points(outline), convex.left_of(ends[0], ends[1]))
+  kept = try part_within(convex.edges_of(points(outline)), convex.left_of(ends[0], ends[1]))
+  from_corners(convex.corners_of(kept))
 }
 
 test "a break may pass through corners, or carry on from an edge" {
@@ -39,7 +40,7 @@ test "a line that misses a bone, grazes it or crosses it twice doesn't part it" 
 
 fn cut_along(outline: Str, line: Str) -> Text {
   ends = points(line)
-  (first, last) = ends_of_cut(points(outline), convex.left_of(ends[0], ends[1]))
+  (first, last) = ends_of_cut(convex.edges_of(points(outline)), convex.left_of(ends[0], ends[1]))
   geometry.list_points([first, last].sorted_by(end => (end.x, end.y)))
 }
 

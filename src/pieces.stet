@@ -1,7 +1,7 @@
 // A bone as it lies in the ground. It's one piece until the mapper declares a break in it.
 import bytes { Bytes }
 import json { Json }
-import ./convex { Direction, HalfPlane }
+import ./convex { Direction, Edge, HalfPlane }
 import ./geometry { Bounds, Point }
 import ./outlines { Outline }
 
@@ -70,6 +70,10 @@ pub type Piece {
   pub readonly bounds: Bounds,
   pub readonly depths: Depths,
   pub readonly breaks: List<Break> = [],
+
+  // The line that each edge was mapped or broken along. It's empty for a whole bone, and for a
+  // piece that an earlier release saved.
+  lines: List<HalfPlane> = [],
 }
   claim every corner in @outline { @bounds.holds(corner) }
 
@@ -102,7 +106,7 @@ pub fn Piece.is_broken_at(self, side: HalfPlane) -> Bool {
 }
 
 // Whether the piece is on the far side of the break at a block's face. Its corners are measured,
-// since one that's cut from other rounded corners can creep over the line.
+// since an earlier release cut them from other rounded corners, and they could creep over the line.
 pub fn Piece.is_beyond(self, face: HalfPlane) -> Bool {
   claim if result { @stops_at(face) }
 
@@ -182,8 +186,16 @@ pub fn Piece.part_left_of(self, from: Point, to: Point, number: Int) -> Piece? {
   // A rounded corner may be just past a break, so the same line could shave off a sliver.
   if @breaks.any(crack => crack.side == side or crack.side == side.flipped()) { return none }
 
-  outline = try outlines.part_within(@outline, side)
+  edges = @edges()
+  kept = try outlines.part_within(edges, side)
+  outline = try outlines.from_corners(convex.corners_of(kept))
   var left = Piece(PieceId { bone: @id.bone, number }, outline, @depths)
-  left.breaks = @breaks + [Break { from, to, side, ends: outlines.ends_of_cut(@outline, side) }]
+  left.breaks = @breaks + [Break { from, to, side, ends: outlines.ends_of_cut(edges, side) }]
+  left.lines = kept.map(edge => edge.line)
   left
+}
+
+fn Piece.edges(self) -> List<Edge> {
+  if @lines.is_empty() { return convex.edges_of(@outline) }
+  List.filled_by(@outline.size, i => Edge { from: @outline[i], line: @lines[i] })
 }
