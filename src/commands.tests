@@ -286,3 +286,13 @@ test "a trench still finds the side of a bone that has been broken many times" {
   expect ask(edit quarry, "ADD j tooth").contains("\nrib/70 ")
   expect ask(edit quarry, "OUTLINE rib").ends_with("1050,0 2000,0 2000,116 1050,108")
 }
+
+// The break goes square across its 40 mm stem, and its 2 m crossbar is 1 or 2 mm short of the line.
+test "a side that runs on beside a break's line keeps its margin, even if it slopes a little" {
+  var quarry = quarry_after([
+    "BONE t 100 200 0,-1000 98,-1000 99,-20 500,-20 500,20 99,20 98,1000 0,1000",
+    "BREAK t 100,0 100,1",
+    "OPEN j",
+  ])
+  expect ask(edit quarry, "ADD j t/1").contains("\nt/2  pulled")
+}
