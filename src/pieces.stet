@@ -64,6 +64,15 @@ pub spec fn Break.is_ahead_of(self, corner: Point) -> Bool {
     and (outward.is_at_most(-to_first, 2) or outward.is_at_most(-to_last, 2))
 }
 
+// Whether the side between two corners is wholly behind the crack, or else leaves its line at a
+// slope of at least 1 in 5, and so has its margin back within five margins.
+pub spec fn Break.is_left_quickly(self, corner: Point, next: Point) -> Bool {
+  outward = @side.outward
+  rise = outward.x * (next.x - corner.x) + outward.y * (next.y - corner.y)
+  run = outward.x * (next.y - corner.y) - outward.y * (next.x - corner.x)
+  5 * max(rise, -rise) >= max(run, -run) or (@is_ahead_of(corner) and @is_ahead_of(next))
+}
+
 pub type Piece {
   pub readonly id: PieceId,
   pub readonly outline: Outline,
@@ -157,7 +166,8 @@ pub spec fn Piece.keeps_margin(self, wall: HalfPlane, margin: Int) -> Bool {
 
 // A corner may be short of its margin only if the bone was broken along that wall, and the corner
 // is behind the crack or on a side that slopes toward the wall. A slope ends at a corner that isn't
-// on one, so each leads to the crack. No corner may be past the wall by more than rounding.
+// on one, so each leads to the crack. No side may linger beside the wall, and no corner may be past
+// it by more than rounding.
 pub spec fn Piece.keeps_margin_at(self, index: Int, wall: HalfPlane, margin: Int) -> Bool {
   require 0 <= index < @outline.size
 
@@ -166,7 +176,10 @@ pub spec fn Piece.keeps_margin_at(self, index: Int, wall: HalfPlane, margin: Int
   after = geometry.walked(@outline, index + 1)
   is_on_slope = max(wall.exact_excess(before), wall.exact_excess(after)) > wall.exact_excess(corner)
   is_excused = wall.outward.is_at_most(wall.exact_excess(corner), 2) and any crack in @breaks {
-    crack.side == wall and (is_on_slope or crack.is_ahead_of(corner))
+    crack.side == wall
+      and (is_on_slope or crack.is_ahead_of(corner))
+      and crack.is_left_quickly(corner, before)
+      and crack.is_left_quickly(corner, after)
   }
 
   wall.clears(corner, margin) or is_excused

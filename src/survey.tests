@@ -82,13 +82,14 @@ fn inspect_trench(plan: Plan, inside: [Piece], other: Piece, parameters: Paramet
   }
 }
 
-// Whether the same bone goes on from the far side of a break, straight ahead of this spot.
-fn is_behind_crack(at: Spot, crack: Break, bone: [Piece]) -> Bool {
+// Whether the same bone goes on from the far side of a break, straight ahead of this spot or no
+// further than `aside` from there.
+fn is_behind_crack(at: Spot, crack: Break, bone: [Piece], aside: F64 = 0.0) -> Bool {
   (a, b) = (spot(crack.from), spot(crack.to))
   ahead = mix(a, b, share_along(at, a, b))
   bone.any(piece => {
     piece.breaks.any(other => other.from == crack.to and other.to == crack.from)
-      and distance_to_outline(ahead, piece.outline) < 2.0 * rounding
+      and distance_to_outline(ahead, piece.outline) < aside + 2.0 * rounding
   })
 }
 
@@ -115,6 +116,12 @@ fn inspect_margin(block: Block, piece: Piece, bone: [Piece], margin: Int) {
       expect distance_right_of(spot(corner), a, b) <= 0.0
       expect distance_to_edge(spot(corner), a, b) > F64(margin) - rounding
         or splits.any(crack => leads_to_crack(piece, i, crack, bone))
+    }
+
+    // However its sides slope, a bone only loses its margin close to a crack.
+    for at in spots_along(piece.outline) {
+      expect distance_to_edge(at, a, b) > F64(margin) - rounding
+        or splits.any(crack => is_behind_crack(at, crack, bone, aside: 5.0 * F64(margin)))
     }
   }
 }
@@ -243,6 +250,15 @@ fn random_horseshoe(edit rng: random.Rng) -> List<Point> {
   (south[..] + north).map(((x, y)) => Point { x, y })
 }
 
+// Its stem points east from x = 0, and the arms of its crossbar are swept back by different
+// amounts.
+fn random_hammer(edit rng: random.Rng) -> List<Point> {
+  (stem, arm) = (rng.between(5, 80), rng.between(100, 1_000))
+  (south, north) = (rng.below(arm / 3), rng.below(arm / 3))
+  handle = [(-south, -arm), (0, -stem), (400, -stem), (400, stem), (0, stem), (-north, arm)]
+  (handle[..] + [(-500, 0)]).map(((x, y)) => Point { x, y })
+}
+
 // A long bone that lies any way round, with up to 32 corners on each of its two curved sides.
 fn random_lens(edit rng: random.Rng) -> List<Point> {
   (length, bearing) = (F64(rng.between(300, 2_000)), F64(rng.below(360)).to_radians())
@@ -359,6 +375,21 @@ test "every rule holds when a tip and some neighbors crowd a break" (seed: u64) 
       center = Point { x: to.x - rng.below(margin + 20), y: -rng.between(20, 200) }
       dig.order("BONE n{i} 100 200 {random_outline(edit rng, center, 15)}")
     }
+  }
+}
+
+test "every rule holds when a bone's sides run close beside a break" (seed: u64) {
+  var rng = random.new(seed)
+  for _ in 0..10 {
+    var dig = Dig {}
+    margin = rng.between(10, 100)
+    from = Point { x: rng.between(1, margin), y: 0 }
+
+    dig.order("SET margin {margin}")
+    dig.order("BONE t 100 200 {geometry.list_points(random_hammer(edit rng))}")
+    dig.order("BREAK t {from} {from.x + rng.between(-10, 10)},100")
+    dig.order("OPEN j")
+    dig.order("ADD j t/1")
   }
 }
 
