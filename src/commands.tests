@@ -296,3 +296,11 @@ test "a side that runs on beside a break's line keeps its margin, even if it slo
   ])
   expect ask(edit quarry, "ADD j t/1").contains("\nt/2  pulled")
 }
+
+test "a block ends at a break that meets the bone's sides at 1 in 5, and at none that's flatter" {
+  var steep = quarry_after([map_femur, "BREAK femur 0,100 500,200", "OPEN j"])
+  expect ask(edit steep, "ADD j femur/2").starts_with("OK j open, 1 piece")
+
+  var flat = quarry_after([map_femur, "BREAK femur 0,100 501,200", "OPEN j"])
+  expect ask(edit flat, "ADD j femur/2").contains("\nfemur/1  pulled")
+}

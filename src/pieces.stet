@@ -1,9 +1,12 @@
 // A bone as it lies in the ground. It's one piece until the mapper declares a break in it.
 import bytes { Bytes }
 import json { Json }
-import ./convex { Direction, Edge, HalfPlane }
+import ./convex { Edge, HalfPlane }
 import ./geometry { Bounds, Point }
 import ./outlines { Outline }
+
+// A side that leaves a break's line more gently than this would go too far without its margin.
+const max_run_per_rise = 5
 
 // The name of a bone or a jacket.
 pub type Name = Text where is_name(it)
@@ -62,6 +65,16 @@ pub spec fn Break.is_ahead_of(self, corner: Point) -> Bool {
   to_last = outward.x * (last.y - corner.y) - outward.y * (last.x - corner.x)
   (outward.is_at_most(to_first, 2) or outward.is_at_most(to_last, 2))
     and (outward.is_at_most(-to_first, 2) or outward.is_at_most(-to_last, 2))
+}
+
+// Whether the bone's side between two corners may do without its margin.
+fn Break.excuses_side(self, corner: Point, next: Point) -> Bool {
+  claim result == @is_left_quickly(corner, next)
+
+  step = Point { x: next.x - corner.x, y: next.y - corner.y }
+  rise = @side.outward.reach(step).abs()
+  run = @side.outward.turned_left().reach(step).abs()
+  run <= max_run_per_rise * rise or (@spans(corner) and @spans(next))
 }
 
 // Whether the side between two corners is wholly behind the crack, or else leaves its line at a
@@ -140,7 +153,8 @@ pub fn Piece.broken_sides(self) -> List<HalfPlane> {
 }
 
 // Whether a block that holds this piece may end at a line. Each tip that points at the line has to
-// be a full margin short of it, unless the bone's own break is straight ahead of that tip.
+// be a full margin short of it, unless the bone's own break is straight ahead of that tip. The
+// sides that lead to that break have to do so steeply.
 pub fn Piece.allows_face(self, side: HalfPlane, margin: Size) -> Bool {
   claim result == @keeps_margin(side, margin)
 
@@ -150,8 +164,14 @@ pub fn Piece.allows_face(self, side: HalfPlane, margin: Size) -> Bool {
 
     if clear.excess(corner) <= 0 { continue }
 
+    before = geometry.corner_before(@outline, i)
+    after = geometry.corner_after(@outline, i)
+    is_tip = max(side.excess(before), side.excess(after)) <= side.excess(corner)
     is_excused = side.nearly_holds(corner) and @breaks.any(crack => {
-      crack.side == side and (not is_tip(@outline, i, side.outward) or crack.spans(corner))
+      crack.side == side
+        and (not is_tip or crack.spans(corner))
+        and crack.excuses_side(corner, before)
+        and crack.excuses_side(corner, after)
     })
 
     if not is_excused { return false }
@@ -183,13 +203,6 @@ pub spec fn Piece.keeps_margin_at(self, index: Int, wall: HalfPlane, margin: Int
   }
 
   wall.clears(corner, margin) or is_excused
-}
-
-// Whether neither of the corners next to this one is further in a direction.
-fn is_tip(outline: [Point], index: Int, outward: Direction) -> Bool {
-  reach = outward.reach(outline[index])
-  outward.reach(geometry.corner_before(outline, index)) <= reach
-    and outward.reach(geometry.corner_after(outline, index)) <= reach
 }
 
 // The part that's on the left of a break, for someone who walks from one point to the other.
