@@ -304,3 +304,15 @@ test "a block ends at a break that meets the bone's sides at 1 in 5, and at none
   var flat = quarry_after([map_femur, "BREAK femur 0,100 501,200", "OPEN j"])
   expect ask(edit flat, "ADD j femur/2").contains("\nfemur/1  pulled")
 }
+
+test "a neighbor that's broken three times still gives up only its nearest piece" {
+  var quarry = quarry_after([
+    "BONE skull 0 100 0,0 100,0 100,100 0,100",
+    "BONE rib 0 100 -37,67 -621,-69 -614,-98 -30,38",
+    "BREAK rib -194,31 -201,-2",
+    "BREAK rib/2 -228,23 -219,-6",
+    "BREAK rib/1 -167,37 -173,5",
+    "OPEN j",
+  ])
+  expect ask(edit quarry, "ADD j skull").starts_with("OK j open, 2 pieces, 35 kg")
+}
