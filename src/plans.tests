@@ -1,3 +1,4 @@
+import random
 import ./geometry { Point }
 import ./helpers { piece, slab }
 
@@ -73,4 +74,38 @@ test "of a broken neighbor, only the nearest piece is pulled in" {
   (middle, far) = broken_at(rest, 250, 3)
   beyond = slab("beyond", 260, 60, 20, 20)
   expect members_from([slab("a", 0, 0, 100, 100), beyond, far, middle, near]) == "a rib/1"
+}
+
+// A rib that runs east from x = 150, in pieces from west to east. Its breaks slant either way.
+fn random_rib(edit rng: random.Rng) -> List<Piece> {
+  var rest = slab("rib", 150, rng.between(-50, 100), 600, 30), parts = List<Piece>(), x = 150
+  for i in 0..rng.between(1, 5) {
+    x += rng.between(5, 60)
+    south = Point { x, y: rest.bounds.south }
+    north = Point { x: x + rng.between(-25, 25), y: rest.bounds.north }
+    if rest.outline.any(corner => corner.x < 750 and corner.x >= min(x, north.x)) { continue }
+
+    parts.push(rest.part_left_of(south, north, 2 * i + 1) else panic("the line crosses it"))
+    rest = rest.part_left_of(north, south, 2 * i + 2) else panic("the line crosses it")
+  }
+
+  parts + [rest]
+}
+
+test "a block takes no more of a broken neighbor than if its nearest pieces were chosen" (
+  seed: u64,
+) {
+  var rng = random.new(seed)
+  for _ in 0..20 {
+    skull = slab("skull", 0, 0, 100, 100)
+    rib = random_rib(edit rng)
+    var ground = rib + [skull]
+    rng.shuffle(edit ground)
+
+    pulled = grow([skull], ground, Parameters {})
+    for count in 1..rib.size {
+      chosen = grow([skull] + rib[..count], ground, Parameters {})
+      expect pulled.members.size <= chosen.members.size
+    }
+  }
 }
