@@ -132,7 +132,12 @@ pub fn Piece.is_broken_at(self, side: HalfPlane) -> Bool {
 pub fn Piece.is_beyond(self, face: HalfPlane) -> Bool {
   claim if result { @stops_at(face) }
 
-  @is_broken_at(face.flipped()) and @outline.all(corner => face.is_reached_by(corner))
+  @is_broken_at(face.flipped()) and @lies_past(face)
+}
+
+// Whether the whole piece is on a line or outside it, allowing for rounding.
+pub fn Piece.lies_past(self, side: HalfPlane) -> Bool {
+  @outline.all(corner => side.is_reached_by(corner))
 }
 
 // Whether the piece was broken off along a wall's line, and is inside it by no more than rounding.

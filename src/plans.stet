@@ -47,16 +47,22 @@ pub fn grow(chosen: [Piece], ground: [Piece], parameters: Parameters) -> Plan {
   }
 }
 
-// A broken neighbor brings its break, and the block may then end there. So the pieces that would
-// spoil the most such breaks go last, by which time the trench may no longer reach them.
+// A broken neighbor brings its break, and the block may then end there. So the pieces that lie
+// past the most such breaks go last, by which time the trench may no longer reach them. Among
+// equals, the ones that would spoil the most breaks do.
 fn in_pulling_order(pieces: [Piece], contents: Contents, margin: Size) -> List<Piece> {
   claim every piece in result { pieces.has(piece) }
 
   var faces = Set.of(pieces.flat_map(piece => piece.broken_sides()))
   faces.retain(face => contents.allows_face(face))
 
-  spoiled = pieces.map(piece => faces.count(face => not piece.allows_face(face, margin)))
-  List.filled_by(pieces.size, i => i).sorted_by(i => spoiled[i]).map(i => pieces[i])
+  ranks = pieces.map(
+    piece => (
+      faces.count(face => piece.lies_past(face)),
+      faces.count(face => not piece.allows_face(face, margin)),
+    )
+  )
+  List.filled_by(pieces.size, i => i).sorted_by(i => ranks[i]).map(i => pieces[i])
 }
 
 type Draft { plan: Plan, held: Set<PieceId>, contents: Contents, history: ProofOnly<History> }
