@@ -2,7 +2,7 @@
 import error
 import system { FakeDisk }
 import server/rules
-import ./helpers { is_allowed, quarry_after, rectangle, slab }
+import ./helpers { ask, is_allowed, quarry_after, rectangle, slab }
 
 // Whether the rules allow this edit of a quarry with one closed jacket and one open one.
 fn allows(make_edit: fn(edit Quarry) fails Refusal) -> Bool {
@@ -81,4 +81,19 @@ test "a change can't leave a piece in two jackets"
 
     expect database.state().jacket("twin").plan is none
   }
+}
+
+// An open jacket whose saved block isn't the one that would be drawn today, as after an upgrade.
+fn with_block_drawn_by(earlier: Parameters) -> Quarry {
+  var quarry = quarry_after(["BONE femur 100 300 {rectangle(0, 0, 1_000, 200)}", "OPEN j"])
+  quarry.set_plan("j", plans.grow(quarry.pieces_of("femur"), [], earlier))
+  quarry
+}
+
+test "a block that an earlier release drew without its margin can't be closed until it's redrawn" {
+  var quarry = with_block_drawn_by(Parameters { margin: 1 })
+  expect ask(edit quarry, "CLOSE j")
+    == "ERR state an earlier release drew j; ADD one of its pieces again to redraw it"
+  expect ask(edit quarry, "ADD j femur").starts_with("OK")
+  expect ask(edit quarry, "CLOSE j").contains("\nblock x -50..1050 ")
 }
