@@ -97,3 +97,13 @@ test "a block that an earlier release drew without its margin can't be closed un
   expect ask(edit quarry, "ADD j femur").starts_with("OK")
   expect ask(edit quarry, "CLOSE j").contains("\nblock x -50..1050 ")
 }
+
+type Figure = Int where 1 <= it <= 1_000
+
+test "however a saved block was drawn, it's closed only if it's today's" (figure: Figure) {
+  var earlier = Parameters {}
+  earlier.set(each(Parameter.all), figure)
+  var saved = with_block_drawn_by(earlier)
+  is_todays = saved.jacket("j") == with_block_drawn_by(Parameters {}).jacket("j")
+  expect ask(edit saved, "CLOSE j").starts_with("OK") == is_todays
+}
