@@ -140,6 +140,24 @@ pub fn Contents.draw_block(self) -> Block {
   Block { corners, depths, kilograms: weigh(corners, depths, parameters), trench }
 }
 
+// Whether this is the block that these pieces get now. One that an earlier release saved may not
+// be.
+pub fn Block.is_drawn_around(self, pieces: [Piece], parameters: Parameters) -> Bool {
+  require pieces.size > 0
+  claim if result {
+    @frees(pieces, parameters) and is_estimate(@kilograms, @corners, @depths, parameters)
+  }
+
+  var contents = Contents(pieces[0], parameters)
+  for i, piece in pieces[1..] {
+    invariant contents.pieces == pieces[..i + 1] and contents.parameters == parameters
+
+    contents.add(piece)
+  }
+
+  self == contents.draw_block()
+}
+
 // Whether a block holds these pieces, with the margin above and below them, and its trench has room
 // for both a margin and a trench beside them, except where they may be split off at a break. Even
 // there, none of them stands out of the trench, where it could hide a neighbor from it.

@@ -191,6 +191,10 @@ pub fn Quarry.jacket(self, name: Name) -> Jacket {
   @jackets.get(name) else fail Refusal(:missing, "there's no jacket {name}")
 }
 
+pub fn Quarry.pieces_in(self, plan: Plan) -> List<Piece> {
+  plan.members.map(member => @piece(member.id))
+}
+
 // The jacket that a piece is in.
 pub fn Quarry.holder(self, id: PieceId) -> Name? {
   @jackets.all_with_key(it => it.piece, id.key()).keys().first()
@@ -228,6 +232,12 @@ pub fn Quarry.discard(edit self, name: Name) {
 
 pub fn Quarry.close(edit self, name: Name) {
   var jacket = @jacket(name)
+  if jacket.stage is :open
+      and jacket.plan is some(plan)
+      and not plan.block.is_drawn_around(@pieces_in(plan), @parameters) {
+    fail Refusal(:state, "an earlier release drew {name}; ADD one of its pieces again to redraw it")
+  }
+
   jacket.close(name, @parameters.limit)
   @jackets.put(name, jacket)
 }

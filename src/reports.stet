@@ -107,8 +107,7 @@ fn growth_rows(plan: Plan, limit: Int) -> List<List<Text>> {
 pub fn map(quarry: Quarry, name: Name) -> Text {
   jacket = quarry.jacket(name)
   plan = jacket.plan else return summary(quarry, name)
-  pieces = plan.members.map(member => quarry.piece(member.id))
-  "{summary(quarry, name)}\n{lab_map.draw(plan.block, pieces)}"
+  "{summary(quarry, name)}\n{lab_map.draw(plan.block, quarry.pieces_in(plan))}"
 }
 
 fn with_table(heading: Str, rows: [List<Text>]) -> Text {

@@ -330,7 +330,9 @@ type Dig { quarry: Quarry = Quarry(), closings: Map<Text, Closing> = Map() }
 
 // Gives a command, and inspects the quarry if it's accepted.
 fn Dig.order(edit self, line: Str) {
-  if ask(edit @quarry, line).starts_with("ERR") { return }
+  reply = ask(edit @quarry, line)
+  expect not reply.contains("earlier release")
+  if reply.starts_with("ERR") { return }
 
   for name in @quarry.jacket_names() {
     if @quarry.jacket(name).stage is :open or @closings.has(name) { continue }
