@@ -110,7 +110,7 @@ fn Draft.add(edit self, piece: Piece, role: Role) {
 }
 
 fn Draft.cuts(self, piece: Piece) -> Bool {
-  @plan.block.disturbs(piece) and not @held.has(piece.id)
+  not @held.has(piece.id) and @plan.block.disturbs(piece)
 }
 
 // ## How a plan came about
