@@ -2,10 +2,11 @@
 
 ## Open questions
 - **How does a trench cross a break?** A trench of full width would destroy the bone on the far side. So the block is split off along the break's line, with no margin and no trench beyond that line.
-- **How far does a break excuse the margin?** Only straight behind the crack, and along the bone's sides where they slope up to it, which a slanted break can't avoid. A very slanted one leaves a long stretch of side with less than the margin. If any other tip is within a margin of the line, the block isn't split off there, and takes in the far piece. The mapper can then break that tip off, and leave it for another jacket.
+- **How far does a break excuse the margin?** Only straight behind the crack, and along the bone's sides where they slope up to it, which a slanted break can't avoid. Those sides have to leave the line at 1 in 5 (about 11°) or more, so the margin is whole again within five margins of the crack. SPEC.md gives no such figure, and a flatter one would allow more breaks and bare more bone. If a flatter side or any other tip is within a margin of the line, the block isn't split off there, and takes in the far piece. The mapper can then break that part off, or break the bone elsewhere.
+- **Does a jacket have to be the lightest possible?** Neighbors are pulled in one at a time, with those that lie past a break last. Where several broken bones crowd a block, that can take in a far piece that another order would have left, and a redraw can settle on a different order. The mapper can `ADD` the near piece to decide it. The alternative is to search the orders.
 - **When does a jacket stop being in the way?** SPEC.md ends at closing, but the bones under a closed jacket have to come out too. So it stays in the ground until the mapper says that it's lifted.
 - **What if two jackets need the same piece?** They aren't merged. The command is refused, even if it only maps a new bone, and the mapper first discards one jacket or drops pieces from it.
-- **Should a trench keep a margin from the bones that it leaves?** SPEC.md pulls in only what would be cut. So a trench may pass a millimeter from a neighbor, even through the margin of another jacket's block.
+- **Should a trench keep a margin from the bones that it leaves?** SPEC.md pulls in only what would be cut. So a trench may pass a millimeter from a neighbor, even through the margin and plaster of a closed jacket that hasn't been lifted. The alternative is to refuse that as a conflict.
 - **Who may use the console?** SPEC.md names only the mapper, so there's no sign-in, and anyone who can reach the port may do everything.
 
 ## Rules that must always hold
@@ -21,8 +22,10 @@
 - An open jacket is redrawn when a setting changes, a bone is mapped in its trench, or one of its pieces is broken or erased. A closed one keeps the block and the limit that it was closed with.
 - A bone can't be mapped within a closed jacket's trench until that jacket is lifted.
 - Breaking a chosen piece leaves both parts chosen. A dropped piece is pulled back in if the trench would still cut it.
-- A break is straight and upright, and its whole line has to cross the piece in just one place. The new corners are rounded to the millimeter. If later breaks round a far piece's corner more than about 2 mm over the line, that piece counts as cut.
-- A break that was saved without its ends, by the first release, excuses only the tips that are on its line. An open jacket from that release keeps its old block until it's redrawn, which any `SET` does.
+- A break is straight and upright, and its whole line has to cross the piece in just one place. The new corners are rounded to the millimeter, and that doesn't add up over many breaks.
+- An open jacket keeps its block across an upgrade. If that isn't the block that it would get now, it can't be closed until it's redrawn, which an `ADD` or any `SET` does.
+- A bone that an earlier release broke stays as it was saved, until it's erased and mapped again. If a piece's corner is more than about 2 mm over a break, that break doesn't excuse it. A break from the first release has no ends, so it excuses every tip that's on its line, broken or not, and no others.
+- On a map, the pieces after the 62nd share the mark `*`, and are called hidden only if none of them shows.
 - An outline may be concave. It has 3 to 64 corners, doesn't repeat the first at the end, and can't touch itself.
 - Commands and names ignore case. A name is 1 to 32 ASCII letters, digits, `-`, `_` and `.`.
 - Coordinates and depths are within a kilometer of the datum. A quarry holds 10,000 pieces and 2,000 jackets, lifted ones included, and a bone has at most 64 pieces.

@@ -83,7 +83,7 @@ A reply begins with `OK`, or with `ERR` and a code from src/refusal.stet, and en
 ## How a block is drawn
 - A block is convex, with upright walls, and has the margin beside, above and below its bones.
 - Its trench is dug from the surface to the undercut below it. So a bone above the block is pulled in too, and one below the undercut is left.
-- At a break the block is split off, with no margin or trench past the line. That only works if every piece in the jacket is broken along that same line, on the same side, or lies a full margin short of it. A broken piece's other tips, beside the break and not straight behind it, have to be a full margin short too. Otherwise the trench goes on, and pulls in the far piece.
+- At a break the block is split off, with no margin or trench past the line. That only works if every piece in the jacket is broken along that same line, on the same side, or lies a full margin short of it. A broken piece's other tips, beside the break and not straight behind it, have to be a full margin short too, and its sides have to leave the line at a slope of at least 1 in 5. Otherwise the trench goes on, and pulls in the far piece.
 - The estimate is the block's volume of rock, plus plaster on all of its surface.
 
 ## What's proved
@@ -91,7 +91,7 @@ Each proof is about calls that return, and "within rounding" means less than 3 m
 
 **What a trench cuts**
 - A grown jacket holds every chosen piece, and every piece in the ground that its trench reaches. A trench reaches a piece that's no deeper than its floor if any point of the outline, or any whole-millimeter point inside it, is within the trench's walls. The one exception is a piece that was broken off along a wall, and is inside that wall by no more than rounding.
-- The trench's floor is the undercut below the block. Each of its walls is at least a margin and a trench from every corner of the jacket's bones, unless the block is split off there. That it's no wider than it has to be is only tested.
+- The trench's floor is the undercut below the block. Each of its walls is at least a margin and a trench from every corner of the jacket's bones, unless the block is split off there. Even there, no corner is past the wall by more than rounding. That it's no wider than it has to be is only tested.
 
 **What makes a block grow**
 - The chosen pieces are listed first. Each of the others was reached by the trench of the block around the pieces that are listed before it, and is shown with exactly the kilograms that it added. If all of a block's corners were rounded out of its trench, the trench is taken as far as one of them.
@@ -99,15 +99,16 @@ Each proof is about calls that return, and "within rounding" means less than 3 m
 
 **The margin**
 - A block holds all of its bones, with the margin above and below them. Its walls are drawn a whole margin from every corner, except at a break.
-- Its trench stops at a break exactly when one of its pieces touches that break, and no piece loses a margin anywhere else. So a corner that's less than a margin from the line belongs to a bone that was broken there, and is either behind the crack, within rounding, or on a side that slopes toward the line.
-- Working out the block's rounded corners from its walls and breaks is only tested, and so are dividing a bone and finding where its crack ends.
+- Its trench stops at a break exactly when one of its pieces touches that break, and no piece loses a margin anywhere else. So a corner that's less than a margin from the line belongs to a bone that was broken there, and is either behind the crack, within rounding, or on a side that slopes toward the line. Both of the sides that meet there are behind the crack, or slope at 1 in 5 or more.
+- Working out the block's rounded corners from its walls and breaks is only tested, and so is that it has no more rock than it needs. So are dividing a bone and finding where its crack ends.
 
 **The weight**
-- The estimate is no less than the weight of the block's rock and plaster, and less than 2 kg more. That weight comes from the block's corners and depths, with each side measured in whole millimeters, rounded down.
-- Closing a jacket succeeds exactly when it's open, isn't empty and is estimated at no more than the limit that it's given. After that, its list of pieces and its block can't be redrawn.
+- The estimate is no less than the weight of the block's rock and plaster, and less than 2 kg more. That weight comes from the block's corners and depths, with each side measured in whole millimeters, rounded down. That the corners go around the block in order is only tested.
+- A single jacket's close succeeds exactly when it's open, isn't empty and is estimated at no more than the limit that it's given. After that, its list of pieces and its block can't be redrawn.
+- `CLOSE` first compares the saved block with a newly drawn one. A block that passes has the margins, the trench's size and the estimate that are described above, even if an earlier release saved it. That `CLOSE` makes that comparison is only tested.
 
 ### Checked at run time
 These are checked on every change, which isn't saved if one fails: no piece is in two jackets, no trench reaches a piece in the ground outside its jacket (with the exception above), no jacket is closed above the quarry's limit, and a closed jacket and its pieces never change, except that it can be lifted. The check on trenches shares the planner's list of which pieces are still in the ground, and that list is only tested.
 
 ### Only tested
-Everything else is only tested, including the map, redrawing after a change, consoles that race and recovery from a crash. src/survey.tests runs random digs, with settings that change as they go, and crowds breaks with tips and neighbors. After each command it uses geometry of its own to measure the margins, trenches and weights, and to see that each pulled piece was near enough.
+Everything else is only tested, including the map, redrawing after a change, consoles that race and recovery from a crash. src/survey.tests runs random digs, with settings that change as they go, and crowds breaks with tips and neighbors. After each command it uses geometry of its own to measure the margins, trenches and weights, and to see that each block fits its bones and each pulled piece was near enough. It also compares a broken bone's pieces with the bone that was mapped.
