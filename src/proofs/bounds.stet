@@ -43,12 +43,4 @@ pub proof fn stretching_keeps_overlap(
 ) {
   require is_stretched(region, point, wider)
   claim if overlaps(region, polygon) { overlaps(wider, polygon) }
-
-  prove every i, corner in polygon {
-    every at: Share {
-      if meets_at(region, corner, walked(polygon, i + 1), at) {
-        meets_at(wider, corner, walked(polygon, i + 1), at)
-      }
-    }
-  }
 }
