@@ -92,6 +92,9 @@ test "whatever fails, a bone is mapped and pulled in together, and a confirmed o
     prepare([map_femur, "OPEN j1", "ADD j1 femur"])
     reply = simulate(() => send("mapper", map_rib))
 
+    // The change may still be on its way to disk after its connection is lost.
+    _ = tasks.sleep(10s)
+
     listing = send("reader", "BONES")
     was_saved = listing.starts_with("OK 2 pieces") and listing.count("in j1") == 2
     was_dropped =
