@@ -316,3 +316,18 @@ test "a neighbor that's broken three times still gives up only its nearest piece
   ])
   expect ask(edit quarry, "ADD j skull").starts_with("OK j open, 2 pieces, 35 kg")
 }
+
+// ## Jackets in each other's way
+
+const map_a = "BONE a 100 200 0,0 600,0 600,100 0,100"
+
+// It's a millimeter clear of the trench around `a`, so that trench runs 49 mm into its block.
+const map_b = "BONE b 100 200 0,301 600,301 600,401 0,401"
+
+test "a jacket isn't closed until a closed one that its trench would cut has been lifted" {
+  var quarry =
+    quarry_after([map_a, map_b, "OPEN ja", "ADD ja a", "CLOSE ja", "OPEN jb", "ADD jb b"])
+  expect ask(edit quarry, "CLOSE jb") == "ERR conflict jb waits for ja to be lifted"
+  expect ask(edit quarry, "LIFT ja").starts_with("OK")
+  expect ask(edit quarry, "CLOSE jb").starts_with("OK jb closed, 1 piece, 80 kg")
+}
