@@ -2,6 +2,7 @@
 // inspection is written from the spec's words, in floats, and uses none of the planner's geometry.
 import random
 import ./blocks { Block }
+import ./convex { HalfPlane }
 import ./geometry { Point }
 import ./helpers { ask, points }
 import ./parameters { Parameter, Parameters }
@@ -192,6 +193,63 @@ fn inspect_pieces(mapped: [Point], bone: [Piece]) {
   }
 }
 
+fn distance_outside(at: Spot, wall: HalfPlane) -> F64 {
+  (x, y) = (F64(wall.outward.x), F64(wall.outward.y))
+  (x * at.x + y * at.y - F64(wall.limit)) / (x * x + y * y).sqrt()
+}
+
+// The corners of a block's trench, which are what its walls leave of a huge square.
+fn trench_corners(block: Block) -> List<Spot> {
+  var corners = points("-99999,-99999 99999,-99999 99999,99999 -99999,99999").map(spot)
+  for wall in block.trench.walls {
+    var kept = List<Spot>()
+    for i, from in corners {
+      to = corners[(i + 1) % corners.size]
+      (start, end) = (distance_outside(from, wall), distance_outside(to, wall))
+      if start <= 0.0 { kept.push(from) }
+      if start * end < 0.0 { kept.push(mix(from, to, start / (start - end))) }
+    }
+
+    corners = kept
+  }
+
+  corners
+}
+
+fn deepest(spots: [Spot], distance_out: fn(Spot) -> F64) -> F64 {
+  var most = -F64.infinity()
+  for at in spots { most = max(most, -distance_out(at)) }
+  most
+}
+
+// How far one block's trench cuts into another block, which is how far that would have to move to
+// be out of it. The shortest way is straight down, or square to a wall of either.
+fn depth_of_cut(digger: Block, other: Block) -> F64 {
+  (dug, corners) = (trench_corners(digger), other.corners.map(spot))
+  var least = F64(digger.trench.floor - other.depths.top)
+  for wall in digger.trench.walls {
+    least = min(least, deepest(corners, at => distance_outside(at, wall)))
+  }
+
+  for (a, b) in edges(other.corners) {
+    least = min(least, deepest(dug, at => distance_right_of(at, a, b)))
+  }
+
+  least
+}
+
+// For each other jacket that's closed and in the ground, the deeper of the cuts between it and this
+// one.
+fn cuts_with_closed(quarry: Quarry, name: Name) -> List<(Name, F64)> {
+  own = quarry.jacket(name).plan?.block else return []
+  quarry.jacket_names().filter_map(other => {
+    jacket = quarry.jacket(other)
+    if other == name or jacket.stage is not :closed(_) { return none }
+    block = try jacket.plan?.block
+    (other, max(depth_of_cut(own, block), depth_of_cut(block, own)))
+  })
+}
+
 // What the surveyor wrote down when a jacket was closed.
 data Closing { parameters: Parameters, map: Text }
 
@@ -336,6 +394,7 @@ fn Dig.order(edit self, line: Str) {
 
   for name in @quarry.jacket_names() {
     if @quarry.jacket(name).stage is :open or @closings.has(name) { continue }
+    for (_, cut) in cuts_with_closed(@quarry, name) { expect cut < 3.0 }
     @closings[name] = Closing { parameters: @quarry.parameters, map: map_body(@quarry, name) }
   }
 
@@ -406,6 +465,31 @@ test "every rule holds around a bone that has many corners" (seed: u64) {
       center = point_near(edit rng, Point { x: 0, y: 0 }, 700)
       dig.order("BONE n{i} 100 200 {random_outline(edit rng, center, 15)}")
     }
+  }
+}
+
+// A whole dig seldom closes two jackets side by side, so this gives every piece one of its own.
+test "every rule holds when a crowded bonebed is jacketed before much is lifted" (seed: u64) {
+  var rng = random.new(seed), dig = Dig {}
+  for i in 0..10 {
+    center = point_near(edit rng, Point { x: 0, y: 0 }, 700)
+    outline = random_outline(edit rng, center, [4, 60, 200][rng.below(3)])
+    top = rng.below(600)
+    dig.order("BONE b{i} {top} {top + 1 + rng.below(100)} {outline}")
+  }
+
+  for piece in dig.quarry.all_pieces().first_items(3) { dig.order(random_break(edit rng, piece)) }
+
+  var pieces = dig.quarry.all_pieces()
+  rng.shuffle(edit pieces)
+  for i, piece in pieces {
+    if rng.below(3) == 0 {
+      parameter = [Parameter.margin, Parameter.trench, Parameter.undercut][rng.below(3)]
+      dig.order("SET {parameter.name} {rng.between(1, 200)}")
+    }
+
+    if rng.below(6) == 0 { dig.order("LIFT j{rng.below(pieces.size)}") }
+    for line in ["OPEN j{i}", "ADD j{i} {piece.id}", "CLOSE j{i}"] { dig.order(line) }
   }
 }
 
