@@ -6,7 +6,6 @@
 - **Does a jacket have to be the lightest possible?** Neighbors are pulled in one at a time, with those that lie past a break last. Where several broken bones crowd a block, that can take in a far piece that another order would have left, and a redraw can settle on a different order. The mapper can `ADD` the near piece to decide it. The alternative is to search the orders.
 - **When does a jacket stop being in the way?** SPEC.md ends at closing, but the bones under a closed jacket have to come out too. So it stays in the ground until the mapper says that it's lifted.
 - **What if two jackets need the same piece?** They aren't merged. The command is refused, even if it only maps a new bone, and the mapper first discards one jacket or drops pieces from it.
-- **Should a trench keep a margin from the bones that it leaves?** SPEC.md pulls in only what would be cut. So a trench may pass a millimeter from a neighbor, even through the margin and plaster of a closed jacket that hasn't been lifted. The alternative is to refuse that as a conflict.
 - **Who may use the console?** SPEC.md names only the mapper, so there's no sign-in, and anyone who can reach the port may do everything.
 
 ## Rules that must always hold
@@ -16,9 +15,12 @@
 4. What's in a closed jacket never changes, and neither does its map.
 5. A block is drawn with the whole margin around each of its bones, except at that bone's own breaks.
 6. Nothing that the console has confirmed is lost, and a refused command changes nothing.
+7. No jacket is closed while its trench cuts the block of a closed jacket that's still in the ground, or while that jacket's trench cuts its block.
+8. The two sides of a break can both be closed before either is lifted.
 
 ## Other rules
 - A bone that only touches a trench counts as cut.
+- Jackets that an earlier release closed stay closed even if they clash, and either can be lifted first.
 - An open jacket is redrawn when a setting changes, a bone is mapped in its trench, or one of its pieces is broken or erased. A closed one keeps the block and the limit that it was closed with.
 - A bone can't be mapped within a closed jacket's trench until that jacket is lifted.
 - Breaking a chosen piece leaves both parts chosen. A dropped piece is pulled back in if the trench would still cut it.

@@ -86,6 +86,12 @@ A reply begins with `OK`, or with `ERR` and a code from src/refusal.stet, and en
 - At a break the block is split off, with no margin or trench past the line. That only works if every piece in the jacket is broken along that same line, on the same side, or lies a full margin short of it. A broken piece's other tips, beside the break and not straight behind it, have to be a full margin short too, and its sides have to leave the line at a slope of at least 1 in 5. Otherwise the trench goes on, and pulls in the far piece.
 - The estimate is the block's volume of rock, plus plaster on all of its surface.
 
+## When a jacket has to wait
+- Two jackets clash if the trench of either one, from the surface down to its floor, cuts the other's block. A closed jacket counts with the block and trench that it was closed with.
+- A cut of 3 mm or more is always a clash, a touch isn't, and anything between may go either way. Blocks that are split off on opposite sides of the same break never clash.
+- `CLOSE` is refused while the jacket clashes with any that are closed and not yet lifted, as in `ERR conflict jb waits for ja, jc to be lifted`. Its other refusals come first. An open or lifted jacket holds nobody up.
+- Only closed blocks are protected. A trench pulls in just the bones that it would cut, so it may pass a millimeter from one, and take some of the rock around a bone that's jacketed later. That bone's block, weight and map are still drawn with the whole margin.
+
 ## What's proved
 Each proof is about calls that return, and "within rounding" means less than 3 mm. The proofs end at the planner and at a single jacket. That the commands give them the right pieces and settings, and print their answers, is only tested.
 
@@ -108,7 +114,7 @@ Each proof is about calls that return, and "within rounding" means less than 3 m
 - `CLOSE` first compares the saved block with a newly drawn one. A block that passes has the margins, the trench's size and the estimate that are described above, even if an earlier release saved it. That `CLOSE` makes that comparison is only tested.
 
 ### Checked at run time
-These are checked on every change, which isn't saved if one fails: no piece is in two jackets, no trench reaches a piece in the ground outside its jacket (with the exception above), no jacket is closed above the quarry's limit, and a closed jacket and its pieces never change, except that it can be lifted. The check on trenches shares the planner's list of which pieces are still in the ground, and that list is only tested.
+These are checked on every change, which isn't saved if one fails: no piece is in two jackets, no trench reaches a piece in the ground outside its jacket (with the exception above), no jacket is closed above the quarry's limit or while it clashes with a closed one in the ground, and a closed jacket and its pieces never change, except that it can be lifted. The check on trenches shares the planner's list of which pieces are still in the ground, and that list is only tested. The check on clashes shares `CLOSE`'s comparison of two blocks.
 
 ### Only tested
 Everything else is only tested, including the map, redrawing after a change, consoles that race and recovery from a crash. src/survey.tests runs random digs, with settings that change as they go, and crowds breaks with tips and neighbors. After each command it uses geometry of its own to measure the margins, trenches and weights, and to see that each block fits its bones and each pulled piece was near enough. It also compares a broken bone's pieces with the bone that was mapped.

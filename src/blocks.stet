@@ -11,6 +11,14 @@ import ./pieces { Depths, Piece }
 const max_fitted_walls = 32
 const compass = [(1, 0), (1, 1), (0, 1), (-1, 1), (-1, 0), (-1, -1), (0, -1), (1, -1)]
 
+// Whichever way a wall faces, one of these steps leads away from it by 1.4 to 2 mm.
+const nudges = [
+  Point { x: 2, y: 0 },
+  Point { x: 0, y: 2 },
+  Point { x: -2, y: 0 },
+  Point { x: 0, y: -2 },
+]
+
 // What a block has to enclose.
 pub type Contents {
   pub readonly parameters: Parameters,
@@ -287,7 +295,11 @@ pub fn Block.disturbs(self, piece: Piece) -> Bool {
   }
 
   // No other piece is, nor one that's beyond a break.
-  claim if result { @trench.reaches(piece) or @is_rounded_onto(piece) }
+  claim if result {
+    @trench.reaches(piece)
+      or (piece.depths.top <= @trench.floor and @is_rounded_onto(piece.outline))
+  }
+
   claim if result {
     every face in @trench.faces { not piece.is_beyond(face) }
   }
@@ -301,35 +313,65 @@ pub fn Block.disturbs(self, piece: Piece) -> Bool {
   // The far side of a break touches the block, and is the one place where that's allowed.
   if @trench.faces.any(face => piece.is_beyond(face)) { return false }
 
-  walls = @trench.walls
-  if convex.touches_outline(walls, piece.outline) { return true }
+  @digs_into(piece.outline)
+}
 
-  // No edge reaches the trench, but the whole trench may lie within a broad bone's outline.
+// Whether the trench and a polygon have any point in common, as seen from above.
+fn Block.digs_into(self, polygon: [Point]) -> Bool {
+  require polygon.size > 0
+  claim if convex.overlaps(@trench.walls, polygon) { result }
+  claim if result {
+    convex.overlaps(@trench.walls, polygon) or @is_rounded_onto(polygon)
+  }
+
+  walls = @trench.walls
+  if convex.touches_outline(walls, polygon) { return true }
+
+  // No edge reaches the trench, but the whole trench may lie within a broad polygon.
   if @corners.first_where(corner => convex.holds(walls, corner)) is some(inner) {
-    proof convex.one_point_settles(walls, piece.outline, inner)
-    return geometry.encloses(piece.outline, inner)
+    proof convex.one_point_settles(walls, polygon, inner)
+    return geometry.encloses(polygon, inner)
   }
 
   // Every corner is on a break and was rounded over it, so the trench is taken as far as one.
   stretched = convex.stretch(walls, @corners[0])
-  proof convex.stretching_keeps_overlap(walls, @corners[0], stretched, piece.outline)
-  if convex.touches_outline(stretched, piece.outline) { return true }
+  proof convex.stretching_keeps_overlap(walls, @corners[0], stretched, polygon)
+  if convex.touches_outline(stretched, polygon) { return true }
 
   // That corner is within the stretched trench, so it settles the matter as above.
-  proof convex.one_point_settles(stretched, piece.outline, @corners[0])
-  geometry.encloses(piece.outline, @corners[0])
+  proof convex.one_point_settles(stretched, polygon, @corners[0])
+  geometry.encloses(polygon, @corners[0])
 }
 
 pub spec fn Trench.reaches(self, piece: Piece) -> Bool {
   piece.depths.top <= @floor and convex.overlaps(@walls, piece.outline)
 }
 
-// Whether all the corners are outside the trench, which would reach a piece if it took one in.
-pub spec fn Block.is_rounded_onto(self, piece: Piece) -> Bool {
+// Whether all the corners are outside the trench, which would reach a polygon if it took one in.
+pub spec fn Block.is_rounded_onto(self, polygon: [Point]) -> Bool {
   is_all_outside = every corner in @corners { not convex.is_within(@trench.walls, corner) }
-  is_all_outside and piece.depths.top <= @trench.floor and any corner in @corners {
+  is_all_outside and any corner in @corners {
     any region: List<HalfPlane> {
-      convex.is_stretched(@trench.walls, corner, region) and convex.overlaps(region, piece.outline)
+      convex.is_stretched(@trench.walls, corner, region) and convex.overlaps(region, polygon)
     }
   }
+}
+
+// Whether freeing either of two blocks would cut the other.
+pub fn Block.clashes_with(self, other: Block) -> Bool {
+  // Their corners were rounded, perhaps by an earlier release, so the break itself decides this.
+  if @trench.faces.any(face => other.trench.faces.has(face.flipped())) { return false }
+
+  @cuts(other) or other.cuts(self)
+}
+
+// Corners and walls are rounded, so a trench that's meant just to touch a block can graze it. It
+// counts as a cut only if no nudge would take the block out of the trench.
+fn Block.cuts(self, other: Block) -> Bool {
+  if other.depths.top >= @trench.floor { return false }
+
+  nudges.all(step => {
+    nudged = geometry.moved(other.corners, step)
+    geometry.bounds_of(nudged).overlaps(@trench.bounds) and @digs_into(nudged)
+  })
 }

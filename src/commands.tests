@@ -1,4 +1,4 @@
-import ./helpers { ask, quarry_after }
+import ./helpers { ask, quarry_after, rectangle }
 
 const map_femur = "BONE femur 100 300 0,0 1000,0 1000,200 0,200"
 
@@ -330,4 +330,81 @@ test "a jacket isn't closed until a closed one that its trench would cut has bee
   expect ask(edit quarry, "CLOSE jb") == "ERR conflict jb waits for ja to be lifted"
   expect ask(edit quarry, "LIFT ja").starts_with("OK")
   expect ask(edit quarry, "CLOSE jb").starts_with("OK jb closed, 1 piece, 80 kg")
+}
+
+// The quarry after these lines, with `a` chosen for `ja` and `b` for `jb`.
+fn jacketed_after(lines: [Str]) -> Quarry {
+  quarry_after(lines + ["OPEN ja", "ADD ja a", "OPEN jb", "ADD jb b"])
+}
+
+// Closes `ja` and `jb` in each order, and returns whether the second had to wait for the first.
+fn second_waits(take quarry: Quarry) -> Bool {
+  (first, second) = each(("ja", "jb"), ("jb", "ja"))
+  expect ask(edit quarry, "CLOSE {first}").starts_with("OK")
+
+  reply = ask(edit quarry, "CLOSE {second}")
+  expect reply.starts_with("OK") or reply == "ERR conflict {second} waits for {first} to be lifted"
+  reply.starts_with("ERR")
+}
+
+fn map_b_at(y: Int, top: Int = 100, bottom: Int = 200) -> Text {
+  "BONE b {top} {bottom} {rectangle(0, y, 600, 100)}"
+}
+
+test "a trench may touch a closed block, but not cut 3 mm of it" {
+  y = each(350, 347, 346)
+  expect second_waits(jacketed_after([map_a, map_b_at(y)])) == (y < 350)
+}
+
+test "two closed blocks can't hold the same rock" {
+  expect second_waits(jacketed_after(["SET trench 20", map_a, map_b_at(171)]))
+}
+
+test "a deep jacket's trench cuts a shallow block, though the shallow one's stops above it" {
+  expect second_waits(jacketed_after([map_a, map_b_at(301, 401, 500)]))
+}
+
+test "a closed jacket keeps its wide trench when the setting is narrowed" {
+  var quarry = jacketed_after([map_a, map_b])
+  for line in ["CLOSE ja", "SET trench 90"] { expect ask(edit quarry, line).starts_with("OK") }
+  expect ask(edit quarry, "CLOSE jb") == "ERR conflict jb waits for ja to be lifted"
+
+  expect not second_waits(jacketed_after(["SET trench 90", map_a, map_b]))
+}
+
+test "a wide trench may pass over a deep closed block, but not cut 3 mm off its top" {
+  top = each(400, 397)
+  var quarry = jacketed_after(["SET trench 90", map_a, map_b_at(301, top, 500)])
+  for line in ["CLOSE jb", "SET trench 150"] { expect ask(edit quarry, line).starts_with("OK") }
+  expect ask(edit quarry, "CLOSE ja")
+    .starts_with(if top == 400 { "OK" } else { "ERR conflict ja waits for jb" })
+}
+
+test "a trench can't be sunk through the middle of a closed block, clear of its walls and bones" {
+  horseshoe = "BONE a 100 110 0,0 900,0 900,50 50,50 50,850 900,850 900,900 0,900"
+  expect second_waits(jacketed_after([horseshoe, "BONE b 900 950 440,440 460,440 450,460"]))
+}
+
+test "both sides of a break can be closed before either is lifted" {
+  expect not second_waits(quarry_after([
+    "BONE femur 100 300 0,0 1600,0 1600,200 0,200",
+    "BREAK femur 750,0 851,200",
+    "OPEN ja",
+    "ADD ja femur/1",
+    "OPEN jb",
+    "ADD jb femur/2",
+  ]))
+}
+
+test "a refusal names every jacket in the way, unless there's another reason for it" {
+  var quarry = jacketed_after([map_a, map_b, "BONE c 100 200 0,602 600,602 600,702 0,702"])
+  for line in ["OPEN jc", "ADD jc c", "CLOSE jc", "CLOSE ja"] {
+    expect ask(edit quarry, line).starts_with("OK")
+  }
+
+  expect ask(edit quarry, "CLOSE jb") == "ERR conflict jb waits for ja, jc to be lifted"
+  expect ask(edit quarry, "SET limit 79").starts_with("OK")
+  expect ask(edit quarry, "CLOSE jb") == "ERR heavy jb is 80 kg, and the limit is 79 kg"
+  for line in ["SET limit 400", "LIFT ja"] { expect ask(edit quarry, line).starts_with("OK") }
+  expect ask(edit quarry, "CLOSE jb") == "ERR conflict jb waits for jc to be lifted"
 }

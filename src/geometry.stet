@@ -56,6 +56,10 @@ pub fn corner_before(polygon: [Point], index: Int) -> Point {
   polygon[if index == 0 { polygon.size - 1 } else { index - 1 }]
 }
 
+pub fn moved(polygon: [Point], step: Point) -> List<Point> {
+  polygon.map(corner => Point { x: corner.x + step.x, y: corner.y + step.y })
+}
+
 pub fn twice_area(polygon: [Point]) -> Int {
   claim result == exact_twice_area(polygon)
 

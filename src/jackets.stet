@@ -44,6 +44,15 @@ pub fn Jacket.disturbs(self, piece: Piece) -> Bool {
 
 pub fn Jacket.cuts(self, piece: Piece) -> Bool { @disturbs(piece) and not @holds(piece.id) }
 
+// Whether this jacket has to be lifted before another one can be closed.
+pub fn Jacket.holds_up(self, other: Jacket) -> Bool {
+  @stage is :closed(_)
+    and other.stage is :open
+    and @plan is some(own)
+    and other.plan is some(theirs)
+    and own.block.clashes_with(theirs.block)
+}
+
 // `name` is only for the refusal's words, here and below.
 pub fn Jacket.check_open(self, name: Str) {
   if @stage is not :open { fail Refusal(:frozen, "{name} is {@stage.word()}") }

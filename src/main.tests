@@ -115,3 +115,34 @@ test "a closed jacket, its breaks and the settings survive a power failure" {
     expect send("lab", "ADD j1 femur/2") == "ERR frozen j1 is closed"
   })
 }
+
+// Each one's trench runs 49 mm into the other's block.
+fn prepare_two_neighbors() {
+  prepare(["BONE a 100 200 0,0 600,0 600,100 0,100", "BONE b 100 200 0,301 600,301 600,401 0,401"])
+  prepare(["OPEN ja", "ADD ja a", "OPEN jb", "ADD jb b"])
+}
+
+test "when two consoles close jackets that clash at once, one has to wait" {
+  with_server(() => {
+    prepare_two_neighbors()
+    (a, b) = simulate(only: [], () => {
+      tasks.all(() => send("south", "CLOSE ja"), () => send("north", "CLOSE jb"))
+    })
+
+    expect (a.starts_with("OK ja closed") and b == "ERR conflict jb waits for ja to be lifted")
+      or (b.starts_with("OK jb closed") and a == "ERR conflict ja waits for jb to be lifted")
+  })
+}
+
+test "a jacket still waits for a closed one after a power failure" {
+  with_server(() => {
+    prepare_two_neighbors()
+    prepare(["CLOSE ja"])
+    expect send("before", "CLOSE jb") == "ERR conflict jb waits for ja to be lifted"
+    power_loss()
+    start([])
+    expect send("after", "CLOSE jb") == "ERR conflict jb waits for ja to be lifted"
+    expect send("after", "LIFT ja").starts_with("OK")
+    expect send("after", "CLOSE jb").starts_with("OK jb closed, 1 piece, 80 kg")
+  })
+}

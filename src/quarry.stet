@@ -40,6 +40,7 @@ pub Quarry is saved_state.Stored {
   fn rules(before: Quarry, after: Quarry, edit tx: saved_state.Tx) {
     tx.guard_rule("no trench crosses a bone", trenches_are_clear(before, after))
     tx.guard_rule("no jacket is closed above the limit", closes_within_limit(before, after))
+    tx.guard_rule("no jacket is closed in another's way", closes_clear_of_others(before, after))
     tx.guard_rule("what's in a closed jacket never changes", keeps_closed_jackets(before, after))
   }
 }
@@ -69,9 +70,30 @@ fn trenches_are_clear(before: Quarry, after: Quarry) -> Bool {
 fn closes_within_limit(before: Quarry, after: Quarry) -> Bool {
   after.jackets.all_changes(before.jackets, (_, earlier, later) => {
     jacket = later else return true
-    if jacket.stage is :open or (earlier is some(was) and was.stage is not :open) { return true }
+    if not is_being_closed(earlier, jacket) { return true }
     jacket.plan is some(plan) and plan.block.kilograms <= after.parameters.limit
   })
+}
+
+// An earlier release let jackets clash, so only one that's being closed now is checked.
+fn closes_clear_of_others(before: Quarry, after: Quarry) -> Bool {
+  after.jackets.all_changes(before.jackets, (name, earlier, later) => {
+    jacket = later else return true
+    if not is_being_closed(earlier, jacket) { return true }
+
+    plan = jacket.plan else return true
+    not after.jackets.all().any(row => {
+      other = row.value()
+      row.key() != name
+        and other.stage is :closed(_)
+        and other.plan is some(theirs)
+        and plan.block.clashes_with(theirs.block)
+    })
+  })
+}
+
+fn is_being_closed(earlier: Jacket?, now: Jacket) -> Bool {
+  now.stage is not :open and (earlier?.stage else :open) is :open
 }
 
 fn keeps_closed_jackets(before: Quarry, after: Quarry) -> Bool {
@@ -200,6 +222,17 @@ pub fn Quarry.holder(self, id: PieceId) -> Name? {
   @jackets.all_with_key(it => it.piece, id.key()).keys().first()
 }
 
+// Says which closed jackets have to be lifted before this one can be closed, if any do.
+pub fn Quarry.delay(self, name: Name) -> Text? {
+  jacket = @jacket(name)
+  var in_the_way = List<Name>()
+  for row in @jackets.all() {
+    if row.value().holds_up(jacket) { in_the_way.push(row.key()) }
+  }
+
+  if in_the_way.is_empty() { none } else { "waits for {in_the_way.join(", ")} to be lifted" }
+}
+
 pub fn Quarry.open(edit self, name: Name) {
   if @jackets.has(name) { fail Refusal(:exists, "there's already a jacket {name}") }
   if @jackets.size() >= max_jackets { fail Refusal(:full, "a quarry holds {max_jackets} jackets") }
@@ -238,7 +271,10 @@ pub fn Quarry.close(edit self, name: Name) {
     fail Refusal(:state, "an earlier release drew {name}; ADD one of its pieces again to redraw it")
   }
 
+  // A jacket that couldn't be closed anyway is refused for that reason.
   jacket.close(name, @parameters.limit)
+  if @delay(name) is some(delay) { fail Refusal(:conflict, "{name} {delay}") }
+
   @jackets.put(name, jacket)
 }
 

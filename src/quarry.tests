@@ -43,6 +43,61 @@ test "a jacket can't be closed under a higher limit than the quarry's" {
   })
 }
 
+// Closes a jacket as an earlier release did, whatever is in its way.
+fn Quarry.close_blindly(edit self, name: Name) {
+  var jacket = @jacket(name)
+  jacket.close(name, @parameters.limit)
+  @jackets.put(name, jacket)
+}
+
+// Each one's trench runs 49 mm into the other's block.
+fn with_two_open_jackets() -> Quarry {
+  quarry_after([
+    "BONE a 100 200 {rectangle(0, 0, 600, 100)}",
+    "BONE b 100 200 {rectangle(0, 301, 600, 100)}",
+    "OPEN ja",
+    "ADD ja a",
+    "OPEN jb",
+    "ADD jb b",
+  ])
+}
+
+test "two jackets that clash can't both be closed, in one change or in two" {
+  neither = with_two_open_jackets()
+  var first = copy neither
+  first.close_blindly("ja")
+  var both = copy first
+  both.close_blindly("jb")
+  expect is_allowed(neither, first)
+    and not is_allowed(first, both)
+    and not is_allowed(neither, both)
+}
+
+test "jackets that an earlier release closed in each other's way don't stop the dig" {
+  var quarry = with_two_open_jackets()
+  for name in ["ja", "jb"] { quarry.close_blindly(name) }
+  maps = ["ja", "jb"].map(name => ask(edit quarry, "MAP {name}"))
+
+  expect ask(edit quarry, "SET margin 60") == "OK margin 60"
+  for line in [
+    "BONE far 100 200 {rectangle(5_000, 0, 600, 100)}",
+    "OPEN j",
+    "ADD j far",
+    "CLOSE j",
+  ] {
+    expect ask(edit quarry, line).starts_with("OK")
+  }
+
+  for i, name in ["ja", "jb"] {
+    expect ask(edit quarry, "MAP {name}") == maps[i]
+    expect not ask(edit quarry, "SHOW {name}").contains("waits")
+  }
+
+  for name in each(["ja", "jb"], ["jb", "ja"]) {
+    expect ask(edit quarry, "LIFT {name}").starts_with("OK {name} lifted")
+  }
+}
+
 test "a closed jacket can't be removed or reopened, and its bones can't be moved or erased" {
   expect not allows(quarry => quarry.jackets.remove("shut"))
   expect not allows(quarry => quarry.jackets.put("shut", Jacket()))
