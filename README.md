@@ -90,6 +90,7 @@ A reply begins with `OK`, or with `ERR` and a code from src/refusal.stet, and en
 - Two jackets clash if the trench of either one, from the surface down to its floor, cuts the other's block. A closed jacket counts with the block and trench that it was closed with.
 - A cut of 3 mm or more is always a clash, a touch isn't, and anything between may go either way. Blocks that are split off on opposite sides of the same break never clash.
 - `CLOSE` is refused while the jacket clashes with any that are closed and not yet lifted, as in `ERR conflict jb waits for ja, jc to be lifted`. Its other refusals come first. An open or lifted jacket holds nobody up.
+- Such a jacket can still be planned. For as long as it has to wait, `SHOW`, `ADD` and `DROP` end with a line such as `waits for ja to be lifted`.
 - Only closed blocks are protected. A trench pulls in just the bones that it would cut, so it may pass a millimeter from one, and take some of the rock around a bone that's jacketed later. That bone's block, weight and map are still drawn with the whole margin.
 
 ## What's proved

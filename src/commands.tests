@@ -332,6 +332,26 @@ test "a jacket isn't closed until a closed one that its trench would cut has bee
   expect ask(edit quarry, "CLOSE jb").starts_with("OK jb closed, 1 piece, 80 kg")
 }
 
+test "a jacket can be planned while it waits, and says so until the other is lifted" {
+  var quarry = quarry_after([map_a, map_b, "OPEN ja", "ADD ja a", "CLOSE ja", "OPEN jb"])
+  planned = """
+    OK jb open, 1 piece, 80 kg, within the 400 kg limit
+    block x -50..650 y 251..451 depth 50..250, trench down to 350
+    b  chosen  +80 kg  = 80 kg
+    """
+  waiting = "{planned}\nwaits for ja to be lifted"
+  expect ask(edit quarry, "ADD jb b") == waiting
+  expect ask(edit quarry, "SHOW jb") == waiting
+  expect not ask(edit quarry, "SHOW ja").contains("waits")
+
+  expect ask(edit quarry, "BONE c 100 200 0,700 50,700 0,750").starts_with("OK")
+  expect ask(edit quarry, "ADD jb c").ends_with("\nwaits for ja to be lifted")
+  expect ask(edit quarry, "DROP jb c") == waiting
+
+  expect ask(edit quarry, "LIFT ja").starts_with("OK")
+  expect ask(edit quarry, "SHOW jb") == planned
+}
+
 // The quarry after these lines, with `a` chosen for `ja` and `b` for `jb`.
 fn jacketed_after(lines: [Str]) -> Quarry {
   quarry_after(lines + ["OPEN ja", "ADD ja a", "OPEN jb", "ADD jb b"])
@@ -340,11 +360,14 @@ fn jacketed_after(lines: [Str]) -> Quarry {
 // Closes `ja` and `jb` in each order, and returns whether the second had to wait for the first.
 fn second_waits(take quarry: Quarry) -> Bool {
   (first, second) = each(("ja", "jb"), ("jb", "ja"))
+  for name in [first, second] { expect not ask(edit quarry, "SHOW {name}").contains("waits") }
   expect ask(edit quarry, "CLOSE {first}").starts_with("OK")
 
+  delay = "waits for {first} to be lifted"
+  waits = ask(edit quarry, "SHOW {second}").ends_with("\n{delay}")
   reply = ask(edit quarry, "CLOSE {second}")
-  expect reply.starts_with("OK") or reply == "ERR conflict {second} waits for {first} to be lifted"
-  reply.starts_with("ERR")
+  expect if waits { reply == "ERR conflict {second} {delay}" } else { reply.starts_with("OK") }
+  waits
 }
 
 fn map_b_at(y: Int, top: Int = 100, bottom: Int = 200) -> Text {

@@ -81,7 +81,9 @@ pub fn show(quarry: Quarry, name: Name) -> Text {
   block = plan.block
   extent = "block {geometry.bounds_of(block.corners)} {block.depths}"
   rows = growth_rows(plan, limit_for(quarry, jacket))
-  with_table("{heading}\n{extent}, trench down to {block.trench.floor}", rows)
+  var report = with_table("{heading}\n{extent}, trench down to {block.trench.floor}", rows)
+  if quarry.delay(name) is some(delay) { report.add("\n{delay}") }
+  report
 }
 
 // What each piece added to the block, and the weight so far.

@@ -4,7 +4,7 @@ import random
 import ./blocks { Block }
 import ./convex { HalfPlane }
 import ./geometry { Point }
-import ./helpers { ask, points }
+import ./helpers { ask, points, quarry_after }
 import ./parameters { Parameter, Parameters }
 import ./pieces { Break, Name, Piece, PieceId }
 import ./plans { Plan }
@@ -250,6 +250,19 @@ fn cuts_with_closed(quarry: Quarry, name: Name) -> List<(Name, F64)> {
   })
 }
 
+// An open jacket waits for each one with a cut of 3 mm, and for none that's only touched.
+fn inspect_wait(quarry: Quarry, name: Name) {
+  last_line = reports.show(quarry, name).lines().last() else panic("there's a heading")
+  listed = last_line.strip_prefix("waits for ")?.strip_suffix(" to be lifted") else ""
+  named = listed.words().map(word => word.trim_suffix(","))
+
+  cuts = cuts_with_closed(quarry, name)
+  is_open = quarry.jacket(name).stage is :open
+  expected =
+    cuts.filter(((other, cut)) => is_open and (cut >= 3.0 or (cut > 0.01 and named.has(other))))
+  expect listed == expected.map(((other, _)) => other).join(", ")
+}
+
 // What the surveyor wrote down when a jacket was closed.
 data Closing { parameters: Parameters, map: Text }
 
@@ -278,6 +291,7 @@ fn inspect(quarry: Quarry, closings: Map<Text, Closing>) {
 
     inspect_fit(plan.block, inside, parameters.margin)
     inspect_weight(plan.block, parameters)
+    inspect_wait(quarry, name)
     expect plan.members.sum(member => member.added_kilograms) == plan.block.kilograms
     expect jacket.stage is :open or plan.block.kilograms <= parameters.limit
     if jacket.stage is :lifted(_) { continue }
@@ -490,6 +504,39 @@ test "every rule holds when a crowded bonebed is jacketed before much is lifted"
 
     if rng.below(6) == 0 { dig.order("LIFT j{rng.below(pieces.size)}") }
     for line in ["OPEN j{i}", "ADD j{i} {piece.id}", "CLOSE j{i}"] { dig.order(line) }
+  }
+}
+
+test "every rule holds when a trench just reaches a closed block, whichever way they lie" (
+  seed: u64,
+) {
+  var rng = random.new(seed), dig = Dig {}
+  dig.order("SET trench 1")
+  for name in ["a", "b"] {
+    center = point_near(edit rng, Point { x: 0, y: 0 }, 400)
+    outline = random_outline(edit rng, center, [4, 60, 200][rng.below(3)])
+    for line in ["BONE {name} 100 200 {outline}", "OPEN {name}", "ADD {name} {name}"] {
+      dig.order(line)
+    }
+  }
+
+  dig.order("CLOSE a")
+  [(_, cut)] = cuts_with_closed(dig.quarry, "b")[..] else return
+  touching = 1 - cut.to_int_clamped(-2_000, 2_000)
+  for trench in touching - 2..=touching + 4 { dig.order("SET trench {trench}") }
+}
+
+test "the two sides of any break can both be closed before either is lifted" (seed: u64) {
+  var rng = random.new(seed)
+  for _ in 0..10 {
+    var quarry = quarry_after(["SET limit 1000000", "OPEN left", "OPEN right"])
+    outline = random_outline(edit rng, Point { x: 0, y: 0 }, [8, 60, 1_500][rng.below(3)])
+    if ask(edit quarry, "BONE b 100 200 {outline}").starts_with("ERR") { continue }
+
+    // Where the bone's sides are too flat, one jacket takes in both pieces.
+    planning = [random_break(edit rng, quarry.all_pieces()[0]), "ADD left b/1", "ADD right b/2"]
+    if planning.any(line => ask(edit quarry, line).starts_with("ERR")) { continue }
+    for name in ["left", "right"] { expect ask(edit quarry, "CLOSE {name}").starts_with("OK") }
   }
 }
 
