@@ -94,7 +94,7 @@ A reply begins with `OK`, or with `ERR` and a code from src/refusal.stet, and en
 - Only closed blocks are protected. A trench pulls in just the bones that it would cut, so it may pass a millimeter from one, and take some of the rock around a bone that's jacketed later. That bone's block, weight and map are still drawn with the whole margin.
 
 ## What's proved
-Each proof is about calls that return, and "within rounding" means less than 3 mm. The proofs end at the planner and at a single jacket. That the commands give them the right pieces and settings, and print their answers, is only tested.
+Each proof is about calls that return, and "within rounding" means less than 3 mm. The proofs end at the planner, at a single jacket and at a pair of blocks. That the commands give them the right pieces and settings, and print their answers, is only tested.
 
 **What a trench cuts**
 - A grown jacket holds every chosen piece, and every piece in the ground that its trench reaches. A trench reaches a piece that's no deeper than its floor if any point of the outline, or any whole-millimeter point inside it, is within the trench's walls. The one exception is a piece that was broken off along a wall, and is inside that wall by no more than rounding.
@@ -114,8 +114,12 @@ Each proof is about calls that return, and "within rounding" means less than 3 m
 - A single jacket's close succeeds exactly when it's open, isn't empty and is estimated at no more than the limit that it's given. After that, its list of pieces and its block can't be redrawn.
 - `CLOSE` first compares the saved block with a newly drawn one. A block that passes has the margins, the trench's size and the estimate that are described above, even if an earlier release saved it. That `CLOSE` makes that comparison is only tested.
 
+**Which blocks clash**
+- Two blocks that are split off on opposite sides of one line never clash. Any other two do if either would have to move 3 mm or more to be out of the other's trench, in the sense of "reaches" above. They also do if a corner of either is above the other's floor, and 2 mm inside all the walls of its trench.
+- That blocks which are only touched, or further apart, don't clash is only tested. So is finding the closed jackets to compare a block with.
+
 ### Checked at run time
 These are checked on every change, which isn't saved if one fails: no piece is in two jackets, no trench reaches a piece in the ground outside its jacket (with the exception above), no jacket is closed above the quarry's limit or while it clashes with a closed one in the ground, and a closed jacket and its pieces never change, except that it can be lifted. The check on trenches shares the planner's list of which pieces are still in the ground, and that list is only tested. The check on clashes shares `CLOSE`'s comparison of two blocks.
 
 ### Only tested
-Everything else is only tested, including the map, redrawing after a change, consoles that race and recovery from a crash. src/survey.tests runs random digs, with settings that change as they go, and crowds breaks with tips and neighbors. After each command it uses geometry of its own to measure the margins, trenches and weights, and to see that each block fits its bones and each pulled piece was near enough. It also compares a broken bone's pieces with the bone that was mapped.
+Everything else is only tested, including the map, redrawing after a change, consoles that race and recovery from a crash. src/survey.tests runs random digs, with settings that change as they go, and crowds breaks with tips and neighbors. After each command it uses geometry of its own to measure the margins, trenches and weights, and to see that each block fits its bones and each pulled piece was near enough. It measures how far each trench cuts each closed block, and checks which jackets wait. It also compares a broken bone's pieces with the bone that was mapped.

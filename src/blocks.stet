@@ -359,6 +359,16 @@ pub spec fn Block.is_rounded_onto(self, polygon: [Point]) -> Bool {
 
 // Whether freeing either of two blocks would cut the other.
 pub fn Block.clashes_with(self, other: Block) -> Bool {
+  claim if @shares_break_with(other) { not result }
+  claim if @trench.cuts_deeply(other) or other.trench.cuts_deeply(self) {
+    result or @shares_break_with(other)
+  }
+
+  // No corner of either block is dug away.
+  claim if @trench.takes_corner_of(other) or other.trench.takes_corner_of(self) {
+    result or @shares_break_with(other)
+  }
+
   // Their corners were rounded, perhaps by an earlier release, so the break itself decides this.
   if @trench.faces.any(face => other.trench.faces.has(face.flipped())) { return false }
 
@@ -368,10 +378,68 @@ pub fn Block.clashes_with(self, other: Block) -> Bool {
 // Corners and walls are rounded, so a trench that's meant just to touch a block can graze it. It
 // counts as a cut only if no nudge would take the block out of the trench.
 fn Block.cuts(self, other: Block) -> Bool {
+  claim if @trench.cuts_deeply(other) or @trench.takes_corner_of(other) { result }
+
   if other.depths.top >= @trench.floor { return false }
 
-  nudges.all(step => {
+  for step in nudges {
     nudged = geometry.moved(other.corners, step)
-    geometry.bounds_of(nudged).overlaps(@trench.bounds) and @digs_into(nudged)
-  })
+    prove step.x * step.x + step.y * step.y == 4
+    prove if @trench.cuts_deeply(other) { convex.overlaps(@trench.walls, nudged) }
+    proof corner_stays_in(@trench, other, step, nudged)
+
+    bounds = geometry.bounds_of(nudged)
+    if not bounds.overlaps(@trench.bounds) {
+      proof convex.apart_bounds_miss(@trench.walls, @trench.bounds, nudged, bounds)
+      return false
+    }
+
+    if not @digs_into(nudged) { return false }
+  }
+
+  true
+}
+
+// Whether two blocks are split off on opposite sides of one line.
+pub spec fn Block.shares_break_with(self, other: Block) -> Bool {
+  any near in @trench.faces {
+    any far in other.trench.faces {
+      far.outward.x == -near.outward.x
+        and far.outward.y == -near.outward.y
+        and far.limit == -near.limit
+    }
+  }
+}
+
+// Whether a block would have to move 3 mm or more to be out of the trench.
+pub spec fn Trench.cuts_deeply(self, block: Block) -> Bool {
+  block.depths.top + 3 <= @floor and every step: Point {
+    every later: List<Point> {
+      is_short = step.x * step.x + step.y * step.y < 3 * 3
+      if is_short and geometry.is_moved(block.corners, step, later) {
+        convex.overlaps(@walls, later)
+      }
+    }
+  }
+}
+
+pub spec fn Trench.takes_corner_of(self, block: Block) -> Bool {
+  block.depths.top < @floor and any corner in block.corners {
+    every wall in @walls { wall.clears(corner, 2) }
+  }
+}
+
+proof fn corner_stays_in(trench: Trench, block: Block, step: Point, later: [Point]) {
+  require geometry.is_moved(block.corners, step, later), step.x * step.x + step.y * step.y == 4
+  claim if trench.takes_corner_of(block) { convex.overlaps(trench.walls, later) }
+
+  prove every i, corner in block.corners {
+    if (every wall in trench.walls { wall.clears(corner, 2) }) {
+      convex.overlaps(trench.walls, later)
+    }
+  } by {
+    if (every wall in trench.walls { wall.clears(corner, 2) }) {
+      convex.deep_corner_stays_in(trench.walls, corner, later, i)
+    }
+  }
 }

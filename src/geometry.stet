@@ -57,7 +57,15 @@ pub fn corner_before(polygon: [Point], index: Int) -> Point {
 }
 
 pub fn moved(polygon: [Point], step: Point) -> List<Point> {
+  claim is_moved(polygon, step, result)
+
   polygon.map(corner => Point { x: corner.x + step.x, y: corner.y + step.y })
+}
+
+pub spec fn is_moved(polygon: [Point], step: Point, later: [Point]) -> Bool {
+  later.size == polygon.size and every i, corner in polygon {
+    later[i].x - corner.x == step.x and later[i].y - corner.y == step.y
+  }
 }
 
 pub fn twice_area(polygon: [Point]) -> Int {

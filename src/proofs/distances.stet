@@ -16,6 +16,29 @@ proof fn distances_add(outward: Direction, gap: Int, distance: Int, extra_gap: I
   leg_is_bounded(distance * extra * square, 0, gap * extra_gap)
 }
 
+// A polygon overlaps a region if one of its corners is within 2 mm of a point that's that far in.
+pub proof fn deep_corner_stays_in(region: [HalfPlane], deep: Point, polygon: [Point], at: Int) {
+  require 0 <= at < polygon.size, every side in region { side.clears(deep, 2) }
+  require (polygon[at].x - deep.x) * (polygon[at].x - deep.x)
+      + (polygon[at].y - deep.y) * (polygon[at].y - deep.y)
+    <= 4
+  claim overlaps(region, polygon)
+
+  corner = polygon[at]
+  prove every side in region { side.exact_excess(corner) <= 0 } by {
+    reach_is_bounded(
+      side.outward.x,
+      side.outward.y,
+      corner.x - deep.x,
+      corner.y - deep.y,
+      4,
+      -side.exact_excess(deep),
+    )
+  }
+
+  prove meets_at(region, corner, walked(polygon, at + 1), Share { part: 0, whole: 1 })
+}
+
 proof fn products_compare(a: Int, above_a: Int, b: Int, above_b: Int) {
   require 0 <= a <= above_a, 0 <= b <= above_b
   claim a * b <= above_a * above_b
