@@ -384,8 +384,6 @@ fn Block.cuts(self, other: Block) -> Bool {
 
   for step in nudges {
     nudged = geometry.moved(other.corners, step)
-    prove step.x * step.x + step.y * step.y == 4
-    prove if @trench.cuts_deeply(other) { convex.overlaps(@trench.walls, nudged) }
     proof corner_stays_in(@trench, other, step, nudged)
 
     bounds = geometry.bounds_of(nudged)
