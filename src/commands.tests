@@ -317,6 +317,23 @@ test "a neighbor that's broken three times still gives up only its nearest piece
   expect ask(edit quarry, "ADD j skull").starts_with("OK j open, 2 pieces, 35 kg")
 }
 
+// The trench around `a` reaches both neighbors, but misses the western one once `d/2` has joined.
+// That one lies across the line of the break in `d`. Their names mustn't decide which goes first.
+test "a neighbor that would spoil another's break is pulled in last, and may then be left" {
+  west = each("c", "e")
+  var quarry = quarry_after([
+    "BONE a 100 200 0,0 200,0 200,200 0,200",
+    "BONE {west} 100 200 -250,250 -200,250 -200,950 -250,950",
+    "BREAK {west} 0,850 100,850",
+    "BONE d 100 200 150,250 200,250 200,1150 150,1150",
+    "BREAK d 0,550 100,550",
+    "OPEN j",
+  ])
+  reply = ask(edit quarry, "ADD j a")
+  expect reply.starts_with("OK j open, 2 pieces, 87 kg,")
+  expect reply.lines()[2..].map(line => line.cut(' ').0) == ["a", "d/2"]
+}
+
 // ## Jackets in each other's way
 
 const map_a = "BONE a 100 200 0,0 600,0 600,100 0,100"
