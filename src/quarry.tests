@@ -4,6 +4,12 @@ import system { FakeDisk }
 import server/rules
 import ./helpers { ask, is_allowed, quarry_after, rectangle, slab }
 
+const map_femur = "BONE femur 100 300 0,0 1000,0 1000,200 0,200"
+
+// The trench around either runs 49 mm into the other's block.
+const map_a = "BONE a 100 200 0,0 600,0 600,100 0,100"
+const map_b = "BONE b 100 200 0,301 600,301 600,401 0,401"
+
 // Whether the rules allow this edit of a quarry with one closed jacket and one open one.
 fn allows(make_edit: fn(edit Quarry) fails Refusal) -> Bool {
   before = quarry_after([
@@ -50,16 +56,8 @@ fn Quarry.close_blindly(edit self, name: Name) {
   @jackets.put(name, jacket)
 }
 
-// Each one's trench runs 49 mm into the other's block.
 fn with_two_open_jackets() -> Quarry {
-  quarry_after([
-    "BONE a 100 200 {rectangle(0, 0, 600, 100)}",
-    "BONE b 100 200 {rectangle(0, 301, 600, 100)}",
-    "OPEN ja",
-    "ADD ja a",
-    "OPEN jb",
-    "ADD jb b",
-  ])
+  quarry_after([map_a, map_b, "OPEN ja", "ADD ja a", "OPEN jb", "ADD jb b"])
 }
 
 test "two jackets that clash can't both be closed, in one change or in two" {
@@ -139,9 +137,9 @@ test "a change can't leave a piece in two jackets"
 }
 
 // An open jacket whose saved block isn't the one that would be drawn today, as after an upgrade.
-fn with_block_drawn_by(earlier: Parameters) -> Quarry {
-  var quarry = quarry_after(["BONE femur 100 300 {rectangle(0, 0, 1_000, 200)}", "OPEN j"])
-  quarry.set_plan("j", plans.grow(quarry.pieces_of("femur"), [], earlier))
+fn with_block_drawn_by(earlier: Parameters, mapping: [Str] = [map_femur]) -> Quarry {
+  var quarry = quarry_after(mapping + ["OPEN j"])
+  quarry.set_plan("j", plans.grow(quarry.all_pieces(), [], earlier))
   quarry
 }
 
@@ -153,12 +151,20 @@ test "a block that an earlier release drew without its margin can't be closed un
   expect ask(edit quarry, "CLOSE j").contains("\nblock x -50..1050 ")
 }
 
+test "a saved block around several pieces has to be redrawn too" {
+  var quarry = with_block_drawn_by(Parameters { margin: 1 }, [map_a, map_b])
+  expect ask(edit quarry, "CLOSE j").starts_with("ERR state")
+  expect ask(edit quarry, "ADD j a").starts_with("OK")
+  expect ask(edit quarry, "CLOSE j").contains("\nblock x -50..650 y -50..451 depth 50..250\n")
+}
+
 type Figure = Int where 1 <= it <= 1_000
 
 test "however a saved block was drawn, it's closed only if it's today's" (figure: Figure) {
   var earlier = Parameters {}
   earlier.set(each(Parameter.all), figure)
-  var saved = with_block_drawn_by(earlier)
-  is_todays = saved.jacket("j") == with_block_drawn_by(Parameters {}).jacket("j")
+  mapping = each([map_femur][..], [map_a, map_b][..], [map_a, map_b, "BREAK b 300,0 300,1"][..])
+  var saved = with_block_drawn_by(earlier, mapping)
+  is_todays = saved.jacket("j") == with_block_drawn_by(Parameters {}, mapping).jacket("j")
   expect ask(edit saved, "CLOSE j").starts_with("OK") == is_todays
 }
