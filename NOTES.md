@@ -1,12 +1,7 @@
 # Notes
 
 ## Open questions
-- **How does a trench cross a break?** A trench of full width would destroy the bone on the far side. So the block is split off along the break's line, with no margin and no trench beyond that line.
-- **How far does a break excuse the margin?** Only straight behind the crack, and along the bone's sides where they slope up to it, which a slanted break can't avoid. Those sides have to leave the line at 1 in 5 (about 11°) or more, so the margin is whole again within five margins of the crack. SPEC.md gives no such figure, and a flatter one would allow more breaks and bare more bone. If a flatter side or any other tip is within a margin of the line, the block isn't split off there, and takes in the far piece. The mapper can then break that part off, or break the bone elsewhere.
-- **Does a jacket have to be the lightest possible?** Neighbors are pulled in one at a time, with those that lie past a break last. Where several broken bones crowd a block, that can take in a far piece that another order would have left, and a redraw can settle on a different order. The mapper can `ADD` the near piece to decide it. The alternative is to search the orders.
-- **When does a jacket stop being in the way?** SPEC.md ends at closing, but the bones under a closed jacket have to come out too. So it stays in the ground until the mapper says that it's lifted.
-- **What if two jackets need the same piece?** They aren't merged. The command is refused, even if it only maps a new bone, and the mapper first discards one jacket or drops pieces from it.
-- **Who may use the console?** SPEC.md names only the mapper, so there's no sign-in, and anyone who can reach the port may do everything.
+None.
 
 ## Rules that must always hold
 1. A trench never crosses a mapped bone, except at a break that the mapper has declared.
@@ -19,6 +14,12 @@
 8. The two sides of a break can both be closed before either is lifted.
 
 ## Other rules
+- No trench is dug past a break. The block is split off along the break's line, with no margin beyond it.
+- A break excuses the margin only straight behind the crack, and along sides that leave its line at 1 in 5 or more. If a flatter side or any other tip is within a margin of the line, the block takes in the far piece. The mapper can then break that part off, or break the bone elsewhere.
+- A jacket needn't be the lightest possible.
+- A closed jacket is in the way until it's lifted.
+- Jackets are never merged. A command that would have two of them need the same piece is refused, even if it only maps a new bone. The mapper first discards one jacket, or drops pieces from it.
+- There's no sign-in, so anyone who can reach the port may do everything.
 - A bone that only touches a trench counts as cut.
 - Jackets that an earlier release closed stay closed even if they clash, and either can be lifted first.
 - An open jacket is redrawn when a setting changes, a bone is mapped in its trench, or one of its pieces is broken or erased. A closed one keeps the block and the limit that it was closed with.

@@ -84,6 +84,7 @@ A reply begins with `OK`, or with `ERR` and a code from src/refusal.stet, and en
 - A block is convex, with upright walls, and has the margin beside, above and below its bones.
 - Its trench is dug from the surface to the undercut below it. So a bone above the block is pulled in too, and one below the undercut is left.
 - At a break the block is split off, with no margin or trench past the line. That only works if every piece in the jacket is broken along that same line, on the same side, or lies a full margin short of it. A broken piece's other tips, beside the break and not straight behind it, have to be a full margin short too, and its sides have to leave the line at a slope of at least 1 in 5. Otherwise the trench goes on, and pulls in the far piece.
+- A jacket needn't be the lightest possible. Neighbors are pulled in one at a time, with those that lie past a break or would spoil one last. Where several broken bones crowd a block, that can take in a far piece that another order would have left, and a redraw can pick another order. Choosing the near piece with `ADD` settles it.
 - The estimate is the block's volume of rock, plus plaster on all of its surface.
 
 ## When a jacket has to wait
