@@ -12,6 +12,9 @@ None.
 6. Nothing that the console has confirmed is lost, and a refused command changes nothing.
 7. No jacket is closed while its trench cuts the block of a closed jacket that's still in the ground, or while that jacket's trench cuts its block.
 8. The two sides of a break can both be closed before either is lifted.
+9. If nothing has changed since, `SPLIT` accepts each row of `SEAMS`, with exactly the weights and breaks shown.
+10. After `SPLIT`, all the bone that was in the jacket is in one of the two, and no other bone has been broken.
+11. `SEAMS` changes nothing.
 
 ## Other rules
 - No trench is dug past a break. The block is split off along the break's line, with no margin beyond it.
@@ -25,6 +28,9 @@ None.
 - An open jacket is redrawn when a setting changes, a bone is mapped in its trench, or one of its pieces is broken or erased. A closed one keeps the block and the limit that it was closed with.
 - A bone can't be mapped within a closed jacket's trench until that jacket is lifted.
 - Breaking a chosen piece leaves both parts chosen. A dropped piece is pulled back in if the trench would still cut it.
+- `SPLIT` makes all of its breaks before it draws any jacket. So a conflict with a neighboring jacket comes after any other refusal of a break.
+- A piece that's already broken along the line of a `SPLIT` goes to its side of that break, even if a rounded corner is over the line.
+- `SPLIT` says that a piece would lose its margin only if the piece was in the jacket, and its side has a break on that line. Any other conflict is worded as `ADD` words it, with "the new jacket" for the new name, so that `SEAMS` can give the same refusal.
 - A break is straight and upright, and its whole line has to cross the piece in just one place. The new corners are rounded to the millimeter, and that doesn't add up over many breaks.
 - An open jacket keeps its block across an upgrade. If that isn't the block that it would get now, it can't be closed until it's redrawn, which an `ADD` or any `SET` does.
 - A bone that an earlier release broke stays as it was saved, until it's erased and mapped again. If a piece's corner is more than about 2 mm over a break, that break doesn't excuse it. A break from the first release has no ends, so it excuses every tip that's on its line, broken or not, and no others.
