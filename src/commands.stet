@@ -10,8 +10,8 @@ pub fn run(edit quarry: Quarry, command: Command) -> Text {
       redrawn = quarry.map_bone(bone, depths, outline)
       with_redrawn("mapped {bone}", quarry, redrawn)
     }
-    :declare_break(piece, from, to) => {
-      redrawn = quarry.declare_break(piece, from, to)
+    :declare_break(piece, line) => {
+      redrawn = quarry.declare_break(piece, line)
       with_redrawn(reports.list_outlines(quarry, piece.bone), quarry, redrawn)
     }
     :erase(bone) => {
@@ -29,6 +29,12 @@ pub fn run(edit quarry: Quarry, command: Command) -> Text {
     :drop(jacket, pieces) => {
       quarry.drop(jacket, pieces)
       reports.show(quarry, jacket)
+    }
+    :split(jacket, line, new) => {
+      split = quarry.split(jacket, line, new)
+      heading = "split {jacket}, breaking {reports.list_broken(split.broken)}"
+      halves = "{reports.summary(quarry, jacket)}\n{reports.summary(quarry, new)}"
+      with_redrawn("{heading}\n{halves}", quarry, split.redrawn)
     }
     :discard(jacket) => {
       quarry.discard(jacket)

@@ -6,6 +6,14 @@ import ./protocol
 import ./quarry { Quarry }
 import ./reports
 
+// The femur pulls in the rib, and together they weigh 654 kg.
+pub const femur_jacket = [
+  "BONE femur 100 300 0,0 250,60 1350,60 1600,0 1600,280 1350,220 250,220 0,280",
+  "BONE rib 150 190 100,380 350,450 600,400 610,440 350,500 90,420",
+  "OPEN j1",
+  "ADD j1 femur",
+]
+
 // Reads points such as "0,0 5,9".
 pub fn points(text: Str) -> List<Point> {
   text.words().map(word => {

@@ -4,6 +4,7 @@ import ./outlines { Outline }
 import ./parameters { Parameter }
 import ./pieces { Depths, Name, PieceId }
 import ./refusal { Refusal }
+import ./splits { Line }
 
 // A kilometer each way, which keeps the geometry's products within an Int.
 const max_coordinate = 1_000_000
@@ -22,11 +23,12 @@ pub type Query =
 
 pub type Command =
   | map_bone(bone: Name, depths: Depths, outline: Outline)
-  | declare_break(piece: PieceId, from: Point, to: Point)
+  | declare_break(piece: PieceId, line: Line)
   | erase(bone: Name)
   | open(jacket: Name)
   | add(jacket: Name, pieces: List<PieceId>)
   | drop(jacket: Name, pieces: List<PieceId>)
+  | split(jacket: Name, line: Line, new: Name)
   | discard(jacket: Name)
   | close(jacket: Name)
   | lift(jacket: Name)
@@ -41,6 +43,7 @@ pub table Verb | usage: Str                             | purpose: Str {
   open         | "OPEN jacket"                          | "start an empty jacket"
   add          | "ADD jacket piece ..."                 | "choose bones or pieces for a jacket"
   drop         | "DROP jacket piece ..."                | "take back that choice"
+  split        | "SPLIT jacket x,y x,y new"             | "move what's right of that line to a new jacket"
   discard      | "DISCARD jacket"                       | "give up an open jacket"
   show         | "SHOW jacket"                          | "print its weight, and what made it grow"
   jackets      | "JACKETS"                              | "list every jacket"
@@ -68,6 +71,8 @@ pub fn parse(line: Str) -> Request {
     (:open, [jacket]) => :command(:open(parse_name(jacket)))
     (:add, [jacket, _, ..]) => :command(:add(parse_name(jacket), words[2..].map(parse_piece)))
     (:drop, [jacket, _, ..]) => :command(:drop(parse_name(jacket), words[2..].map(parse_piece)))
+    (:split, [jacket, from, to, new]) =>
+      :command(:split(parse_name(jacket), parse_line(from, to), parse_name(new)))
     (:discard, [jacket]) => :command(:discard(parse_name(jacket)))
     (:show, [jacket]) => :query(:show(parse_name(jacket)))
     (:jackets, []) => :query(:jackets)
@@ -124,11 +129,16 @@ fn parse_point(word: Str) -> Point {
   Point { x: parse_millimeters(x, "a coordinate"), y: parse_millimeters(y, "a coordinate") }
 }
 
-fn parse_break(piece: Str, from_word: Str, to_word: Str) -> Command {
+fn parse_line(from_word: Str, to_word: Str) -> Line {
   from = parse_point(from_word)
   to = parse_point(to_word)
   if from == to { fail Refusal(:bad, "a line needs two different points") }
-  :declare_break(parse_piece(piece), from, to)
+  Line { from, to }
+}
+
+fn parse_break(piece: Str, from: Str, to: Str) -> Command {
+  line = parse_line(from, to)
+  :declare_break(parse_piece(piece), line)
 }
 
 fn parse_outline(words: [Str]) -> Outline {

@@ -2,13 +2,13 @@
 // which is discarded if it's refused, so a method needn't undo its earlier edits.
 import server/saved_state
 import server/store
-import ./geometry { Point }
 import ./jackets { Jacket }
 import ./outlines { Outline }
 import ./parameters { Parameter, Parameters }
 import ./pieces { Depths, Name, Piece, PieceId, PieceKey }
 import ./plans { Plan }
 import ./refusal { Refusal }
+import ./splits { Line }
 
 const max_pieces = 10_000
 const max_pieces_per_bone = 64
@@ -154,25 +154,11 @@ pub fn Quarry.map_bone(edit self, bone: Name, depths: Depths, outline: Outline) 
 }
 
 // Returns the jackets that were redrawn. If the piece was chosen for one, both of its parts are.
-pub fn Quarry.declare_break(edit self, id: PieceId, from: Point, to: Point) -> List<Name> {
+pub fn Quarry.declare_break(edit self, id: PieceId, line: Line) -> List<Name> {
   piece = @piece(id)
   if @holder(id) is some(name) { @jacket(name).check_open(name) }
 
-  siblings = @pieces_of(id.bone)
-  if siblings.size >= max_pieces_per_bone {
-    fail Refusal(:full, "a bone has at most {max_pieces_per_bone} pieces")
-  }
-
-  number = siblings[siblings.size - 1].id.number + 1
-  (some(left), some(right)) = (
-    piece.part_left_of(from, to, number),
-    piece.part_left_of(to, from, number + 1),
-  ) else fail Refusal(:bad, "that line doesn't cut {id} into exactly two pieces")
-
-  @pieces.remove(id.key())
-  @insert_piece(left)
-  @insert_piece(right)
-
+  (left, right) = @break_piece(piece, line)
   var choices =
     @choices_where(jacket => jacket.holds(id) or jacket.disturbs(left) or jacket.disturbs(right))
   for edit choice in choices {
@@ -182,6 +168,30 @@ pub fn Quarry.declare_break(edit self, id: PieceId, from: Point, to: Point) -> L
   }
 
   @replan(choices)
+}
+
+// Replaces a piece with its left and right parts, and returns them. It redraws no jacket.
+fn Quarry.break_piece(edit self, piece: Piece, line: Line) -> (Piece, Piece) {
+  (left, right) = @parts_of(piece, line)
+  @pieces.remove(piece.id.key())
+  @insert_piece(left)
+  @insert_piece(right)
+  (left, right)
+}
+
+fn Quarry.parts_of(self, piece: Piece, line: Line) -> (Piece, Piece) {
+  siblings = @pieces_of(piece.id.bone)
+  if siblings.size >= max_pieces_per_bone {
+    fail Refusal(:full, "a bone has at most {max_pieces_per_bone} pieces")
+  }
+
+  number = siblings[siblings.size - 1].id.number + 1
+  (some(left), some(right)) = (
+    piece.part_left_of(line.from, line.to, number),
+    piece.part_left_of(line.to, line.from, number + 1),
+  ) else fail Refusal(:bad, "that line doesn't cut {piece.id} into exactly two pieces")
+
+  (left, right)
 }
 
 // Returns the jackets that were redrawn.
@@ -284,6 +294,39 @@ pub fn Quarry.lift(edit self, name: Name) {
   @jackets.put(name, jacket)
 }
 
+// ## Splitting
+
+// The pieces that a split broke, by their old names, and the other jackets that it redrew.
+pub data Split { broken: List<PieceId>, redrawn: List<Name> }
+
+fn Quarry.pieces_to_split(self, name: Name) -> List<Piece> {
+  jacket = @jacket(name)
+  jacket.check_open(name)
+  @pieces_in(jacket.plan else fail Refusal(:state, "{name} is empty"))
+}
+
+// What's on the right of the line goes into a new jacket.
+pub fn Quarry.split(edit self, name: Name, line: Line, new: Name) -> Split {
+  pieces = @pieces_to_split(name)
+  @open(new)
+  @set_plan(name, none)
+  division = splits.divide(pieces, line, piece => @break_piece(piece, line))
+
+  halves = [
+    Choice { jacket: name, pieces: division.pieces_on(:left).map(piece => piece.id) },
+    Choice { jacket: new, pieces: division.pieces_on(:right).map(piece => piece.id) },
+  ]
+  new_parts = division.parts.filter(part => part.piece.id != part.origin)
+  others = @choices_where(jacket => new_parts.any(part => jacket.disturbs(part.piece)))
+
+  _ = @replan(halves[..] + others, new) catch conflict {
+    spoiler = division.spoiler(@parameters.margin) else fail conflict
+    fail Refusal(:conflict, "{spoiler} would lose its margin at that line")
+  }
+
+  Split { broken: division.broken, redrawn: others.map(choice => choice.jacket) }
+}
+
 // ## Planning
 
 // Returns the jackets that were redrawn.
@@ -307,8 +350,9 @@ fn Quarry.choices_where(self, is_affected: fn(Jacket) -> Bool) -> List<Choice> {
   choices
 }
 
-// Draws each of these jackets afresh, and returns their names.
-fn Quarry.replan(edit self, choices: [Choice]) -> List<Name> {
+// Draws each of these jackets afresh, and returns their names. `new` is one that this change has
+// opened. A refusal doesn't use its name, since it then won't exist.
+fn Quarry.replan(edit self, choices: [Choice], new: Name? = none) -> List<Name> {
   if choices.is_empty() { return [] }
 
   // All are emptied first, since a piece that one of them lets go may be pulled in by another.
@@ -318,21 +362,26 @@ fn Quarry.replan(edit self, choices: [Choice]) -> List<Name> {
   for choice in choices {
     if choice.pieces.is_empty() { continue }
     plan = plans.grow(choice.pieces.map(id => @piece(id)), ground, @parameters)
-    @check_unclaimed(choice.jacket, plan)
+    @check_unclaimed(choice.jacket, plan, new)
     @set_plan(choice.jacket, plan)
   }
 
   choices.map(choice => choice.jacket)
 }
 
-fn Quarry.check_unclaimed(self, name: Name, plan: Plan) {
+fn Quarry.check_unclaimed(self, name: Name, plan: Plan, new: Name?) {
   for member in plan.members {
-    other = @holder(member.id) else continue
+    holder = @holder(member.id) else continue
+    (own, other) = (title(name, new), title(holder, new))
     fail Refusal(:conflict, match member.role {
-      :chosen => "{member.id} can't be in both {name} and {other}"
-      :pulled => "the trench of {name} would cut {member.id}, which {other} needs"
+      :chosen => "{member.id} can't be in both {own} and {other}"
+      :pulled => "the trench of {own} would cut {member.id}, which {other} needs"
     })
   }
+}
+
+fn title(name: Name, new: Name?) -> Text {
+  if new == name { "the new jacket" } else { name }
 }
 
 fn Quarry.set_plan(edit self, name: Name, take plan: Plan?) {

@@ -168,3 +168,36 @@ test "however a saved block was drawn, it's closed only if it's today's" (figure
   is_todays = saved.jacket("j") == with_block_drawn_by(Parameters {}, mapping).jacket("j")
   expect ask(edit saved, "CLOSE j").starts_with("OK") == is_todays
 }
+
+// The trench of j3 passes a tenth of a millimeter from b's sloping side, where a break at x = 506
+// gets a corner that's rounded into it. It was drawn with the default settings, whatever today's
+// are.
+fn with_trench_grazing_a_bone(trench_today: Int = 150) -> Quarry {
+  var quarry = quarry_after([
+    "SET trench {trench_today}",
+    "BONE b -300 -200 0,0 1000,0 1000,200 0,100",
+    "BONE n 100 200 -2,301 998,401 998,500 -2,500",
+    "OPEN j1",
+    "ADD j1 b",
+    "OPEN j3",
+  ])
+  quarry.set_plan("j3", plans.grow(quarry.pieces_of("n"), [], Parameters {}))
+  expect is_allowed(Quarry(), quarry)
+  quarry
+}
+
+test "a split is refused if a new corner would be rounded into a neighbor's trench" {
+  var quarry = with_trench_grazing_a_bone()
+  expect ask(edit quarry, "SPLIT j1 506,0 506,9 j2")
+    == "ERR conflict the trench of j3 would cut b/1, which j1 needs"
+  expect ask(edit quarry, "CLOSE j3").starts_with("OK")
+  expect ask(edit quarry, "SPLIT j1 506,0 506,9 j2")
+    == "ERR frozen b/1 would be within the trench of j3, which is closed"
+  expect ask(edit quarry, "SPLIT j1 504,0 504,9 j2").starts_with("OK")
+}
+
+test "a split tells of a neighbor that it redrew" {
+  var quarry = with_trench_grazing_a_bone(trench_today: 140)
+  expect ask(edit quarry, "SPLIT j1 506,0 506,9 j2").lines().map(line => line.cut(',').0)
+    == ["OK split j1", "j1 open", "j2 open", "redrew j3 open"]
+}

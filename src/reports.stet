@@ -4,7 +4,7 @@ import ./geometry
 import ./jackets { Jacket }
 import ./lab_map
 import ./parameters { Parameter }
-import ./pieces { Name, Piece }
+import ./pieces { Name, Piece, PieceId }
 import ./plans { Plan }
 import ./protocol { Query, Verb }
 import ./quarry { Quarry }
@@ -110,6 +110,10 @@ pub fn map(quarry: Quarry, name: Name) -> Text {
   jacket = quarry.jacket(name)
   plan = jacket.plan else return summary(quarry, name)
   "{summary(quarry, name)}\n{lab_map.draw(plan.block, quarry.pieces_in(plan))}"
+}
+
+pub fn list_broken(ids: [PieceId]) -> Text {
+  if ids.is_empty() { "no bone" } else { ids.map(id => "{id}").join(", ") }
 }
 
 fn with_table(heading: Str, rows: [List<Text>]) -> Text {

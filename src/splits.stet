@@ -1,0 +1,73 @@
+// Divides a jacket's pieces between the two sides of a line.
+import ./convex { HalfPlane }
+import ./geometry { Point }
+import ./pieces { Piece, PieceId }
+import ./refusal { Refusal }
+
+// Left and right are as someone sees them who walks from one point to the other.
+pub data Line { from: Point, to: Point }
+
+pub type Side = left | right
+
+pub fn Line.half(self, side: Side) -> HalfPlane {
+  left = convex.left_of(@from, @to)
+  if side is :left { left } else { left.flipped() }
+}
+
+// The side that a piece is on, or none if it has to be broken. `left` is the line's left half.
+fn side_of(piece: Piece, left: HalfPlane) -> Side? {
+  // A break's corners are rounded, and may be just over its line.
+  if piece.breaks.any(crack => crack.side == left) { return :left }
+  if piece.breaks.any(crack => crack.side == left.flipped()) { return :right }
+
+  if piece.outline.all(corner => left.excess(corner) <= 0) { return :left }
+  if piece.outline.all(corner => left.excess(corner) >= 0) { return :right }
+  none
+}
+
+// All or part of the piece that was called `origin`.
+pub data Part { origin: PieceId, side: Side, piece: Piece }
+
+// Both lists are in the order of the pieces that were divided.
+pub data Division { line: Line, parts: List<Part>, broken: List<PieceId> }
+
+// `break_piece` returns a piece's left and right parts.
+pub fn divide(
+  pieces: [Piece],
+  line: Line,
+  break_piece: fn(Piece) -> (Piece, Piece) fails Refusal,
+) -> Division {
+  half = line.half(:left)
+  var parts = List<Part>(), broken = List<PieceId>()
+  for piece in pieces {
+    if side_of(piece, half) is some(side) {
+      parts.push(Part { origin: piece.id, side, piece })
+    } else {
+      (left, right) = break_piece(piece)
+      parts.push(Part { origin: piece.id, side: :left, piece: left })
+      parts.push(Part { origin: piece.id, side: :right, piece: right })
+      broken.push(piece.id)
+    }
+  }
+
+  if parts.all(part => part.side is :left) or parts.all(part => part.side is :right) {
+    fail Refusal(:bad, "that line leaves nothing on one side")
+  }
+
+  Division { line, parts, broken }
+}
+
+pub fn Division.pieces_on(self, side: Side) -> List<Piece> {
+  @parts.filter_map(part => if part.side == side { part.piece } else { none })
+}
+
+// The first piece that keeps a block from ending at a break along the line, by its old name.
+pub fn Division.spoiler(self, margin: Size) -> PieceId? {
+  broken_sides = Side.all.filter(
+    side => @parts.any(part => part.side == side and part.piece.is_broken_at(@line.half(side)))
+  )
+  @parts.first_where(
+    part => broken_sides.has(part.side)
+      and not part.piece.allows_face(@line.half(part.side), margin)
+  )?.origin
+}
