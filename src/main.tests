@@ -1,6 +1,7 @@
 // These tests run the real main on a simulated network, disk and clock.
 import tasks
 import server/scenarios { power_loss, set_disk_fault, start, write_bytes }
+import ./helpers { femur_jacket }
 
 with scenarios
 
@@ -144,5 +145,62 @@ test "a jacket still waits for a closed one after a power failure" {
     expect send("after", "CLOSE jb") == "ERR conflict jb waits for ja to be lifted"
     expect send("after", "LIFT ja").starts_with("OK")
     expect send("after", "CLOSE jb").starts_with("OK jb closed, 1 piece, 80 kg")
+  })
+}
+
+fn listings() -> Text { "{send("reader", "BONES")}\n{send("reader", "JACKETS")}" }
+
+test "a split survives a power failure, and both halves can then be closed" {
+  with_server(() => {
+    prepare(femur_jacket)
+    prepare(["BONE far 100 200 700,2000 900,2000 900,2100 700,2100", "SPLIT j1 800,0 800,300 j2"])
+    shown = ["BONES", "SHOW j1", "SHOW j2"].map(line => send("before", line))
+    power_loss()
+    start([])
+    expect ["BONES", "SHOW j1", "SHOW j2"].map(line => send("after", line)) == shown
+    for name in ["j1", "j2"] { expect send("after", "CLOSE {name}").starts_with("OK") }
+  })
+}
+
+test "a split that's refused breaks no bone and opens no jacket" {
+  with_server(() => {
+    prepare(femur_jacket)
+    before = listings()
+    for arguments in [
+      "659,0 659,300 j2", "0,30 100,30 j2", "1600,0 1600,300 j2", "800,0 800,9 j1",
+    ] {
+      expect send("mapper", "SPLIT j1 {arguments}").starts_with("ERR")
+      expect listings() == before
+    }
+  })
+}
+
+test "when two consoles split a jacket along one line at once, its bone is broken only once" {
+  with_server(() => {
+    prepare(femur_jacket)
+    replies = simulate(only: [], () => {
+      tasks.map_index(2, i => send("crew-{i}", "SPLIT j1 800,0 800,300 k{i}"))
+    })
+
+    expect replies.count(reply => reply.starts_with("OK split j1, breaking femur\n")) == 1
+    expect replies.has("ERR bad that line leaves nothing on one side")
+    expect listings().starts_with("OK 3 pieces") and listings().contains("OK 2 jackets")
+  })
+}
+
+test "whatever fails, a split is saved whole or not at all" {
+  with_server(() => {
+    prepare(femur_jacket)
+    before = listings()
+    reply = simulate(() => send("mapper", "SPLIT j1 500,0 500,300 j2"))
+
+    // The change may still be on its way to disk after its connection is lost.
+    _ = tasks.sleep(10s)
+
+    after = send("lab", "BONES")
+    was_saved = after.count("in j1") == 2 and after.count("in j2") == 2
+    was_dropped = "{after}\n{send("lab", "JACKETS")}" == before
+    expect was_saved or (was_dropped and not reply.starts_with("OK"))
+    if reply.starts_with("ERR down") { expect was_dropped }
   })
 }

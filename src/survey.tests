@@ -263,6 +263,36 @@ fn inspect_wait(quarry: Quarry, name: Name) {
   expect listed == expected.map(((other, _)) => other).join(", ")
 }
 
+// All the bone that was in a jacket is on its own side of the line in one of the two, and the only
+// pieces that are gone are the ones that the line crossed and the reply names.
+fn inspect_split(before: Quarry, after: Quarry, order: Str, reply: Str) {
+  [_, name, from, to, new] = order.words().list()[..] else panic("the split was accepted")
+  [a, b] = points("{from} {to}").map(spot)[..] else panic("a line has two points")
+  divided = before.jacket(name).members().map(member => before.piece(member.id))
+  [left, right] = [name, new].map(
+    half => after.jacket(half).chosen().map(id => after.piece(id))
+  )[..] else panic("there are two halves")
+
+  expect left.all(piece => piece.outline.all(at => distance_right_of(spot(at), a, b) < 1.0))
+  expect right.all(piece => piece.outline.all(at => distance_right_of(spot(at), a, b) > -1.0))
+
+  (earlier, later, halves) = (before.all_pieces(), after.all_pieces(), left + right)
+  gone = divided.filter(piece => not later.has(piece))
+  expect earlier.all(piece => later.has(piece) or gone.has(piece))
+  expect later.all(piece => earlier.has(piece) or halves.has(piece))
+  expect halves.size == divided.size + gone.size
+
+  named = if gone.is_empty() { "no bone" } else { gone.map(piece => "{piece.id}").join(", ") }
+  expect reply.starts_with("OK split {name}, breaking {named}\n")
+
+  for piece in divided {
+    parts = halves.filter(part => part.id.bone == piece.id.bone)
+    for at in spots_along(piece.outline) {
+      expect parts.any(part => distance_to_outline(at, part.outline) < rounding)
+    }
+  }
+}
+
 // What the surveyor wrote down when a jacket was closed.
 data Closing { parameters: Parameters, map: Text }
 
@@ -380,11 +410,19 @@ fn random_break(edit rng: random.Rng, piece: Piece) -> Text {
   "BREAK {piece.id} {middle} {point_near(edit rng, middle, 40)}"
 }
 
+// A line through the middle of a piece, or near it.
+fn random_line(edit rng: random.Rng, piece: Piece) -> Text {
+  bounds = piece.bounds
+  middle = Point { x: (bounds.west + bounds.east) / 2, y: (bounds.south + bounds.north) / 2 }
+  from = point_near(edit rng, middle, [0, 30, 300][rng.below(3)])
+  "{from} {point_near(edit rng, from, 40)}"
+}
+
 fn random_command(edit rng: random.Rng, quarry: Quarry) -> Text {
   pieces = quarry.all_pieces()
   piece = rng.choice(pieces) else return random_bone(edit rng)
   jacket = "j{rng.below(8)}"
-  match rng.below(25) {
+  match rng.below(28) {
     0..=5 => random_bone(edit rng)
     6..=8 => random_break(edit rng, piece)
     9..=11 => "OPEN {jacket}"
@@ -394,6 +432,7 @@ fn random_command(edit rng: random.Rng, quarry: Quarry) -> Text {
     19 => "LIFT {jacket}"
     20 => "DISCARD {jacket}"
     21..=23 => random_setting(edit rng, Parameter.all[rng.below(Parameter.all.size)])
+    24..=26 => "SPLIT {quarry.holder(piece.id) else "j0"} {random_line(edit rng, piece)} {jacket}"
     else => "ERASE {piece.id.bone}"
   }
 }
@@ -402,9 +441,11 @@ type Dig { quarry: Quarry = Quarry(), closings: Map<Text, Closing> = Map() }
 
 // Gives a command, and inspects the quarry if it's accepted.
 fn Dig.order(edit self, line: Str) {
+  before = copy @quarry
   reply = ask(edit @quarry, line)
   expect not reply.contains("earlier release")
   if reply.starts_with("ERR") { return }
+  if line.starts_with("SPLIT") { inspect_split(before, @quarry, line, reply) }
 
   for name in @quarry.jacket_names() {
     if @quarry.jacket(name).stage is :open or @closings.has(name) { continue }
@@ -504,6 +545,28 @@ test "every rule holds when a crowded bonebed is jacketed before much is lifted"
 
     if rng.below(6) == 0 { dig.order("LIFT j{rng.below(pieces.size)}") }
     for line in ["OPEN j{i}", "ADD j{i} {piece.id}", "CLOSE j{i}"] { dig.order(line) }
+  }
+}
+
+// A whole dig seldom has both a line that works and a name to spare.
+test "every rule holds while a jacket is split again and again" (seed: u64) {
+  var rng = random.new(seed), dig = Dig {}
+  dig.order("SET margin {rng.between(1, 50)}")
+  dig.order("SET trench {rng.between(1, 150)}")
+  dig.order("OPEN j")
+  for i in 0..6 {
+    center = point_near(edit rng, Point { x: 0, y: 0 }, 900)
+    outline = random_outline(edit rng, center, [60, 300, 900][rng.below(3)])
+    dig.order("BONE b{i} 100 {rng.between(101, 400)} {outline}")
+    if rng.below(2) == 0 { dig.order("ADD j b{i}") }
+  }
+
+  for i in 0..20 {
+    piece = rng.choice(dig.quarry.all_pieces()) else return
+    line = random_line(edit rng, piece)
+    if rng.below(4) == 0 { dig.order("BREAK {piece.id} {line}") }
+    dig.order("SPLIT {dig.quarry.holder(piece.id) else "j"} {line} j{i}")
+    if rng.below(4) == 0 { dig.order("CLOSE j{i}") }
   }
 }
 
