@@ -68,3 +68,11 @@ pub fn quarry_after(lines: [Str]) -> Quarry {
 
   quarry
 }
+
+// The row that SEAMS should have shown for a line, given what SPLIT then replied.
+pub fn row_for(line: Str, split_reply: Str) -> Text {
+  lines = split_reply.lines()
+  broken = lines[0].cut_text(", breaking ").1 else panic("the split was accepted")
+  weights = lines[1..3].map(summary => summary.split_text(", ").list()[2])
+  "{line}  {weights[0]} + {weights[1]}  breaks {broken}"
+}

@@ -162,7 +162,7 @@ test "a split survives a power failure, and both halves can then be closed" {
   })
 }
 
-test "a split that's refused breaks no bone and opens no jacket" {
+test "neither SEAMS nor a split that's refused breaks a bone or opens a jacket" {
   with_server(() => {
     prepare(femur_jacket)
     before = listings()
@@ -172,6 +172,9 @@ test "a split that's refused breaks no bone and opens no jacket" {
       expect send("mapper", "SPLIT j1 {arguments}").starts_with("ERR")
       expect listings() == before
     }
+
+    expect send("mapper", "SEAMS j1 660,0 660,300").starts_with("OK 1 seam")
+    expect listings() == before
   })
 }
 

@@ -219,6 +219,12 @@ fn Quarry.insert_piece(edit self, piece: Piece) {
 
 pub fn Quarry.jacket_names(self) -> List<Name> { @jackets.all().keys() }
 
+pub fn Quarry.unused_jacket_name(self) -> Name {
+  var number = 0
+  while @jackets.has(Name("{number}")) { number += 1 }
+  Name("{number}")
+}
+
 pub fn Quarry.jacket(self, name: Name) -> Jacket {
   @jackets.get(name) else fail Refusal(:missing, "there's no jacket {name}")
 }

@@ -8,6 +8,7 @@ import ./pieces { Name, Piece, PieceId }
 import ./plans { Plan }
 import ./protocol { Query, Verb }
 import ./quarry { Quarry }
+import ./seams { Seam }
 
 pub fn run(quarry: Quarry, query: Query) -> Text {
   match query {
@@ -18,6 +19,7 @@ pub fn run(quarry: Quarry, query: Query) -> Text {
     :jackets => list_jackets(quarry)
     :show(jacket) => show(quarry, jacket)
     :map(jacket) => map(quarry, jacket)
+    :seam(jacket, line) => list_seams([seams.try_line(quarry, jacket, line)])
   }
 }
 
@@ -110,6 +112,16 @@ pub fn map(quarry: Quarry, name: Name) -> Text {
   jacket = quarry.jacket(name)
   plan = jacket.plan else return summary(quarry, name)
   "{summary(quarry, name)}\n{lab_map.draw(plan.block, quarry.pieces_in(plan))}"
+}
+
+fn list_seams(found: [Seam]) -> Text {
+  var reply = found.size.with_noun("seam", "seams")
+  for seam in found {
+    weights = "{seam.left} kg + {seam.right} kg"
+    reply.add("\n{seam.line.from} {seam.line.to}  {weights}  breaks {list_broken(seam.broken)}")
+  }
+
+  reply
 }
 
 pub fn list_broken(ids: [PieceId]) -> Text {

@@ -4,7 +4,7 @@ import random
 import ./blocks { Block }
 import ./convex { HalfPlane }
 import ./geometry { Point }
-import ./helpers { ask, points, quarry_after }
+import ./helpers { ask, points, quarry_after, row_for }
 import ./parameters { Parameter, Parameters }
 import ./pieces { Break, Name, Piece, PieceId }
 import ./plans { Plan }
@@ -293,6 +293,15 @@ fn inspect_split(before: Quarry, after: Quarry, order: Str, reply: Str) {
   }
 }
 
+// SEAMS foretells a split's weights and breaks, or its refusal.
+fn inspect_forecast(take before: Quarry, order: Str, reply: Str) {
+  if reply.starts_with("ERR exists") { return }
+
+  [_, name, from, to, _] = order.words().list()[..] else panic("a split has four arguments")
+  expect ask(edit before, "SEAMS {name} {from} {to}")
+    == if reply.starts_with("ERR") { reply } else { "OK 1 seam\n{row_for("{from} {to}", reply)}" }
+}
+
 // What the surveyor wrote down when a jacket was closed.
 data Closing { parameters: Parameters, map: Text }
 
@@ -443,6 +452,7 @@ type Dig { quarry: Quarry = Quarry(), closings: Map<Text, Closing> = Map() }
 fn Dig.order(edit self, line: Str) {
   before = copy @quarry
   reply = ask(edit @quarry, line)
+  if line.starts_with("SPLIT") { inspect_forecast(copy before, line, reply) }
   expect not reply.contains("earlier release")
   if reply.starts_with("ERR") { return }
   if line.starts_with("SPLIT") { inspect_split(before, @quarry, line, reply) }
