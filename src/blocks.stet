@@ -65,6 +65,24 @@ pub fn Contents.new(first: Piece, parameters: Parameters) -> Contents {
   }
 }
 
+// The same as adding the pieces one at a time, but it only has to find one hull.
+pub fn Contents.of(pieces: [Piece], parameters: Parameters) -> Contents {
+  require pieces.size > 0
+  claim result.pieces == pieces and result.parameters == parameters
+
+  hull = convex.hull(pieces.flat_map(piece => piece.outline))
+
+  // The hull quickly rules out a break that has bone on both sides.
+  faces = Set.of(pieces.flat_map(piece => piece.broken_sides())).keys().filter(side => {
+    hull.all(corner => side.nearly_holds(corner))
+      and pieces.all(piece => piece.allows_face(side, parameters.margin))
+  })
+
+  var depths = pieces[0].depths
+  for piece in pieces { depths = depths.joined(piece.depths) }
+  Contents { parameters, pieces, hull, depths, faces }
+}
+
 pub fn Contents.add(edit self, piece: Piece) {
   claim @pieces == old @pieces + [piece] and @parameters == old @parameters
 
@@ -79,10 +97,7 @@ pub fn Contents.add(edit self, piece: Piece) {
   @faces = faces
   @pieces.push(piece)
   @hull = convex.hull(@hull + piece.outline)
-  @depths = Depths {
-    top: min(@depths.top, piece.depths.top),
-    bottom: max(@depths.bottom, piece.depths.bottom),
-  }
+  @depths = @depths.joined(piece.depths)
 }
 
 pub fn Contents.allows_face(self, side: HalfPlane) -> Bool {

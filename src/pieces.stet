@@ -40,6 +40,10 @@ pub Depths is Shown {
   fn text(self) -> Text { "depth {@top}..{@bottom}" }
 }
 
+pub fn Depths.joined(self, other: Depths) -> Depths {
+  Depths { top: min(@top, other.top), bottom: max(@bottom, other.bottom) }
+}
+
 // An upright crack along the line through two points. `side` is the one that the piece is on.
 // `ends` is where the crack itself starts and stops, which the first release didn't save.
 pub data Break { from: Point, to: Point, side: HalfPlane, ends: (Point, Point)? = none }

@@ -113,6 +113,41 @@ fn Draft.cuts(self, piece: Piece) -> Bool {
   not @held.has(piece.id) and @plan.block.disturbs(piece)
 }
 
+// ## Forecasts
+
+// The pieces in the ground outside a jacket, in the store's order, and those that no jacket holds.
+pub data Surroundings { ground: List<Piece>, free: Set<PieceId> }
+
+pub data Forecast { kilograms: Int, pulled: Set<PieceId> }
+
+// What `grow` would give for one side of a split, or none if it would pull in a piece that isn't
+// free. It's much quicker, since it doesn't find what each chosen piece adds, and it stops there.
+pub fn forecast(
+  chosen: [Piece],
+  other_side: [Piece],
+  surroundings: Surroundings,
+  parameters: Parameters,
+) -> Forecast? {
+  var contents = Contents.of(chosen, parameters), block = contents.draw_block()
+  var pulled = Set<PieceId>()
+  loop {
+    var in_the_way =
+      surroundings.ground.filter(piece => not pulled.has(piece.id) and block.disturbs(piece))
+    in_the_way.append(other_side.filter(piece => block.disturbs(piece)))
+    if in_the_way.is_empty() { return Forecast { kilograms: block.kilograms, pulled } }
+
+    in_the_way.sort_by(piece => piece.id.key())
+    for piece in in_pulling_order(in_the_way, contents, parameters.margin) {
+      if not block.disturbs(piece) { continue }
+      if not surroundings.free.has(piece.id) { return none }
+
+      contents.add(piece)
+      block = contents.draw_block()
+      pulled.add(piece.id)
+    }
+  }
+}
+
 // ## How a plan came about
 
 // The pieces in the order that they joined, with the contents and the block after each one did.
