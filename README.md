@@ -72,7 +72,7 @@ Lengths are whole millimeters. x runs east, y runs north, and depth is measured 
 | `BONES`, `OUTLINE bone` | Lists every piece, or prints one bone's corners |
 | `OPEN jacket`, `DISCARD jacket` | Starts a jacket, or gives up an open one |
 | `ADD jacket piece ...`, `DROP jacket piece ...` | Chooses pieces, or takes that back. A bone's name stands for all its pieces |
-| `SEAMS jacket x,y x,y` | Says what splitting along that line would give, and changes nothing |
+| `SEAMS jacket`, `SEAMS jacket x,y x,y` | Lists the best lines to split a jacket along, or tries one line. It changes nothing |
 | `SPLIT jacket x,y x,y new` | Divides an open jacket along a line, breaking the pieces that cross it. What's on the right goes into a new jacket |
 | `SHOW jacket`, `JACKETS` | Shows what made one jacket grow, or lists them all |
 | `CLOSE jacket`, `MAP jacket` | Freezes a jacket and prints its map, or just prints the map |

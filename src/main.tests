@@ -174,6 +174,7 @@ test "neither SEAMS nor a split that's refused breaks a bone or opens a jacket" 
     }
 
     expect send("mapper", "SEAMS j1 660,0 660,300").starts_with("OK 1 seam")
+    expect send("mapper", "SEAMS j1").starts_with("OK 3 seams")
     expect listings() == before
   })
 }

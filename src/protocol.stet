@@ -20,6 +20,7 @@ pub type Query =
   | jackets
   | show(jacket: Name)
   | map(jacket: Name)
+  | seams(jacket: Name)
   | seam(jacket: Name, line: Line)
 
 pub type Command =
@@ -44,7 +45,7 @@ pub table Verb | usage: Str                             | purpose: Str {
   open         | "OPEN jacket"                          | "start an empty jacket"
   add          | "ADD jacket piece ..."                 | "choose bones or pieces for a jacket"
   drop         | "DROP jacket piece ..."                | "take back that choice"
-  seams        | "SEAMS jacket x,y x,y"                 | "try that line, and change nothing"
+  seams        | "SEAMS jacket [x,y x,y]"               | "list the best lines to split it, or try one"
   split        | "SPLIT jacket x,y x,y new"             | "move what's right of that line to a new jacket"
   discard      | "DISCARD jacket"                       | "give up an open jacket"
   show         | "SHOW jacket"                          | "print its weight, and what made it grow"
@@ -73,6 +74,7 @@ pub fn parse(line: Str) -> Request {
     (:open, [jacket]) => :command(:open(parse_name(jacket)))
     (:add, [jacket, _, ..]) => :command(:add(parse_name(jacket), words[2..].map(parse_piece)))
     (:drop, [jacket, _, ..]) => :command(:drop(parse_name(jacket), words[2..].map(parse_piece)))
+    (:seams, [jacket]) => :query(:seams(parse_name(jacket)))
     (:seams, [jacket, from, to]) => :query(:seam(parse_name(jacket), parse_line(from, to)))
     (:split, [jacket, from, to, new]) =>
       :command(:split(parse_name(jacket), parse_line(from, to), parse_name(new)))

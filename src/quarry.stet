@@ -6,7 +6,7 @@ import ./jackets { Jacket }
 import ./outlines { Outline }
 import ./parameters { Parameter, Parameters }
 import ./pieces { Depths, Name, Piece, PieceId, PieceKey }
-import ./plans { Plan }
+import ./plans { Plan, Surroundings }
 import ./refusal { Refusal }
 import ./splits { Line }
 
@@ -172,26 +172,24 @@ pub fn Quarry.declare_break(edit self, id: PieceId, line: Line) -> List<Name> {
 
 // Replaces a piece with its left and right parts, and returns them. It redraws no jacket.
 fn Quarry.break_piece(edit self, piece: Piece, line: Line) -> (Piece, Piece) {
-  (left, right) = @parts_of(piece, line)
+  siblings = @pieces_of(piece.id.bone)
+  if siblings.size >= max_pieces_per_bone {
+    fail Refusal(:full, "a bone has at most {max_pieces_per_bone} pieces")
+  }
+
+  (left, right) = line.cut(piece, siblings[siblings.size - 1].id.number + 1)
   @pieces.remove(piece.id.key())
   @insert_piece(left)
   @insert_piece(right)
   (left, right)
 }
 
-fn Quarry.parts_of(self, piece: Piece, line: Line) -> (Piece, Piece) {
-  siblings = @pieces_of(piece.id.bone)
-  if siblings.size >= max_pieces_per_bone {
-    fail Refusal(:full, "a bone has at most {max_pieces_per_bone} pieces")
-  }
-
-  number = siblings[siblings.size - 1].id.number + 1
-  (some(left), some(right)) = (
-    piece.part_left_of(line.from, line.to, number),
-    piece.part_left_of(line.to, line.from, number + 1),
-  ) else fail Refusal(:bad, "that line doesn't cut {piece.id} into exactly two pieces")
-
-  (left, right)
+// Whether the quotas allow each of these pieces to be broken once.
+pub fn Quarry.has_room_to_break(self, ids: [PieceId]) -> Bool {
+  var added = Map<Name, Int>()
+  for id in ids { added.increment(id.bone) }
+  @pieces.size() + ids.size <= max_pieces
+    and added.all((bone, count) => @pieces.count_under(bone) + count <= max_pieces_per_bone)
 }
 
 // Returns the jackets that were redrawn.
@@ -251,8 +249,12 @@ pub fn Quarry.delay(self, name: Name) -> Text? {
 
 pub fn Quarry.open(edit self, name: Name) {
   if @jackets.has(name) { fail Refusal(:exists, "there's already a jacket {name}") }
-  if @jackets.size() >= max_jackets { fail Refusal(:full, "a quarry holds {max_jackets} jackets") }
+  @check_room_for_jacket()
   @jackets.insert(name, Jacket())
+}
+
+pub fn Quarry.check_room_for_jacket(self) {
+  if @jackets.size() >= max_jackets { fail Refusal(:full, "a quarry holds {max_jackets} jackets") }
 }
 
 pub fn Quarry.add(edit self, name: Name, ids: [PieceId]) {
@@ -305,10 +307,17 @@ pub fn Quarry.lift(edit self, name: Name) {
 // The pieces that a split broke, by their old names, and the other jackets that it redrew.
 pub data Split { broken: List<PieceId>, redrawn: List<Name> }
 
-fn Quarry.pieces_to_split(self, name: Name) -> List<Piece> {
+pub fn Quarry.pieces_to_split(self, name: Name) -> List<Piece> {
   jacket = @jacket(name)
   jacket.check_open(name)
   @pieces_in(jacket.plan else fail Refusal(:state, "{name} is empty"))
+}
+
+pub fn Quarry.surroundings_of(self, name: Name) -> Surroundings {
+  var ground = @pieces_in_ground()
+  ground.retain(piece => @holder(piece.id) != name)
+  free = Set.of(ground.map(piece => piece.id).filter(id => @holder(id) is none))
+  Surroundings { ground, free }
 }
 
 // What's on the right of the line goes into a new jacket.

@@ -1,10 +1,32 @@
 // Finds the lines along which a jacket can be split.
-import ./pieces { Name, PieceId }
+import ./convex { Direction }
+import ./geometry { Bounds, Point }
+import ./pieces { Name, Piece, PieceId }
+import ./plans { Surroundings }
 import ./quarry { Quarry }
 import ./splits { Line }
 
+const max_rows = 5
+const line_spacing = 25
+
+// x, y, x + y and x - y, in the order that settles a tie.
+const directions = [
+  Direction { x: 1, y: 0 },
+  Direction { x: 0, y: 1 },
+  Direction { x: 1, y: 1 },
+  Direction { x: 1, y: -1 },
+]
+
+// A forecast only needs a new part to come after its bone's other pieces.
+const part_number = Int.max_value() - 1
+
 // A line that SPLIT accepts, the kilograms on each side of it and the pieces that it breaks.
 pub data Seam { line: Line, left: Int, right: Int, broken: List<PieceId> }
+
+// The least is the best.
+fn Seam.rank(self, limit: Int) -> (Int, Int, Int) {
+  (@left.ceil_div(limit) + @right.ceil_div(limit), @broken.size, max(@left, @right))
+}
 
 // Splits a copy of the quarry, so the seam or the refusal is just what SPLIT would give.
 pub fn try_line(quarry: Quarry, name: Name, line: Line) -> Seam {
@@ -18,4 +40,77 @@ pub fn try_line(quarry: Quarry, name: Name, line: Line) -> Seam {
 
 fn weight(quarry: Quarry, name: Name) -> Int {
   quarry.jacket(name).plan?.block.kilograms else panic("a split leaves neither jacket empty")
+}
+
+// The best seam for each set of broken pieces, best first. A real split takes too long to try on
+// every line, so the lines are ranked by a forecast, and then tried in that order.
+pub fn find_best(quarry: Quarry, name: Name) -> List<Seam> {
+  pieces = quarry.pieces_to_split(name)
+  quarry.check_room_for_jacket()
+
+  surroundings = quarry.surroundings_of(name)
+  likely = lines_across(pieces).filter_map(line => forecast(quarry, pieces, surroundings, line))
+
+  var best = List<Seam>()
+  for seam in likely.sorted_by(seam => seam.rank(quarry.parameters.limit)) {
+    if best.size == max_rows { break }
+    if best.any(better => better.broken == seam.broken) { continue }
+    best.push(try_line(quarry, name, seam.line) catch _ { continue })
+  }
+
+  best
+}
+
+// The seam that a line would be, or none if SPLIT would refuse it. This doesn't notice a new corner
+// that's rounded into another jacket's trench.
+fn forecast(quarry: Quarry, pieces: [Piece], surroundings: Surroundings, line: Line) -> Seam? {
+  division = splits.divide(pieces, line, piece => line.cut(piece, part_number)) catch _ {
+    return none
+  }
+
+  if not quarry.has_room_to_break(division.broken) { return none }
+
+  (on_left, on_right) = (division.pieces_on(:left), division.pieces_on(:right))
+  left = try plans.forecast(on_left, on_right, surroundings, quarry.parameters)
+  right = try plans.forecast(on_right, on_left, surroundings, quarry.parameters)
+  if left.pulled.has_any(right.pulled) { return none }
+
+  Seam { line, left: left.kilograms, right: right.kilograms, broken: division.broken }
+}
+
+// ## The lines to try
+
+// Those that have a corner on each side, in the order that settles a tie.
+fn lines_across(pieces: [Piece]) -> List<Line> {
+  corners = pieces.flat_map(piece => piece.outline)
+  bounds = geometry.bounds_of(corners)
+
+  var lines = List<Line>()
+  for direction in directions {
+    least = -convex.enclose(corners, direction.opposite()).limit
+    most = convex.enclose(corners, direction).limit
+    for multiple in least.floor_div(line_spacing) + 1..most.ceil_div(line_spacing) {
+      lines.push(line_within(bounds, direction, multiple * line_spacing))
+    }
+  }
+
+  lines
+}
+
+// The points that reach this far in a direction, from the southern end or else from the western.
+fn line_within(bounds: Bounds, direction: Direction, reach: Int) -> Line {
+  if direction.x == 0 {
+    return Line { from: Point { x: bounds.west, y: reach }, to: Point { x: bounds.east, y: reach } }
+  }
+
+  (south, north) = match direction.y {
+    0 => (bounds.south, bounds.north)
+    1 => (max(bounds.south, reach - bounds.east), min(bounds.north, reach - bounds.west))
+    else => (max(bounds.south, bounds.west - reach), min(bounds.north, bounds.east - reach))
+  }
+
+  Line {
+    from: Point { x: reach - direction.y * south, y: south },
+    to: Point { x: reach - direction.y * north, y: north },
+  }
 }

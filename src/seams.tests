@@ -1,4 +1,4 @@
-import ./helpers { ask, femur_jacket, quarry_after }
+import ./helpers { ask, femur_jacket, quarry_after, rectangle }
 
 // ## One line
 
@@ -15,4 +15,73 @@ test "one line gets its row, with the points that were given and its own left si
 test "a line can be tried whatever the other jackets are called" {
   var quarry = quarry_after(femur_jacket[..] + ["OPEN 0", "OPEN 1"])
   expect ask(edit quarry, "SEAMS j1 660,0 660,300").starts_with("OK 1 seam")
+}
+
+// ## The best lines
+
+test "the best seam for each set of broken pieces is listed, by the loads that it needs" {
+  var quarry = quarry_after(femur_jacket)
+  expect ask(edit quarry, "SEAMS j1") == """
+    OK 3 seams
+    450,0 950,500  274 kg + 275 kg  breaks femur
+    975,0 475,500  317 kg + 308 kg  breaks femur, rib
+    0,475 1600,475  10 kg + 633 kg  breaks rib
+    """
+}
+
+test "fewer loads beat an even split" {
+  long_jacket = ["BONE long 100 300 0,0 4000,0 4000,200 0,200", "OPEN j1", "ADD j1 long"]
+  var quarry = quarry_after(long_jacket)
+  expect ask(edit quarry, "SEAMS j1") == "OK 1 seam\n1600,0 1600,200  395 kg + 585 kg  breaks long"
+  expect ask(edit quarry, "SPLIT j1 1600,0 1600,200 j2").starts_with("OK")
+  expect ask(edit quarry, "SEAMS j2")
+    == "OK 1 seam\n2825,0 2825,200  296 kg + 294 kg  breaks long/2"
+
+  quarry = quarry_after(long_jacket[..] + ["SET limit 500"])
+  expect ask(edit quarry, "SEAMS j1") == "OK 1 seam\n2000,0 2000,200  490 kg + 490 kg  breaks long"
+}
+
+test "for the same loads, fewer breaks come first" {
+  var quarry = quarry_after([
+    "BONE a 100 200 0,0 600,0 600,100 0,100",
+    "BONE b 100 200 0,301 600,301 600,401 0,401",
+    "OPEN j1",
+    "ADD j1 a b",
+  ])
+  expect ask(edit quarry, "SEAMS j1") == """
+    OK 4 seams
+    0,100 600,100  80 kg + 80 kg  breaks no bone
+    0,75 600,75  145 kg + 53 kg  breaks a
+    0,325 600,325  54 kg + 145 kg  breaks b
+    300,0 300,401  99 kg + 99 kg  breaks a, b
+    """
+}
+
+test "a jacket that can't be split is refused, and one that no line crosses has no seams" {
+  var quarry = quarry_after(["BONE t 100 110 5012,1 5020,1 5016,3", "OPEN j"])
+  line = each("", " 5016,0 5016,9")
+  expect ask(edit quarry, "SEAMS k{line}") == "ERR missing there's no jacket k"
+  expect ask(edit quarry, "SEAMS j{line}") == "ERR state j is empty"
+  expect ask(edit quarry, "ADD j t").starts_with("OK")
+  expect ask(edit quarry, "SEAMS j") == "OK 0 seams"
+  expect ask(edit quarry, "CLOSE j").starts_with("OK")
+  expect ask(edit quarry, "SEAMS j{line}") == "ERR frozen j is closed"
+}
+
+test "with no room for another jacket, there's no seam to look for" {
+  var quarry = quarry_after(femur_jacket)
+  for i in 2..2_000 { quarry.open(Name("j{i}")) }
+  expect ask(edit quarry, "SEAMS j1").starts_with("OK 3 seams")
+
+  quarry.open("last")
+  line = each("SEAMS j1", "SEAMS j1 1600,0 1600,9", "SPLIT j1 1600,0 1600,9 extra")
+  expect ask(edit quarry, line) == "ERR full a quarry holds 2000 jackets"
+}
+
+test "a row at the edge of the grid has points that SPLIT accepts" {
+  (x, y) = each((999_000, 999_800), (-1_000_000, -1_000_000))
+  var quarry = quarry_after(["BONE b 0 99 {rectangle(x, y, 1_000, 200)}", "OPEN j1", "ADD j1 b"])
+  line = "{x + 500},{y} {x + 500},{y + 200}"
+  expect ask(edit quarry, "SEAMS j1").starts_with("OK 1 seam\n{line}  ")
+  expect ask(edit quarry, "SPLIT j1 {line} j2").starts_with("OK")
 }

@@ -14,6 +14,16 @@ pub fn Line.half(self, side: Side) -> HalfPlane {
   if side is :left { left } else { left.flipped() }
 }
 
+// A piece's left and right parts, which get this number and the next.
+pub fn Line.cut(self, piece: Piece, number: Int) -> (Piece, Piece) {
+  (some(left), some(right)) = (
+    piece.part_left_of(@from, @to, number),
+    piece.part_left_of(@to, @from, number + 1),
+  ) else fail Refusal(:bad, "that line doesn't cut {piece.id} into exactly two pieces")
+
+  (left, right)
+}
+
 // The side that a piece is on, or none if it has to be broken. `left` is the line's left half.
 fn side_of(piece: Piece, left: HalfPlane) -> Side? {
   // A break's corners are rounded, and may be just over its line.

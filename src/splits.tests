@@ -43,7 +43,8 @@ test "a half can be split again, until it's closed" {
   expect members(edit quarry, "j3") == "femur/4 chosen"
 
   for name in ["j1", "j2", "j3"] { expect ask(edit quarry, "CLOSE {name}").starts_with("OK") }
-  expect ask(edit quarry, "SPLIT j1 200,0 200,300 j4") == "ERR frozen j1 is closed"
+  expect ask(edit quarry, each("SPLIT j1 200,0 200,300 j4", "SEAMS j1"))
+    == "ERR frozen j1 is closed"
 }
 
 test "a split that's refused says why" {
