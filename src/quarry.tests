@@ -169,14 +169,14 @@ test "however a saved block was drawn, it's closed only if it's today's" (figure
   expect ask(edit saved, "CLOSE j").starts_with("OK") == is_todays
 }
 
-// The trench of j3 passes a tenth of a millimeter from b's sloping side, where a break at x = 506
+// The trench of j3 passes a tenth of a millimeter from b's sloping side, where a break at x = 550
 // gets a corner that's rounded into it. It was drawn with the default settings, whatever today's
 // are.
 fn with_trench_grazing_a_bone(trench_today: Int = 150) -> Quarry {
   var quarry = quarry_after([
     "SET trench {trench_today}",
-    "BONE b -300 -200 0,0 1000,0 1000,200 0,100",
-    "BONE n 100 200 -2,301 998,401 998,500 -2,500",
+    "BONE b -300 -200 -6,0 994,0 994,200 -6,100",
+    "BONE n 100 200 -8,301 992,401 992,500 -8,500",
     "OPEN j1",
     "ADD j1 b",
     "OPEN j3",
@@ -188,16 +188,28 @@ fn with_trench_grazing_a_bone(trench_today: Int = 150) -> Quarry {
 
 test "a split is refused if a new corner would be rounded into a neighbor's trench" {
   var quarry = with_trench_grazing_a_bone()
-  expect ask(edit quarry, "SPLIT j1 506,0 506,9 j2")
+  expect ask(edit quarry, "SPLIT j1 550,0 550,9 j2")
     == "ERR conflict the trench of j3 would cut b/1, which j1 needs"
   expect ask(edit quarry, "CLOSE j3").starts_with("OK")
-  expect ask(edit quarry, "SPLIT j1 506,0 506,9 j2")
+  expect ask(edit quarry, "SPLIT j1 550,0 550,9 j2")
     == "ERR frozen b/1 would be within the trench of j3, which is closed"
-  expect ask(edit quarry, "SPLIT j1 504,0 504,9 j2").starts_with("OK")
+  expect ask(edit quarry, "SPLIT j1 548,0 548,9 j2").starts_with("OK")
+}
+
+test "SEAMS passes over a line whose new corner would be rounded into a neighbor's trench" {
+  var quarry = with_trench_grazing_a_bone()
+  match each("open", "closed", "gone") {
+    "closed" => quarry.close("j3")
+    "gone" => quarry.discard("j3")
+    else => {}
+  }
+
+  line = if quarry.jacket_names().has("j3") { "625,0 425,200" } else { "550,0 550,200" }
+  expect ask(edit quarry, "SEAMS j1").starts_with("OK 1 seam\n{line}  ")
 }
 
 test "a split tells of a neighbor that it redrew" {
   var quarry = with_trench_grazing_a_bone(trench_today: 140)
-  expect ask(edit quarry, "SPLIT j1 506,0 506,9 j2").lines().map(line => line.cut(',').0)
+  expect ask(edit quarry, "SPLIT j1 550,0 550,9 j2").lines().map(line => line.cut(',').0)
     == ["OK split j1", "j1 open", "j2 open", "redrew j3 open"]
 }

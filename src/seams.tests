@@ -1,4 +1,5 @@
-import ./helpers { ask, femur_jacket, quarry_after, rectangle }
+import random
+import ./helpers { ask, femur_jacket, points, quarry_after, rectangle, row_for }
 
 // ## One line
 
@@ -84,4 +85,96 @@ test "a row at the edge of the grid has points that SPLIT accepts" {
   line = "{x + 500},{y} {x + 500},{y + 200}"
   expect ask(edit quarry, "SEAMS j1").starts_with("OK 1 seam\n{line}  ")
   expect ask(edit quarry, "SPLIT j1 {line} j2").starts_with("OK")
+}
+
+// ## A slow model
+
+// What the ticket asks for, found by giving SPLIT every line within 900 mm of the origin. A row
+// names its line, as in "x - y = 450", since any two of its points will do.
+fn rows_by_splitting(quarry: Quarry, name: Str) -> List<Text> {
+  var accepted = List<((Int, Int, Int, Int, Int), Text, Text)>()
+  for kind in 0..4 {
+    for at in -900..=900 by 25 {
+      line = ["{at},0 {at},1", "0,{at} 1,{at}", "{at},0 {at - 1},1", "{at},0 {at + 1},1"][kind]
+      var draft = copy quarry
+
+      // allow(lost-edit): this is a dry run.
+      reply = ask(edit draft, "SPLIT {name} {line} spare")
+      if reply.starts_with("ERR") { continue }
+
+      row = row_for(line, reply)
+      [_, weights, breaks] = row.split_text("  ").list()[..] else panic("a row has three parts")
+      [left, right] = weights.words().filter_map(word => word.to_int())[..] else panic("two sides")
+      limit = quarry.parameters.limit
+      loads = (left + limit - 1) / limit + (right + limit - 1) / limit
+      count = if breaks == "breaks no bone" { 0 } else { breaks.count(",") + 1 }
+      accepted.push(((loads, count, max(left, right), kind, at), breaks, with_line_named(row)))
+    }
+  }
+
+  var seen = Set<Text>(), rows = List<Text>()
+  for (_, breaks, row) in accepted.sorted() {
+    if seen.add(breaks) and rows.size < 5 { rows.push(row) }
+  }
+
+  rows
+}
+
+fn with_line_named(row: Str) -> Text {
+  (line, some(rest)) = row.cut_text("  ") else panic("a row has three parts")
+  [a, b] = points(line)[..] else panic("a line has two points")
+  expect a.y < b.y or (a.y == b.y and a.x < b.x)
+
+  if a.x == b.x { return "x = {a.x}  {rest}" }
+  if a.y == b.y { return "y = {a.y}  {rest}" }
+  if a.x + a.y == b.x + b.y { return "x + y = {a.x + a.y}  {rest}" }
+  expect a.x - a.y == b.x - b.y
+  "x - y = {a.x - a.y}  {rest}"
+}
+
+fn expect_best_seams(edit quarry: Quarry, name: Str) {
+  expected = rows_by_splitting(quarry, name)
+  reply = ask(edit quarry, "SEAMS {name}")
+  expect reply.starts_with("OK {expected.size} seam")
+  expect reply.lines()[1..].map(with_line_named) == expected
+}
+
+// A rectangle or any other shape, within 450 mm of each axis.
+fn random_outline(edit rng: random.Rng) -> Text {
+  (x, y, size) = (rng.between(-250, 150), rng.between(-250, 150), [20, 100, 300][rng.below(3)])
+  if rng.below(3) == 0 {
+    return rectangle(x, y, rng.between(5, size), rng.between(5, 60))
+  }
+
+  List.filled_by(rng.between(3, 5), _ => "{x + rng.below(size)},{y + rng.below(size)}").join(" ")
+}
+
+// Any of these may be refused. Some breaks are along lines that SEAMS tries.
+fn random_order(edit rng: random.Rng, quarry: Quarry) -> Text {
+  piece = rng.choice(quarry.all_pieces()) else return "OPEN j"
+  x = ((piece.bounds.west + piece.bounds.east) / 2).floor_div(25) * 25
+  y = (piece.bounds.south + piece.bounds.north) / 2
+  match rng.below(10) {
+    0..=2 => "BREAK {piece.id} {x},{y} {x + rng.below(2) * rng.between(-9, 9)},{y + 9}"
+    3..=5 => "ADD j {piece.id}"
+    6 => "DROP j {piece.id}"
+    7 => "ADD k {piece.id}"
+    8 => "CLOSE k"
+    else => "LIFT k"
+  }
+}
+
+test "SEAMS lists just what splitting along every line would find" (seed: u64) {
+  var rng = random.new(seed), quarry = quarry_after(["OPEN j", "OPEN k"])
+  for (setting, most) in [("margin", 20), ("trench", 60), ("undercut", 100), ("limit", 40)] {
+    expect ask(edit quarry, "SET {setting} {rng.between(1, most)}").starts_with("OK")
+  }
+
+  for i in 0..8 {
+    top = rng.below(200)
+    _ = ask(edit quarry, "BONE b{i} {top} {top + rng.between(1, 80)} {random_outline(edit rng)}")
+  }
+
+  for _ in 0..10 { _ = ask(edit quarry, random_order(edit rng, quarry)) }
+  if quarry.jacket("j").plan is not none { expect_best_seams(edit quarry, "j") }
 }
