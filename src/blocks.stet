@@ -122,6 +122,13 @@ pub type Trench {
 
 pub Trench is Json, Bytes, Equal
 
+// These are rounded to the millimeter, so a sliver of a trench may have none.
+pub fn Trench.corners(self) -> List<Point> {
+  var edges = convex.edges_of(@bounds.corners())
+  for wall in @walls { edges = convex.clip(edges, wall) }
+  convex.corners_of(edges)
+}
+
 pub fn Contents.draw_block(self) -> Block {
   claim result.frees(@pieces, @parameters)
   claim every face in @faces { result.trench.walls.has(face) }

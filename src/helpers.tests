@@ -35,6 +35,15 @@ pub fn slab(bone: Str, x: Int, y: Int, length: Int, width: Int) -> Piece {
   piece(bone, rectangle(x, y, length, width))
 }
 
+// Breaks a piece along a line that runs north, and returns its western and eastern parts.
+pub fn broken_at(whole: Piece, x: Int, number: Int = 1) -> (Piece, Piece) {
+  south = Point { x, y: 0 }
+  north = Point { x, y: whole.bounds.north + 1 }
+  west = whole.part_left_of(south, north, number) else panic("the line crosses it")
+  east = whole.part_left_of(north, south, number + 1) else panic("the line crosses it")
+  (west, east)
+}
+
 // Answers a line as the server does, but with no disk or network. It panics if a rule is broken.
 pub fn ask(edit quarry: Quarry, line: Str) -> Text {
   var draft = copy quarry

@@ -45,8 +45,11 @@ fn points_of_exit(edges: [Edge], side: HalfPlane) -> List<Point> {
 
 fn touches_itself(corners: [Point]) -> Bool {
   count = corners.size
-  for i in 0..count {
+  spans = List.filled_by(count, i => geometry.bounds_of([corners[i], corners[(i + 1) % count]]))
+  for i, span in spans {
     for j in i + 2..count {
+      if not span.overlaps(spans[j]) { continue }
+
       after_j = (j + 1) % count
       if after_j != i and edges_meet(corners[i], corners[i + 1], corners[j], corners[after_j]) {
         return true
@@ -57,8 +60,8 @@ fn touches_itself(corners: [Point]) -> Bool {
   false
 }
 
+// This is only right for edges whose bounds overlap.
 fn edges_meet(a: Point, b: Point, c: Point, d: Point) -> Bool {
   turn(a, b, c).sign() * turn(a, b, d).sign() <= 0
     and turn(c, d, a).sign() * turn(c, d, b).sign() <= 0
-    and geometry.bounds_of([a, b]).overlaps(geometry.bounds_of([c, d]))
 }

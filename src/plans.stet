@@ -50,7 +50,7 @@ pub fn grow(chosen: [Piece], ground: [Piece], parameters: Parameters) -> Plan {
 // A broken neighbor brings its break, and the block may then end there. So the pieces that lie
 // past the most such breaks go last, by which time the trench may no longer reach them. Among
 // equals, the ones that would spoil the most breaks do.
-fn in_pulling_order(pieces: [Piece], contents: Contents, margin: Size) -> List<Piece> {
+pub fn in_pulling_order(pieces: [Piece], contents: Contents, margin: Size) -> List<Piece> {
   claim every piece in result { pieces.has(piece) }
 
   var faces = Set.of(pieces.flat_map(piece => piece.broken_sides()))
@@ -111,41 +111,6 @@ fn Draft.add(edit self, piece: Piece, role: Role) {
 
 fn Draft.cuts(self, piece: Piece) -> Bool {
   not @held.has(piece.id) and @plan.block.disturbs(piece)
-}
-
-// ## Forecasts
-
-// The pieces in the ground outside a jacket, in the store's order, and those that no jacket holds.
-pub data Surroundings { ground: List<Piece>, free: Set<PieceId> }
-
-pub data Forecast { kilograms: Int, pulled: Set<PieceId> }
-
-// What `grow` would give for one side of a split, or none if it would pull in a piece that isn't
-// free. It's much quicker, since it doesn't find what each chosen piece adds, and it stops there.
-pub fn forecast(
-  chosen: [Piece],
-  other_side: [Piece],
-  surroundings: Surroundings,
-  parameters: Parameters,
-) -> Forecast? {
-  var contents = Contents.of(chosen, parameters), block = contents.draw_block()
-  var pulled = Set<PieceId>()
-  loop {
-    var in_the_way =
-      surroundings.ground.filter(piece => not pulled.has(piece.id) and block.disturbs(piece))
-    in_the_way.append(other_side.filter(piece => block.disturbs(piece)))
-    if in_the_way.is_empty() { return Forecast { kilograms: block.kilograms, pulled } }
-
-    in_the_way.sort_by(piece => piece.id.key())
-    for piece in in_pulling_order(in_the_way, contents, parameters.margin) {
-      if not block.disturbs(piece) { continue }
-      if not surroundings.free.has(piece.id) { return none }
-
-      contents.add(piece)
-      block = contents.draw_block()
-      pulled.add(piece.id)
-    }
-  }
 }
 
 // ## How a plan came about

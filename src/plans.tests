@@ -1,6 +1,6 @@
 import random
 import ./geometry { Point }
-import ./helpers { piece, slab }
+import ./helpers { broken_at, piece, slab }
 
 // Chooses the first piece, and returns the names of the plan's members.
 fn members_from(ground: [Piece]) -> Text {
@@ -34,15 +34,6 @@ test "a bone between two chosen ones is pulled in, and the members account for t
   plan = grow(ground[..2], ground, Parameters {})
   expect plan.members[2] == Member { id: ground[2].id, role: :pulled, added_kilograms: 0 }
   expect plan.members.sum(member => member.added_kilograms) == plan.block.kilograms
-}
-
-// Breaks a piece along a line that runs north, and returns its western and eastern parts.
-fn broken_at(whole: Piece, x: Int, number: Int = 1) -> (Piece, Piece) {
-  south = Point { x, y: 0 }
-  north = Point { x, y: whole.bounds.north + 1 }
-  west = whole.part_left_of(south, north, number) else panic("the line crosses it")
-  east = whole.part_left_of(north, south, number + 1) else panic("the line crosses it")
-  (west, east)
 }
 
 test "a block ends at a break, and leaves the far piece in the ground" {
@@ -107,44 +98,5 @@ test "a block takes no more of a broken neighbor than if its nearest pieces were
       chosen = grow([skull] + rib[..count], ground, Parameters {})
       expect pulled.members.size <= chosen.members.size
     }
-  }
-}
-
-// Small slabs in the store's order. Some are broken, often along the same line as others.
-fn random_ground(edit rng: random.Rng) -> List<Piece> {
-  "abcdefghij".char_list().flat_map(letter => {
-    (x, y) = (100 * rng.below(10), rng.below(1_000))
-    whole = slab("{letter}", x, y, rng.between(101, 300), rng.between(10, 60))
-    if rng.below(3) == 0 { return [whole] }
-
-    (west, east) = broken_at(whole, x + 100)
-    [west, east]
-  })
-}
-
-test "a forecast has the weight and the pulls of the plan that's grown" (seed: u64) {
-  var rng = random.new(seed)
-  for _ in 0..20 {
-    ground = random_ground(edit rng)
-    parameters = Parameters { margin: rng.between(1, 50), trench: rng.between(1, 150) }
-    var shuffled = copy ground
-    rng.shuffle(edit shuffled)
-    count = rng.between(1, 3)
-    (chosen, other_side) = (shuffled[..count], shuffled[count..count + 2])
-    surroundings = Surroundings {
-      ground: ground.filter(piece => not shuffled[..count + 2].has(piece)),
-      free: Set.of(shuffled[count + 3..].map(piece => piece.id)),
-    }
-
-    plan = grow(chosen, ground, parameters)
-    pulled = Set.of(plan.members[count..].map(member => member.id))
-    expected: Forecast? = if surroundings.free.has_all(pulled) {
-      Forecast { kilograms: plan.block.kilograms, pulled }
-    } else {
-      none
-    }
-
-    expect forecast(chosen, other_side, surroundings, parameters) == expected
-    expect Contents.of(chosen, parameters).draw_block().is_drawn_around(chosen, parameters)
   }
 }

@@ -2,11 +2,12 @@
 // which is discarded if it's refused, so a method needn't undo its earlier edits.
 import server/saved_state
 import server/store
+import ./forecasts { Surroundings }
 import ./jackets { Jacket }
 import ./outlines { Outline }
 import ./parameters { Parameter, Parameters }
 import ./pieces { Depths, Name, Piece, PieceId, PieceKey }
-import ./plans { Plan, Surroundings }
+import ./plans { Plan }
 import ./refusal { Refusal }
 import ./splits { Line }
 
@@ -307,22 +308,22 @@ pub fn Quarry.lift(edit self, name: Name) {
 // The pieces that a split broke, by their old names, and the other jackets that it redrew.
 pub data Split { broken: List<PieceId>, redrawn: List<Name> }
 
-pub fn Quarry.pieces_to_split(self, name: Name) -> List<Piece> {
+pub fn Quarry.plan_to_split(self, name: Name) -> Plan {
   jacket = @jacket(name)
   jacket.check_open(name)
-  @pieces_in(jacket.plan else fail Refusal(:state, "{name} is empty"))
+  jacket.plan else fail Refusal(:state, "{name} is empty")
 }
 
 pub fn Quarry.surroundings_of(self, name: Name) -> Surroundings {
   var ground = @pieces_in_ground()
   ground.retain(piece => @holder(piece.id) != name)
   free = Set.of(ground.map(piece => piece.id).filter(id => @holder(id) is none))
-  Surroundings { ground, free }
+  Surroundings(@plan_to_split(name).block, ground, free)
 }
 
 // What's on the right of the line goes into a new jacket.
 pub fn Quarry.split(edit self, name: Name, line: Line, new: Name) -> Split {
-  pieces = @pieces_to_split(name)
+  pieces = @pieces_in(@plan_to_split(name))
   @open(new)
   @set_plan(name, none)
   division = splits.divide(pieces, line, piece => @break_piece(piece, line))

@@ -1,8 +1,8 @@
 // Finds the lines along which a jacket can be split.
 import ./convex { Direction }
+import ./forecasts { Surroundings }
 import ./geometry { Bounds, Point }
 import ./pieces { Name, Piece, PieceId }
-import ./plans { Surroundings }
 import ./quarry { Quarry }
 import ./splits { Line }
 
@@ -45,7 +45,7 @@ fn weight(quarry: Quarry, name: Name) -> Int {
 // The best seam for each set of broken pieces, best first. A real split takes too long to try on
 // every line, so the lines are ranked by a forecast, and then tried in that order.
 pub fn find_best(quarry: Quarry, name: Name) -> List<Seam> {
-  pieces = quarry.pieces_to_split(name)
+  pieces = quarry.pieces_in(quarry.plan_to_split(name))
   quarry.check_room_for_jacket()
 
   surroundings = quarry.surroundings_of(name)
@@ -71,8 +71,8 @@ fn forecast(quarry: Quarry, pieces: [Piece], surroundings: Surroundings, line: L
   if not quarry.has_room_to_break(division.broken) { return none }
 
   (on_left, on_right) = (division.pieces_on(:left), division.pieces_on(:right))
-  left = try plans.forecast(on_left, on_right, surroundings, quarry.parameters)
-  right = try plans.forecast(on_right, on_left, surroundings, quarry.parameters)
+  left = try surroundings.forecast(on_left, on_right, quarry.parameters)
+  right = try surroundings.forecast(on_right, on_left, quarry.parameters)
   if left.pulled.has_any(right.pulled) { return none }
 
   Seam { line, left: left.kilograms, right: right.kilograms, broken: division.broken }
