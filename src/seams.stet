@@ -9,6 +9,10 @@ import ./splits { Line }
 const max_rows = 5
 const line_spacing = 25
 
+// A line takes time for each piece. These allow every line across 10 m by 10 m, for 100 pieces.
+const max_lines = 2_400
+const max_pieces_for_all_lines = 100
+
 // x, y, x + y and x - y, in the order that settles a tie.
 const directions = [
   Direction { x: 1, y: 0 },
@@ -80,17 +84,25 @@ fn forecast(quarry: Quarry, pieces: [Piece], surroundings: Surroundings, line: L
 
 // ## The lines to try
 
-// Those that have a corner on each side, in the order that settles a tie.
+// Those that have a corner on each side, in the order that settles a tie. If there would be too
+// many, they're spaced further apart.
 fn lines_across(pieces: [Piece]) -> List<Line> {
   corners = pieces.flat_map(piece => piece.outline)
   bounds = geometry.bounds_of(corners)
+  spans = directions.map(
+    direction => (
+      -convex.enclose(corners, direction.opposite()).limit,
+      convex.enclose(corners, direction).limit,
+    )
+  )
+
+  allowed = max_lines * max_pieces_for_all_lines / max(pieces.size, max_pieces_for_all_lines)
+  spacing = spans.sum(((least, most)) => most - least).ceil_div(allowed).round_up(line_spacing)
 
   var lines = List<Line>()
-  for direction in directions {
-    least = -convex.enclose(corners, direction.opposite()).limit
-    most = convex.enclose(corners, direction).limit
-    for multiple in least.floor_div(line_spacing) + 1..most.ceil_div(line_spacing) {
-      lines.push(line_within(bounds, direction, multiple * line_spacing))
+  for i, (least, most) in spans {
+    for multiple in least.floor_div(spacing) + 1..most.ceil_div(spacing) {
+      lines.push(line_within(bounds, directions[i], multiple * spacing))
     }
   }
 

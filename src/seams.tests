@@ -1,5 +1,5 @@
 import random
-import ./helpers { ask, femur_jacket, points, quarry_after, rectangle, row_for }
+import ./helpers { ask, femur_jacket, points, quarry_after, rectangle, row_for, slab }
 
 // ## One line
 
@@ -85,6 +85,20 @@ test "a row at the edge of the grid has points that SPLIT accepts" {
   line = "{x + 500},{y} {x + 500},{y + 200}"
   expect ask(edit quarry, "SEAMS j1").starts_with("OK 1 seam\n{line}  ")
   expect ask(edit quarry, "SPLIT j1 {line} j2").starts_with("OK")
+}
+
+// ## Limits
+
+fn count_lines(size: Int, count: Int) -> Int {
+  lines_across(List.filled(count, slab("b", 1, 2, size, size))).size
+}
+
+test "every line is tried for 100 pieces that are 10 m across, and fewer beyond that" {
+  expect count_lines(10_000, 100) == 400 + 400 + 800 + 800
+  expect count_lines(10_001, 1) == 200 + 200 + 400 + 400
+  expect count_lines(10_000, 101) == 200 + 200 + 400 + 400
+  expect count_lines(100, 10_000) == 4 + 4 + 8 + 8
+  expect 20 <= count_lines(999_000, 10_000) <= 28
 }
 
 // ## A slow model
