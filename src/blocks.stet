@@ -23,7 +23,7 @@ const nudges = [
 pub type Contents {
   pub readonly parameters: Parameters,
   pub readonly pieces: List<Piece>,
-  hull: List<Point>,
+  pub readonly hull: List<Point>,
   depths: Depths,
 
   // The breaks at which the block is split off, with no margin and no trench beyond them.

@@ -1,12 +1,27 @@
 // Weighs one side of a split much more quickly than a plan can be grown for it.
 import ./blocks { Block, Contents }
 import ./convex { Direction }
+import ./geometry
 import ./parameters { Parameters }
 import ./pieces { Piece, PieceId }
 import ./plans
 
 // Millimeters to spare for the rounding of a trench's corners.
 const slack = 10
+
+// The work that may still be done. A step was measured to take about 10 ns.
+pub data Budget { steps: Int }
+
+const steps_per_corner_compared = 2
+const steps_per_block = 2_000
+const steps_per_hull_corner = 6
+
+// Returns false, and spends nothing, if too little is left.
+fn Budget.spend(edit self, steps: Int) -> Bool {
+  if steps > @steps { return false }
+  @steps -= steps
+  true
+}
 
 // No corner of the piece reaches less than `nearest` in its band's direction.
 data Neighbor { piece: Piece, nearest: Int }
@@ -37,9 +52,16 @@ pub fn Surroundings.new(
   Surroundings { bands, free }
 }
 
-// The pieces that a block disturbs, other than those that it has pulled in.
-fn Surroundings.cut_by(self, block: Block, pulled: Set<PieceId>) -> List<Piece> {
+// The pieces that a block disturbs, other than those that it has pulled in, or none if the
+// budget runs out.
+fn Surroundings.cut_by(
+  self,
+  block: Block,
+  pulled: Set<PieceId>,
+  edit budget: Budget,
+) -> List<Piece>? {
   corners = block.trench.corners() + block.corners
+  bounds = geometry.bounds_of(corners).widened(slack)
   var cut = List<Piece>()
   for band in @bands {
     reach = convex.enclose(corners, band.outward).widened(slack).limit
@@ -47,7 +69,12 @@ fn Surroundings.cut_by(self, block: Block, pulled: Set<PieceId>) -> List<Piece> 
       if neighbor.nearest > reach { break }
 
       piece = neighbor.piece
-      if not pulled.has(piece.id) and block.disturbs(piece) { cut.push(piece) }
+      is_near = piece.depths.top <= block.trench.floor
+        and piece.bounds.overlaps(bounds)
+        and not pulled.has(piece.id)
+      steps = if is_near { steps_per_corner_compared * piece.outline.size } else { 1 }
+      if not budget.spend(steps) { return none }
+      if is_near and block.disturbs(piece) { cut.push(piece) }
     }
   }
 
@@ -57,17 +84,20 @@ fn Surroundings.cut_by(self, block: Block, pulled: Set<PieceId>) -> List<Piece> 
 pub data Forecast { kilograms: Int, pulled: Set<PieceId> }
 
 // What `plans.grow` would give for the chosen pieces, or none if it would pull in one that isn't
-// free. This stops at that piece, and doesn't find what each chosen piece adds.
+// free. This stops at that piece, and doesn't find what each chosen piece adds. It also gives none
+// if the budget runs out, which is only spent on neighbors.
 pub fn Surroundings.forecast(
   self,
   chosen: [Piece],
   other_side: [Piece],
   parameters: Parameters,
+  edit budget: Budget,
 ) -> Forecast? {
   var contents = Contents.of(chosen, parameters), block = contents.draw_block()
   var pulled = Set<PieceId>()
   loop {
-    var in_the_way = @cut_by(block, pulled) + other_side.filter(piece => block.disturbs(piece))
+    var in_the_way = try @cut_by(block, pulled, edit budget)
+    in_the_way.append(other_side.filter(piece => block.disturbs(piece)))
     if in_the_way.is_empty() { return Forecast { kilograms: block.kilograms, pulled } }
 
     // The store's order settles which of two equals is pulled first.
@@ -75,6 +105,9 @@ pub fn Surroundings.forecast(
     for piece in plans.in_pulling_order(in_the_way, contents, parameters.margin) {
       if not block.disturbs(piece) { continue }
       if not @free.has(piece.id) { return none }
+      if not budget.spend(steps_per_block + steps_per_hull_corner * contents.hull.size) {
+        return none
+      }
 
       contents.add(piece)
       block = contents.draw_block()

@@ -34,7 +34,8 @@ test "a forecast has the weight and the pulls of the plan that's grown" (seed: u
       none
     }
 
-    expect surroundings.forecast(chosen, other_side, parameters) == expected
+    var budget = Budget { steps: 1_000_000 }
+    expect surroundings.forecast(chosen, other_side, parameters, edit budget) == expected
     expect Contents.of(chosen, parameters).draw_block().is_drawn_around(chosen, parameters)
   }
 }

@@ -117,6 +117,8 @@ fn keeps_closed_jackets(before: Quarry, after: Quarry) -> Bool {
 
 pub fn Quarry.all_pieces(self) -> List<Piece> { @pieces.all().values() }
 
+pub fn Quarry.piece_count(self) -> Int { @pieces.size() }
+
 fn Quarry.pieces_in_ground(self) -> List<Piece> {
   var lifted = Set<PieceId>()
   for jacket in @jackets.all().values() {
@@ -222,6 +224,16 @@ pub fn Quarry.unused_jacket_name(self) -> Name {
   var number = 0
   while @jackets.has(Name("{number}")) { number += 1 }
   Name("{number}")
+}
+
+// How many pieces the largest open jacket holds.
+pub fn Quarry.largest_open_size(self) -> Int {
+  var most = 0
+  for row in @jackets.all() {
+    if row.value().stage is :open { most = max(most, row.value().members().size) }
+  }
+
+  most
 }
 
 pub fn Quarry.jacket(self, name: Name) -> Jacket {

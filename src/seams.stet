@@ -1,6 +1,6 @@
 // Finds the lines along which a jacket can be split.
 import ./convex { Direction }
-import ./forecasts { Surroundings }
+import ./forecasts { Budget, Surroundings }
 import ./geometry { Bounds, Point }
 import ./pieces { Name, Piece, PieceId }
 import ./quarry { Quarry }
@@ -46,28 +46,64 @@ fn weight(quarry: Quarry, name: Name) -> Int {
   quarry.jacket(name).plan?.block.kilograms else panic("a split leaves neither jacket empty")
 }
 
+// The steps that a search may spend on the sides' neighbors, and on real splits. With the limit on
+// lines, these keep it within ten seconds however the quarry is laid out.
+pub data Effort { on_neighbors: Int = 250_000_000, on_splits: Int = 150_000_000 }
+
+// A real split reads every piece in the quarry, and draws a block for each one in its jackets.
+const steps_per_piece_read = 100
+const steps_per_piece_drawn = 20_000
+
 // The best seam for each set of broken pieces, best first. A real split takes too long to try on
 // every line, so the lines are ranked by a forecast, and then tried in that order.
-pub fn find_best(quarry: Quarry, name: Name) -> List<Seam> {
+pub fn find_best(quarry: Quarry, name: Name, effort: Effort = Effort {}) -> List<Seam> {
   pieces = quarry.pieces_in(quarry.plan_to_split(name))
   quarry.check_room_for_jacket()
+  likely = forecast_all(quarry, pieces, quarry.surroundings_of(name), effort.on_neighbors)
 
-  surroundings = quarry.surroundings_of(name)
-  likely = lines_across(pieces).filter_map(line => forecast(quarry, pieces, surroundings, line))
-
-  var best = List<Seam>()
+  var best = List<Seam>(), spent = 0
   for seam in likely.sorted_by(seam => seam.rank(quarry.parameters.limit)) {
-    if best.size == max_rows { break }
+    if best.size == max_rows or spent >= effort.on_splits { break }
     if best.any(better => better.broken == seam.broken) { continue }
-    best.push(try_line(quarry, name, seam.line) catch _ { continue })
+
+    spent += steps_per_piece_read * quarry.piece_count() + steps_per_piece_drawn * pieces.size
+    confirmed = try_line(quarry, name, seam.line) catch _ {
+      // It reached another jacket, and may have redrawn that too.
+      spent += steps_per_piece_drawn * quarry.largest_open_size()
+      continue
+    }
+
+    best.push(confirmed)
   }
 
   best
 }
 
-// The seam that a line would be, or none if SPLIT would refuse it. This doesn't notice a new corner
-// that's rounded into another jacket's trench.
-fn forecast(quarry: Quarry, pieces: [Piece], surroundings: Surroundings, line: Line) -> Seam? {
+fn forecast_all(
+  quarry: Quarry,
+  pieces: [Piece],
+  surroundings: Surroundings,
+  steps: Int,
+) -> List<Seam> {
+  lines = lines_across(pieces)
+
+  // Half is handed out line by line, so one that pulls in a whole bonebed can't starve the rest.
+  var budget = Budget { steps: steps / 2 }
+  lines.filter_map(line => {
+    budget.steps += steps / 2 / lines.size
+    forecast(quarry, pieces, surroundings, line, edit budget)
+  })
+}
+
+// The seam that a line would be, or none if SPLIT would refuse it or the budget runs out. This
+// doesn't notice a new corner that's rounded into another jacket's trench.
+fn forecast(
+  quarry: Quarry,
+  pieces: [Piece],
+  surroundings: Surroundings,
+  line: Line,
+  edit budget: Budget,
+) -> Seam? {
   division = splits.divide(pieces, line, piece => line.cut(piece, part_number)) catch _ {
     return none
   }
@@ -75,8 +111,8 @@ fn forecast(quarry: Quarry, pieces: [Piece], surroundings: Surroundings, line: L
   if not quarry.has_room_to_break(division.broken) { return none }
 
   (on_left, on_right) = (division.pieces_on(:left), division.pieces_on(:right))
-  left = try surroundings.forecast(on_left, on_right, quarry.parameters)
-  right = try surroundings.forecast(on_right, on_left, quarry.parameters)
+  left = try surroundings.forecast(on_left, on_right, quarry.parameters, edit budget)
+  right = try surroundings.forecast(on_right, on_left, quarry.parameters, edit budget)
   if left.pulled.has_any(right.pulled) { return none }
 
   Seam { line, left: left.kilograms, right: right.kilograms, broken: division.broken }

@@ -101,6 +101,41 @@ test "every line is tried for 100 pieces that are 10 m across, and fewer beyond 
   expect 20 <= count_lines(999_000, 10_000) <= 28
 }
 
+// The jacket ends at a's break. Any side that has b's north end and not a/1 pulls in a row of
+// bones.
+fn with_row_past_a_break() -> Quarry {
+  var quarry = quarry_after([
+    "SET margin 10",
+    "SET trench 30",
+    "BONE a 0 99 {rectangle(-200, 0, 300, 20)}",
+    "BREAK a 0,0 0,9",
+    "BONE b 0 99 {rectangle(-30, 100, 20, 200)}",
+  ])
+  for i in 0..12 {
+    expect ask(edit quarry, "BONE row{i} 0 99 {rectangle(20 + 50 * i, 280, 20, 20)}")
+      .starts_with("OK")
+  }
+
+  for line in ["OPEN j", "ADD j a/1 b"] { expect ask(edit quarry, line).starts_with("OK") }
+  quarry
+}
+
+test "a search that's short of time keeps the lines that pull in nothing" {
+  var quarry = with_row_past_a_break()
+  expect_best_seams(edit quarry, "j")
+
+  all = find_best(quarry, "j")
+  hurried = find_best(quarry, "j", Effort { on_neighbors: 20_000 })
+  expect hurried != all and not hurried.is_empty()
+  for seam in hurried {
+    var draft = copy quarry
+    _ = draft.split("j", seam.line, "k")
+    expect draft.holder(PieceId { bone: "row0" }) is none
+  }
+
+  expect find_best(quarry, "j", Effort { on_splits: 1 }) == all[..1]
+}
+
 // ## A slow model
 
 // What the ticket asks for, found by giving SPLIT every line within 900 mm of the origin. A row
