@@ -1,39 +1,6 @@
 #!/usr/bin/env python3
 """Fills the built server to its quotas over real sockets, kills it, and reads the quarry back."""
-import math
-import os
-import socket
-import subprocess
-
-PORT = int(os.environ["PORT"])
-
-
-def start(data="data"):
-    command = [os.environ["PROGRAM"], "--listen", f"127.0.0.1:{PORT}", "--data", data]
-    server = subprocess.Popen(command, stdout=subprocess.PIPE, text=True)
-    assert server.stdout.readline().startswith("listening on")
-    return server
-
-
-def connect():
-    return socket.create_connection(("127.0.0.1", PORT), timeout=120).makefile("rw")
-
-
-def ask(console, line, expected="OK"):
-    console.write(line + "\n")
-    console.flush()
-    reply = []
-    while (received := console.readline()) != "\n":
-        assert received, f"the connection closed after {line}"
-        reply.append(received)
-    assert reply[0].startswith(expected), f"{line} gave {reply[0]}"
-    return reply
-
-
-def disc(x, y):
-    angles = (i * math.tau / 64 for i in range(64))
-    return " ".join(f"{x + round(90 * math.cos(a))},{y + round(90 * math.sin(a))}" for a in angles)
-
+from driver import ask, connect, disc, seams, start
 
 server = start()
 try:
@@ -51,6 +18,10 @@ try:
 
     ask(console, "ADD j0 b0", "OK j0 open, 10,000 pieces")
     ask(console, "CLOSE j0", "ERR heavy")
+    ask(console, "SEAMS j0", "ERR full")
+    ask(console, "DISCARD j1")
+    assert seams(console, "j0") == []
+    ask(console, "SPLIT j0 0,0 1,1 j1", "ERR full")
     ask(console, "SET limit 1000000")
     printed = ask(console, "CLOSE j0", "OK j0 closed")
 
