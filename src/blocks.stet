@@ -72,15 +72,54 @@ pub fn Contents.of(pieces: [Piece], parameters: Parameters) -> Contents {
 
   hull = convex.hull(pieces.flat_map(piece => piece.outline))
 
-  // The hull quickly rules out a break that has bone on both sides.
-  faces = Set.of(pieces.flat_map(piece => piece.broken_sides())).keys().filter(side => {
-    hull.all(corner => side.nearly_holds(corner))
-      and pieces.all(piece => piece.allows_face(side, parameters.margin))
-  })
+  faces = faces_of(pieces, hull, parameters.margin)
 
   var depths = pieces[0].depths
   for piece in pieces { depths = depths.joined(piece.depths) }
   Contents { parameters, pieces, hull, depths, faces }
+}
+
+fn faces_of(pieces: [Piece], hull: [Point], margin: Size) -> List<HalfPlane> {
+  proved require every corner in hull {
+    any piece in pieces { piece.outline.has(corner) }
+  }
+
+  claim every side: HalfPlane { result.has(side) == may_split_at(side, pieces, margin) }
+
+  sides = broken_sides_of(pieces)
+  var faces = List<HalfPlane>()
+  for i, side in sides {
+    invariant every face in faces { may_split_at(face, pieces, margin) }
+    invariant every j in 0..i {
+      if may_split_at(sides[j], pieces, margin) { faces.has(sides[j]) }
+    }
+
+    if all_allow_face(pieces, hull, side, margin) { faces.push(side) }
+  }
+
+  faces
+}
+
+fn broken_sides_of(pieces: [Piece]) -> List<HalfPlane> {
+  claim every side: HalfPlane {
+    result.has(side) == any piece in pieces { piece.ends_at_break(side) }
+  }
+
+  var sides = Set<HalfPlane>()
+  for piece in pieces { sides.extend(piece.broken_sides()) }
+  sides.keys()
+}
+
+// The pieces' hull quickly rules out a break that has bone on both sides.
+fn all_allow_face(pieces: [Piece], hull: [Point], side: HalfPlane, margin: Size) -> Bool {
+  proved require every corner in hull {
+    any piece in pieces { piece.outline.has(corner) }
+  }
+
+  claim result == every piece in pieces { piece.keeps_margin(side, margin) }
+
+  hull.all(corner => side.nearly_holds(corner))
+    and pieces.all(piece => piece.allows_face(side, margin))
 }
 
 pub fn Contents.add(edit self, piece: Piece) {

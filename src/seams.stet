@@ -34,6 +34,8 @@ fn Seam.rank(self, limit: Int) -> (Int, Int, Int) {
 
 // Splits a copy of the quarry, so the seam or the refusal is just what SPLIT would give.
 pub fn try_line(quarry: Quarry, name: Name, line: Line) -> Seam {
+  claim if succeeds { result.line == line }
+
   new = quarry.unused_jacket_name()
   var draft = copy quarry
 
@@ -57,12 +59,30 @@ const steps_per_piece_drawn = 20_000
 // The best seam for each set of broken pieces, best first. A real split takes too long to try on
 // every line, so the lines are ranked by a forecast, and then tried in that order.
 pub fn find_best(quarry: Quarry, name: Name, effort: Effort = Effort {}) -> List<Seam> {
+  claim if succeeds { result.size <= 5 }
+
+  // No row is refused, and each has the weights and breaks of a real split.
+  claim if succeeds {
+    every seam in result { try_line(quarry, name, seam.line) never fails }
+  }
+
+  claim if succeeds {
+    every seam in result {
+      if try_line(quarry, name, seam.line) returns real { seam == real }
+    }
+  }
+
   pieces = quarry.pieces_in(quarry.plan_to_split(name))
   quarry.check_room_for_jacket()
   likely = forecast_all(quarry, pieces, quarry.surroundings_of(name), effort.on_neighbors)
 
   var best = List<Seam>(), spent = 0
   for seam in likely.sorted_by(seam => seam.rank(quarry.parameters.limit)) {
+    invariant every row in best { try_line(quarry, name, row.line) never fails }
+    invariant every row in best {
+      if try_line(quarry, name, row.line) returns real { row == real }
+    }
+
     if best.size == max_rows or spent >= effort.on_splits { break }
     if best.any(better => better.broken == seam.broken) { continue }
 
