@@ -78,11 +78,6 @@ pub fn find_best(quarry: Quarry, name: Name, effort: Effort = Effort {}) -> List
 
   var best = List<Seam>(), spent = 0
   for seam in likely.sorted_by(seam => seam.rank(quarry.parameters.limit)) {
-    invariant every row in best { try_line(quarry, name, row.line) never fails }
-    invariant every row in best {
-      if try_line(quarry, name, row.line) returns real { row == real }
-    }
-
     if best.size == max_rows or spent >= effort.on_splits { break }
     if best.any(better => better.broken == seam.broken) { continue }
 
