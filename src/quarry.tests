@@ -213,3 +213,13 @@ test "a split tells of a neighbor that it redrew" {
   expect ask(edit quarry, "SPLIT j1 550,0 550,9 j2").lines().map(line => line.cut(',').0)
     == ["OK split j1", "j1 open", "j2 open", "redrew j3 open"]
 }
+
+test "SEAMS lists the lines that break no more pieces than the quarry has room for" {
+  var quarry = with_two_open_jackets()
+  quarry.discard("jb")
+  quarry.add("ja", [PieceId { bone: "b" }])
+
+  (room, count) = each((0, "1 seam"), (1, "3 seams"), (2, "4 seams"))
+  for i in 2..10_000 - room { quarry.put_piece(slab("far{i}", 9_000, 0, 10, 10)) }
+  expect ask(edit quarry, "SEAMS ja").starts_with("OK {count}\n")
+}

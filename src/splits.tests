@@ -150,5 +150,6 @@ test "a split is refused if it would leave a bone in too many pieces" {
   }
 
   expect ask(edit quarry, "SPLIT j1 0,200 9,200 j2") == "ERR full a bone has at most 64 pieces"
+  expect ask(edit quarry, "SEAMS j1").starts_with("OK 5 seams")
   expect ask(edit quarry, "SPLIT j1 50,0 50,9 j2").starts_with("OK split j1, breaking b/1\n")
 }
