@@ -58,6 +58,33 @@ test "for the same loads, fewer breaks come first" {
     """
 }
 
+// Four small bones are in the way of x = 0 and y = 0, and the diagonals are equally good.
+test "a tie between the diagonals goes to x + y" {
+  var quarry = quarry_after(["BONE hub 0 99 {rectangle(-100, -100, 200, 200)}", "OPEN j"])
+  for i, (x, y) in [(-10, 250), (250, -10), (-10, -270), (-270, -10)] {
+    expect ask(edit quarry, "BONE n{i} 0 99 {rectangle(x, y, 20, 20)}").starts_with("OK")
+  }
+
+  expect ask(edit quarry, "ADD j hub").starts_with("OK j open, 5 pieces")
+  expect ask(edit quarry, "SEAMS j").starts_with("OK 5 seams\n270,-270 -270,270  ")
+  expect_best_seams(edit quarry, "j")
+}
+
+test "a bone that has been lifted is in no seam's way" {
+  var quarry = quarry_after([
+    "BONE above 0 50 {rectangle(0, 0, 400, 100)}",
+    "BONE below 300 400 {rectangle(0, 0, 400, 100)}",
+    "OPEN first",
+    "ADD first above",
+    "CLOSE first",
+    "LIFT first",
+    "OPEN j",
+    "ADD j below",
+  ])
+  expect ask(edit quarry, "SEAMS j").starts_with("OK 1 seam")
+  expect_best_seams(edit quarry, "j")
+}
+
 test "a jacket that can't be split is refused, and one that no line crosses has no seams" {
   var quarry = quarry_after(["BONE t 100 110 5012,1 5020,1 5016,3", "OPEN j"])
   line = each("", " 5016,0 5016,9")
