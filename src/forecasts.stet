@@ -12,9 +12,10 @@ const slack = 10
 // The work that may still be done. A step was measured to take about 10 ns.
 pub data Budget { steps: Int }
 
-const steps_per_corner_compared = 2
 const steps_per_block = 2_000
 const steps_per_hull_corner = 6
+
+fn steps_to_compare(piece: Piece) -> Int { 2 * piece.outline.size + 8 * piece.breaks.size }
 
 // Returns false, and spends nothing, if too little is left.
 fn Budget.spend(edit self, steps: Int) -> Bool {
@@ -72,8 +73,7 @@ fn Surroundings.cut_by(
       is_near = piece.depths.top <= block.trench.floor
         and piece.bounds.overlaps(bounds)
         and not pulled.has(piece.id)
-      steps = if is_near { steps_per_corner_compared * piece.outline.size } else { 1 }
-      if not budget.spend(steps) { return none }
+      if not budget.spend(if is_near { steps_to_compare(piece) } else { 1 }) { return none }
       if is_near and block.disturbs(piece) { cut.push(piece) }
     }
   }

@@ -49,7 +49,7 @@ fn weight(quarry: Quarry, name: Name) -> Int {
 }
 
 // The steps that a search may spend on the sides' neighbors, and on real splits. With the limit on
-// lines, these keep it within ten seconds however the quarry is laid out.
+// lines, these keep it within ten seconds in a full quarry.
 pub data Effort { on_neighbors: Int = 250_000_000, on_splits: Int = 150_000_000 }
 
 // A real split reads every piece in the quarry, and draws a block for each one in its jackets.
