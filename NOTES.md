@@ -1,7 +1,7 @@
 # Notes
 
 ## Open questions
-None.
+- `SEAMS` has to answer within ten seconds, and to try every line for a jacket of up to 100 pieces and 10 m. Both can't hold if the sides pull in thousands of neighbors on line after line. Which should give way? Today the time is kept, and some of those lines are passed over without a word in the reply. README.md gives the limit.
 
 ## Rules that must always hold
 1. A trench never crosses a mapped bone, except at a break that the mapper has declared.

@@ -89,6 +89,30 @@ A reply begins with `OK`, or with `ERR` and a code from src/refusal.stet, and en
 - A jacket needn't be the lightest possible. Neighbors are pulled in one at a time, with those that lie past a break or would spoil one last. Where several broken bones crowd a block, that can take in a far piece that another order would have left, and a redraw can pick another order. Choosing the near piece with `ADD` settles it.
 - The estimate is the block's volume of rock, plus plaster on all of its surface.
 
+## Splitting a jacket
+In place of the `BREAK` and `DROP` above, the console can find the line:
+
+    > SEAMS j1
+    OK 3 seams
+    450,0 950,500  274 kg + 275 kg  breaks femur
+    975,0 475,500  317 kg + 308 kg  breaks femur, rib
+    0,475 1600,475  10 kg + 633 kg  breaks rib
+    > SPLIT j1 450,0 950,500 j2
+    OK split j1, breaking femur
+    j1 open, 2 pieces, 274 kg, within the 400 kg limit
+    j2 open, 1 piece, 275 kg, within the 400 kg limit
+
+- `SPLIT` breaks each of the jacket's pieces that has corners on both sides of the line, unless it's already broken along it. Nothing outside the jacket is broken.
+- What's on the left, as you walk from the first point to the second, stays. All the pieces are then chosen, in their old order. Both jackets are drawn as `ADD` would draw them, so either may pull in more, be too heavy or have to wait.
+- It's refused if one side would be empty, if `BREAK` would refuse a piece, or if two jackets would need the same piece. Where a block can't end at the break, the refusal names the first piece in `SHOW` that prevents it, as in `ERR conflict rib would lose its margin at that line`.
+- A seam is a line that `SPLIT` accepts. `SEAMS` tries every line on which x, y, x + y or x − y is a multiple of 25. A row has two points of the line, the left and right sides' weights, and the pieces that it breaks.
+- The best seam needs the fewest loads, which are each side's weight over the lifting limit, rounded up. Next it breaks the fewest pieces, and next its heavier side is lightest. Ties go to x, y, x + y and x − y in that order, and then to the smaller multiple. Only the best for each set of broken pieces is listed, in five rows at most.
+
+To answer within ten seconds, `SEAMS jacket` has three limits. They can leave out a better seam, but every row is still exact. `SEAMS jacket x,y x,y` has none of them.
+- **Lines.** It tries them all for up to 100 pieces that fit in 10 m by 10 m. Beyond that it takes a larger multiple of 25 if it has to, so as to try no more than about 2,400 lines, or 240,000 divided by the number of pieces if that's fewer.
+- **Neighbors.** Over all the lines, it follows the sides as they pull in about 100,000 pieces from outside the jacket. Comparing a trench with pieces that it only just misses counts toward that too. Once that's used up, it passes over a line that would pull in more than about 20, or that just misses some hundreds.
+- **Rows.** Each is confirmed by a real split of a copy of the quarry. So a jacket of over about 1,800 pieces gets fewer than five, and one of 7,500 gets one at most. A line whose new corners would be rounded into another jacket's trench uses up a try too. In a full quarry there are about 100 tries for a small jacket, and fewer while any open jacket is large.
+
 ## When a jacket has to wait
 - Two jackets clash if the trench of either one, from the surface down to its floor, cuts the other's block. A closed jacket counts with the block and trench that it was closed with.
 - A cut of 3 mm or more is always a clash, a touch isn't, and anything between may go either way. Blocks that are split off on opposite sides of the same break never clash.
@@ -97,7 +121,7 @@ A reply begins with `OK`, or with `ERR` and a code from src/refusal.stet, and en
 - Only closed blocks are protected. A trench pulls in just the bones that it would cut, so it may pass a millimeter from one, and take some of the rock around a bone that's jacketed later. That bone's block, weight and map are still drawn with the whole margin.
 
 ## What's proved
-Each proof is about calls that return, and "within rounding" means less than 3 mm. The proofs end at the planner, at a single jacket and at a pair of blocks. That the commands give them the right pieces and settings, and print their answers, is only tested.
+Each proof is about calls that return, and "within rounding" means less than 3 mm. The proofs end at the planner, at a single jacket, at a pair of blocks, at the sorting of pieces to the sides of a line and at the list of seams. That the commands give them the right pieces and settings, and print their answers, is only tested.
 
 **What a trench cuts**
 - A grown jacket holds every chosen piece, and every piece in the ground that its trench reaches. A trench reaches a piece that's no deeper than its floor if any point of the outline, or any whole-millimeter point inside it, is within the trench's walls. The one exception is a piece that was broken off along a wall, and is inside that wall by no more than rounding.
@@ -121,8 +145,14 @@ Each proof is about calls that return, and "within rounding" means less than 3 m
 - Two blocks that are split off on opposite sides of one line never clash. Any other two do if either would have to move 3 mm or more to be out of the other's trench, in the sense of "reaches" above. They also do if a corner of either is above the other's floor, and 2 mm inside all the walls of its trench.
 - That blocks which are only touched, or further apart, don't clash is only tested. So is finding the closed jackets to compare a block with.
 
+**Splitting**
+- When a jacket's pieces are sorted to the two sides of a line, none is lost, and neither side is empty. Each one that the line crosses has a part on both sides, and only those are listed as broken. Any other is kept whole, on a side where it lies or was broken off.
+- That the two parts make up the piece, that the two jackets get those pieces, and that nothing else in the quarry is broken are only tested. So is which refusal is given.
+- `SEAMS` lists five seams at most. Splitting the same quarry along any of them isn't refused, and gives the weights and breaks that are listed. That split uses a spare name, and it's only tested that another name gives the same.
+- That any seam is found, and that those listed are the best and in order, is only tested.
+
 ### Checked at run time
 These are checked on every change, which isn't saved if one fails: no piece is in two jackets, no trench reaches a piece in the ground outside its jacket (with the exception above), no jacket is closed above the quarry's limit or while it clashes with a closed one in the ground, and a closed jacket and its pieces never change, except that it can be lifted. The check on trenches shares the planner's list of which pieces are still in the ground, and that list is only tested. The check on clashes shares `CLOSE`'s comparison of two blocks.
 
 ### Only tested
-Everything else is only tested, including the map, redrawing after a change, consoles that race and recovery from a crash. src/survey.tests runs random digs, with settings that change as they go, and crowds breaks with tips and neighbors. After each command it uses geometry of its own to measure the margins, trenches and weights, and to see that each block fits its bones and each pulled piece was near enough. It measures how far each trench cuts each closed block, and checks which jackets wait. It also compares a broken bone's pieces with the bone that was mapped.
+Everything else is only tested, including the map, redrawing after a change, consoles that race and recovery from a crash. src/survey.tests runs random digs, with settings that change as they go, and crowds breaks with tips and neighbors. After each command it uses geometry of its own to measure the margins, trenches and weights, and to see that each block fits its bones and each pulled piece was near enough. It measures how far each trench cuts each closed block, and checks which jackets wait. It also compares a broken bone's pieces with the bone that was mapped, and the two halves of a split with the jacket that was split. src/seams.tests compares `SEAMS` with giving `SPLIT` every line, and test/full_seams.py times it in a full quarry.
