@@ -147,7 +147,7 @@ Each proof is about calls that return, and "within rounding" means less than 3 m
 
 **Splitting**
 - When a jacket's pieces are sorted to the two sides of a line, none is lost, and neither side is empty. Each one that the line crosses has a part on both sides, and only those are listed as broken. Any other is kept whole, on a side where it lies or was broken off.
-- That the two parts make up the piece, that the two jackets get those pieces, and that nothing else in the quarry is broken are only tested. So is which refusal is given.
+- That the two parts make up the piece, that the two jackets get those pieces, and that nothing else in the quarry is broken are only tested. So is when a split is refused, and with what words.
 - `SEAMS` lists five seams at most. Splitting the same quarry along any of them isn't refused, and gives the weights and breaks that are listed. That split uses a spare name, and it's only tested that another name gives the same.
 - That any seam is found, and that those listed are the best and in order, is only tested.
 
