@@ -1,26 +1,29 @@
 # Notes
 
 ## Open questions
-- `SEAMS` has to answer within ten seconds, and to try every line for a jacket of up to 100 pieces and 10 m. Both can't hold if the sides pull in thousands of neighbors on line after line. Which should give way? Today the time is kept, and some of those lines are passed over without a word in the reply. README.md gives the limit.
+- Should `UNLIFT` ever outrank rules 1 and 7? The ticket gives no refusal for a lifted jacket, but the dig may have gone on as if it were gone. Today the rules win, and `UNLIFT` is refused if it would break either. `JACKETS` then goes on calling that block lifted until what's in the way is erased, replanned or lifted.
+- Should two jackets that an earlier release closed in each other's way be let off rule 7 for `UNLIFT`? Nothing that's saved tells them from a pair where one was closed after the other was lifted. So today neither can be taken back while the other is closed, even straight after its `LIFT`.
 
 ## Rules that must always hold
 1. A trench never crosses a mapped bone, except at a break that the mapper has declared.
 2. Each bone piece belongs to at most one jacket.
-3. A jacket estimated above the lifting limit can't be closed.
-4. What's in a closed jacket never changes, and neither does its map.
+3. A jacket estimated above the lifting limit can't be closed. One whose `LIFT` is taken back has the limit that it was closed under.
+4. What's in a closed jacket never changes, and neither does its map, however often it's lifted and taken back.
 5. A block is drawn with the whole margin around each of its bones, except at that bone's own breaks.
 6. Nothing that the console has confirmed is lost, and a refused command changes nothing.
-7. No jacket is closed while its trench cuts the block of a closed jacket that's still in the ground, or while that jacket's trench cuts its block.
+7. No jacket is closed, by `CLOSE` or by `UNLIFT`, while its trench cuts the block of a closed jacket that's still in the ground, or while that jacket's trench cuts its block.
 8. The two sides of a break can both be closed before either is lifted.
 9. If nothing has changed since, `SPLIT` accepts each row of `SEAMS`, with exactly the weights and breaks shown.
 10. After `SPLIT`, all the bone that was in the jacket is in one of the two, and no other bone has been broken.
 11. `SEAMS` changes nothing.
+12. After `LIFT` and then `UNLIFT` of one jacket, with nothing between, every command answers as it would have without them. The exception is a jacket that an earlier release left in breach of rule 1 or 7, whose `UNLIFT` is refused.
 
 ## Other rules
 - No trench is dug past a break. The block is split off along the break's line, with no margin beyond it.
 - A break excuses the margin only straight behind the crack, and along sides that leave its line at 1 in 5 or more. If a flatter side or any other tip is within a margin of the line, the block takes in the far piece. The mapper can then break that part off, or break the bone elsewhere.
 - A jacket needn't be the lightest possible.
-- A closed jacket is in the way until it's lifted.
+- A closed jacket is in the way until it's lifted, and again if that's taken back.
+- `UNLIFT` redraws no jacket. If several things are in its way, it names a clash with a closed jacket first, since erasing bones or replanning wouldn't help then.
 - Jackets are never merged. A command that would have two of them need the same piece is refused, even if it only maps a new bone. The mapper first discards one jacket, or drops pieces from it.
 - There's no sign-in, so anyone who can reach the port may do everything.
 - A bone that only touches a trench counts as cut.
