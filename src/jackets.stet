@@ -82,9 +82,18 @@ pub fn Jacket.close(edit self, name: Str, limit: Int) {
 
 pub fn Jacket.lift(edit self, name: Str) {
   claim succeeds == (old @stage is :closed(_))
-  claim if succeeds { @stage is :lifted(_) } else { @stage == old @stage }
+  claim @stage == if old @stage is :closed(limit) { :lifted(limit) } else { old @stage }
   claim identical(@plan, old @plan)
 
   :closed(limit) = @stage else fail Refusal(:state, "{name} is {@stage.word()}, not closed")
   @stage = :lifted(limit)
+}
+
+pub fn Jacket.unlift(edit self, name: Str) {
+  claim succeeds == (old @stage is :lifted(_))
+  claim @stage == if old @stage is :lifted(limit) { :closed(limit) } else { old @stage }
+  claim identical(@plan, old @plan)
+
+  :lifted(limit) = @stage else fail Refusal(:state, "{name} is {@stage.word()}, not lifted")
+  @stage = :closed(limit)
 }

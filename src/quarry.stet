@@ -40,6 +40,7 @@ pub Quarry is saved_state.Stored {
   // This runs after every change, and nothing is saved if a rule is broken.
   fn rules(before: Quarry, after: Quarry, edit tx: saved_state.Tx) {
     tx.guard_rule("no trench crosses a bone", trenches_are_clear(before, after))
+    tx.guard_rule("no bone is put back in a trench", unlifts_clear_of_trenches(before, after))
     tx.guard_rule("no jacket is closed above the limit", closes_within_limit(before, after))
     tx.guard_rule("no jacket is closed in another's way", closes_clear_of_others(before, after))
     tx.guard_rule("what's in a closed jacket never changes", keeps_closed_jackets(before, after))
@@ -68,6 +69,19 @@ fn trenches_are_clear(before: Quarry, after: Quarry) -> Bool {
   })
 }
 
+// These pieces and the trenches around them haven't changed, so the rule above passes over them.
+fn unlifts_clear_of_trenches(before: Quarry, after: Quarry) -> Bool {
+  after.jackets.all_changes(before.jackets, (name, earlier, later) => {
+    jacket = later else return true
+    if not is_being_unlifted(earlier, jacket) { return true }
+
+    returned = jacket.members().filter_map(member => after.pieces.get(member.id.key()))
+    not after.jackets.all().any(row => {
+      row.key() != name and returned.any(piece => row.value().cuts(piece))
+    })
+  })
+}
+
 fn closes_within_limit(before: Quarry, after: Quarry) -> Bool {
   after.jackets.all_changes(before.jackets, (_, earlier, later) => {
     jacket = later else return true
@@ -76,11 +90,11 @@ fn closes_within_limit(before: Quarry, after: Quarry) -> Bool {
   })
 }
 
-// An earlier release let jackets clash, so only one that's being closed now is checked.
+// An earlier release let jackets clash, so only one that's becoming closed now is checked.
 fn closes_clear_of_others(before: Quarry, after: Quarry) -> Bool {
   after.jackets.all_changes(before.jackets, (name, earlier, later) => {
     jacket = later else return true
-    if not is_being_closed(earlier, jacket) { return true }
+    if not (is_being_closed(earlier, jacket) or is_being_unlifted(earlier, jacket)) { return true }
 
     plan = jacket.plan else return true
     not after.jackets.all().any(row => {
@@ -97,14 +111,17 @@ fn is_being_closed(earlier: Jacket?, now: Jacket) -> Bool {
   now.stage is not :open and (earlier?.stage else :open) is :open
 }
 
+fn is_being_unlifted(earlier: Jacket?, now: Jacket) -> Bool {
+  now.stage is :closed(_) and earlier?.stage is some(:lifted(_))
+}
+
 fn keeps_closed_jackets(before: Quarry, after: Quarry) -> Bool {
   keeps_plans = after.jackets.all_changes(before.jackets, (_, earlier, later) => {
     was = earlier else return true
-    if was.stage is :open { return true }
+    :closed(limit) | :lifted(limit) = was.stage else return true
 
     now = later else return false
-    is_being_lifted = was.stage is :closed(limit) and now.stage == :lifted(limit)
-    now.plan == was.plan and (now.stage == was.stage or is_being_lifted)
+    now.plan == was.plan and (now.stage == :closed(limit) or now.stage == :lifted(limit))
   })
 
   keeps_plans and after.pieces.all_old_rows(before.pieces, piece => {

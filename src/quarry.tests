@@ -103,18 +103,38 @@ test "a closed jacket can't be removed or reopened, and its bones can't be moved
   expect not allows(quarry => quarry.pieces.remove(("femur", 0)))
 }
 
-test "a lifted jacket can't go back in the ground, nor a closed one take another limit" {
+test "a jacket can be lifted and go back in the ground, but can't take another limit" {
   closed = quarry_after(["BONE femur 100 300 0,0 900,0 0,200", "OPEN j", "ADD j femur", "CLOSE j"])
   var lifted = copy closed
   lifted.lift("j")
-  expect is_allowed(closed, lifted) and not is_allowed(lifted, closed)
+  expect is_allowed(closed, lifted) and is_allowed(lifted, closed)
 
   var reclosed = Jacket()
   reclosed.replan("j", copy closed.jacket("j").plan)
   reclosed.close("j", 999)
   var relaxed = copy closed
   relaxed.jackets.put("j", reclosed)
-  expect not is_allowed(closed, relaxed)
+  expect not is_allowed(closed, relaxed) and not is_allowed(lifted, relaxed)
+}
+
+// Whether the rules let `ja` go back in the ground, if it was lifted before these lines.
+fn allows_unlift_after(lines: [Str]) -> Bool {
+  before = quarry_after([map_a, "OPEN ja", "ADD ja a", "CLOSE ja", "LIFT ja"][..] + lines)
+  var after = copy before, jacket = before.jacket("ja")
+  jacket.unlift("ja")
+  after.jackets.put("ja", jacket)
+  is_allowed(before, after)
+}
+
+test "a lifted jacket can go back in the ground under a lower limit, or beside an open jacket" {
+  expect allows_unlift_after(["SET limit 50"])
+  expect allows_unlift_after([map_b, "OPEN jb", "ADD jb b"])
+}
+
+test "a lifted jacket can't go back around a new bone, into a trench or beside a closed jacket" {
+  expect not allows_unlift_after(["BONE rib 100 200 0,200 600,200 600,220"])
+  expect not allows_unlift_after(["BONE deep 600 700 0,0 400,0 200,90", "OPEN jb", "ADD jb deep"])
+  expect not allows_unlift_after([map_b, "OPEN jb", "ADD jb b", "CLOSE jb"])
 }
 
 // The index refuses this when the change is saved, so it takes a real store.
