@@ -77,6 +77,7 @@ Lengths are whole millimeters. x runs east, y runs north, and depth is measured 
 | `SHOW jacket`, `JACKETS` | Shows what made one jacket grow, or lists them all |
 | `CLOSE jacket`, `MAP jacket` | Freezes a jacket and prints its map, or just prints the map |
 | `LIFT jacket` | Records that a closed jacket has left the ground, so it's no longer in the way |
+| `UNLIFT jacket` | Takes back a `LIFT` that was a mistake, so the jacket is closed and in the ground again |
 | `SET setting value`, `SETTINGS` | Changes or lists `margin` (50 mm), `trench` (150 mm), `undercut` (100 mm), `density` (2300 kg/m³), `plaster` (25 kg/m²) and `limit` (400 kg) |
 | `HELP` | Lists the commands |
 

@@ -48,6 +48,10 @@ pub fn run(edit quarry: Quarry, command: Command) -> Text {
       quarry.lift(jacket)
       reports.summary(quarry, jacket)
     }
+    :unlift(jacket) => {
+      quarry.unlift(jacket)
+      reports.summary(quarry, jacket)
+    }
     :set(parameter, value) => {
       redrawn = quarry.set(parameter, value)
       with_redrawn("{parameter.name} {value}", quarry, redrawn)

@@ -448,3 +448,120 @@ test "a refusal names every jacket in the way, unless there's another reason for
   for line in ["SET limit 400", "LIFT ja"] { expect ask(edit quarry, line).starts_with("OK") }
   expect ask(edit quarry, "CLOSE jb") == "ERR conflict jb waits for jc to be lifted"
 }
+
+// ## Taking back a LIFT
+
+const close_ja = [map_a, "OPEN ja", "ADD ja a", "CLOSE ja"]
+const ja_closed = "OK ja closed, 1 piece, 80 kg, within the 400 kg limit"
+
+fn lifted_ja_and(lines: [Str]) -> Quarry { quarry_after(close_ja[..] + ["LIFT ja"] + lines) }
+
+test "a LIFT can be taken back, again and again" {
+  var quarry = quarry_after(close_ja)
+  queries = ["JACKETS", "BONES", "SHOW ja", "MAP ja"]
+  before = queries.map(line => ask(edit quarry, line))
+  for order in ["UNLIFT ja", "unlift JA"] {
+    expect ask(edit quarry, "LIFT ja") == "OK ja lifted, 1 piece, 80 kg, within the 400 kg limit"
+    expect ask(edit quarry, order) == ja_closed
+    expect queries.map(line => ask(edit quarry, line)) == before
+  }
+}
+
+test "only a lifted jacket can be taken back" {
+  var quarry = quarry_after(close_ja[..] + ["OPEN jb"])
+  expect ask(edit quarry, "UNLIFT ja") == "ERR state ja is closed, not lifted"
+  expect ask(edit quarry, "UNLIFT jb") == "ERR state jb is open, not lifted"
+  expect ask(edit quarry, "UNLIFT j9") == "ERR missing there's no jacket j9"
+  expect ask(edit quarry, each("UNLIFT", "UNLIFT ja jb")) == "ERR bad usage: UNLIFT jacket"
+}
+
+test "HELP lists UNLIFT straight after LIFT" {
+  var quarry = Quarry()
+  verbs = ask(edit quarry, "HELP").lines().map(line => line.cut(' ').0).join(" ")
+  expect verbs.contains(" LIFT UNLIFT ")
+}
+
+test "a jacket that's taken back is frozen as it was closed, whatever the settings are now" {
+  var quarry = quarry_after(close_ja[..3])
+  printed = ask(edit quarry, "CLOSE ja")
+  for line in ["LIFT ja", "SET limit 50", "SET margin 80"] {
+    expect ask(edit quarry, line).starts_with("OK")
+  }
+
+  expect ask(edit quarry, "UNLIFT ja") == ja_closed
+  expect ask(edit quarry, "MAP ja") == printed
+  expect ask(edit quarry, each("DISCARD ja", "DROP ja a", "ERASE a")) == "ERR frozen ja is closed"
+}
+
+test "an open jacket waits again for one that's taken back" {
+  var quarry = quarry_after(close_ja[..] + [map_b, "OPEN jb", "ADD jb b"])
+  expect ask(edit quarry, "SHOW jb").ends_with("\nwaits for ja to be lifted")
+  expect ask(edit quarry, "LIFT ja").starts_with("OK")
+  expect not ask(edit quarry, "SHOW jb").contains("waits")
+  expect ask(edit quarry, "UNLIFT ja") == ja_closed
+  expect ask(edit quarry, "SHOW jb").ends_with("\nwaits for ja to be lifted")
+}
+
+test "both halves of a split can be taken back, in either order" {
+  var quarry = quarry_after([
+    "BONE long 100 300 0,0 2000,0 2000,200 0,200",
+    "OPEN j1",
+    "ADD j1 long",
+    "SPLIT j1 1000,0 1000,200 j2",
+    "CLOSE j1",
+    "CLOSE j2",
+    "LIFT j1",
+    "LIFT j2",
+  ])
+  for name in each(["j1", "j2"], ["j2", "j1"]) {
+    expect ask(edit quarry, "UNLIFT {name}")
+      == "OK {name} closed, 1 piece, 253 kg, within the 400 kg limit"
+  }
+}
+
+test "a jacket isn't taken back while a bone is mapped in the trench that it was closed with" {
+  var quarry = lifted_ja_and(["SET trench 10", "BONE b 100 200 {rectangle(0, 300, 600, 100)}"])
+  expect ask(edit quarry, "UNLIFT ja") == "ERR conflict the trench of ja would cut b"
+  for line in ["OPEN jb", "ADD jb b"] { expect ask(edit quarry, line).starts_with("OK") }
+  expect ask(edit quarry, "UNLIFT ja")
+    == "ERR conflict the trench of ja would cut b, which jb needs"
+
+  for line in each(["ERASE b", map_b], ["CLOSE jb", "LIFT jb"]) {
+    expect ask(edit quarry, line).starts_with("OK")
+  }
+
+  expect ask(edit quarry, "UNLIFT ja") == ja_closed
+}
+
+test "a jacket isn't taken back while another's trench would cut its bones" {
+  var quarry = lifted_ja_and(["BONE deep 600 700 0,0 400,0 200,90", "OPEN jb", "ADD jb deep"])
+  expect ask(edit quarry, "UNLIFT ja")
+    == "ERR conflict the trench of jb would cut a, which ja needs"
+  expect ask(edit quarry, each("DROP jb deep", "DISCARD jb")).starts_with("OK")
+  expect ask(edit quarry, "UNLIFT ja") == ja_closed
+}
+
+test "of two jackets that clash, only one can be back in the ground" {
+  var quarry = lifted_ja_and([map_b, "OPEN jb", "ADD jb b", "CLOSE jb"])
+  expect ask(edit quarry, "UNLIFT ja") == "ERR conflict ja would clash with closed jb"
+  expect ask(edit quarry, "LIFT jb").starts_with("OK")
+  expect ask(edit quarry, "UNLIFT ja") == ja_closed
+  expect ask(edit quarry, "UNLIFT jb") == "ERR conflict jb would clash with closed ja"
+}
+
+test "a refused UNLIFT names every closed jacket that clashes, before any bone" {
+  var quarry = lifted_ja_and([
+    map_b,
+    "BONE c 100 200 {rectangle(0, -301, 600, 100)}",
+    "BONE tooth 100 200 780,40 790,40 790,50",
+    "OPEN jc",
+    "ADD jc c",
+    "CLOSE jc",
+    "OPEN jb",
+    "ADD jb b",
+    "CLOSE jb",
+  ])
+  expect ask(edit quarry, "UNLIFT ja") == "ERR conflict ja would clash with closed jb, jc"
+  for name in ["jb", "jc"] { expect ask(edit quarry, "LIFT {name}").starts_with("OK") }
+  expect ask(edit quarry, "UNLIFT ja") == "ERR conflict the trench of ja would cut tooth"
+}

@@ -1,6 +1,7 @@
 // One jacket, and the rules for changing it.
 import bytes { Bytes }
 import json { Json }
+import ./blocks { Block }
 import ./pieces { Piece, PieceId }
 import ./plans { Member, Plan }
 import ./refusal { Refusal }
@@ -46,11 +47,11 @@ pub fn Jacket.cuts(self, piece: Piece) -> Bool { @disturbs(piece) and not @holds
 
 // Whether this jacket has to be lifted before another one can be closed.
 pub fn Jacket.holds_up(self, other: Jacket) -> Bool {
-  @stage is :closed(_)
-    and other.stage is :open
-    and @plan is some(own)
-    and other.plan is some(theirs)
-    and own.block.clashes_with(theirs.block)
+  other.stage is :open and other.plan is some(theirs) and @stands_in_way_of(theirs.block)
+}
+
+pub fn Jacket.stands_in_way_of(self, block: Block) -> Bool {
+  @stage is :closed(_) and @plan is some(own) and own.block.clashes_with(block)
 }
 
 // `name` is only for the refusal's words, here and below.

@@ -34,6 +34,7 @@ pub type Command =
   | discard(jacket: Name)
   | close(jacket: Name)
   | lift(jacket: Name)
+  | unlift(jacket: Name)
   | set(parameter: Parameter, value: Int)
 
 pub table Verb | usage: Str                             | purpose: Str {
@@ -53,6 +54,7 @@ pub table Verb | usage: Str                             | purpose: Str {
   close        | "CLOSE jacket"                         | "freeze it, and print its map"
   map          | "MAP jacket"                           | "print its map"
   lift         | "LIFT jacket"                          | "record that it has left the ground"
+  unlift       | "UNLIFT jacket"                        | "take back a LIFT that was a mistake"
   set          | "SET setting value"                    | "change a setting for open and later jackets"
   settings     | "SETTINGS"                             | "list the margin, the lifting limit and others"
   help         | "HELP"                                 | "print this list"
@@ -84,6 +86,7 @@ pub fn parse(line: Str) -> Request {
     (:close, [jacket]) => :command(:close(parse_name(jacket)))
     (:map, [jacket]) => :query(:map(parse_name(jacket)))
     (:lift, [jacket]) => :command(:lift(parse_name(jacket)))
+    (:unlift, [jacket]) => :command(:unlift(parse_name(jacket)))
     (:set, [name, value]) => :command(parse_setting(name, value))
     (:settings, []) => :query(:settings)
     (:help, []) => :query(:help)

@@ -96,6 +96,13 @@ test "jackets that an earlier release closed in each other's way don't stop the 
   }
 }
 
+test "a clash that an earlier release allowed isn't brought back by UNLIFT" {
+  var quarry = with_two_open_jackets()
+  for name in ["ja", "jb"] { quarry.close_blindly(name) }
+  expect ask(edit quarry, "LIFT ja").starts_with("OK")
+  expect ask(edit quarry, "UNLIFT ja") == "ERR conflict ja would clash with closed jb"
+}
+
 test "a closed jacket can't be removed or reopened, and its bones can't be moved or erased" {
   expect not allows(quarry => quarry.jackets.remove("shut"))
   expect not allows(quarry => quarry.jackets.put("shut", Jacket()))

@@ -5,7 +5,7 @@ pub type Code =
   | bad       // An argument is missing, malformed or out of range.
   | missing   // There's no such bone, piece or jacket.
   | exists    // The name is in use.
-  | conflict  // Two jackets would need the same piece, or one's trench would cut the other.
+  | conflict  // Two jackets would need the same piece, or a trench would cut a block or a bone.
   | heavy     // The jacket is over the lifting limit.
   | frozen    // It would change a jacket that has been closed.
   | state     // The command doesn't apply to the jacket as it is now.
