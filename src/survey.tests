@@ -5,6 +5,7 @@ import ./blocks { Block }
 import ./convex { HalfPlane }
 import ./geometry { Point }
 import ./helpers { ask, points, quarry_after, row_for }
+import ./jackets { Jacket }
 import ./parameters { Parameter, Parameters }
 import ./pieces { Break, Name, Piece, PieceId }
 import ./plans { Plan }
@@ -302,6 +303,62 @@ fn inspect_forecast(take before: Quarry, order: Str, reply: Str) {
     == if reply.starts_with("ERR") { reply } else { "OK 1 seam\n{row_for("{from} {to}", reply)}" }
 }
 
+// Whether a jacket's trench comes within rounding of a piece.
+fn is_near_trench(piece: Piece, block: Block) -> Bool {
+  covers_corner = block.corners.any(corner => is_inside(spot(corner), piece.outline))
+  piece.depths.top <= block.trench.floor
+    and (covers_corner or edges(piece.outline).any(((a, b)) => {
+      var first = 0.0, last = 1.0
+      for wall in block.trench.walls {
+        (start, end) = (distance_outside(a, wall) - rounding, distance_outside(b, wall) - rounding)
+        if start > 0.0 and end > 0.0 { last = -1.0 }
+        if start > 0.0 and end <= 0.0 { first = max(first, start / (start - end)) }
+        if start <= 0.0 and end > 0.0 { last = min(last, start / (start - end)) }
+      }
+
+      first <= last
+    }))
+}
+
+// UNLIFT is only refused for something that's in the ground, and really in the way.
+fn inspect_unlift(quarry: Quarry, name: Name, reply: Str) {
+  cuts = cuts_with_closed(quarry, name)
+  if reply.strip_prefix("ERR conflict {name} would clash with closed ") is some(listed) {
+    for named in listed.split_text(", ") {
+      expect cuts.any(((other, cut)) => other == named and cut > 0.01)
+    }
+
+    return
+  }
+
+  expect cuts.all(((_, cut)) => cut < 3.0)
+  if reply.starts_with("OK") { return }
+
+  [_, _, _, _, _, digger, _, _, named, ..] =
+    reply.words().list()[..] else panic("a trench is named")
+  piece = quarry.all_pieces().first_where(piece => "{piece.id}" == named.trim_suffix(","))
+    else panic("a piece is named")
+  block = quarry.jacket(Name(digger)).plan?.block else panic("that jacket has a trench")
+  expect is_near_trench(piece, block)
+
+  // One of the two is this jacket's, and the other hasn't been lifted.
+  expect (digger == name) != (quarry.holder(piece.id) == name)
+  other = if digger == name { quarry.holder(piece.id) } else { Name(digger) }
+  expect other is not some(jacket) or quarry.jacket(jacket).stage is not :lifted(_)
+}
+
+// Everything that's saved, and so all that a later command's answer could depend on.
+fn saved_parts(quarry: Quarry) -> (Parameters, List<Piece>, List<(Name, Jacket)>) {
+  jackets = quarry.jacket_names().map(name => (name, quarry.jacket(name)))
+  (quarry.parameters, quarry.all_pieces(), jackets)
+}
+
+// A LIFT can be taken back at once, and then leaves no trace.
+fn inspect_lift(before: Quarry, take after: Quarry, name: Str) {
+  expect ask(edit after, "UNLIFT {name}").starts_with("OK")
+  expect saved_parts(after) == saved_parts(before)
+}
+
 // What the surveyor wrote down when a jacket was closed.
 data Closing { parameters: Parameters, map: Text }
 
@@ -431,7 +488,7 @@ fn random_command(edit rng: random.Rng, quarry: Quarry) -> Text {
   pieces = quarry.all_pieces()
   piece = rng.choice(pieces) else return random_bone(edit rng)
   jacket = "j{rng.below(8)}"
-  match rng.below(28) {
+  match rng.below(29) {
     0..=5 => random_bone(edit rng)
     6..=8 => random_break(edit rng, piece)
     9..=11 => "OPEN {jacket}"
@@ -442,6 +499,7 @@ fn random_command(edit rng: random.Rng, quarry: Quarry) -> Text {
     20 => "DISCARD {jacket}"
     21..=23 => random_setting(edit rng, Parameter.all[rng.below(Parameter.all.size)])
     24..=26 => "SPLIT {quarry.holder(piece.id) else "j0"} {random_line(edit rng, piece)} {jacket}"
+    27 => "UNLIFT {jacket}"
     else => "ERASE {piece.id.bone}"
   }
 }
@@ -453,9 +511,16 @@ fn Dig.order(edit self, line: Str) {
   before = copy @quarry
   reply = ask(edit @quarry, line)
   if line.starts_with("SPLIT") { inspect_forecast(copy before, line, reply) }
+  if line.strip_prefix("UNLIFT ") is some(name)
+      and before.jacket_names().has(Name(name))
+      and before.jacket(Name(name)).stage is :lifted(_) {
+    inspect_unlift(before, Name(name), reply)
+  }
+
   expect not reply.contains("earlier release")
   if reply.starts_with("ERR") { return }
   if line.starts_with("SPLIT") { inspect_split(before, @quarry, line, reply) }
+  if line.strip_prefix("LIFT ") is some(name) { inspect_lift(before, copy @quarry, name) }
 
   for name in @quarry.jacket_names() {
     if @quarry.jacket(name).stage is :open or @closings.has(name) { continue }
@@ -556,6 +621,28 @@ test "every rule holds when a crowded bonebed is jacketed before much is lifted"
     if rng.below(6) == 0 { dig.order("LIFT j{rng.below(pieces.size)}") }
     for line in ["OPEN j{i}", "ADD j{i} {piece.id}", "CLOSE j{i}"] { dig.order(line) }
   }
+}
+
+// A whole dig seldom goes on where a jacket was, and then takes its LIFT back.
+test "every rule holds when the dig goes on between a LIFT and its UNLIFT" (seed: u64) {
+  var rng = random.new(seed), dig = Dig {}
+  for i in 0..8 {
+    center = point_near(edit rng, Point { x: 0, y: 0 }, 500)
+    outline = random_outline(edit rng, center, [4, 60, 200][rng.below(3)])
+    top = rng.below(600)
+    dig.order("BONE b{i} {top} {top + 1 + rng.below(100)} {outline}")
+    if rng.below(3) == 0 {
+      dig.order("BREAK b{i} {center} {point_near(edit rng, center, 40)}")
+    }
+
+    if rng.below(4) == 0 { dig.order("SET trench {rng.between(1, 200)}") }
+
+    steps = ["OPEN j{i}", "ADD j{i} b{i}", "CLOSE j{i}", "LIFT j{i}"]
+    for line in steps.first_items(rng.between(0, 6)) { dig.order(line) }
+    for verb in ["UNLIFT", "UNLIFT", "LIFT"] { dig.order("{verb} j{rng.below(i + 1)}") }
+  }
+
+  for name, closing in dig.closings { expect map_body(dig.quarry, name) == closing.map }
 }
 
 // A whole dig seldom has both a line that works and a name to spare.
