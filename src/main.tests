@@ -208,3 +208,68 @@ test "whatever fails, a split is saved whole or not at all" {
     if reply.starts_with("ERR down") { expect was_dropped }
   })
 }
+
+const close_ja = ["BONE a 100 200 0,0 600,0 600,100 0,100", "OPEN ja", "ADD ja a", "CLOSE ja"]
+const ja_closed = "OK ja closed, 1 piece, 80 kg, within the 400 kg limit"
+
+fn views_of_ja(connection: Str) -> List<Text> {
+  ["JACKETS", "BONES", "SHOW ja", "MAP ja"].map(line => send(connection, line))
+}
+
+test "an UNLIFT survives a power failure, and the jacket can be lifted again" {
+  with_server(() => {
+    prepare(close_ja)
+    shown = views_of_ja("before")
+    prepare(["LIFT ja"])
+    expect send("before", "UNLIFT ja") == ja_closed
+    power_loss()
+    start([])
+    expect views_of_ja("after") == shown
+    expect send("after", "LIFT ja") == "OK ja lifted, 1 piece, 80 kg, within the 400 kg limit"
+    expect send("after", "unlift JA") == ja_closed
+  })
+}
+
+test "a LIFT that wasn't the last can be taken back after a restart" {
+  with_server(() => {
+    prepare(close_ja)
+    prepare(["LIFT ja", "BONE c 100 200 5000,0 5600,0 5600,100 5000,100"])
+    prepare(["OPEN jc", "ADD jc c", "CLOSE jc", "LIFT jc"])
+    power_loss()
+    start([])
+    expect send("morning", "UNLIFT ja") == ja_closed
+    expect send("morning", "JACKETS") == """
+      OK 2 jackets
+      ja closed, 1 piece, 80 kg, within the 400 kg limit
+      jc lifted, 1 piece, 80 kg, within the 400 kg limit
+      """
+  })
+}
+
+test "when a LIFT is taken back just as the dig goes on there, one of the two is refused" {
+  with_server(() => {
+    prepare_two_neighbors()
+    prepare(["CLOSE ja", "LIFT ja", "BONE deep 600 700 0,-90 400,-90 200,-10", "OPEN jd"])
+    (order, refusal) = each(
+      ("CLOSE jb", "ERR conflict jb waits for ja to be lifted"),
+      ("ADD jd deep", "ERR conflict the trench of jd would cut a, which ja needs"),
+      ("BONE rib 100 200 700,0 750,0 750,50", "ERR frozen rib would be within the trench of ja"),
+    )
+    (unlifting, digging) = simulate(only: [], () => {
+      tasks.all(() => send("mapper", "UNLIFT ja"), () => send("crew", order))
+    })
+
+    expect (unlifting == ja_closed and digging.starts_with(refusal))
+      or (unlifting.starts_with("ERR conflict") and digging.starts_with("OK"))
+  })
+}
+
+test "an UNLIFT that's refused changes nothing" {
+  with_server(() => {
+    prepare(close_ja)
+    prepare(["LIFT ja", "BONE rib 100 200 700,0 750,0 750,50"])
+    shown = views_of_ja("reader")
+    expect send("mapper", "UNLIFT ja") == "ERR conflict the trench of ja would cut rib"
+    expect views_of_ja("reader") == shown
+  })
+}
