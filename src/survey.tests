@@ -625,24 +625,31 @@ test "every rule holds when a crowded bonebed is jacketed before much is lifted"
 
 // A whole dig seldom goes on where a jacket was, and then takes its LIFT back.
 test "every rule holds when the dig goes on between a LIFT and its UNLIFT" (seed: u64) {
-  var rng = random.new(seed), dig = Dig {}
-  for i in 0..8 {
-    center = point_near(edit rng, Point { x: 0, y: 0 }, 500)
-    outline = random_outline(edit rng, center, [4, 60, 200][rng.below(3)])
-    top = rng.below(600)
-    dig.order("BONE b{i} {top} {top + 1 + rng.below(100)} {outline}")
-    if rng.below(3) == 0 {
-      dig.order("BREAK b{i} {center} {point_near(edit rng, center, 40)}")
+  var rng = random.new(seed)
+  for _ in 0..10 {
+    var dig = Dig {}
+    for i in 0..3 {
+      center = point_near(edit rng, Point { x: 0, y: 0 }, 250)
+      outline = random_outline(edit rng, center, [4, 60, 100][rng.below(3)])
+      top = [100, 100, 500][rng.below(3)]
+      dig.order("BONE b{i} {top} {top + 1 + rng.below(100)} {outline}")
+      if rng.below(3) == 0 {
+        dig.order("BREAK b{i} {center} {point_near(edit rng, center, 40)}")
+      }
+
+      if rng.below(3) == 0 { dig.order("SET trench {rng.between(1, 200)}") }
+
+      steps = ["OPEN j{i}", "ADD j{i} b{i}", "CLOSE j{i}", "LIFT j{i}"]
+      for line in steps.first_items(if i == 0 { 4 } else { rng.between(1, 4) }) { dig.order(line) }
     }
 
-    if rng.below(4) == 0 { dig.order("SET trench {rng.between(1, 200)}") }
+    for verb in ["UNLIFT", "LIFT", "UNLIFT"] {
+      first = rng.below(3)
+      for i in 0..3 { dig.order("{verb} j{(first + i) % 3}") }
+    }
 
-    steps = ["OPEN j{i}", "ADD j{i} b{i}", "CLOSE j{i}", "LIFT j{i}"]
-    for line in steps.first_items(rng.between(0, 6)) { dig.order(line) }
-    for verb in ["UNLIFT", "UNLIFT", "LIFT"] { dig.order("{verb} j{rng.below(i + 1)}") }
+    for name, closing in dig.closings { expect map_body(dig.quarry, name) == closing.map }
   }
-
-  for name, closing in dig.closings { expect map_body(dig.quarry, name) == closing.map }
 }
 
 // A whole dig seldom has both a line that works and a name to spare.
