@@ -24,6 +24,8 @@ try:
     ask(console, "SPLIT j0 0,0 1,1 j1", "ERR full")
     ask(console, "SET limit 1000000")
     printed = ask(console, "CLOSE j0", "OK j0 closed")
+    ask(console, "LIFT j0")
+    assert ask(console, "UNLIFT j0") == printed[:1]
 
     server.kill()
     server.wait()
@@ -54,5 +56,11 @@ try:
     for name in names:
         ask(console, f"LIFT {name}")
     ask(console, "CLOSE long", "OK long closed")
+
+    ask(console, "UNLIFT j0", "ERR conflict j0 would clash with closed long\n")
+    ask(console, "LIFT long")
+    for name in names:
+        ask(console, f"UNLIFT {name}", f"OK {name} closed")
+    ask(console, "UNLIFT long", f"ERR conflict long would clash with closed {', '.join(names)}\n")
 finally:
     server.kill()
