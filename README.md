@@ -121,6 +121,17 @@ To answer within ten seconds, `SEAMS jacket` has three limits. They can leave ou
 - Such a jacket can still be planned. For as long as it has to wait, `SHOW`, `ADD` and `DROP` end with a line such as `waits for ja to be lifted`.
 - Only closed blocks are protected. A trench pulls in just the bones that it would cut, so it may pass a millimeter from one, and take some of the rock around a bone that's jacketed later. That bone's block, weight and map are still drawn with the whole margin.
 
+## Taking back a LIFT
+`UNLIFT` works on any lifted jacket, however long ago it was lifted. The jacket has the pieces, block, weight, map and limit that it was closed with, and open jackets that clash with it wait for it again.
+
+The dig may have gone on as if the block were gone. `UNLIFT` is then refused, for the first of these that applies:
+
+| Refusal | What has to come first |
+|-|-|
+| `ERR conflict ja would clash with closed jb, jc` | Those jackets are lifted. This goes for a clash that an earlier release allowed, too |
+| `ERR conflict the trench of jb would cut a, which ja needs` | `jb` is replanned or discarded |
+| `ERR conflict the trench of ja would cut rib` | `rib` is erased, or lifted in a jacket of its own |
+
 ## What's proved
 Each proof is about calls that return, and "within rounding" means less than 3 mm. The proofs end at the planner, at a single jacket, at a pair of blocks, at the sorting of pieces to the sides of a line and at the list of seams. That the commands give them the right pieces and settings, and print their answers, is only tested.
 
@@ -140,6 +151,7 @@ Each proof is about calls that return, and "within rounding" means less than 3 m
 **The weight**
 - The estimate is no less than the weight of the block's rock and plaster, and less than 2 kg more. That weight comes from the block's corners and depths, with each side measured in whole millimeters, rounded down. That the corners go around the block in order is only tested.
 - A single jacket's close succeeds exactly when it's open, isn't empty and is estimated at no more than the limit that it's given. After that, its list of pieces and its block can't be redrawn.
+- A single jacket can be lifted exactly when it's closed, and taken back exactly when it's lifted. Neither changes its list of pieces, its block or the limit that it was closed under. Finding what's in the way of an `UNLIFT` is only tested.
 - `CLOSE` first compares the saved block with a newly drawn one. A block that passes has the margins, the trench's size and the estimate that are described above, even if an earlier release saved it. That `CLOSE` makes that comparison is only tested.
 
 **Which blocks clash**
@@ -153,7 +165,7 @@ Each proof is about calls that return, and "within rounding" means less than 3 m
 - That any seam is found, and that those listed are the best and in order, is only tested.
 
 ### Checked at run time
-These are checked on every change, which isn't saved if one fails: no piece is in two jackets, no trench reaches a piece in the ground outside its jacket (with the exception above), no jacket is closed above the quarry's limit or while it clashes with a closed one in the ground, and a closed jacket and its pieces never change, except that it can be lifted. The check on trenches shares the planner's list of which pieces are still in the ground, and that list is only tested. The check on clashes shares `CLOSE`'s comparison of two blocks.
+These are checked on every change, which isn't saved if one fails: no piece is in two jackets, no trench reaches a piece in the ground outside its jacket (with the exception above), no open jacket is closed above the quarry's limit, none is closed or taken back while it clashes with a closed one in the ground, and a closed jacket and its pieces never change, except that it can be lifted and taken back. The check on trenches shares the planner's list of which pieces are still in the ground, and that list is only tested. The check on clashes shares `CLOSE`'s comparison of two blocks.
 
 ### Only tested
-Everything else is only tested, including the map, redrawing after a change, consoles that race and recovery from a crash. src/survey.tests runs random digs, with settings that change as they go, and crowds breaks with tips and neighbors. After each command it uses geometry of its own to measure the margins, trenches and weights, and to see that each block fits its bones and each pulled piece was near enough. It measures how far each trench cuts each closed block, and checks which jackets wait. It also compares a broken bone's pieces with the bone that was mapped, and the two halves of a split with the jacket that was split. src/seams.tests compares `SEAMS` with giving `SPLIT` every line, and test/full_seams.py times it in a full quarry.
+Everything else is only tested, including the map, redrawing after a change, consoles that race and recovery from a crash. src/survey.tests runs random digs, with settings that change as they go, and crowds breaks with tips and neighbors. After each command it uses geometry of its own to measure the margins, trenches and weights, and to see that each block fits its bones and each pulled piece was near enough. It measures how far each trench cuts each closed block, and checks which jackets wait. It takes back each `LIFT` on a copy of the quarry, and measures whatever a refused `UNLIFT` names. It also compares a broken bone's pieces with the bone that was mapped, and the two halves of a split with the jacket that was split. src/seams.tests compares `SEAMS` with giving `SPLIT` every line, and test/full_seams.py times it in a full quarry.
