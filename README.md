@@ -129,7 +129,7 @@ The dig may have gone on as if the block were gone. `UNLIFT` is then refused, fo
 | Refusal | What has to come first |
 |-|-|
 | `ERR conflict ja would clash with closed jb, jc` | Those jackets are lifted. This goes for a clash that an earlier release allowed, too |
-| `ERR conflict the trench of jb would cut a, which ja needs` | `jb` is replanned or discarded |
+| `ERR conflict the trench of jb would cut a, which ja needs` | `jb` is replanned, discarded or lifted |
 | `ERR conflict the trench of ja would cut rib` | `rib` is erased, or lifted in a jacket of its own |
 
 ## What's proved
