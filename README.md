@@ -133,36 +133,40 @@ The dig may have gone on as if the block were gone. `UNLIFT` is then refused, fo
 | `ERR conflict the trench of ja would cut rib` | `rib` is erased, or lifted in a jacket of its own |
 
 ## What's proved
-Each proof is about calls that return, and "within rounding" means less than 3 mm. The proofs end at the planner, at a single jacket, at a pair of blocks, at the sorting of pieces to the sides of a line and at the list of seams. That the commands give them the right pieces and settings, and print their answers, is only tested.
+The proofs cover the calculations below, and not whole commands. That a command hands them the right pieces and settings, and then saves and prints their answers, is only tested. No proof says how long an answer takes, or that one comes. "Within rounding" means less than 3 mm.
 
 **What a trench cuts**
-- A grown jacket holds every chosen piece, and every piece in the ground that its trench reaches. A trench reaches a piece that's no deeper than its floor if any point of the outline, or any whole-millimeter point inside it, is within the trench's walls. The one exception is a piece that was broken off along a wall, and is inside that wall by no more than rounding.
+- A newly drawn jacket holds every chosen piece, and every piece in the ground that its trench reaches. A trench reaches a piece that's no deeper than its floor if any point of the outline, or any whole-millimeter point inside it, is within the trench's walls. The one exception is a piece that was broken off along a wall, and is inside that wall by no more than rounding.
 - The trench's floor is the undercut below the block. Each of its walls is at least a margin and a trench from every corner of the jacket's bones, unless the block is split off there. Even there, no corner is past the wall by more than rounding. That it's no wider than it has to be is only tested.
 
 **What makes a block grow**
-- The chosen pieces are listed first. Each of the others was reached by the trench of the block around the pieces that are listed before it, and is shown with exactly the kilograms that it added. If all of a block's corners were rounded out of its trench, the trench is taken as far as one of them.
+- The chosen pieces are listed first. Each of the others was reached by the trench of the block around the pieces that are listed before it, and is shown with exactly the kilograms that it added. If rounding leaves all of a block's corners outside its trench, the trench counts as reaching one of them.
 - That the far piece at a break is left in the ground is only tested, and so is the order in which neighbors are pulled.
 
 **The margin**
-- A block holds all of its bones, with the margin above and below them. Its walls are drawn a whole margin from every corner, except at a break.
-- Its trench stops at a break exactly when one of its pieces touches that break, and no piece loses a margin anywhere else. So a corner that's less than a margin from the line belongs to a bone that was broken there, and is either behind the crack, within rounding, or on a side that slopes toward the line. Both of the sides that meet there are behind the crack, or slope at 1 in 5 or more.
-- Working out the block's rounded corners from its walls and breaks is only tested, and so is that it has no more rock than it needs. So are dividing a bone and finding where its crack ends.
+- A block holds all of its bones, with the margin above and below them.
+- The margin beside the bones is only partly proved. The lines for the block's walls are a whole margin from every corner of a bone, except at a break. That the block which is weighed and mapped goes out to those lines, and no further, is only tested.
+- A trench stops at a break exactly when one of the block's pieces touches that break, and no piece loses a margin anywhere else. So a corner that's less than a margin from the line belongs to a bone that was broken there, and is either behind the crack, within rounding, or on a side that slopes toward the line. Both of the sides that meet there are behind the crack, or slope at 1 in 5 or more.
+- That a block has no more rock than it needs is only tested. So are dividing a bone and finding where its crack ends.
 
 **The weight**
 - The estimate is no less than the weight of the block's rock and plaster, and less than 2 kg more. That weight comes from the block's corners and depths, with each side measured in whole millimeters, rounded down. That the corners go around the block in order is only tested.
-- A single jacket's close succeeds exactly when it's open, isn't empty and is estimated at no more than the limit that it's given. After that, its list of pieces and its block can't be redrawn.
-- A single jacket can be lifted exactly when it's closed, and taken back exactly when it's lifted. Neither changes its list of pieces, its block or the limit that it was closed under. Finding what's in the way of an `UNLIFT` is only tested.
-- `CLOSE` first compares the saved block with a newly drawn one. A block that passes has the margins, the trench's size and the estimate that are described above, even if an earlier release saved it. That `CLOSE` makes that comparison is only tested.
+
+**Closing and lifting**
+- A jacket can be closed only if it's open, isn't empty and is estimated at no more than the limit. After that, its list of pieces and its block can't be redrawn.
+- Only a closed jacket can be lifted, and only a lifted one can be taken back. Neither changes its list of pieces, its block or the limit that it was closed under.
+- Those checks pass every jacket that meets them. `CLOSE` and `UNLIFT` also look for what's in the way, and finding it is only tested.
+- `CLOSE` compares the saved block with a newly drawn one, in case an earlier release drew it. A block that passes holds its bones with the margin above and below them, and has the trench's size and the estimate that are described above. Its margin beside the bones is only tested, and so is that `CLOSE` makes the comparison.
 
 **Which blocks clash**
 - Two blocks that are split off on opposite sides of one line never clash. Any other two do if either would have to move 3 mm or more to be out of the other's trench, in the sense of "reaches" above. They also do if a corner of either is above the other's floor, and 2 mm inside all the walls of its trench.
-- That blocks which are only touched, or further apart, don't clash is only tested. So is finding the closed jackets to compare a block with.
+- That blocks which are only touched, or further apart, don't clash is only tested. So is that a block keeps the right list of the lines where it's split off.
 
 **Splitting**
 - When a jacket's pieces are sorted to the two sides of a line, none is lost, and neither side is empty. Each one that the line crosses has a part on both sides, and only those are listed as broken. Any other is kept whole, on a side where it lies or was broken off.
-- That the two parts make up the piece, that the two jackets get those pieces, and that nothing else in the quarry is broken are only tested. So is when a split is refused, and with what words.
-- `SEAMS` lists five seams at most. Splitting the same quarry along any of them isn't refused, and gives the weights and breaks that are listed. That split uses a spare name, and it's only tested that another name gives the same.
-- That any seam is found, and that those listed are the best and in order, is only tested.
+- The rest of `SPLIT` is only tested: which side is the left, that the two parts make up the piece, that the two jackets get those pieces, that nothing else is broken, and when it's refused.
+- `SEAMS` lists five seams at most. Each row is checked on every call, by a trial split of a copy of the quarry. It's proved that a row is listed only if its trial succeeded, and with that trial's weights and breaks.
+- That a trial reports what `SPLIT` then does is only tested. So is that any seam is found, and that those listed are the best and in order.
 
 ### Checked at run time
 These are checked on every change, which isn't saved if one fails: no piece is in two jackets, no trench reaches a piece in the ground outside its jacket (with the exception above), no open jacket is closed above the quarry's limit, none is closed or taken back while it clashes with a closed one in the ground, and a closed jacket and its pieces never change, except that it can be lifted and taken back. The check on trenches shares the planner's list of which pieces are still in the ground, and that list is only tested. The check on clashes shares `CLOSE`'s comparison of two blocks.
