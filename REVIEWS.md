@@ -46,3 +46,45 @@ The owner has already accepted that there's no sign-in, and README.md says that 
 - Odd numbers and bytes, CRLF, HTTP, a line with no end, and lines of 4,096 and 4,097 bytes.
 - Saved files that were emptied, removed, halved or had a bit flipped. The server lost nothing or refused to start, except that with its journal halved it started with what was left, and logged a torn end.
 - The largest coordinates and settings, 2,000 open jackets, and 100 pieces with 30 breaks each. The slowest changes were `ADD` and `SET`, at 24 s, for a jacket that pulls in a diagonal string of 5,000 bones with as many beside it.
+
+## 2027-01-09, a second look at the same code (24001f3)
+No new bug was found, and three more things are for the owner to decide. All were seen on the built server. The code hasn't changed since the review above, so its bug and its questions still stand, and weren't tried again.
+
+### For the owner to decide
+1. **Should one side of a break be closed when the other can't be split off there?** NOTES.md's rule 8 says that both sides can be closed before either is lifted. That's so only if both blocks can end at the break, and README.md says when one can't. From an empty quarry:
+
+       BONE femur 100 300 0,0 1600,0 1600,200 0,200
+       BONE tooth 150 170 830,300 870,300 870,330 830,330
+       BREAK femur 800,0 800,200
+       OPEN j1
+       ADD j1 femur/1
+       CLOSE j1
+       OPEN j2
+       ADD j2 femur/2
+
+   - `CLOSE j1` gives no warning. The last line gives `ERR conflict the trench of j2 would cut femur/1, which j1 needs`, and doesn't name the tooth, which is the reason. `SPLIT` checks both sides before it breaks anything, but this route doesn't.
+   - **The laboratory then gets a map with rock that isn't there.** After `LIFT j1`, that `ADD` and `CLOSE j2` succeed, with `block x 750..1650`. Everything west of x = 800 beside the femur left in `j1`, so the broken end of `femur/2` is right under the plaster. The map draws 50 mm of rock over it, and has no `!`, though it does list the break. README.md warns that a trench may take a later bone's margin, but not that a block may take all of it.
+2. **What should the mapper do with a bone that turns up in a closed jacket's trench?** NOTES.md says that it can't be mapped until the jacket is lifted, and a trench is where new bones are likely to be found. Close `ja` as in the ticket, and give `BONE rib 120 160 100,180 500,180 500,220 100,220`.
+   - The reply is `ERR frozen rib would be within the trench of ja, which is closed`. No command reopens `ja`, even straight after a mistaken `CLOSE`. So the only plan that the console has is one whose trench goes through the rib.
+   - After `LIFT ja` the rib can be mapped, but `UNLIFT ja` then gives `ERR conflict the trench of ja would cut rib`. So the mapper has to leave a known bone off the map, or have `JACKETS` say that the block has gone.
+3. **Should one open jacket from an earlier release hold up every `SET`?** NOTES.md says that an `ADD` or any `SET` redraws such a jacket, but both can be refused. On the build of 837cb46, give these commands, and then upgrade:
+
+       BONE b 100 200 0,0 1000,0 1000,100 490,100 480,110 480,120 0,120
+       BREAK b 500,0 500,100
+       OPEN j1
+       ADD j1 b/1
+       OPEN j2
+       ADD j2 b/2
+
+   `CLOSE j1` says to `ADD` one of its pieces again, and `ADD j1 b/1` gives `ERR conflict the trench of j1 would cut b/2, which j2 needs`. `SET limit 500` gives `ERR conflict b/2 can't be in both j2 and j1`, and works after `DISCARD j1`. In random upgraded quarries with many breaks, the `ADD` that `CLOSE` asked for was refused about 3 times in 10.
+
+### What was tried, and held
+- About 10,000 random digs on coarse grids, so that corners, sides and lines coincide. Bones were from a few millimeters to hundreds of meters long, some at the edge of the grid, with margins and trenches down to 1 mm. Nothing panicked, and `BONE` took exactly the outlines that don't touch themselves. About 1 `BREAK` in 8,000 was refused when it needn't have been. In those that were looked at, rounding would have closed a hairline gap in the outline, or between a part and a closed jacket's trench.
+- 62,000 maps from those digs against the outlines: the marks, which bone is on top, `(hidden)`, the depths and the page size. The rows of `SHOW` added up to the weight.
+- About 6,500 digs that began on one of three earlier releases and went on after the upgrade. None met `ERR down`, and no closed map changed.
+- A journal that the first release had compacted, and 25 kills during large changes. Nothing confirmed was lost.
+- A disk that refused writes and then recovered, and a data folder that was removed or replaced while in use. No change got `OK` without being saved. A second server on a link to the folder refused to start.
+- 9,000 commands piped in at once, also with SIGTERM. A line cut short, a byte order mark, telnet's greeting, `HELP` piped back in, and names that are prefixes of each other.
+- 7,000 pairs of slanted blocks about a trench apart. By their printed corners, none waited for a touch, and all waited for a cut of 3 mm.
+- `SEAMS` on four consoles at once, for 100 pieces of 64 corners, took 3.2 s at most and held nobody else up. Alone, it took under a second on beds of up to 9,800 pieces with thousands of breaks.
+- Each `BONE` in an open jacket's trench redraws the whole jacket. So piping in a dense bed of 3,000 bones took 59 s with a jacket open on it, and 0.2 s without. That's 20 ms a command, so it isn't counted as a bug.
