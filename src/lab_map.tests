@@ -1,6 +1,7 @@
 import ./blocks { Contents }
 import ./helpers { ask, piece, quarry_after, slab }
 import ./parameters { Parameters }
+import ./quarry { Quarry }
 
 fn map_of(bones: [Piece]) -> Text {
   var contents = Contents(bones[0], Parameters {})
@@ -99,4 +100,72 @@ test "a map doesn't call a tip broken because it reaches the line of a break els
   ])
   expect ask(edit quarry, "MAP j1").lines().filter(line => line.contains("is broken"))
     == ["u/3 is broken along 0,300 100,300"]
+}
+
+// ## A broken end that may be bare
+
+const broken_femur = ["BONE femur 100 300 0,0 1600,0 1600,200 0,200", "BREAK femur 800,0 800,200"]
+
+// It's too near the break for a block that holds it to be split off there.
+const map_tooth = "BONE tooth 150 170 830,300 870,300 870,330 830,330"
+
+// The quarry after these lines, once one piece has left in `j1`, and with `j2` open and empty.
+fn after_lifting(id: Str, lines: [Str]) -> Quarry {
+  quarry_after(lines + ["OPEN j1", "ADD j1 {id}", "CLOSE j1", "LIFT j1", "OPEN j2"])
+}
+
+// What a map says of its breaks.
+fn breaks_on(map: Str) -> Text {
+  map.lines().filter(line => line.contains("is broken") or line.contains("may be")).join("\n")
+}
+
+test "a map warns of a broken end whose rock left with the other half" {
+  var quarry = after_lifting("femur/1", broken_femur[..] + [map_tooth])
+  expect ask(edit quarry, "ADD j2 femur/2")
+    .starts_with("OK j2 open, 2 pieces, 262 kg, within the 400 kg limit\nblock x 750..1650 ")
+
+  planned = ask(edit quarry, "MAP j2")
+  expect breaks_on(planned) == """
+    femur/2 is broken along 800,200 800,0
+    femur/2 may be right under the plaster at that break
+    """
+  expect ask(edit quarry, "CLOSE j2") == planned.replace("j2 open", "j2 closed")
+  for line in ["LIFT j2", "UNLIFT j1"] { expect ask(edit quarry, line).starts_with("OK") }
+  expect ask(edit quarry, "MAP j2") == planned.replace("j2 open", "j2 lifted")
+  expect breaks_on(ask(edit quarry, "MAP j1")) == "femur/1 is broken along 800,0 800,200"
+}
+
+test "the warning comes when a new bone keeps the block from ending at the break" {
+  var quarry = after_lifting("femur/1", broken_femur)
+  expect ask(edit quarry, "ADD j2 femur/2").starts_with("OK")
+  expect ask(edit quarry, "MAP j2").count("may be") == 0
+  expect ask(edit quarry, map_tooth).starts_with("OK")
+  expect ask(edit quarry, "MAP j2").count("may be") == 1
+}
+
+test "there's no warning where the other half is in the jacket, or the block is split off" {
+  var quarry = quarry_after(broken_femur[..] + [map_tooth, "OPEN j2"])
+  expect ask(edit quarry, "ADD j2 femur/2").starts_with("OK j2 open, 3 pieces")
+  expect ask(edit quarry, "MAP j2").count("may be") == 0
+
+  quarry = after_lifting("femur/1", broken_femur[..] + [map_tooth, "BREAK femur/2 1200,0 1200,200"])
+  expect ask(edit quarry, "ADD j2 femur/3").starts_with("OK j2 open, 2 pieces, 138 kg")
+  expect breaks_on(ask(edit quarry, "MAP j2")) == """
+    femur/3 is broken along 800,200 800,0
+    femur/3 may be right under the plaster at that break
+    femur/3 is broken along 1200,0 1200,200
+    """
+}
+
+test "a piece is warned of if only some of the bone that met it is in the jacket" {
+  var quarry =
+    after_lifting("femur/4", broken_femur[..] + [map_tooth, "BREAK femur/1 0,100 800,100"])
+  expect ask(edit quarry, "ADD j2 femur/2").starts_with("OK j2 open, 3 pieces, 453 kg")
+  expect breaks_on(ask(edit quarry, "MAP j2")) == """
+    femur/2 is broken along 800,200 800,0
+    femur/2 may be right under the plaster at that break
+    femur/3 is broken along 800,0 800,200
+    femur/3 is broken along 0,100 800,100
+    femur/3 may be right under the plaster at that break
+    """
 }
