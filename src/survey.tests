@@ -84,14 +84,17 @@ fn inspect_trench(plan: Plan, inside: [Piece], other: Piece, parameters: Paramet
   }
 }
 
+fn is_across(piece: Piece, crack: Break) -> Bool {
+  piece.breaks.any(other => other.from == crack.to and other.to == crack.from)
+}
+
 // Whether the same bone goes on from the far side of a break, straight ahead of this spot or no
 // further than `aside` from there.
 fn is_behind_crack(at: Spot, crack: Break, bone: [Piece], aside: F64 = 0.0) -> Bool {
   (a, b) = (spot(crack.from), spot(crack.to))
   ahead = mix(a, b, share_along(at, a, b))
   bone.any(piece => {
-    piece.breaks.any(other => other.from == crack.to and other.to == crack.from)
-      and distance_to_outline(ahead, piece.outline) < aside + 2.0 * rounding
+    is_across(piece, crack) and distance_to_outline(ahead, piece.outline) < aside + 2.0 * rounding
   })
 }
 
@@ -192,6 +195,49 @@ fn inspect_pieces(mapped: [Point], bone: [Piece]) {
         or piece.breaks.any(crack => distance_past(at, crack) > -1.0)
     }
   }
+}
+
+// Whether two pieces lie against each other along a break, for more than rounding could explain.
+fn lie_together(piece: Piece, other: Piece, crack: Break) -> Bool {
+  [own, theirs] = [piece, other].map(
+    part => edges(part.outline)
+      .filter(((a, b)) => max(distance_past(a, crack).abs(), distance_past(b, crack).abs()) < 1.0)
+  )[..] else panic("there are two pieces")
+
+  shared = (spots_along(piece.outline) + spots_along(other.outline)).filter(
+    at => [own, theirs].all(sides => sides.any(((a, b)) => distance_to_edge(at, a, b) < 1.5))
+  )
+  shared.any(a => shared.any(b => distance(a, b) > 3.0 * rounding))
+}
+
+fn has_corner_near(piece: Piece, other: Piece) -> Bool {
+  piece.outline.any(corner => distance_to_outline(spot(corner), other.outline) < 4.0 * rounding)
+}
+
+// A map shows no rock beyond a break without a warning, unless the bone across it is there too. It
+// gives no other warning.
+fn inspect_warnings(quarry: Quarry, name: Name, block: Block, inside: [Piece]) {
+  map = reports.map(quarry, name)
+  var found = 0
+  for piece in inside {
+    for crack in piece.breaks {
+      listing = "\n{piece.id} is broken along {crack.from} {crack.to}\n"
+      warning = "{piece.id} may be right under the plaster at that break\n"
+      across = quarry.pieces_of(piece.id.bone).filter(other => is_across(other, crack))
+      gone = across.filter(other => not inside.has(other))
+
+      if map.contains("{listing}{warning}") {
+        found += 1
+        expect not block.trench.walls.has(crack.side)
+        expect gone.any(other => has_corner_near(piece, other) or has_corner_near(other, piece))
+      } else if block.corners.any(corner => distance_past(spot(corner), crack) > rounding) {
+        expect not gone.any(other => lie_together(piece, other, crack))
+        expect not (map.contains(listing) and gone == across)
+      }
+    }
+  }
+
+  expect map.count("may be right under") == found
 }
 
 fn distance_outside(at: Spot, wall: HalfPlane) -> F64 {
@@ -388,6 +434,7 @@ fn inspect(quarry: Quarry, closings: Map<Text, Closing>) {
     inspect_fit(plan.block, inside, parameters.margin)
     inspect_weight(plan.block, parameters)
     inspect_wait(quarry, name)
+    inspect_warnings(quarry, name, plan.block, inside)
     expect plan.members.sum(member => member.added_kilograms) == plan.block.kilograms
     expect jacket.stage is :open or plan.block.kilograms <= parameters.limit
     if jacket.stage is :lifted(_) { continue }
@@ -646,6 +693,41 @@ test "every rule holds when the dig goes on between a LIFT and its UNLIFT" (seed
     for verb in ["UNLIFT", "LIFT", "UNLIFT"] {
       first = rng.below(3)
       for i in 0..3 { dig.order("{verb} j{(first + i) % 3}") }
+    }
+
+    for name, closing in dig.closings { expect map_body(dig.quarry, name) == closing.map }
+  }
+}
+
+// A whole dig seldom lifts part of a bone, and then maps another beside what's left of it.
+test "every rule holds when a broken bone leaves the ground a piece at a time" (seed: u64) {
+  var rng = random.new(seed)
+  for _ in 0..4 {
+    var dig = Dig {}
+    outline = match rng.below(3) {
+      0 => geometry.list_points(random_horseshoe(edit rng))
+      1 => "0,0 900,0 900,300 0,300"
+      else => random_outline(edit rng, Point { x: 0, y: 0 }, [60, 500][rng.below(2)])
+    }
+
+    dig.order("SET limit 1000000")
+    dig.order("BONE b 100 200 {outline}")
+    for i in 0..8 {
+      free = dig.quarry.all_pieces().filter(piece => dig.quarry.holder(piece.id) is none)
+      piece = rng.choice(free) else break
+      if i < 3 or rng.below(3) == 0 {
+        dig.order(random_break(edit rng, piece))
+        continue
+      }
+
+      if rng.below(4) > 0 and i > 3 {
+        corner = rng.choice(piece.outline) else panic("an outline has corners")
+        dig.order("BONE n{i} 100 200 {random_outline(edit rng, corner, 15)}")
+      }
+
+      for line in ["OPEN j{i}", "ADD j{i} {piece.id}", "CLOSE j{i}", "LIFT j{i}"] {
+        dig.order(line)
+      }
     }
 
     for name, closing in dig.closings { expect map_body(dig.quarry, name) == closing.map }
