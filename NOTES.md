@@ -17,6 +17,7 @@
 10. After `SPLIT`, all the bone that was in the jacket is in one of the two, and no other bone has been broken.
 11. `SEAMS` changes nothing.
 12. After `LIFT` and then `UNLIFT` of one jacket, with nothing between, every command answers as it would have without them. The exception is a jacket that an earlier release left in breach of rule 1 or 7, whose `UNLIFT` is refused.
+13. A map never shows rock beyond a break without a warning, unless the bone across that break is in the jacket too. A jacket that an earlier release closed keeps its map, with no warning.
 
 ## Other rules
 - No trench is dug past a break. The block is split off along the break's line, with no margin beyond it.
@@ -37,6 +38,7 @@
 - A break is straight and upright, and its whole line has to cross the piece in just one place. The new corners are rounded to the millimeter, and that doesn't add up over many breaks.
 - An open jacket keeps its block across an upgrade. If that isn't the block that it would get now, it can't be closed until it's redrawn, which an `ADD` or any `SET` does.
 - A bone that an earlier release broke stays as it was saved, until it's erased and mapped again. If a piece's corner is more than about 2 mm over a break, that break doesn't excuse it. A break from the first release has no ends, so it excuses every tip that's on its line, broken or not, and no others.
+- For a map's warning, two pieces met if they lie along the same stretch of the break, each within 2 mm of its line. Touching at a corner isn't enough, except for a piece that only comes to a point at the break.
 - On a map, the pieces after the 62nd share the mark `*`, and are called hidden only if none of them shows.
 - An outline may be concave. It has 3 to 64 corners, doesn't repeat the first at the end, and can't touch itself.
 - Commands and names ignore case. A name is 1 to 32 ASCII letters, digits, `-`, `_` and `.`.

@@ -90,6 +90,16 @@ A reply begins with `OK`, or with `ERR` and a code from src/refusal.stet, and en
 - A jacket needn't be the lightest possible. Neighbors are pulled in one at a time, with those that lie past a break or would spoil one last. Where several broken bones crowd a block, that can take in a far piece that another order would have left, and a redraw can pick another order. Choosing the near piece with `ADD` settles it.
 - The estimate is the block's volume of rock, plus plaster on all of its surface.
 
+## A broken end that may be bare
+If a block isn't split off at a break, it's drawn with a margin of rock beyond the broken end. But if the bone across the break left in another jacket, so did some or all of that rock. The console can't know how much, so `MAP` and `CLOSE` give a warning:
+
+    femur/2 is broken along 800,200 800,0
+    femur/2 may be right under the plaster at that break
+
+- It's given if the block isn't split off along that break, and some of the bone that met this piece across the crack isn't in the jacket.
+- **The picture and the weight still count that rock.**
+- A jacket keeps the warnings that it was closed with. One that an earlier release closed has none, even if it has such an end.
+
 ## Splitting a jacket
 In place of the `BREAK` and `DROP` above, the console can find the line:
 

@@ -343,6 +343,8 @@ pub spec fn is_estimate(
   (kilograms - 2) * kilogram < rock + plaster <= kilograms * kilogram
 }
 
+pub fn Block.is_split_at(self, side: HalfPlane) -> Bool { @trench.faces.has(side) }
+
 // Whether an edge of the block is on one of its breaks.
 pub fn Block.is_split_along(self, from: Point, to: Point) -> Bool {
   @trench.faces.any(face => face.is_reached_by(from) and face.is_reached_by(to))

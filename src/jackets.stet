@@ -1,6 +1,7 @@
 // One jacket, and the rules for changing it.
 import bytes { Bytes }
 import json { Json }
+import ./bare_ends { BareEnd }
 import ./blocks { Block }
 import ./pieces { Piece, PieceId }
 import ./plans { Member, Plan }
@@ -18,7 +19,13 @@ pub fn Stage.word(self) -> Str {
 }
 
 // It has no plan while it's empty.
-pub type Jacket { pub readonly stage: Stage = :open, pub readonly plan: Plan? = none }
+pub type Jacket {
+  pub readonly stage: Stage = :open,
+  pub readonly plan: Plan? = none,
+
+  // What its map warned of when it was closed. An earlier release gave no warnings.
+  pub readonly warnings: List<BareEnd> = [],
+}
   // No closed jacket is empty, or heavier than the limit that it was closed under.
   claim if @stage is :closed(limit) | :lifted(limit) {
     @plan is some(plan) and plan.block.kilograms <= limit
@@ -66,7 +73,7 @@ pub fn Jacket.replan(edit self, name: Str, take plan: Plan?) {
   @plan = plan
 }
 
-pub fn Jacket.close(edit self, name: Str, limit: Int) {
+pub fn Jacket.close(edit self, name: Str, limit: Int, take warnings: List<BareEnd>) {
   claim succeeds
     == (old @stage is :open and old @plan is some(drawn) and drawn.block.kilograms <= limit)
   claim @stage == if succeeds { :closed(limit) } else { old @stage }
@@ -79,12 +86,13 @@ pub fn Jacket.close(edit self, name: Str, limit: Int) {
   }
 
   @stage = :closed(limit)
+  @warnings = warnings
 }
 
 pub fn Jacket.lift(edit self, name: Str) {
   claim succeeds == (old @stage is :closed(_))
   claim @stage == if old @stage is :closed(limit) { :lifted(limit) } else { old @stage }
-  claim identical(@plan, old @plan)
+  claim identical(@plan, old @plan) and identical(@warnings, old @warnings)
 
   :closed(limit) = @stage else fail Refusal(:state, "{name} is {@stage.word()}, not closed")
   @stage = :lifted(limit)
@@ -93,7 +101,7 @@ pub fn Jacket.lift(edit self, name: Str) {
 pub fn Jacket.unlift(edit self, name: Str) {
   claim succeeds == (old @stage is :lifted(_))
   claim @stage == if old @stage is :lifted(limit) { :closed(limit) } else { old @stage }
-  claim identical(@plan, old @plan)
+  claim identical(@plan, old @plan) and identical(@warnings, old @warnings)
 
   :lifted(limit) = @stage else fail Refusal(:state, "{name} is {@stage.word()}, not lifted")
   @stage = :closed(limit)

@@ -1,6 +1,7 @@
-// The map for whoever opens a jacket in the laboratory. It's drawn only from the jacket's block and
-// pieces, so once those are frozen, the map is too.
+// The map for whoever opens a jacket in the laboratory. It's drawn only from the jacket's block,
+// pieces and warnings, so once those are frozen, the map is too.
 import unicode
+import ./bare_ends { BareEnd }
 import ./blocks { Block }
 import ./geometry
 import ./pieces { Piece }
@@ -11,7 +12,7 @@ const marks = "ABCDEFGHIJKLMNOPQRSTUVWXYZabcdefghijklmnopqrstuvwxyz0123456789"
 // The pieces after the 62nd share a mark, and are told apart by their places in the legend.
 fn mark_for(index: Int) -> u8 { marks.get(index) else '*' }
 
-pub fn draw(block: Block, pieces: [Piece]) -> Text {
+pub fn draw(block: Block, pieces: [Piece], warnings: Set<BareEnd>) -> Text {
   bounds = geometry.bounds_of(block.corners)
   var sketch = Sketch(bounds)
   draw_rock(edit sketch, block)
@@ -33,8 +34,11 @@ pub fn draw(block: Block, pieces: [Piece]) -> Text {
   lines.push(unicode.format_table(legend, []).trim_end())
   for piece in pieces {
     for crack in piece.breaks {
-      if piece.touches(crack) {
-        lines.push("{piece.id} is broken along {crack.from} {crack.to}")
+      if not piece.touches(crack) { continue }
+
+      lines.push("{piece.id} is broken along {crack.from} {crack.to}")
+      if warnings.has(BareEnd { piece: piece.id, side: crack.side }) {
+        lines.push("{piece.id} may be right under the plaster at that break")
       }
     }
   }

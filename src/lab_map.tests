@@ -6,7 +6,7 @@ import ./quarry { Quarry }
 fn map_of(bones: [Piece]) -> Text {
   var contents = Contents(bones[0], Parameters {})
   for bone in bones[1..] { contents.add(bone) }
-  draw(contents.draw_block(), bones)
+  draw(contents.draw_block(), bones, Set())
 }
 
 test "closing a jacket prints its map, and MAP prints it again" {

@@ -2,6 +2,7 @@
 // which is discarded if it's refused, so a method needn't undo its earlier edits.
 import server/saved_state
 import server/store
+import ./bare_ends { BareEnd }
 import ./blocks { Block }
 import ./forecasts { Surroundings }
 import ./jackets { Jacket }
@@ -122,7 +123,9 @@ fn keeps_closed_jackets(before: Quarry, after: Quarry) -> Bool {
     :closed(limit) | :lifted(limit) = was.stage else return true
 
     now = later else return false
-    now.plan == was.plan and (now.stage == :closed(limit) or now.stage == :lifted(limit))
+    now.plan == was.plan
+      and now.warnings == was.warnings
+      and (now.stage == :closed(limit) or now.stage == :lifted(limit))
   })
 
   keeps_plans and after.pieces.all_old_rows(before.pieces, piece => {
@@ -278,6 +281,17 @@ pub fn Quarry.delay(self, name: Name) -> Text? {
   if in_the_way.is_empty() { none } else { "waits for {in_the_way.join(", ")} to be lifted" }
 }
 
+// The broken ends that a jacket's map warns of.
+pub fn Quarry.warnings(self, name: Name) -> List<BareEnd> {
+  jacket = @jacket(name)
+  if jacket.stage is not :open { return jacket.warnings }
+
+  plan = jacket.plan else return []
+  held = Set.of(plan.members.map(member => member.id))
+  bones = Set.of(plan.members.map(member => member.id.bone))
+  bones.keys().flat_map(bone => bare_ends.of_bone(@pieces_of(bone), plan.block, held))
+}
+
 pub fn Quarry.open(edit self, name: Name) {
   if @jackets.has(name) { fail Refusal(:exists, "there's already a jacket {name}") }
   @check_room_for_jacket()
@@ -321,7 +335,7 @@ pub fn Quarry.close(edit self, name: Name) {
   }
 
   // A jacket that couldn't be closed anyway is refused for that reason.
-  jacket.close(name, @parameters.limit)
+  jacket.close(name, @parameters.limit, @warnings(name))
   if @delay(name) is some(delay) { fail Refusal(:conflict, "{name} {delay}") }
 
   @jackets.put(name, jacket)

@@ -49,10 +49,10 @@ test "a jacket can't be closed under a higher limit than the quarry's" {
   })
 }
 
-// Closes a jacket as an earlier release did, whatever is in its way.
+// Closes a jacket as an earlier release did, whatever is in its way and with no warnings.
 fn Quarry.close_blindly(edit self, name: Name) {
   var jacket = @jacket(name)
-  jacket.close(name, @parameters.limit)
+  jacket.close(name, @parameters.limit, [])
   @jackets.put(name, jacket)
 }
 
@@ -118,7 +118,7 @@ test "a jacket can be lifted and go back in the ground, but can't take another l
 
   var reclosed = Jacket()
   reclosed.replan("j", copy closed.jacket("j").plan)
-  reclosed.close("j", 999)
+  reclosed.close("j", 999, [])
   var relaxed = copy closed
   relaxed.jackets.put("j", reclosed)
   expect not is_allowed(closed, relaxed) and not is_allowed(lifted, relaxed)

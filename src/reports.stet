@@ -112,7 +112,8 @@ fn growth_rows(plan: Plan, limit: Int) -> List<List<Text>> {
 pub fn map(quarry: Quarry, name: Name) -> Text {
   jacket = quarry.jacket(name)
   plan = jacket.plan else return summary(quarry, name)
-  "{summary(quarry, name)}\n{lab_map.draw(plan.block, quarry.pieces_in(plan))}"
+  warnings = Set.of(quarry.warnings(name))
+  "{summary(quarry, name)}\n{lab_map.draw(plan.block, quarry.pieces_in(plan), warnings)}"
 }
 
 fn list_seams(found: [Seam]) -> Text {
