@@ -14,6 +14,19 @@ pub const femur_jacket = [
   "ADD j1 femur",
 ]
 
+// The western half of a femur has left in `j1`. A tooth keeps `j2` from ending at the break.
+pub const bare_femur = [
+  "BONE femur 100 300 0,0 1600,0 1600,200 0,200",
+  "BREAK femur 800,0 800,200",
+  "BONE tooth 150 170 830,300 870,300 870,330 830,330",
+  "OPEN j1",
+  "ADD j1 femur/1",
+  "CLOSE j1",
+  "LIFT j1",
+  "OPEN j2",
+  "ADD j2 femur/2",
+]
+
 // Reads points such as "0,0 5,9".
 pub fn points(text: Str) -> List<Point> {
   text.words().map(word => {

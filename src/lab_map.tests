@@ -169,3 +169,58 @@ test "a piece is warned of if only some of the bone that met it is in the jacket
     femur/3 may be right under the plaster at that break
     """
 }
+
+// The map's warnings, each as the line that it follows.
+fn warned_of(edit quarry: Quarry, choice: Str) -> List<Text> {
+  expect ask(edit quarry, "ADD j2 {choice}").starts_with("OK")
+  lines = ask(edit quarry, "MAP j2").lines()
+  var warned = List<Text>()
+  for i, line in lines {
+    if line.contains("may be") { warned.push(lines[i - 1]) }
+  }
+
+  warned
+}
+
+test "bone that has gone from further along gives no warning" {
+  var quarry = after_lifting("femur/3", broken_femur[..] + [map_tooth, "BREAK femur/1 400,0 400,9"])
+  expect warned_of(edit quarry, "femur/2 femur/4") == []
+}
+
+// The southwestern quarter has gone, and the northeastern one is `femur/5`.
+test "pieces that touch at a corner didn't meet, but ones that share a millimeter did" {
+  y = each(101, 100, 99)
+  quarters = ["BREAK femur/1 0,100 800,100", "BREAK femur/2 0,{y} 800,{y}"]
+  var quarry = after_lifting("femur/4", broken_femur[..] + quarters)
+  warned = warned_of(edit quarry, "femur/3 femur/5 femur/6")
+  expect warned.has("femur/5 is broken along 800,200 800,0") == (y < 100)
+  expect not warned.has("femur/3 is broken along 800,0 800,200")
+  expect warned.has("femur/6 is broken along 800,200 800,0")
+}
+
+test "a piece that only comes to a point at a break is warned of too" {
+  wedges = ["BREAK femur/2 800,100 900,200", "BREAK femur/4 800,100 900,0"]
+  var quarry = after_lifting("femur/1", broken_femur[..] + wedges + [map_tooth])
+  expect warned_of(edit quarry, "femur/5 tooth").has("femur/5 is broken along 800,200 800,0")
+}
+
+test "two breaks along one line are told apart" {
+  var quarry = after_lifting("u/4", [
+    "BONE u 100 200 0,0 1000,0 1000,100 100,100 100,500 1000,500 1000,600 0,600",
+    "BREAK u 0,300 100,300",
+    "BREAK u/1 500,0 500,100",
+    "BREAK u/2 500,0 500,100",
+  ])
+  expect warned_of(edit quarry, "u/3 u/5 u/6") == ["u/3 is broken along 500,0 500,100"]
+}
+
+// The western piece's side runs on along the break's line, so it has no corner at the crack's
+// northern end. That's where the piece that has gone met it.
+test "a break is measured along a piece's side, and not only at its corners" {
+  var quarry = after_lifting("l/3", [
+    "BONE l 100 200 0,0 1000,0 1000,200 500,200 500,600 0,600",
+    "BREAK l 500,0 500,100",
+    "BREAK l/2 500,100 1000,100",
+  ])
+  expect warned_of(edit quarry, "l/1 l/4").has("l/1 is broken along 500,0 500,100")
+}

@@ -1,7 +1,7 @@
 // These tests run the real main on a simulated network, disk and clock.
 import tasks
 import server/scenarios { power_loss, set_disk_fault, start, write_bytes }
-import ./helpers { femur_jacket }
+import ./helpers { bare_femur, femur_jacket }
 
 with scenarios
 
@@ -114,6 +114,18 @@ test "a closed jacket, its breaks and the settings survive a power failure" {
     expect send("lab", "MAP j1") == printed
     expect send("lab", "SETTINGS").contains("margin    70 ")
     expect send("lab", "ADD j1 femur/2") == "ERR frozen j1 is closed"
+  })
+}
+
+test "a map's warning survives a power failure, and the return of the other half" {
+  with_server(() => {
+    prepare(bare_femur)
+    printed = send("mapper", "CLOSE j2")
+    expect printed.contains("\nfemur/2 may be right under the plaster at that break\n")
+    prepare(["LIFT j2", "UNLIFT j1"])
+    power_loss()
+    start([])
+    expect send("lab", "MAP j2") == printed.replace("j2 closed", "j2 lifted")
   })
 }
 

@@ -2,7 +2,7 @@
 import error
 import system { FakeDisk }
 import server/rules
-import ./helpers { ask, is_allowed, quarry_after, rectangle, slab }
+import ./helpers { ask, bare_femur, is_allowed, quarry_after, rectangle, slab }
 
 const map_femur = "BONE femur 100 300 0,0 1000,0 1000,200 0,200"
 
@@ -101,6 +101,29 @@ test "a clash that an earlier release allowed isn't brought back by UNLIFT" {
   for name in ["ja", "jb"] { quarry.close_blindly(name) }
   expect ask(edit quarry, "LIFT ja").starts_with("OK")
   expect ask(edit quarry, "UNLIFT ja") == "ERR conflict ja would clash with closed jb"
+}
+
+test "a jacket that an earlier release closed keeps its map, with no warning" {
+  var quarry = quarry_after(bare_femur)
+  quarry.close_blindly("j2")
+  printed = ask(edit quarry, "MAP j2")
+  expect printed.contains("femur/2 is broken along") and not printed.contains("may be")
+
+  expect ask(edit quarry, "LIFT j2").starts_with("OK")
+  expect ask(edit quarry, "MAP j2") == printed.replace("j2 closed", "j2 lifted")
+  expect ask(edit quarry, "UNLIFT j2").starts_with("OK")
+  expect ask(edit quarry, "MAP j2") == printed
+}
+
+test "a closed jacket can't gain or lose a warning" {
+  var warned = quarry_after(bare_femur), silent = quarry_after(bare_femur)
+  warned.close("j2")
+  silent.close_blindly("j2")
+
+  var gained = copy silent, lost = copy warned
+  gained.jackets.put("j2", warned.jacket("j2"))
+  lost.jackets.put("j2", silent.jacket("j2"))
+  expect not is_allowed(silent, gained) and not is_allowed(warned, lost)
 }
 
 test "a closed jacket can't be removed or reopened, and its bones can't be moved or erased" {
