@@ -1,4 +1,4 @@
-import ./helpers { ask, quarry_after, rectangle }
+import ./helpers { ask, quarry_after, rectangle, rib_jacket }
 
 const map_femur = "BONE femur 100 300 0,0 1000,0 1000,200 0,200"
 
@@ -154,6 +154,43 @@ test "a setting applies to open jackets, and not to closed ones" {
   expect ask(edit quarry, "SET limit 100") == "OK limit 100"
   expect ask(edit quarry, "SET margin 500") == "OK margin 500"
   expect ask(edit quarry, "SHOW j1") == as_closed
+}
+
+test "a new limit, or a setting's own value, leaves a jacket as it was" {
+  var quarry = quarry_after(rib_jacket)
+  shown = ask(edit quarry, "SHOW j1")
+  setting =
+    each("limit 400", "margin 50", "trench 150", "undercut 100", "density 2300", "plaster 25")
+  expect ask(edit quarry, "SET {setting}")
+    == "OK {setting}\nredrew j1 open, 3 pieces, 135 kg, within the 400 kg limit"
+  expect ask(edit quarry, "SHOW j1") == shown
+
+  expect ask(edit quarry, "SET limit 200").starts_with("OK")
+  expect ask(edit quarry, "CLOSE j1").starts_with("OK j1 closed, 3 pieces, 135 kg")
+}
+
+test "a new margin draws a jacket afresh, and may pull in more" {
+  var quarry = quarry_after(rib_jacket)
+  expect ask(edit quarry, "SET margin 60")
+    == "OK margin 60\nredrew j1 open, 5 pieces, 308 kg, within the 400 kg limit"
+}
+
+test "a new density or plaster reweighs each row, and meets no conflict" {
+  var quarry = quarry_after(rib_jacket[..] + ["OPEN empty", "OPEN j2", "ADD j2 rib/2 c"])
+  expect ask(edit quarry, "SET limit 500").starts_with("OK")
+  expect ask(edit quarry, "SET density 2400") == """
+    OK density 2400
+    redrew j1 open, 3 pieces, 140 kg, within the 500 kg limit
+    redrew j2 open, 2 pieces, 140 kg, within the 500 kg limit
+    """
+  expect ask(edit quarry, "SHOW j1").lines()[2..].join("\n") == """
+    a      chosen  +53 kg  = 53 kg
+    b      pulled  +48 kg  = 101 kg
+    rib/1  pulled  +39 kg  = 140 kg
+    """
+
+  expect ask(edit quarry, "SET plaster 30").count("145 kg") == 2
+  expect quarry.jacket("j1").members().map(member => member.added_kilograms) == [55, 50, 40]
 }
 
 test "each setting is kept under its own name, within its range" {

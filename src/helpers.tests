@@ -27,6 +27,17 @@ pub const bare_femur = [
   "ADD j2 femur/2",
 ]
 
+// It holds `a`, `b` and `rib/1`. Drawn afresh, it would pull in `c` and `rib/2` as well.
+pub const rib_jacket = [
+  "BONE a 0 100 -400,0 -60,0 -60,100 -400,100",
+  "BONE b 0 100 -400,200 -60,200 -60,300 -400,300",
+  "BONE rib 0 100 -400,400 400,400 400,450 -400,450",
+  "BREAK rib 0,0 0,9",
+  "OPEN j1",
+  "ADD j1 a",
+  "BONE c 0 100 60,0 400,0 400,100 60,100",
+]
+
 // Reads points such as "0,0 5,9".
 pub fn points(text: Str) -> List<Point> {
   text.words().map(word => {

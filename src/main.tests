@@ -1,7 +1,7 @@
 // These tests run the real main on a simulated network, disk and clock.
 import tasks
 import server/scenarios { power_loss, set_disk_fault, start, write_bytes }
-import ./helpers { bare_femur, femur_jacket }
+import ./helpers { bare_femur, femur_jacket, rib_jacket }
 
 with scenarios
 
@@ -126,6 +126,20 @@ test "a map's warning survives a power failure, and the return of the other half
     power_loss()
     start([])
     expect send("lab", "MAP j2") == printed.replace("j2 closed", "j2 lifted")
+  })
+}
+
+test "jackets that were reweighed can be closed after a power failure" {
+  with_server(() => {
+    prepare(rib_jacket)
+    prepare(["OPEN j2", "ADD j2 rib/2 c", "SET limit 500", "SET density 2400", "SET plaster 30"])
+    power_loss()
+    start([])
+    for name in ["j1", "j2"] {
+      printed = send("after", "CLOSE {name}")
+      expect printed.contains(" 145 kg, within the 500 kg limit\n")
+        and not printed.contains("may be")
+    }
   })
 }
 

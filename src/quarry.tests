@@ -208,6 +208,29 @@ test "a saved block around several pieces has to be redrawn too" {
   expect ask(edit quarry, "CLOSE j").contains("\nblock x -50..650 y -50..451 depth 50..250\n")
 }
 
+// The first release ended `j1` at the break, though a tip is within a margin of it. So did a
+// margin of 10 mm.
+test "a block that an earlier release drew holds up no SET, and still can't be closed" {
+  var quarry = quarry_after([
+    "BONE b 100 200 0,0 1000,0 1000,100 490,100 480,110 480,120 0,120",
+    "BREAK b 500,0 500,100",
+    "OPEN j1",
+    "OPEN j2",
+    "ADD j2 b/2",
+  ])
+  quarry.set_plan("j1", plans.grow(quarry.pieces_of("b")[..1], [], Parameters { margin: 10 }))
+  saved = quarry.jacket("j1")
+  expect ask(edit quarry, "ADD j1 b/1").starts_with("ERR conflict")
+
+  for setting in ["limit 500", "density 2400", "margin 50"] {
+    expect ask(edit quarry, "SET {setting}").starts_with("OK {setting}\nredrew j1 open")
+  }
+
+  expect quarry.jacket("j1") == saved
+  expect ask(edit quarry, "CLOSE j1").starts_with("ERR state")
+  expect ask(edit quarry, "CLOSE j2").starts_with("OK j2 closed, 1 piece, 66 kg")
+}
+
 type Figure = Int where 1 <= it <= 1_000
 
 test "however a saved block was drawn, it's closed only if it's today's" (figure: Figure) {
