@@ -4,7 +4,7 @@ import random
 import ./blocks { Block }
 import ./convex { HalfPlane }
 import ./geometry { Point }
-import ./helpers { ask, points, quarry_after, row_for }
+import ./helpers { ask, points, quarry_after, rectangle, row_for }
 import ./jackets { Jacket }
 import ./parameters { Parameter, Parameters }
 import ./pieces { Break, Name, Piece, PieceId }
@@ -405,6 +405,28 @@ fn inspect_lift(before: Quarry, take after: Quarry, name: Str) {
   expect saved_parts(after) == saved_parts(before)
 }
 
+// A setting that moves no trench is always accepted, and changes nothing in a jacket but weights.
+fn inspect_setting(before: Quarry, after: Quarry, order: Str, reply: Str) {
+  [_, word, value] = order.words().list()[..] else panic("a setting has a name and a value")
+  parameter = Parameter.from_name(word) else panic("there's such a setting")
+  is_same = value.to_int() == before.parameters.get(parameter)
+  if parameter is :margin | :trench | :undercut and not is_same { return }
+
+  var expected: Text = "OK {word} {value}"
+  for name in before.jacket_names() {
+    (was, now) = (before.jacket(name), after.jacket(name))
+    if is_same or parameter is :limit { expect now == was }
+    expect now.members().map(member => (member.id, member.role))
+      == was.members().map(member => (member.id, member.role))
+
+    (some(earlier), some(later)) = (was.plan?.block, now.plan?.block) else continue
+    expect Block { ..later, kilograms: earlier.kilograms } == earlier
+    if was.stage is :open { expected.add("\nredrew {reports.summary(after, name)}") }
+  }
+
+  expect reply == expected
+}
+
 // What the surveyor wrote down when a jacket was closed.
 data Closing { parameters: Parameters, map: Text }
 
@@ -558,6 +580,7 @@ fn Dig.order(edit self, line: Str) {
   before = copy @quarry
   reply = ask(edit @quarry, line)
   if line.starts_with("SPLIT") { inspect_forecast(copy before, line, reply) }
+  if line.starts_with("SET") { inspect_setting(before, @quarry, line, reply) }
   if line.strip_prefix("UNLIFT ") is some(name)
       and before.jacket_names().has(Name(name))
       and before.jacket(Name(name)).stage is :lifted(_) {
@@ -731,6 +754,43 @@ test "every rule holds when a broken bone leaves the ground a piece at a time" (
     }
 
     for name, closing in dig.closings { expect map_body(dig.quarry, name) == closing.map }
+  }
+}
+
+// A whole dig seldom has a jacket that would come out differently if it were drawn again. The twin
+// has the new density and plaster from the start, so its rows are the right ones.
+test "every rule holds when the settings change after bones are mapped past a break" (seed: u64) {
+  var rng = random.new(seed)
+  for _ in 0..5 {
+    weights = [Parameter.density, Parameter.plaster].map(kind => random_setting(edit rng, kind))
+    var dig = Dig {}, twin = quarry_after(weights.map(line => line[..]))
+
+    var planning = List<Text>()
+    for i in 0..4 {
+      east = if rng.below(3) == 0 { 400 } else { -rng.between(40, 150) }
+      planning.push("BONE w{i} 0 100 {rectangle(-400, 200 * i, 400 + east, rng.between(20, 100))}")
+      planning.push("BREAK w{i} 0,0 0,9")
+    }
+
+    planning.extend(["OPEN jw", "ADD jw w{rng.below(4)}", "OPEN je"])
+    for i in 0..2 {
+      outline = rectangle(rng.between(1, 200), rng.below(700), rng.between(20, 300), 50)
+      planning.push("BONE e{i} 0 100 {outline}")
+    }
+
+    planning.push("ADD je e0 w{rng.below(4)}/2")
+    for line in planning {
+      dig.order(line)
+      _ = ask(edit twin, line)
+    }
+
+    for line in weights { dig.order(line) }
+    expect saved_parts(dig.quarry) == saved_parts(twin)
+
+    dig.order(random_setting(edit rng, :limit))
+    for kind in Parameter.all {
+      dig.order("SET {kind.name} {dig.quarry.parameters.get(kind)}")
+    }
   }
 }
 
