@@ -18,6 +18,7 @@
 11. `SEAMS` changes nothing.
 12. After `LIFT` and then `UNLIFT` of one jacket, with nothing between, every command answers as it would have without them. The exception is a jacket that an earlier release left in breach of rule 1 or 7, whose `UNLIFT` is refused.
 13. A map never shows rock beyond a break without a warning, unless the bone across that break is in the jacket too. A jacket that an earlier release closed keeps its map, with no warning.
+14. Changing the limit, the density or the plaster never changes what's in a jacket, and is never refused for a conflict. The same goes for a `SET` to the value that a setting already has.
 
 ## Other rules
 - No trench is dug past a break. The block is split off along the break's line, with no margin beyond it.
@@ -29,14 +30,14 @@
 - There's no sign-in, so anyone who can reach the port may do everything.
 - A bone that only touches a trench counts as cut.
 - Jackets that an earlier release closed stay closed even if they clash, and either can be lifted first.
-- An open jacket is redrawn when a setting changes, a bone is mapped in its trench, or one of its pieces is broken or erased. A closed one keeps the block and the limit that it was closed with.
+- An open jacket is redrawn when the margin, the trench or the undercut changes, a bone is mapped in its trench, or one of its pieces is broken or erased. A closed one keeps the block and the limit that it was closed with.
 - A bone can't be mapped within a closed jacket's trench until that jacket is lifted.
 - Breaking a chosen piece leaves both parts chosen. A dropped piece is pulled back in if the trench would still cut it.
 - `SPLIT` makes all of its breaks before it draws any jacket. So a conflict with a neighboring jacket comes after any other refusal of a break.
 - A piece that's already broken along the line of a `SPLIT` goes to its side of that break, even if a rounded corner is over the line.
 - `SPLIT` says that a piece would lose its margin only if the piece was in the jacket, and its side has a break on that line. Any other conflict is worded as `ADD` words it, with "the new jacket" for the new name, so that `SEAMS` can give the same refusal.
 - A break is straight and upright, and its whole line has to cross the piece in just one place. The new corners are rounded to the millimeter, and that doesn't add up over many breaks.
-- An open jacket keeps its block across an upgrade. If that isn't the block that it would get now, it can't be closed until it's redrawn, which an `ADD` or any `SET` does.
+- An open jacket keeps its block across an upgrade. If that isn't the block that it would get now, it can't be closed until it's redrawn, which an `ADD` or a new margin, trench or undercut does.
 - A bone that an earlier release broke stays as it was saved, until it's erased and mapped again. If a piece's corner is more than about 2 mm over a break, that break doesn't excuse it. A break from the first release has no ends, so it excuses every tip that's on its line, broken or not, and no others.
 - For a map's warning, two pieces met if they lie along the same stretch of the break, each within 2 mm of its line. Touching at a corner isn't enough, except for a piece that only comes to a point at the break.
 - On a map, the pieces after the 62nd share the mark `*`, and are called hidden only if none of them shows.

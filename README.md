@@ -87,8 +87,14 @@ A reply begins with `OK`, or with `ERR` and a code from src/refusal.stet, and en
 - A block is convex, with upright walls, and has the margin beside, above and below its bones.
 - Its trench is dug from the surface to the undercut below it. So a bone above the block is pulled in too, and one below the undercut is left.
 - At a break the block is split off, with no margin or trench past the line. That only works if every piece in the jacket is broken along that same line, on the same side, or lies a full margin short of it. A broken piece's other tips, beside the break and not straight behind it, have to be a full margin short too, and its sides have to leave the line at a slope of at least 1 in 5. Otherwise the trench goes on, and pulls in the far piece.
-- A jacket needn't be the lightest possible. Neighbors are pulled in one at a time, with those that lie past a break or would spoil one last. Where several broken bones crowd a block, that can take in a far piece that another order would have left, and a redraw can pick another order. Choosing the near piece with `ADD` settles it.
+- A jacket needn't be the lightest possible. Neighbors are pulled in one at a time, with those that lie past a break or would spoil one last. That can take in a far piece that another order would have left, and a redraw can pick another order. One broken bone is enough for a redraw to pull in more. Choosing the near piece with `ADD` settles it.
 - The estimate is the block's volume of rock, plus plaster on all of its surface.
+
+## Changing a setting
+- A new `margin`, `trench` or `undercut` redraws every open jacket from its chosen pieces. That may pull in more, and is refused if two jackets would then need the same piece.
+- A new `limit`, `density` or `plaster` keeps each jacket's pieces, their order, which were chosen, and the block's shape. So does any `SET` to the value that it already has. A new density or plaster reweighs each open jacket, and each row of `SHOW`.
+- Either way, the reply has a `redrew` line for each open jacket that isn't empty.
+- After an upgrade, an open jacket may have a block that this release wouldn't draw. It keeps that block and its old weights, and can't be closed, until it's redrawn. `ADD` one of its pieces again, and if that's refused, `DISCARD` the jacket and plan it afresh.
 
 ## A broken end that may be bare
 If a block isn't split off at a break, it's drawn with a margin of rock beyond the broken end. But if the bone across the break left in another jacket, so did some or all of that rock. The console can't know how much, so `MAP` and `CLOSE` give a warning:

@@ -227,6 +227,10 @@ pub fn Block.is_drawn_around(self, pieces: [Piece], parameters: Parameters) -> B
   self == contents.draw_block()
 }
 
+pub fn Block.has_shape_of(self, other: Block) -> Bool {
+  @corners == other.corners and @depths == other.depths and @trench == other.trench
+}
+
 // Whether a block holds these pieces, with the margin above and below them, and its trench has room
 // for both a margin and a trench beside them, except where they may be split off at a break. Even
 // there, none of them stands out of the trench, where it could hide a neighbor from it.

@@ -47,6 +47,31 @@ pub fn grow(chosen: [Piece], ground: [Piece], parameters: Parameters) -> Plan {
   }
 }
 
+// Whether two plans differ in nothing but their weights.
+pub fn Plan.has_layout_of(self, other: Plan) -> Bool {
+  @block.has_shape_of(other.block)
+    and @members.map(member => (member.id, member.role))
+      == other.members.map(member => (member.id, member.role))
+}
+
+// The same plan at another density or plaster, or none if these pieces don't get that block now, as
+// may be so if an earlier release drew it. `pieces` are the members, in order.
+pub fn Plan.reweighed(self, pieces: [Piece], parameters: Parameters) -> Plan? {
+  require pieces.size == @members.size > 0
+  claim if result is some(plan) { plan.has_layout_of(self) }
+
+  // With no ground, nothing is pulled in.
+  drawn = grow(pieces, [], parameters)
+  if not drawn.block.has_shape_of(@block) { return none }
+
+  members = List.filled_by(@members.size, i => Member {
+    ..@members[i],
+    added_kilograms: drawn.members[i].added_kilograms,
+  })
+
+  Plan { members, block: drawn.block }
+}
+
 // A broken neighbor brings its break, and the block may then end there. So the pieces that lie
 // past the most such breaks go last, by which time the trench may no longer reach them. Among
 // equals, the ones that would spoil the most breaks do.

@@ -429,10 +429,28 @@ pub fn Quarry.split(edit self, name: Name, line: Line, new: Name) -> Split {
 
 // ## Planning
 
-// Returns the jackets that were redrawn.
+// Returns the jackets that the setting applies to, which are the open ones that aren't empty.
 pub fn Quarry.set(edit self, parameter: Parameter, value: Int) -> List<Name> {
+  choices = @choices_where(jacket => jacket.stage is :open and jacket.plan is not none)
+  names = choices.map(choice => choice.jacket)
+  if @parameters.get(parameter) == value { return names }
+
+  // A jacket that's drawn afresh may pull in other pieces, so that's only done if trenches move.
   @parameters.set(parameter, value)
-  @replan(@choices_where(jacket => jacket.stage is :open and jacket.plan is not none))
+  match parameter {
+    :margin | :trench | :undercut => _ = @replan(choices)
+    :density | :plaster => for name in names { @reweigh(name) }
+    :limit => {}
+  }
+
+  names
+}
+
+// A block that an earlier release drew differently keeps its weights until it's redrawn.
+fn Quarry.reweigh(edit self, name: Name) {
+  plan = @jacket(name).plan else return
+  reweighed = plan.reweighed(@pieces_in(plan), @parameters) else return
+  @set_plan(name, reweighed)
 }
 
 // The pieces that the mapper wants in a jacket.
