@@ -60,15 +60,28 @@ fn trenches_are_clear(before: Quarry, after: Quarry) -> Bool {
   if not new_pieces_are_clear { return false }
 
   // Reading the whole ground is slow, and most changes draw no trench.
-  if after.jackets.all_changes(before.jackets, (_, _, changed) => changed?.plan is none) {
-    return true
-  }
+  draws_none = after.jackets.all_changes(before.jackets, (_, earlier, later) => {
+    jacket = later else return true
+    jacket.plan is none or is_only_reweighed(earlier, jacket)
+  })
+
+  if draws_none { return true }
 
   ground = after.pieces_in_ground()
-  after.jackets.all_changes(before.jackets, (_, _, changed) => {
-    jacket = changed else return true
-    not ground.any(piece => jacket.cuts(piece))
+  after.jackets.all_changes(before.jackets, (_, earlier, later) => {
+    jacket = later else return true
+    is_only_reweighed(earlier, jacket) or not ground.any(piece => jacket.cuts(piece))
   })
+}
+
+// An earlier release may have left a piece in such a jacket's trench. That only stops its CLOSE.
+fn is_only_reweighed(earlier: Jacket?, now: Jacket) -> Bool {
+  was = earlier else return false
+  was.stage is :open
+    and now.stage is :open
+    and was.plan is some(before)
+    and now.plan is some(after)
+    and after.has_layout_of(before)
 }
 
 // These pieces and the trenches around them haven't changed, so the rule above passes over them.

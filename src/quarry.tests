@@ -231,6 +231,19 @@ test "a block that an earlier release drew holds up no SET, and still can't be c
   expect ask(edit quarry, "CLOSE j2").starts_with("OK j2 closed, 1 piece, 66 kg")
 }
 
+// The first release overlooked a far piece whose rounded corners had crept over a break.
+test "a jacket with a piece left in its trench can be reweighed, but not moved or closed" {
+  var quarry = quarry_after([map_femur, "BONE rib 100 300 {rectangle(0, 398, 100, 30)}", "OPEN j"])
+  femur = quarry.pieces_of("femur")
+  quarry.set_plan("j", plans.grow(femur, [], Parameters {}))
+  expect ask(edit quarry, "SET density 2400").contains("\nredrew j open, 1 piece, 274 kg")
+
+  var moved = copy quarry, closed = copy quarry
+  moved.set_plan("j", plans.grow(femur, [], Parameters { trench: 149 }))
+  closed.close("j")
+  expect not is_allowed(quarry, moved) and not is_allowed(quarry, closed)
+}
+
 type Figure = Int where 1 <= it <= 1_000
 
 test "however a saved block was drawn, it's closed only if it's today's" (figure: Figure) {
