@@ -19,6 +19,7 @@
 12. After `LIFT` and then `UNLIFT` of one jacket, with nothing between, every command answers as it would have without them. The exception is a jacket that an earlier release left in breach of rule 1 or 7, whose `UNLIFT` is refused.
 13. A map never shows rock beyond a break without a warning, unless the bone across that break is in the jacket too. A jacket that an earlier release closed keeps its map, with no warning.
 14. Changing the limit, the density or the plaster never changes what's in a jacket, and is never refused for a conflict. The same goes for a `SET` to the value that a setting already has.
+15. `SEAMS jacket` answers within ten seconds in any quarry that the quotas allow, even if it then lists fewer rows.
 
 ## Other rules
 - No trench is dug past a break. The block is split off along the break's line, with no margin beyond it.

@@ -125,10 +125,11 @@ In place of the `BREAK` and `DROP` above, the console can find the line:
 - A seam is a line that `SPLIT` accepts. `SEAMS` tries every line on which x, y, x + y or x − y is a multiple of 25. A row has two points of the line, the left and right sides' weights, and the pieces that it breaks.
 - The best seam needs the fewest loads, which are each side's weight over the lifting limit, rounded up. Next it breaks the fewest pieces, and next its heavier side is lightest. Ties go to x, y, x + y and x − y in that order, and then to the smaller multiple. Only the best for each set of broken pieces is listed, in five rows at most.
 
-To answer within ten seconds, `SEAMS jacket` has three limits. They can leave out a better seam, but every row is still exact. `SEAMS jacket x,y x,y` has none of them.
-- **Lines.** It tries them all for up to 100 pieces that fit in 10 m by 10 m. Beyond that it takes a larger multiple of 25 if it has to, so as to try no more than about 2,400 lines, or 240,000 divided by the number of pieces if that's fewer.
+To answer within ten seconds, `SEAMS jacket` has four limits. They can leave out a better seam, but every row is still exact. `SEAMS jacket x,y x,y` has none of them.
+- **Lines.** Given the time, it tries them all for up to 100 pieces that fit in 10 m by 10 m. Beyond that it takes a larger multiple of 25 if it has to, so as to try no more than about 2,400 lines, or 240,000 divided by the number of pieces if that's fewer.
 - **Neighbors.** Over all the lines, it follows the sides as they pull in about 100,000 pieces from outside the jacket. Comparing a trench with pieces that it only just misses counts toward that too. Once that's used up, it passes over a line that would pull in more than about 20, or that just misses some hundreds.
 - **Rows.** Each is confirmed by a real split of a copy of the quarry. So a jacket of over about 1,800 pieces gets fewer than five, and one of 7,500 gets one at most. A line whose new corners would be rounded into another jacket's trench uses up a try too. In a full quarry there are about 100 tries for a small jacket, and fewer while any open jacket is large.
+- **Time.** Whatever the quarry, it stops trying lines after seven seconds, and stops confirming rows after nine. It then lists the rows that it has confirmed, which may be none. An ordinary bonebed takes much less. It takes something like a split that pulls in thousands of bones one after another, or a jacket with thousands of breaks. How far the search gets then depends on the machine and how busy it is, so the list can differ from one call to the next.
 
 ## When a jacket has to wait
 - Two jackets clash if the trench of either one, from the surface down to its floor, cuts the other's block. A closed jacket counts with the block and trench that it was closed with.

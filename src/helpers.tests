@@ -81,6 +81,7 @@ pub fn ask(edit quarry: Quarry, line: Str) -> Text {
 fn respond(edit quarry: Quarry, line: Str) -> Text {
   match protocol.parse(line) {
     :query(query) => reports.run(quarry, query)
+    :search(jacket) => reports.search(quarry, jacket)
     :command(command) => commands.run(edit quarry, command)
   }
 }

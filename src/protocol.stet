@@ -10,7 +10,8 @@ import ./splits { Line }
 const max_coordinate = 1_000_000
 const max_corners = 64
 
-pub type Request = query(Query) | command(Command)
+// A search only reads, as a query does, but it has a time limit.
+pub type Request = query(Query) | search(jacket: Name) | command(Command)
 
 pub type Query =
   | help
@@ -20,7 +21,6 @@ pub type Query =
   | jackets
   | show(jacket: Name)
   | map(jacket: Name)
-  | seams(jacket: Name)
   | seam(jacket: Name, line: Line)
 
 pub type Command =
@@ -76,7 +76,7 @@ pub fn parse(line: Str) -> Request {
     (:open, [jacket]) => :command(:open(parse_name(jacket)))
     (:add, [jacket, _, ..]) => :command(:add(parse_name(jacket), words[2..].map(parse_piece)))
     (:drop, [jacket, _, ..]) => :command(:drop(parse_name(jacket), words[2..].map(parse_piece)))
-    (:seams, [jacket]) => :query(:seams(parse_name(jacket)))
+    (:seams, [jacket]) => :search(parse_name(jacket))
     (:seams, [jacket, from, to]) => :query(:seam(parse_name(jacket), parse_line(from, to)))
     (:split, [jacket, from, to, new]) =>
       :command(:split(parse_name(jacket), parse_line(from, to), parse_name(new)))

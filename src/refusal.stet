@@ -18,3 +18,5 @@ pub data Refusal { code: Code, reason: Text }
 pub fn Refusal.new(code: Code, reason: Str) -> Refusal { Refusal { code, reason } }
 
 pub fn Refusal.reply(self) -> Text { "ERR {@code.name} {@reason}" }
+
+pub fn busy() -> Refusal { Refusal(:down, "the server is busy or stopping") }

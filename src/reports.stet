@@ -19,10 +19,11 @@ pub fn run(quarry: Quarry, query: Query) -> Text {
     :jackets => list_jackets(quarry)
     :show(jacket) => show(quarry, jacket)
     :map(jacket) => map(quarry, jacket)
-    :seams(jacket) => list_seams(seams.find_best(quarry, jacket))
     :seam(jacket, line) => list_seams([seams.try_line(quarry, jacket, line)])
   }
 }
+
+pub fn search(quarry: Quarry, jacket: Name) -> Text { list_seams(seams.find_best(quarry, jacket)) }
 
 fn help() -> Text {
   rows: List<List<Text>> = Verb.all.map(verb => [verb.usage, verb.purpose])

@@ -1,9 +1,12 @@
 // Finds the lines along which a jacket can be split.
+import cores
+import tasks
 import ./convex { Direction }
 import ./forecasts { Budget, Surroundings }
 import ./geometry { Bounds, Point }
 import ./pieces { Name, Piece, PieceId }
 import ./quarry { Quarry }
+import ./refusal { Refusal }
 import ./splits { Line }
 
 const max_rows = 5
@@ -12,6 +15,9 @@ const line_spacing = 25
 // A line takes time for each piece. These allow every line across 10 m by 10 m, for 100 pieces.
 const max_lines = 2_400
 const max_pieces_for_all_lines = 100
+
+// The lines are forecast in batches, and only the last is lost if the time runs out.
+const max_batches = 100
 
 // x, y, x + y and x - y, in the order that settles a tie.
 const directions = [
@@ -49,8 +55,14 @@ fn weight(quarry: Quarry, name: Name) -> Int {
 }
 
 // The steps that a search may spend on the sides' neighbors, and on real splits. With the limit on
-// lines, these keep it within ten seconds in a full quarry.
-pub data Effort { on_neighbors: Int = 250_000_000, on_splits: Int = 150_000_000 }
+// lines, these end it within a few seconds in an ordinary bonebed, and always at the same place.
+// But steps are only estimates, so it's the times that keep it within ten seconds in any quarry.
+pub data Effort {
+  on_neighbors: Int = 250_000_000,
+  on_splits: Int = 150_000_000,
+  time_on_forecasts: Duration = 7s,
+  time_in_all: Duration = 9s,
+}
 
 // A real split reads every piece in the quarry, and draws a block for each one in its jackets.
 const steps_per_piece_read = 100
@@ -74,40 +86,70 @@ pub fn find_best(quarry: Quarry, name: Name, effort: Effort = Effort {}) -> List
 
   pieces = quarry.pieces_in(quarry.plan_to_split(name))
   quarry.check_room_for_jacket()
-  likely = forecast_all(quarry, pieces, quarry.surroundings_of(name), effort.on_neighbors)
 
+  found = tasks.limit_waits(effort.time_in_all, () => {
+    likely = tasks.limit_waits(
+      effort.time_on_forecasts,
+      () => forecast_all(quarry, name, pieces, effort.on_neighbors),
+    )
+    confirm(quarry, name, likely, pieces.size, effort.on_splits)
+  })
+
+  if tasks.is_canceled() { fail refusal.busy() }
+  found
+}
+
+// Does some work while other consoles are answered. It's dropped, and this returns none, as soon as
+// the time is up.
+fn in_time<R: Copy + Owned>(work: pure fn() -> R fails Refusal) -> R? {
+  done = cores.compute(work)
+  if done is none and not tasks.is_canceled() { fail refusal.busy() }
+  done
+}
+
+fn confirm(quarry: Quarry, name: Name, likely: [Seam], size: Int, steps: Int) -> List<Seam> {
   var best = List<Seam>(), spent = 0
   for seam in likely.sorted_by(seam => seam.rank(quarry.parameters.limit)) {
-    if best.size == max_rows or spent >= effort.on_splits { break }
+    if best.size == max_rows or spent >= steps { break }
     if best.any(better => better.broken == seam.broken) { continue }
 
-    spent += steps_per_piece_read * quarry.piece_count() + steps_per_piece_drawn * pieces.size
-    confirmed = try_line(quarry, name, seam.line) catch _ {
+    spent += steps_per_piece_read * quarry.piece_count() + steps_per_piece_drawn * size
+    trial = in_time(() => try_line(quarry, name, seam.line)) catch refused {
+      if refused == refusal.busy() { fail refused }
+
       // It reached another jacket, and may have redrawn that too.
       spent += steps_per_piece_drawn * quarry.largest_open_size()
       continue
     }
 
-    best.push(confirmed)
+    best.push(trial else break)
   }
 
   best
 }
 
-fn forecast_all(
-  quarry: Quarry,
-  pieces: [Piece],
-  surroundings: Surroundings,
-  steps: Int,
-) -> List<Seam> {
+fn forecast_all(quarry: Quarry, name: Name, pieces: [Piece], steps: Int) -> List<Seam> {
+  surroundings = in_time(() => Frozen.of(quarry.surroundings_of(name))) else return []
   lines = lines_across(pieces)
 
   // Half is handed out line by line, so one that pulls in a whole bonebed can't starve the rest.
-  var budget = Budget { steps: steps / 2 }
-  lines.filter_map(line => {
-    budget.steps += steps / 2 / lines.size
-    forecast(quarry, pieces, surroundings, line, edit budget)
-  })
+  var budget = Budget { steps: steps / 2 }, likely = List<Seam>()
+  for batch in lines.chunks(lines.size / max_batches + 1) {
+    (found, unspent) = in_time(() => {
+      var own = budget
+      seams = batch.filter_map(line => {
+        own.steps += steps / 2 / lines.size
+        forecast(quarry, pieces, surroundings, line, edit own)
+      })
+
+      (seams, own)
+    }) else break
+
+    likely.append(found)
+    budget = unspent
+  }
+
+  likely
 }
 
 // The seam that a line would be, or none if SPLIT would refuse it or the budget runs out. This

@@ -1,4 +1,6 @@
 import random
+import tasks
+import ./refusal { Refusal }
 import ./helpers { ask, femur_jacket, points, quarry_after, rectangle, row_for, slab }
 
 // ## One line
@@ -161,6 +163,13 @@ test "a search that's short of time keeps the lines that pull in nothing" {
   }
 
   expect find_best(quarry, "j", Effort { on_splits: 1 }) == all[..1]
+}
+
+test "a search whose time is up lists what it has, but one that's stopped says so" {
+  quarry = with_row_past_a_break()
+  expect find_best(quarry, "j", each(Effort { time_on_forecasts: 0s }, Effort { time_in_all: 0s }))
+    == []
+  expect tasks.limit_waits(0s, () => find_best(quarry, "j")) fails Refusal { code: :down, .. }
 }
 
 // ## A slow model

@@ -42,9 +42,9 @@ fn respond(line: Str) -> Text {
     :query(query) => {
       // A huge jacket's map takes seconds to draw, and other consoles shouldn't wait for it.
       quarry = database.state()
-      cores.compute(() => reports.run(quarry, query))
-        else fail Refusal(:down, "the server is busy or stopping")
+      cores.compute(() => reports.run(quarry, query)) else fail refusal.busy()
     }
+    :search(jacket) => reports.search(database.state(), jacket)
     :command(command) => save(command)
   }
 
