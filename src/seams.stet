@@ -71,17 +71,8 @@ const steps_per_piece_drawn = 20_000
 // The best seam for each set of broken pieces, best first. A real split takes too long to try on
 // every line, so the lines are ranked by a forecast, and then tried in that order.
 pub fn find_best(quarry: Quarry, name: Name, effort: Effort = Effort {}) -> List<Seam> {
-  claim if succeeds { result.size <= 5 }
-
-  // No row is refused, and each has the weights and breaks of a real split.
   claim if succeeds {
-    every seam in result { try_line(quarry, name, seam.line) never fails }
-  }
-
-  claim if succeeds {
-    every seam in result {
-      if try_line(quarry, name, seam.line) returns real { seam == real }
-    }
+    result.size <= 5 and every seam in result { is_real(quarry, name, seam) }
   }
 
   pieces = quarry.pieces_in(quarry.plan_to_split(name))
@@ -101,15 +92,28 @@ pub fn find_best(quarry: Quarry, name: Name, effort: Effort = Effort {}) -> List
 
 // Does some work while other consoles are answered. It's dropped, and this returns none, as soon as
 // the time is up.
-fn in_time<R: Copy + Owned>(work: pure fn() -> R fails Refusal) -> R? {
+inline fn in_time<R: Copy + Owned>(work: pure fn() -> R fails Refusal) -> R? {
   done = cores.compute(work)
   if done is none and not tasks.is_canceled() { fail refusal.busy() }
   done
 }
 
+// Whether a real split along its line isn't refused, and has its weights and breaks.
+pub spec fn is_real(quarry: Quarry, name: Name, seam: Seam) -> Bool {
+  try_line(quarry, name, seam.line) never fails
+    and if try_line(quarry, name, seam.line) returns real { seam == real }
+}
+
+// Tries the likeliest first. `size` is how many pieces the jacket holds.
 fn confirm(quarry: Quarry, name: Name, likely: [Seam], size: Int, steps: Int) -> List<Seam> {
+  claim if succeeds {
+    result.size <= 5 and every seam in result { is_real(quarry, name, seam) }
+  }
+
   var best = List<Seam>(), spent = 0
   for seam in likely.sorted_by(seam => seam.rank(quarry.parameters.limit)) {
+    invariant every row in best { is_real(quarry, name, row) }
+
     if best.size == max_rows or spent >= steps { break }
     if best.any(better => better.broken == seam.broken) { continue }
 
