@@ -165,7 +165,7 @@ test "a search that's short of time keeps the lines that pull in nothing" {
   expect find_best(quarry, "j", Effort { on_splits: 1 }) == all[..1]
 }
 
-test "a search whose time is up lists what it has, but one that's stopped says so" {
+test "a search that has no time lists nothing, but one that's stopped says so" {
   quarry = with_row_past_a_break()
   expect find_best(quarry, "j", each(Effort { time_on_forecasts: 0s }, Effort { time_in_all: 0s }))
     == []
