@@ -1,22 +1,21 @@
 # Notes
 
 ## Open questions
-- Should `UNLIFT` ever outrank rules 1 and 7? The ticket gives no refusal for a lifted jacket, but the dig may have gone on as if it were gone. Today the rules win, and `UNLIFT` is refused if it would break either. `JACKETS` then goes on calling that block lifted until what's in the way is erased, replanned or lifted.
-- Should two jackets that an earlier release closed in each other's way be let off rule 7 for `UNLIFT`? Nothing that's saved tells them from a pair where one was closed after the other was lifted. So today neither can be taken back while the other is closed, even straight after its `LIFT`.
+None.
 
 ## Rules that must always hold
 1. A trench never crosses a mapped bone, except at a break that the mapper has declared.
 2. Each bone piece belongs to at most one jacket.
 3. A jacket estimated above the lifting limit can't be closed. One whose `LIFT` is taken back has the limit that it was closed under.
-4. What's in a closed jacket never changes, and neither does its map, however often it's lifted and taken back.
+4. A closed jacket is never reopened. What's in it never changes, and neither does its map, however often it's lifted and taken back.
 5. A block is drawn with the whole margin around each of its bones, except at that bone's own breaks.
 6. Nothing that the console has confirmed is lost, and a refused command changes nothing.
 7. No jacket is closed, by `CLOSE` or by `UNLIFT`, while its trench cuts the block of a closed jacket that's still in the ground, or while that jacket's trench cuts its block.
-8. The two sides of a break can both be closed before either is lifted.
+8. Two blocks that both end at a break can both be closed before either is lifted. One side may be closed though the other can't end there.
 9. If nothing has changed since, `SPLIT` accepts each row of `SEAMS`, with exactly the weights and breaks shown.
 10. After `SPLIT`, all the bone that was in the jacket is in one of the two, and no other bone has been broken.
 11. `SEAMS` changes nothing.
-12. After `LIFT` and then `UNLIFT` of one jacket, with nothing between, every command answers as it would have without them. The exception is a jacket that an earlier release left in breach of rule 1 or 7, whose `UNLIFT` is refused.
+12. After `LIFT` and then `UNLIFT` of one jacket, with nothing between, every command answers as it would have without them. But rules 1 and 7 outrank `UNLIFT`, which is refused if it would break either. That goes for jackets that an earlier release closed in each other's way, too.
 13. A map never shows rock beyond a break without a warning, unless the bone across that break is in the jacket too. A jacket that an earlier release closed keeps its map, with no warning.
 14. Changing the limit, the density or the plaster never changes what's in a jacket, and is never refused for a conflict. The same goes for a `SET` to the value that a setting already has.
 15. `SEAMS jacket` answers within ten seconds in any quarry that the quotas allow, even if it then lists fewer rows.
@@ -32,7 +31,6 @@
 - A bone that only touches a trench counts as cut.
 - Jackets that an earlier release closed stay closed even if they clash, and either can be lifted first.
 - An open jacket is redrawn when the margin, the trench or the undercut changes, a bone is mapped in its trench, or one of its pieces is broken or erased. A closed one keeps the block and the limit that it was closed with.
-- A bone can't be mapped within a closed jacket's trench until that jacket is lifted.
 - Breaking a chosen piece leaves both parts chosen. A dropped piece is pulled back in if the trench would still cut it.
 - `SPLIT` makes all of its breaks before it draws any jacket. So a conflict with a neighboring jacket comes after any other refusal of a break.
 - A piece that's already broken along the line of a `SPLIT` goes to its side of that break, even if a rounded corner is over the line.
