@@ -129,7 +129,7 @@ To answer within ten seconds, `SEAMS jacket` has four limits. They can leave out
 - **Lines.** Given the time, it tries them all for up to 100 pieces that fit in 10 m by 10 m. Beyond that it takes a larger multiple of 25 if it has to, so as to try no more than about 2,400 lines, or 240,000 divided by the number of pieces if that's fewer.
 - **Neighbors.** Over all the lines, it follows the sides as they pull in about 100,000 pieces from outside the jacket. Comparing a trench with pieces that it only just misses counts toward that too. Once that's used up, it passes over a line that would pull in more than about 20, or that just misses some hundreds.
 - **Rows.** Each is confirmed by a real split of a copy of the quarry. So a jacket of over about 1,800 pieces gets fewer than five, and one of 7,500 gets one at most. A line whose new corners would be rounded into another jacket's trench uses up a try too. In a full quarry there are about 100 tries for a small jacket, and fewer while any open jacket is large.
-- **Time.** Whatever the quarry, it stops trying lines after seven seconds, and stops confirming rows after nine. It then lists the rows that it has confirmed, which may be none. An ordinary bonebed takes much less. It takes something like a split that pulls in thousands of bones one after another, or a jacket with thousands of breaks. How far the search gets then depends on the machine and how busy it is, so the list can differ from one call to the next.
+- **Time.** Whatever the quarry, it stops trying lines after seven seconds, and stops confirming rows after nine. It then lists the rows that it has confirmed, which may be none. An ordinary bonebed is done long before that. The time runs out where a split pulls in thousands of bones one after another, for instance, or a jacket has thousands of breaks. How far the search gets then depends on the machine and how busy it is, so the list can differ from one call to the next.
 
 ## When a jacket has to wait
 - Two jackets clash if the trench of either one, from the surface down to its floor, cuts the other's block. A closed jacket counts with the block and trench that it was closed with.
@@ -160,6 +160,7 @@ The proofs cover the calculations below, and not whole commands. That a command 
 **What makes a block grow**
 - The chosen pieces are listed first. Each of the others was reached by the trench of the block around the pieces that are listed before it, and is shown with exactly the kilograms that it added. If rounding leaves all of a block's corners outside its trench, the trench counts as reaching one of them.
 - That the far piece at a break is left in the ground is only tested, and so is the order in which neighbors are pulled.
+- Reweighing a jacket keeps its pieces, their order, which were chosen, and the shape of its block and trench. That a `SET` which moves no trench does no more than that is only tested, and so are the new weights.
 
 **The margin**
 - A block holds all of its bones, with the margin above and below them.
@@ -172,7 +173,7 @@ The proofs cover the calculations below, and not whole commands. That a command 
 
 **Closing and lifting**
 - A jacket can be closed only if it's open, isn't empty and is estimated at no more than the limit. After that, its list of pieces and its block can't be redrawn.
-- Only a closed jacket can be lifted, and only a lifted one can be taken back. Neither changes its list of pieces, its block or the limit that it was closed under.
+- Only a closed jacket can be lifted, and only a lifted one can be taken back. Neither changes its list of pieces, its block, its warnings or the limit that it was closed under.
 - Those checks pass every jacket that meets them. `CLOSE` and `UNLIFT` also look for what's in the way, and finding it is only tested.
 - `CLOSE` compares the saved block with a newly drawn one, in case an earlier release drew it. A block that passes holds its bones with the margin above and below them, and has the trench's size and the estimate that are described above. Its margin beside the bones is only tested, and so is that `CLOSE` makes the comparison.
 
@@ -183,11 +184,11 @@ The proofs cover the calculations below, and not whole commands. That a command 
 **Splitting**
 - When a jacket's pieces are sorted to the two sides of a line, none is lost, and neither side is empty. Each one that the line crosses has a part on both sides, and only those are listed as broken. Any other is kept whole, on a side where it lies or was broken off.
 - The rest of `SPLIT` is only tested: which side is the left, that the two parts make up the piece, that the two jackets get those pieces, that nothing else is broken, and when it's refused.
-- `SEAMS` lists five seams at most. Each row is checked on every call, by a trial split of a copy of the quarry. It's proved that a row is listed only if its trial succeeded, and with that trial's weights and breaks.
+- `SEAMS` lists five seams at most. Each row is checked on every call, by a trial split of a copy of the quarry. It's proved that a row is listed only if its trial succeeded, and with that trial's weights and breaks. The prover takes it that time doesn't run out, so for a search that's cut short this is only tested.
 - That a trial reports what `SPLIT` then does is only tested. So is that any seam is found, and that those listed are the best and in order.
 
 ### Checked at run time
-These are checked on every change, which isn't saved if one fails: no piece is in two jackets, no trench reaches a piece in the ground outside its jacket (with the exception above), no open jacket is closed above the quarry's limit, none is closed or taken back while it clashes with a closed one in the ground, and a closed jacket and its pieces never change, except that it can be lifted and taken back. The check on trenches shares the planner's list of which pieces are still in the ground, and that list is only tested. The check on clashes shares `CLOSE`'s comparison of two blocks.
+These are checked on every change, which isn't saved if one fails: no piece is in two jackets, no trench reaches a piece in the ground outside its jacket (with the exception above), no open jacket is closed above the quarry's limit, none is closed or taken back while it clashes with a closed one in the ground, and a closed jacket and its pieces never change, except that it can be lifted and taken back. The check on trenches shares the planner's list of which pieces are still in the ground, and that list is only tested. It passes over an open jacket that's only reweighed. The check on clashes shares `CLOSE`'s comparison of two blocks.
 
 ### Only tested
-Everything else is only tested, including the map, redrawing after a change, consoles that race and recovery from a crash. src/survey.tests runs random digs, with settings that change as they go, and crowds breaks with tips and neighbors. After each command it uses geometry of its own to measure the margins, trenches and weights, and to see that each block fits its bones and each pulled piece was near enough. It measures how far each trench cuts each closed block, and checks which jackets wait. It takes back each `LIFT` on a copy of the quarry, and measures whatever a refused `UNLIFT` names. It also compares a broken bone's pieces with the bone that was mapped, and the two halves of a split with the jacket that was split. src/seams.tests compares `SEAMS` with giving `SPLIT` every line, and test/full_seams.py times it in a full quarry.
+Everything else is only tested, including the map and its warnings, the ten seconds for `SEAMS`, redrawing after a change, consoles that race and recovery from a crash. src/survey.tests runs random digs, with settings that change as they go, and crowds breaks with tips and neighbors. After each command it uses geometry of its own to measure the margins, trenches and weights, and to see that each block fits its bones and each pulled piece was near enough. It measures how far each trench cuts each closed block, and checks which jackets wait. It compares each map's warnings with the bone across its breaks, and each jacket with itself before a `SET`. It takes back each `LIFT` on a copy of the quarry, and measures whatever a refused `UNLIFT` names. It also compares a broken bone's pieces with the bone that was mapped, and the two halves of a split with the jacket that was split. src/seams.tests compares `SEAMS` with giving `SPLIT` every line, and the scripts test/full_seams.py, test/slow_seams.py and test/costly_seams.py time it in quarries that are laid out to slow it down.
