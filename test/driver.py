@@ -1,8 +1,11 @@
 """Starts the built server and talks to it, for the scripts beside this file."""
+import contextlib
 import math
 import os
+import signal
 import socket
 import subprocess
+import threading
 import time
 
 PORT = int(os.environ["PORT"])
@@ -40,3 +43,30 @@ def seams(console, jacket):
     rows = ask(console, f"SEAMS {jacket}")[1:]
     assert time.monotonic() - began < 10
     return [row.rstrip().split("  ") for row in rows]
+
+
+def seconds_worked(server):
+    with open(f"/proc/{server.pid}/stat") as stat:
+        fields = stat.read().rpartition(")")[2].split()
+    return (int(fields[11]) + int(fields[12])) / os.sysconf("SC_CLK_TCK")
+
+
+@contextlib.contextmanager
+def on_a_quarter_of_a_core(server):
+    """Pauses the server whenever it has had more than that, as a busy machine would. It adds nothing
+    to the delays of a machine that's busier still."""
+    began, before, done = time.monotonic(), seconds_worked(server), threading.Event()
+
+    def pace():
+        while not done.wait(0.01):
+            is_ahead = seconds_worked(server) - before > (time.monotonic() - began) / 4
+            server.send_signal(signal.SIGSTOP if is_ahead else signal.SIGCONT)
+        server.send_signal(signal.SIGCONT)
+
+    pacer = threading.Thread(target=pace)
+    pacer.start()
+    try:
+        yield
+    finally:
+        done.set()
+        pacer.join()

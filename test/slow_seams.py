@@ -1,7 +1,7 @@
 #!/usr/bin/env python3
 """Times SEAMS on the built server, where most lines leave a side that pulls in a diagonal string of
 bones, one after another."""
-from driver import ask, connect, disc, seams, start
+from driver import ask, connect, disc, on_a_quarter_of_a_core, seams, start
 
 server = start()
 try:
@@ -28,5 +28,8 @@ try:
         best = seams(console, "j")[0]
         assert best == ["0,0 100,100", "146 kg + 11 kg", "breaks a/2"]
         assert ask(console, f"SEAMS j {best[0]}")[1].rstrip().split("  ") == best
+
+    with on_a_quarter_of_a_core(server):
+        assert seams(console, "j")[:1] == [best]
 finally:
     server.kill()
