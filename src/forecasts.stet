@@ -12,16 +12,17 @@ const slack = 10
 // The work that may still be done. A step was measured to take about 10 ns.
 pub data Budget { steps: Int }
 
+pub data OverBudget {}
+
 const steps_per_block = 2_000
 const steps_per_hull_corner = 6
 
 fn steps_to_compare(piece: Piece) -> Int { 2 * piece.outline.size + 8 * piece.breaks.size }
 
-// Returns false, and spends nothing, if too little is left.
-fn Budget.spend(edit self, steps: Int) -> Bool {
-  if steps > @steps { return false }
+// Spends nothing if too little is left.
+fn Budget.spend(edit self, steps: Int) {
+  if steps > @steps { fail OverBudget {} }
   @steps -= steps
-  true
 }
 
 // No corner of the piece reaches less than `nearest` in its band's direction.
@@ -53,14 +54,13 @@ pub fn Surroundings.new(
   Surroundings { bands, free }
 }
 
-// The pieces that a block disturbs, other than those that it has pulled in, or none if the
-// budget runs out.
+// The pieces that a block disturbs, other than those that it has pulled in.
 fn Surroundings.cut_by(
   self,
   block: Block,
   pulled: Set<PieceId>,
   edit budget: Budget,
-) -> List<Piece>? {
+) -> List<Piece> {
   corners = block.trench.corners() + block.corners
   bounds = geometry.bounds_of(corners).widened(slack)
   var cut = List<Piece>()
@@ -73,7 +73,7 @@ fn Surroundings.cut_by(
       is_near = piece.depths.top <= block.trench.floor
         and piece.bounds.overlaps(bounds)
         and not pulled.has(piece.id)
-      if not budget.spend(if is_near { steps_to_compare(piece) } else { 1 }) { return none }
+      budget.spend(if is_near { steps_to_compare(piece) } else { 1 })
       if is_near and block.disturbs(piece) { cut.push(piece) }
     }
   }
@@ -84,8 +84,8 @@ fn Surroundings.cut_by(
 pub data Forecast { kilograms: Int, pulled: Set<PieceId> }
 
 // What `plans.grow` would give for the chosen pieces, or none if it would pull in one that isn't
-// free. This stops at that piece, and doesn't find what each chosen piece adds. It also gives none
-// if the budget runs out, which is only spent on neighbors.
+// free. This stops at that piece, and doesn't find what each chosen piece adds. It fails if the
+// budget runs out, which is only spent on neighbors.
 pub fn Surroundings.forecast(
   self,
   chosen: [Piece],
@@ -96,7 +96,7 @@ pub fn Surroundings.forecast(
   var contents = Contents.of(chosen, parameters), block = contents.draw_block()
   var pulled = Set<PieceId>()
   loop {
-    var in_the_way = try @cut_by(block, pulled, edit budget)
+    var in_the_way = @cut_by(block, pulled, edit budget)
     in_the_way.append(other_side.filter(piece => block.disturbs(piece)))
     if in_the_way.is_empty() { return Forecast { kilograms: block.kilograms, pulled } }
 
@@ -105,10 +105,8 @@ pub fn Surroundings.forecast(
     for piece in plans.in_pulling_order(in_the_way, contents, parameters.margin) {
       if not block.disturbs(piece) { continue }
       if not @free.has(piece.id) { return none }
-      if not budget.spend(steps_per_block + steps_per_hull_corner * contents.hull.size) {
-        return none
-      }
 
+      budget.spend(steps_per_block + steps_per_hull_corner * contents.hull.size)
       contents.add(piece)
       block = contents.draw_block()
       pulled.add(piece.id)

@@ -2,7 +2,7 @@
 import cores
 import tasks
 import ./convex { Direction }
-import ./forecasts { Budget, Surroundings }
+import ./forecasts { Budget, OverBudget, Surroundings }
 import ./geometry { Bounds, Point }
 import ./pieces { Name, Piece, PieceId }
 import ./quarry { Quarry }
@@ -132,51 +132,63 @@ fn confirm(quarry: Quarry, name: Name, likely: [Seam], size: Int, steps: Int) ->
   best
 }
 
+// What's known of a line. It stays unknown if the budget or the time runs out.
+type Outlook = unknown(Line) | refused | likely(Seam)
+
 fn forecast_all(quarry: Quarry, name: Name, pieces: [Piece], steps: Int) -> List<Seam> {
   surroundings = in_time(() => Frozen.of(quarry.surroundings_of(name))) else return []
   lines = lines_across(pieces)
+  if lines.is_empty() { return [] }
 
-  // Half is handed out line by line, so one that pulls in a whole bonebed can't starve the rest.
-  var budget = Budget { steps: steps / 2 }, likely = List<Seam>()
-  for batch in lines.chunks(lines.size / max_batches + 1) {
-    (found, unspent) = in_time(() => {
-      var own = budget
-      seams = batch.filter_map(line => {
-        own.steps += steps / 2 / lines.size
-        forecast(quarry, pieces, surroundings, line, edit own)
-      })
+  var batches = lines.chunks(lines.size / max_batches + 1)
+    .map(batch => batch.map(line => Outlook.unknown(line)))
 
-      (seams, own)
-    }) else break
+  // A line that pulls in a whole bonebed mustn't starve the rest, of time or of steps. So every
+  // line first gets a few steps, and only then are the costly ones tried in full. Even then, half
+  // of the steps are handed out line by line.
+  half = steps / 2
+  for (spare, share) in [(0, half / max_lines), (half, half / lines.size)] {
+    var budget = Budget { steps: spare }
+    for edit batch in batches {
+      (batch, budget) = in_time(() => {
+        var own = budget
+        outlooks = batch.map(outlook => {
+          own.steps += share
+          :unknown(line) = outlook else return outlook
+          forecast(quarry, pieces, surroundings, line, edit own) catch OverBudget(_) { outlook }
+        })
 
-    likely.append(found)
-    budget = unspent
+        (outlooks, own)
+      }) else break
+    }
   }
 
-  likely
+  batches.flatten().filter_map(outlook => if outlook is :likely(seam) { seam } else { none })
 }
 
-// The seam that a line would be, or none if SPLIT would refuse it or the budget runs out. This
-// doesn't notice a new corner that's rounded into another jacket's trench.
+// The seam that a line would be, unless SPLIT would refuse it. This doesn't notice a new corner
+// that's rounded into another jacket's trench.
 fn forecast(
   quarry: Quarry,
   pieces: [Piece],
   surroundings: Surroundings,
   line: Line,
   edit budget: Budget,
-) -> Seam? {
+) -> Outlook {
   division = splits.divide(pieces, line, piece => line.cut(piece, part_number)) catch _ {
-    return none
+    return :refused
   }
 
-  if not quarry.has_room_to_break(division.broken) { return none }
+  if not quarry.has_room_to_break(division.broken) { return :refused }
 
   (on_left, on_right) = (division.pieces_on(:left), division.pieces_on(:right))
-  left = try surroundings.forecast(on_left, on_right, quarry.parameters, edit budget)
-  right = try surroundings.forecast(on_right, on_left, quarry.parameters, edit budget)
-  if left.pulled.has_any(right.pulled) { return none }
+  left =
+    surroundings.forecast(on_left, on_right, quarry.parameters, edit budget) else return :refused
+  right =
+    surroundings.forecast(on_right, on_left, quarry.parameters, edit budget) else return :refused
+  if left.pulled.has_any(right.pulled) { return :refused }
 
-  Seam { line, left: left.kilograms, right: right.kilograms, broken: division.broken }
+  :likely(Seam { line, left: left.kilograms, right: right.kilograms, broken: division.broken })
 }
 
 // ## The lines to try
