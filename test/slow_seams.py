@@ -1,6 +1,6 @@
 #!/usr/bin/env python3
 """Times SEAMS on the built server, where most lines leave a side that pulls in a diagonal string of
-bones, one after another."""
+bones, one after another. The server is slowed, so that no machine passes just by being fast."""
 from driver import ask, connect, disc, on_a_quarter_of_a_core, seams, start
 
 server = start()
@@ -25,11 +25,9 @@ try:
             ask(console, f"BONE c{i} 0 100 {disc(-100 - 190 * i, 2_150 + 190 * i, 60)}")
         in_string = length
 
-        best = seams(console, "j")[0]
+        with on_a_quarter_of_a_core(server):
+            best = seams(console, "j")[0]
         assert best == ["0,0 100,100", "146 kg + 11 kg", "breaks a/2"]
         assert ask(console, f"SEAMS j {best[0]}")[1].rstrip().split("  ") == best
-
-    with on_a_quarter_of_a_core(server):
-        assert seams(console, "j")[:1] == [best]
 finally:
     server.kill()
