@@ -129,7 +129,7 @@ To answer within ten seconds, `SEAMS jacket` has four limits. They can leave out
 - **Lines.** Given the time, it tries them all for up to 100 pieces that fit in 10 m by 10 m. Beyond that it takes a larger multiple of 25 if it has to, so as to try no more than about 2,400 lines, or 240,000 divided by the number of pieces if that's fewer.
 - **Neighbors.** Over all the lines, it follows the sides as they pull in about 100,000 pieces from outside the jacket. Comparing a trench with pieces that it only just misses counts toward that too. Once that's used up, it passes over a line that would pull in more than about 20, or that just misses some hundreds.
 - **Rows.** Each is confirmed by a real split of a copy of the quarry. So a jacket of over about 1,800 pieces gets fewer than five, and one of 7,500 gets one at most. A line whose new corners would be rounded into another jacket's trench uses up a try too. In a full quarry there are about 100 tries for a small jacket, and fewer while any open jacket is large.
-- **Time.** Whatever the quarry, it stops trying lines after seven seconds, and stops confirming rows after nine. It then lists the rows that it has confirmed, which may be none. An ordinary bonebed is done long before that. The time runs out where a split pulls in thousands of bones one after another, for instance, or a jacket has thousands of breaks. How far the search gets then depends on the machine and how busy it is, so the list can differ from one call to the next.
+- **Time.** Whatever the quarry, it stops trying lines after seven seconds, and stops confirming rows after nine. It then lists the rows that it has confirmed, which may be none. It first tries every line briefly, which settles those that pull in up to about 20 pieces, and only then goes back to the costlier ones. An ordinary bonebed is done long before that. The time runs out where a split pulls in thousands of bones one after another, for instance, or a jacket has thousands of breaks. How far the search gets then depends on the machine and how busy it is, so the list can differ from one call to the next.
 
 ## When a jacket has to wait
 - Two jackets clash if the trench of either one, from the surface down to its floor, cuts the other's block. A closed jacket counts with the block and trench that it was closed with.
@@ -191,4 +191,4 @@ The proofs cover the calculations below, and not whole commands. That a command 
 These are checked on every change, which isn't saved if one fails: no piece is in two jackets, no trench reaches a piece in the ground outside its jacket (with the exception above), no open jacket is closed above the quarry's limit, none is closed or taken back while it clashes with a closed one in the ground, and a closed jacket and its pieces never change, except that it can be lifted and taken back. The check on trenches shares the planner's list of which pieces are still in the ground, and that list is only tested. It passes over an open jacket that's only reweighed. The check on clashes shares `CLOSE`'s comparison of two blocks.
 
 ### Only tested
-Everything else is only tested, including the map and its warnings, the ten seconds for `SEAMS`, redrawing after a change, consoles that race and recovery from a crash. src/survey.tests runs random digs, with settings that change as they go, and crowds breaks with tips and neighbors. After each command it uses geometry of its own to measure the margins, trenches and weights, and to see that each block fits its bones and each pulled piece was near enough. It measures how far each trench cuts each closed block, and checks which jackets wait. It compares each map's warnings with the bone across its breaks, and each jacket with itself before a `SET`. It takes back each `LIFT` on a copy of the quarry, and measures whatever a refused `UNLIFT` names. It also compares a broken bone's pieces with the bone that was mapped, and the two halves of a split with the jacket that was split. src/seams.tests compares `SEAMS` with giving `SPLIT` every line, and the scripts test/full_seams.py, test/slow_seams.py and test/costly_seams.py time it in quarries that are laid out to slow it down.
+Everything else is only tested, including the map and its warnings, the ten seconds for `SEAMS`, redrawing after a change, consoles that race and recovery from a crash. src/survey.tests runs random digs, with settings that change as they go, and crowds breaks with tips and neighbors. After each command it uses geometry of its own to measure the margins, trenches and weights, and to see that each block fits its bones and each pulled piece was near enough. It measures how far each trench cuts each closed block, and checks which jackets wait. It compares each map's warnings with the bone across its breaks, and each jacket with itself before a `SET`. It takes back each `LIFT` on a copy of the quarry, and measures whatever a refused `UNLIFT` names. It also compares a broken bone's pieces with the bone that was mapped, and the two halves of a split with the jacket that was split. src/seams.tests compares `SEAMS` with giving `SPLIT` every line, and the scripts test/full_seams.py, test/slow_seams.py and test/costly_seams.py time it in quarries that are laid out to slow it down. test/starved_seams.py checks that costly lines don't hide a cheap seam when the server has only a quarter of a core.
