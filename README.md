@@ -86,7 +86,7 @@ A reply begins with `OK`, or with `ERR` and a code from src/refusal.stet, and en
 ## How a block is drawn
 - A block is convex, with upright walls, and has the margin beside, above and below its bones.
 - Its trench is dug from the surface to the undercut below it. So a bone above the block is pulled in too, and one below the undercut is left.
-- At a break the block is split off, with no margin or trench past the line. That only works if every piece in the jacket is broken along that same line, on the same side, or lies a full margin short of it. A broken piece's other tips, beside the break and not straight behind it, have to be a full margin short too, and its sides have to leave the line at a slope of at least 1 in 5. Otherwise the trench goes on, and pulls in the far piece.
+- At a break the block is split off, with no margin or trench past the line. That only works if every piece in the jacket is broken along that same line, on the same side, or lies a full margin short of it. A broken piece's other tips, beside the break and not straight behind it, have to be a full margin short too, and its sides have to leave the line at a slope of at least 1 in 5. Otherwise the trench goes on, and pulls in the far piece. You can then break off the part that's in the way, or break the bone elsewhere.
 - A jacket needn't be the lightest possible. Neighbors are pulled in one at a time, with those that lie past a break or would spoil one last. That can take in a far piece that another order would have left, and a redraw can pick another order. One broken bone is enough for a redraw to pull in more. Choosing the near piece with `ADD` settles it.
 - The estimate is the block's volume of rock, plus plaster on all of its surface.
 
@@ -135,6 +135,7 @@ To answer within ten seconds, `SEAMS jacket` has four limits. They can leave out
 - Two jackets clash if the trench of either one, from the surface down to its floor, cuts the other's block. A closed jacket counts with the block and trench that it was closed with.
 - A cut of 3 mm or more is always a clash, a touch isn't, and anything between may go either way. Blocks that are split off on opposite sides of the same break never clash.
 - `CLOSE` is refused while the jacket clashes with any that are closed and not yet lifted, as in `ERR conflict jb waits for ja, jc to be lifted`. Its other refusals come first. An open or lifted jacket holds nobody up.
+- Jackets that an earlier release closed stay closed even if they clash, and either can be lifted first.
 - Such a jacket can still be planned. For as long as it has to wait, `SHOW`, `ADD` and `DROP` end with a line such as `waits for ja to be lifted`.
 - A closed jacket is never reopened. A bone that turns up in its trench is refused with `ERR frozen`, and is mapped after the `LIFT`.
 - Only closed blocks are protected. A trench pulls in just the bones that it would cut, so it may pass a millimeter from one, and take some of the rock around a bone that's jacketed later. That bone's block, weight and map are still drawn with the whole margin.
