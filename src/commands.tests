@@ -1,4 +1,4 @@
-import ./helpers { ask, quarry_after, rectangle, rib_jacket }
+import ./helpers { ask, map_long_femur, quarry_after, rectangle, rib_jacket }
 
 const map_femur = "BONE femur 100 300 0,0 1000,0 1000,200 0,200"
 
@@ -7,6 +7,14 @@ const map_rib = "BONE rib 150 200 100,350 900,350 900,390 100,390"
 const map_tooth = "BONE tooth 150 170 500,550 540,550 520,580"
 
 // ## Mapping
+
+test "a new quarry has no bones or jackets, and a new jacket has no map" {
+  var quarry = Quarry()
+  expect ask(edit quarry, "BONES") == "OK 0 pieces"
+  expect ask(edit quarry, "JACKETS") == "OK 0 jackets"
+  expect ask(edit quarry, "OPEN j") == "OK j open, empty"
+  expect ask(edit quarry, "MAP j") == "OK j open, empty"
+}
 
 test "mapped bones are listed by name, whatever case they were typed in" {
   var quarry = quarry_after(["bone Rib-1 -20 40 -5,0 90,10 40,70", map_femur])
@@ -82,6 +90,14 @@ test "a name that's unknown or in use is refused" {
   expect ask(edit quarry, "ADD j1 femur/0").starts_with("ERR bad")
 }
 
+test "a name has 32 letters at most" {
+  var quarry = Quarry()
+  longest = "j".repeat(32)
+  expect ask(edit quarry, "OPEN {longest}") == "OK {longest} open, empty"
+  expect ask(edit quarry, "OPEN {longest}j")
+    == "ERR bad a name is 1 to 32 of a-z, 0-9, '-', '_' and '.'"
+}
+
 // ## Closing
 
 fn closed_femur() -> Quarry {
@@ -127,6 +143,32 @@ test "dropping a bone lets go of what it pulled in, but one that's in the trench
   expect ask(edit quarry, "DROP j1 femur") == "OK j1 open, empty"
 }
 
+test "a bone's name drops whichever of its pieces were chosen" {
+  var quarry = quarry_after([map_long_femur, "BREAK femur 400,0 400,200", "OPEN j1"])
+  expect ask(edit quarry, "ADD j1 femur/1").starts_with("OK j1 open, 1 piece, 111 kg,")
+  expect ask(edit quarry, "DROP j1 femur") == "OK j1 open, empty"
+  expect ask(edit quarry, "DROP j1 femur") == "ERR state femur wasn't chosen for j1"
+}
+
+test "erasing a broken bone empties each of its jackets, and its pieces are numbered afresh" {
+  var quarry = quarry_after([
+    map_long_femur,
+    "BREAK femur 800,0 800,200",
+    "OPEN j1",
+    "ADD j1 femur/1",
+    "OPEN j2",
+    "ADD j2 femur/2",
+  ])
+  expect ask(edit quarry, "ERASE femur")
+    == "OK erased femur\nredrew j1 open, empty\nredrew j2 open, empty"
+  expect ask(edit quarry, map_long_femur) == "OK mapped femur"
+  expect ask(edit quarry, "BREAK femur 400,0 400,200") == """
+    OK 2 pieces
+    femur/1  0,0 400,0 400,200 0,200
+    femur/2  400,0 1600,0 1600,200 400,200
+    """
+}
+
 test "erasing a bone shrinks its jacket, and discarding the jacket frees the rest" {
   var quarry = quarry_after([map_femur, map_rib, map_tooth, "OPEN j1", "ADD j1 femur rib"])
   expect ask(edit quarry, "ERASE rib")
@@ -141,6 +183,64 @@ test "nothing can be taken out of a closed or lifted jacket" {
   expect ask(edit quarry, line) == "ERR frozen j1 is closed"
   expect ask(edit quarry, "LIFT j1").starts_with("OK")
   expect ask(edit quarry, line) == "ERR frozen j1 is lifted"
+}
+
+// ## Settings
+
+test "SETTINGS lists each setting with its default and its meaning" {
+  var quarry = Quarry()
+  expect ask(edit quarry, "SETTINGS") == """
+    OK settings
+    margin    50    mm of rock left around each bone
+    trench    150   mm of trench around the block
+    undercut  100   mm that the trench goes below the block
+    density   2300  kg per cubic meter of rock and bone
+    plaster   25    kg per square meter of wrapping
+    limit     400   kg that the crew can lift
+    """
+}
+
+test "an unknown setting is refused, and the undercut and the plaster may be 0, but not the margin" {
+  var quarry = Quarry()
+  expect ask(edit quarry, "SET colour 1") == "ERR bad no such setting; try SETTINGS"
+  expect ask(edit quarry, "SET margin 0") == "ERR bad the margin is a whole number from 1 to 1000"
+  expect ask(edit quarry, "SET undercut 0") == "OK undercut 0"
+  expect ask(edit quarry, "SET plaster 0") == "OK plaster 0"
+}
+
+test "a deeper undercut pulls in a lower bone, which is reweighed with the rest and then let go" {
+  var quarry = quarry_after([map_a, "BONE low 351 400 0,0 600,0 600,100 0,100", "OPEN j"])
+  expect ask(edit quarry, "ADD j a").starts_with("OK j open, 1 piece, 80 kg,")
+  expect ask(edit quarry, "SET undercut 101")
+    == "OK undercut 101\nredrew j open, 2 pieces, 153 kg, within the 400 kg limit"
+
+  for line in ["SET limit 160", "SET density 4000"] {
+    expect ask(edit quarry, line).starts_with("OK")
+  }
+
+  expect ask(edit quarry, "SHOW j") == """
+    OK j open, 2 pieces, 247 kg, 87 kg over the 160 kg limit
+    block x -50..650 y -50..150 depth 50..450, trench down to 551
+    a    chosen  +127 kg  = 127 kg
+    low  pulled  +120 kg  = 247 kg  <- passes the limit
+    """
+  expect ask(edit quarry, "SET undercut 100")
+    == "OK undercut 100\nredrew j open, 1 piece, 127 kg, within the 160 kg limit"
+}
+
+test "a trench isn't widened if two jackets would then need the same piece" {
+  var quarry = jacketed_after([map_a, map_b])
+  expect ask(edit quarry, "SET trench 151") == "ERR conflict b can't be in both jb and ja"
+  expect ask(edit quarry, "SETTINGS").contains("\ntrench    150 ")
+}
+
+test "a new density reweighs a jacket that waits, and not the closed one that it waits for" {
+  var quarry = jacketed_after([map_a, map_b])
+  expect ask(edit quarry, "CLOSE ja").starts_with("OK")
+  expect ask(edit quarry, "SET density 2400")
+    == "OK density 2400\nredrew jb open, 1 piece, 83 kg, within the 400 kg limit"
+  expect ask(edit quarry, "SHOW ja").starts_with("{ja_closed}\n")
+  expect ask(edit quarry, "SHOW jb").ends_with("\nwaits for ja to be lifted")
 }
 
 test "a setting applies to open jackets, and not to closed ones" {

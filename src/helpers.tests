@@ -14,9 +14,11 @@ pub const femur_jacket = [
   "ADD j1 femur",
 ]
 
+pub const map_long_femur = "BONE femur 100 300 0,0 1600,0 1600,200 0,200"
+
 // The western half of a femur has left in `j1`. A tooth keeps `j2` from ending at the break.
 pub const bare_femur = [
-  "BONE femur 100 300 0,0 1600,0 1600,200 0,200",
+  map_long_femur,
   "BREAK femur 800,0 800,200",
   "BONE tooth 150 170 830,300 870,300 870,330 830,330",
   "OPEN j1",

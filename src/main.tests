@@ -54,6 +54,23 @@ test "a line that's too long is refused" {
   })
 }
 
+test "a line may have 4,096 bytes before its newline, and no more" {
+  with_server(() => {
+    usual = send("mapper", "SETTINGS")
+    expect usual.starts_with("OK settings\n")
+    expect send("mapper", "SETTINGS".pad_end(4_096)) == usual
+    expect send("mapper", "SETTINGS".pad_end(4_097)) == "ERR bad a line holds 4096 bytes"
+  })
+}
+
+test "a setting that's refused for a conflict keeps its value" {
+  with_server(() => {
+    prepare_two_neighbors()
+    expect send("mapper", "SET trench 151") == "ERR conflict b can't be in both jb and ja"
+    expect send("mapper", "SETTINGS").contains("\ntrench    150 ")
+  })
+}
+
 fn prepare(lines: [Str]) {
   for line in lines { expect send("mapper", line).starts_with("OK") }
 }
