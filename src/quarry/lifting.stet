@@ -1,0 +1,48 @@
+// Records that a jacket has left the ground, and takes that back if nothing is in the way.
+part of quarry
+
+pub fn Quarry.lift(edit self, name: Name) {
+  var jacket = @jacket(name)
+  jacket.lift(name)
+  @jackets.put(name, jacket)
+}
+
+// Since the jacket was lifted, the dig may have gone on as if it weren't there.
+pub fn Quarry.unlift(edit self, name: Name) {
+  var jacket = @jacket(name)
+  jacket.unlift(name)
+  plan = jacket.plan else panic("a closed jacket isn't empty")
+
+  // The mapper can't plan a way around a closed jacket, so that refusal comes first.
+  @check_no_clash(name, plan.block)
+  @check_out_of_trenches(name, @pieces_in(plan))
+  @check_trench_is_clear(name, plan.block)
+  @jackets.put(name, jacket)
+}
+
+// `name` is still lifted, here and below, so its own block and pieces aren't in the way.
+fn Quarry.check_no_clash(self, name: Name, block: Block) {
+  var clashing = List<Name>()
+  for row in @jackets.all() {
+    if row.value().stands_in_way_of(block) { clashing.push(row.key()) }
+  }
+
+  if not clashing.is_empty() {
+    fail Refusal(:conflict, "{name} would clash with closed {clashing.join(", ")}")
+  }
+}
+
+fn Quarry.check_out_of_trenches(self, name: Name, pieces: [Piece]) {
+  for row in @jackets.all() {
+    other = row.value()
+    piece = pieces.first_where(piece => other.disturbs(piece)) else continue
+    fail Refusal(:conflict, "the trench of {row.key()} would cut {piece.id}, which {name} needs")
+  }
+}
+
+fn Quarry.check_trench_is_clear(self, name: Name, block: Block) {
+  ground = @pieces_in_ground()
+  piece = ground.first_where(piece => block.disturbs(piece)) else return
+  needed = if @holder(piece.id) is some(holder) { ", which {holder} needs" } else { "" }
+  fail Refusal(:conflict, "the trench of {name} would cut {piece.id}{needed}")
+}

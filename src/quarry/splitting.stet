@@ -1,0 +1,40 @@
+// Divides an open jacket into two.
+part of quarry
+
+// The pieces that a split broke, by their old names, and the other jackets that it redrew.
+pub data Split { broken: List<PieceId>, redrawn: List<Name> }
+
+pub fn Quarry.plan_to_split(self, name: Name) -> Plan {
+  jacket = @jacket(name)
+  jacket.check_open(name)
+  jacket.plan else fail Refusal(:state, "{name} is empty")
+}
+
+pub fn Quarry.surroundings_of(self, name: Name) -> Surroundings {
+  var ground = @pieces_in_ground()
+  ground.retain(piece => @holder(piece.id) != name)
+  free = Set.of(ground.map(piece => piece.id).filter(id => @holder(id) is none))
+  Surroundings(@plan_to_split(name).block, ground, free)
+}
+
+// What's on the right of the line goes into a new jacket.
+pub fn Quarry.split(edit self, name: Name, line: Line, new: Name) -> Split {
+  pieces = @pieces_in(@plan_to_split(name))
+  @open(new)
+  @set_plan(name, none)
+  division = splits.divide(pieces, line, piece => @break_piece(piece, line))
+
+  halves = [
+    Choice { jacket: name, pieces: division.pieces_on(:left).map(piece => piece.id) },
+    Choice { jacket: new, pieces: division.pieces_on(:right).map(piece => piece.id) },
+  ]
+  new_parts = division.parts.filter(part => part.piece.id != part.origin)
+  others = @choices_where(jacket => new_parts.any(part => jacket.disturbs(part.piece)))
+
+  _ = @replan(halves[..] + others, new) catch conflict {
+    spoiler = division.spoiler(@parameters.margin) else fail conflict
+    fail Refusal(:conflict, "{spoiler} would lose its margin at that line")
+  }
+
+  Split { broken: division.broken, redrawn: others.map(choice => choice.jacket) }
+}
