@@ -14,25 +14,25 @@ pub Quarry is saved_state.Stored {
 }
 
 fn trenches_are_clear(before: Quarry, after: Quarry) -> Bool {
-  new_pieces_are_clear = after.pieces.all_changes(before.pieces, (_, _, changed) => {
+  changed_pieces_are_clear(before, after) and changed_trenches_are_clear(before, after)
+}
+
+fn changed_pieces_are_clear(before: Quarry, after: Quarry) -> Bool {
+  after.pieces.all_changes(before.pieces, (_, _, changed) => {
     piece = changed else return true
     not after.jackets.all().any(row => row.value().cuts(piece))
   })
+}
 
-  if not new_pieces_are_clear { return false }
-
-  // Reading the whole ground is slow, and most changes draw no trench.
-  draws_none = after.jackets.all_changes(before.jackets, (_, earlier, later) => {
-    jacket = later else return true
-    jacket.plan is none or is_only_reweighed(earlier, jacket)
-  })
-
-  if draws_none { return true }
-
-  ground = after.pieces_in_ground()
+fn changed_trenches_are_clear(before: Quarry, after: Quarry) -> Bool {
+  // Reading the whole ground is slow, so that waits until a jacket turns out to need it.
+  var ground: List<Piece>? = none
   after.jackets.all_changes(before.jackets, (_, earlier, later) => {
     jacket = later else return true
-    is_only_reweighed(earlier, jacket) or not ground.any(piece => jacket.cuts(piece))
+    if jacket.plan is none or is_only_reweighed(earlier, jacket) { return true }
+
+    if ground is none { ground = after.pieces_in_ground() }
+    ground is some(pieces) and not pieces.any(piece => jacket.cuts(piece))
   })
 }
 
@@ -46,7 +46,8 @@ fn is_only_reweighed(earlier: Jacket?, now: Jacket) -> Bool {
     and after.has_layout_of(before)
 }
 
-// These pieces and the trenches around them haven't changed, so the rule above passes over them.
+// These pieces and the trenches around them haven't changed, so `trenches_are_clear` passes over
+// them.
 fn unlifts_clear_of_trenches(before: Quarry, after: Quarry) -> Bool {
   after.jackets.all_changes(before.jackets, (name, earlier, later) => {
     jacket = later else return true
