@@ -52,11 +52,6 @@ pub fn Jacket.disturbs(self, piece: Piece) -> Bool {
 
 pub fn Jacket.cuts(self, piece: Piece) -> Bool { @disturbs(piece) and not @holds(piece.id) }
 
-// Whether this jacket has to be lifted before another one can be closed.
-pub fn Jacket.holds_up(self, other: Jacket) -> Bool {
-  other.stage is :open and other.plan is some(theirs) and @stands_in_way_of(theirs.block)
-}
-
 pub fn Jacket.stands_in_way_of(self, block: Block) -> Bool {
   @stage is :closed(_) and @plan is some(own) and own.block.clashes_with(block)
 }

@@ -71,6 +71,15 @@ pub fn Quarry.piece(self, id: PieceId) -> Piece {
 
 pub fn Quarry.jacket_names(self) -> List<Name> { @jackets.all().keys() }
 
+pub fn Quarry.jackets_where(self, is_wanted: fn(Jacket) -> Bool) -> List<Name> {
+  var names = List<Name>()
+  for row in @jackets.all() {
+    if is_wanted(row.value()) { names.push(row.key()) }
+  }
+
+  names
+}
+
 pub fn Quarry.unused_jacket_name(self) -> Name {
   var number = 0
   while @jackets.has(Name("{number}")) { number += 1 }

@@ -19,12 +19,16 @@ pub fn Quarry.close(edit self, name: Name) {
 // Says which closed jackets have to be lifted before this one can be closed, if any do.
 pub fn Quarry.delay(self, name: Name) -> Text? {
   jacket = @jacket(name)
-  var in_the_way = List<Name>()
-  for row in @jackets.all() {
-    if row.value().holds_up(jacket) { in_the_way.push(row.key()) }
-  }
+  if jacket.stage is not :open { return none }
 
+  plan = try jacket.plan
+  in_the_way = @closed_in_way_of(plan.block)
   if in_the_way.is_empty() { none } else { "waits for {in_the_way.join(", ")} to be lifted" }
+}
+
+// The jackets that are closed, still in the ground and clash with this block.
+fn Quarry.closed_in_way_of(self, block: Block) -> List<Name> {
+  @jackets_where(jacket => jacket.stands_in_way_of(block))
 }
 
 // The broken ends that a jacket's map warns of.

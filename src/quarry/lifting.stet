@@ -22,11 +22,7 @@ pub fn Quarry.unlift(edit self, name: Name) {
 
 // `name` is still lifted, here and below, so its own block and pieces aren't in the way.
 fn Quarry.check_no_clash(self, name: Name, block: Block) {
-  var clashing = List<Name>()
-  for row in @jackets.all() {
-    if row.value().stands_in_way_of(block) { clashing.push(row.key()) }
-  }
-
+  clashing = @closed_in_way_of(block)
   if not clashing.is_empty() {
     fail Refusal(:conflict, "{name} would clash with closed {clashing.join(", ")}")
   }
