@@ -9,7 +9,7 @@ import ./jackets { Jacket }
 import ./outlines { Outline }
 import ./parameters { Parameter, Parameters }
 import ./pieces { Depths, Name, Piece, PieceId, PieceKey }
-import ./plans { Plan }
+import ./plans { Member, Plan }
 import ./refusal { Refusal }
 import ./splits { Line }
 

@@ -1,4 +1,5 @@
 // Why a request was refused.
+import ./pieces { PieceId }
 
 pub type Code =
   | unknown   // There's no such command.
@@ -20,3 +21,9 @@ pub fn Refusal.new(code: Code, reason: Str) -> Refusal { Refusal { code, reason 
 pub fn Refusal.reply(self) -> Text { "ERR {@code.name} {@reason}" }
 
 pub fn busy() -> Refusal { Refusal(:down, "the server is busy or stopping") }
+
+// `digger` is the jacket whose trench it is, and `holder` is the one that the piece is in, if any.
+pub fn trench_would_cut(digger: Str, piece: PieceId, holder: Str?) -> Refusal {
+  needed = if holder is some(jacket) { ", which {jacket} needs" } else { "" }
+  Refusal(:conflict, "the trench of {digger} would cut {piece}{needed}")
+}

@@ -32,13 +32,12 @@ fn Quarry.check_out_of_trenches(self, name: Name, pieces: [Piece]) {
   for row in @jackets.all() {
     other = row.value()
     piece = pieces.first_where(piece => other.disturbs(piece)) else continue
-    fail Refusal(:conflict, "the trench of {row.key()} would cut {piece.id}, which {name} needs")
+    fail refusal.trench_would_cut(row.key(), piece.id, name)
   }
 }
 
 fn Quarry.check_trench_is_clear(self, name: Name, block: Block) {
   ground = @pieces_in_ground()
   piece = ground.first_where(piece => block.disturbs(piece)) else return
-  needed = if @holder(piece.id) is some(holder) { ", which {holder} needs" } else { "" }
-  fail Refusal(:conflict, "the trench of {name} would cut {piece.id}{needed}")
+  fail refusal.trench_would_cut(name, piece.id, @holder(piece.id))
 }

@@ -87,10 +87,15 @@ fn Quarry.choices_where(self, is_affected: fn(Jacket) -> Bool) -> List<Choice> {
   choices
 }
 
-// Draws each of these jackets afresh, and returns their names. `new` is one that this change has
-// opened. A refusal doesn't use its name, since it then won't exist.
-fn Quarry.replan(edit self, choices: [Choice], new: Name? = none) -> List<Name> {
-  if choices.is_empty() { return [] }
+// Draws each of these jackets afresh, and returns their names.
+fn Quarry.replan(edit self, choices: [Choice]) -> List<Name> {
+  if @draw_until_dispute(choices) is some(dispute) { fail dispute.refusal() }
+  choices.map(choice => choice.jacket)
+}
+
+// Stops at the first jacket that needs another's piece. The change then has to be refused.
+fn Quarry.draw_until_dispute(edit self, choices: [Choice]) -> Dispute? {
+  if choices.is_empty() { return none }
 
   // All are emptied first, since a piece that one of them lets go may be pulled in by another.
   for choice in choices { @set_plan(choice.jacket, none) }
@@ -98,31 +103,31 @@ fn Quarry.replan(edit self, choices: [Choice], new: Name? = none) -> List<Name> 
   ground = @pieces_in_ground()
   for choice in choices {
     if choice.pieces.is_empty() { continue }
+
     plan = plans.grow(choice.pieces.map(id => @piece(id)), ground, @parameters)
-    @check_unclaimed(choice.jacket, plan, new)
+    for member in plan.members {
+      holder = @holder(member.id) else continue
+      return Dispute { member, claimant: choice.jacket, holder }
+    }
+
     @set_plan(choice.jacket, plan)
   }
 
-  choices.map(choice => choice.jacket)
-}
-
-fn Quarry.check_unclaimed(self, name: Name, plan: Plan, new: Name?) {
-  for member in plan.members {
-    holder = @holder(member.id) else continue
-    (own, other) = (title(name, new), title(holder, new))
-    fail Refusal(:conflict, match member.role {
-      :chosen => "{member.id} can't be in both {own} and {other}"
-      :pulled => "the trench of {own} would cut {member.id}, which {other} needs"
-    })
-  }
-}
-
-fn title(name: Name, new: Name?) -> Text {
-  if new == name { "the new jacket" } else { name }
+  none
 }
 
 fn Quarry.set_plan(edit self, name: Name, take plan: Plan?) {
   var jacket = @jacket(name)
   jacket.replan(name, plan)
   @jackets.put(name, jacket)
+}
+
+// A piece that one jacket needs and another holds. The jackets are given as a refusal names them.
+data Dispute { member: Member, claimant: Text, holder: Text }
+
+fn Dispute.refusal(self) -> Refusal {
+  match @member.role {
+    :chosen => Refusal(:conflict, "{@member.id} can't be in both {@claimant} and {@holder}")
+    :pulled => refusal.trench_would_cut(@claimant, @member.id, @holder)
+  }
 }

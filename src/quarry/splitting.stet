@@ -31,10 +31,17 @@ pub fn Quarry.split(edit self, name: Name, line: Line, new: Name) -> Split {
   new_parts = division.parts.filter(part => part.piece.id != part.origin)
   others = @choices_where(jacket => new_parts.any(part => jacket.disturbs(part.piece)))
 
-  _ = @replan(halves[..] + others, new) catch conflict {
-    spoiler = division.spoiler(@parameters.margin) else fail conflict
+  if @draw_until_dispute(halves[..] + others) is some(dispute) {
+    spoiler = division.spoiler(@parameters.margin) else fail dispute.without_name(new).refusal()
     fail Refusal(:conflict, "{spoiler} would lose its margin at that line")
   }
 
   Split { broken: division.broken, redrawn: others.map(choice => choice.jacket) }
+}
+
+// A refused split opens no jacket, and SEAMS has no name for one, so neither uses the new name.
+fn Dispute.without_name(take self, new: Name) -> Dispute {
+  if @claimant == new { @claimant = "the new jacket" }
+  if @holder == new { @holder = "the new jacket" }
+  self
 }
