@@ -4,7 +4,6 @@ import server/saved_state
 import server/store
 import ./bare_ends { BareEnd }
 import ./blocks { Block }
-import ./forecasts { Surroundings }
 import ./jackets { Jacket }
 import ./outlines { Outline }
 import ./parameters { Parameter, Parameters }
@@ -43,7 +42,7 @@ pub fn Quarry.all_pieces(self) -> List<Piece> { @pieces.all().values() }
 
 pub fn Quarry.piece_count(self) -> Int { @pieces.size() }
 
-fn Quarry.pieces_in_ground(self) -> List<Piece> {
+pub fn Quarry.pieces_in_ground(self) -> List<Piece> {
   var lifted = Set<PieceId>()
   for jacket in @jackets.all().values() {
     if jacket.stage is :lifted(_) { lifted.extend(jacket.members().map(member => member.id)) }
@@ -71,6 +70,8 @@ pub fn Quarry.piece(self, id: PieceId) -> Piece {
 
 pub fn Quarry.jacket_names(self) -> List<Name> { @jackets.all().keys() }
 
+pub fn Quarry.has_jacket(self, name: Name) -> Bool { @jackets.has(name) }
+
 pub fn Quarry.jackets_where(self, is_wanted: fn(Jacket) -> Bool) -> List<Name> {
   var names = List<Name>()
   for row in @jackets.all() {
@@ -78,22 +79,6 @@ pub fn Quarry.jackets_where(self, is_wanted: fn(Jacket) -> Bool) -> List<Name> {
   }
 
   names
-}
-
-pub fn Quarry.unused_jacket_name(self) -> Name {
-  var number = 0
-  while @jackets.has(Name("{number}")) { number += 1 }
-  Name("{number}")
-}
-
-// How many pieces the largest open jacket holds.
-pub fn Quarry.largest_open_size(self) -> Int {
-  var most = 0
-  for row in @jackets.all() {
-    if row.value().stage is :open { most = max(most, row.value().members().size) }
-  }
-
-  most
 }
 
 pub fn Quarry.jacket(self, name: Name) -> Jacket {

@@ -42,12 +42,18 @@ fn Seam.rank(self, limit: Int) -> (Int, Int, Int) {
 pub fn try_line(quarry: Quarry, name: Name, line: Line) -> Seam {
   claim if succeeds { result.line == line }
 
-  new = quarry.unused_jacket_name()
+  new = unused_jacket_name(quarry)
   var draft = copy quarry
 
   // allow(lost-edit): this is a dry run.
   split = draft.split(name, line, new)
   Seam { line, left: weight(draft, name), right: weight(draft, new), broken: split.broken }
+}
+
+fn unused_jacket_name(quarry: Quarry) -> Name {
+  var number = 0
+  while quarry.has_jacket(Name("{number}")) { number += 1 }
+  Name("{number}")
 }
 
 fn weight(quarry: Quarry, name: Name) -> Int {
@@ -122,7 +128,7 @@ fn confirm(quarry: Quarry, name: Name, likely: [Seam], size: Int, steps: Int) ->
       if refused == refusal.busy() { fail refused }
 
       // It reached another jacket, and may have redrawn that too.
-      spent += steps_per_piece_drawn * quarry.largest_open_size()
+      spent += steps_per_piece_drawn * largest_open_size(quarry)
       continue
     }
 
@@ -132,11 +138,18 @@ fn confirm(quarry: Quarry, name: Name, likely: [Seam], size: Int, steps: Int) ->
   best
 }
 
+// How many pieces the largest open jacket holds.
+fn largest_open_size(quarry: Quarry) -> Int {
+  open = quarry.jackets_where(jacket => jacket.stage is :open)
+  open.map(name => quarry.jacket(name).members().size).max()
+    else panic("the jacket that's searched is open")
+}
+
 // What's known of a line. It stays unknown if the budget or the time runs out.
 type Outlook = unknown(Line) | refused | likely(Seam)
 
 fn forecast_all(quarry: Quarry, name: Name, pieces: [Piece], steps: Int) -> List<Seam> {
-  surroundings = in_time(() => Frozen.of(quarry.surroundings_of(name))) else return []
+  surroundings = in_time(() => Frozen.of(surroundings_of(quarry, name))) else return []
   lines = lines_across(pieces)
   if lines.is_empty() { return [] }
 
@@ -164,6 +177,13 @@ fn forecast_all(quarry: Quarry, name: Name, pieces: [Piece], steps: Int) -> List
   }
 
   batches.flatten().filter_map(outlook => if outlook is :likely(seam) { seam } else { none })
+}
+
+fn surroundings_of(quarry: Quarry, name: Name) -> Surroundings {
+  var ground = quarry.pieces_in_ground()
+  ground.retain(piece => quarry.holder(piece.id) != name)
+  free = Set.of(ground.map(piece => piece.id).filter(id => quarry.holder(id) is none))
+  Surroundings(quarry.plan_to_split(name).block, ground, free)
 }
 
 // The seam that a line would be, unless SPLIT would refuse it. This doesn't notice a new corner

@@ -6,7 +6,7 @@ const max_jackets = 2_000
 // ## Choosing
 
 pub fn Quarry.open(edit self, name: Name) {
-  if @jackets.has(name) { fail Refusal(:exists, "there's already a jacket {name}") }
+  if @has_jacket(name) { fail Refusal(:exists, "there's already a jacket {name}") }
   @check_room_for_jacket()
   @jackets.insert(name, Jacket())
 }

@@ -10,13 +10,6 @@ pub fn Quarry.plan_to_split(self, name: Name) -> Plan {
   jacket.plan else fail Refusal(:state, "{name} is empty")
 }
 
-pub fn Quarry.surroundings_of(self, name: Name) -> Surroundings {
-  var ground = @pieces_in_ground()
-  ground.retain(piece => @holder(piece.id) != name)
-  free = Set.of(ground.map(piece => piece.id).filter(id => @holder(id) is none))
-  Surroundings(@plan_to_split(name).block, ground, free)
-}
-
 // What's on the right of the line goes into a new jacket.
 pub fn Quarry.split(edit self, name: Name, line: Line, new: Name) -> Split {
   pieces = @pieces_in(@plan_to_split(name))
