@@ -1,6 +1,7 @@
 // Weighs one side of a split much more quickly than a plan can be grown for it.
 import ./blocks { Block, Contents }
 import ./convex { Direction }
+import ./effort { Budget }
 import ./geometry
 import ./parameters { Parameters }
 import ./pieces { Piece, PieceId }
@@ -8,22 +9,6 @@ import ./plans
 
 // Millimeters to spare for the rounding of a trench's corners.
 const slack = 10
-
-// The work that may still be done. A step was measured to take about 10 ns.
-pub data Budget { steps: Int }
-
-pub data OverBudget {}
-
-const steps_per_block = 2_000
-const steps_per_hull_corner = 6
-
-fn steps_to_compare(piece: Piece) -> Int { 2 * piece.outline.size + 8 * piece.breaks.size }
-
-// Spends nothing if too little is left.
-fn Budget.spend(edit self, steps: Int) {
-  if steps > @steps { fail OverBudget {} }
-  @steps -= steps
-}
 
 // No corner of the piece reaches less than `nearest` in its band's direction.
 data Neighbor { piece: Piece, nearest: Int }
@@ -73,7 +58,7 @@ fn Surroundings.cut_by(
       is_near = piece.depths.top <= block.trench.floor
         and piece.bounds.overlaps(bounds)
         and not pulled.has(piece.id)
-      budget.spend(if is_near { steps_to_compare(piece) } else { 1 })
+      budget.spend(if is_near { effort.steps_to_compare(piece) } else { effort.steps_to_pass_over })
       if is_near and block.disturbs(piece) { cut.push(piece) }
     }
   }
@@ -106,7 +91,7 @@ pub fn Surroundings.forecast(
       if not block.disturbs(piece) { continue }
       if not @free.has(piece.id) { return none }
 
-      budget.spend(steps_per_block + steps_per_hull_corner * contents.hull.size)
+      budget.spend(effort.steps_to_pull(contents.hull.size))
       contents.add(piece)
       block = contents.draw_block()
       pulled.add(piece.id)

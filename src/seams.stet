@@ -2,7 +2,8 @@
 import cores
 import tasks
 import ./convex { Direction }
-import ./forecasts { Budget, OverBudget, Surroundings }
+import ./effort { Budget, Effort, OverBudget }
+import ./forecasts { Surroundings }
 import ./geometry { Bounds, Point }
 import ./pieces { Name, Piece, PieceId }
 import ./quarry { Quarry }
@@ -11,10 +12,6 @@ import ./splits { Line }
 
 const max_rows = 5
 const line_spacing = 25
-
-// A line takes time for each piece. These allow every line across 10 m by 10 m, for 100 pieces.
-const max_lines = 2_400
-const max_pieces_for_all_lines = 100
 
 // The lines are forecast in batches, and only the last is lost if the time runs out.
 const max_batches = 100
@@ -59,20 +56,6 @@ fn unused_jacket_name(quarry: Quarry) -> Name {
 fn weight(quarry: Quarry, name: Name) -> Int {
   quarry.jacket(name).plan?.block.kilograms else panic("a split leaves neither jacket empty")
 }
-
-// The steps that a search may spend on the sides' neighbors, and on real splits. With the limit on
-// lines, these end it within a few seconds in an ordinary bonebed, and always at the same place.
-// But steps are only estimates, so it's the times that keep it within ten seconds in any quarry.
-pub data Effort {
-  on_neighbors: Int = 250_000_000,
-  on_splits: Int = 150_000_000,
-  time_on_forecasts: Duration = 7s,
-  time_in_all: Duration = 9s,
-}
-
-// A real split reads every piece in the quarry, and draws a block for each one in its jackets.
-const steps_per_piece_read = 100
-const steps_per_piece_drawn = 20_000
 
 // The best seam for each set of broken pieces, best first. A real split takes too long to try on
 // every line, so the lines are ranked by a forecast, and then tried in that order.
@@ -123,12 +106,12 @@ fn confirm(quarry: Quarry, name: Name, likely: [Seam], size: Int, steps: Int) ->
     if best.size == max_rows or spent >= steps { break }
     if best.any(better => better.broken == seam.broken) { continue }
 
-    spent += steps_per_piece_read * quarry.piece_count() + steps_per_piece_drawn * size
+    spent += effort.steps_to_read(quarry.piece_count()) + effort.steps_to_draw(size)
     trial = in_time(() => try_line(quarry, name, seam.line)) catch refused {
       if refused == refusal.busy() { fail refused }
 
       // It reached another jacket, and may have redrawn that too.
-      spent += steps_per_piece_drawn * largest_open_size(quarry)
+      spent += effort.steps_to_draw(largest_open_size(quarry))
       continue
     }
 
@@ -160,7 +143,7 @@ fn forecast_all(quarry: Quarry, name: Name, pieces: [Piece], steps: Int) -> List
   // line first gets a few steps, and only then are the costly ones tried in full. Even then, half
   // of the steps are handed out line by line.
   half = steps / 2
-  for (spare, share) in [(0, half / max_lines), (half, half / lines.size)] {
+  for (spare, share) in [(0, half / effort.max_lines), (half, half / lines.size)] {
     var budget = Budget { steps: spare }
     for edit batch in batches {
       (batch, budget) = in_time(() => {
@@ -225,7 +208,7 @@ fn lines_across(pieces: [Piece]) -> List<Line> {
     )
   )
 
-  allowed = max_lines * max_pieces_for_all_lines / max(pieces.size, max_pieces_for_all_lines)
+  allowed = effort.lines_allowed(pieces.size)
   spacing = spans.sum(((least, most)) => most - least).ceil_div(allowed).round_up(line_spacing)
 
   var lines = List<Line>()
