@@ -16,7 +16,7 @@ pub data Effort {
 // ## Lines
 
 // A line takes time for each piece. These allow every line across 10 m by 10 m, for 100 pieces.
-pub const max_lines = 2_400
+const max_lines = 2_400
 const max_pieces_for_all_lines = 100
 
 pub fn lines_allowed(piece_count: Int) -> Int {
@@ -49,4 +49,18 @@ pub data OverBudget {}
 pub fn Budget.spend(edit self, steps: Int) {
   if steps > @steps { fail OverBudget {} }
   @steps -= steps
+}
+
+// One pass over the lines that aren't settled yet. It starts with `pooled` steps, and gains
+// `per_line` as it comes to each line. What a line doesn't spend is left for those after it.
+pub data Round { pooled: Int, per_line: Int }
+
+// A line that pulls in a whole bonebed mustn't starve the rest, of time or of steps. So every line
+// first gets a few steps, and only then are the costly ones tried in full. Even then, half of the
+// steps are handed out line by line.
+pub fn rounds(steps: Int, line_count: Int) -> List<Round> {
+  half = steps / 2
+  brief = Round { pooled: 0, per_line: half / max_lines }
+  full = Round { pooled: half, per_line: half / line_count }
+  [brief, full]
 }

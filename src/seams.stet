@@ -2,7 +2,7 @@
 import cores
 import tasks
 import ./convex { Direction }
-import ./effort { Budget, Effort, OverBudget }
+import ./effort { Budget, Effort, OverBudget, Round }
 import ./forecasts { Surroundings }
 import ./geometry { Bounds, Point }
 import ./pieces { Name, Piece, PieceId }
@@ -11,10 +11,8 @@ import ./refusal { Refusal }
 import ./splits { Line }
 
 const max_rows = 5
-const line_spacing = 25
-
-// The lines are forecast in batches, and only the last is lost if the time runs out.
 const max_batches = 100
+const line_spacing = 25
 
 // x, y, x + y and x - y, in the order that settles a tie.
 const directions = [
@@ -70,7 +68,7 @@ pub fn find_best(quarry: Quarry, name: Name, effort: Effort = Effort {}) -> List
   found = tasks.limit_waits(effort.time_in_all, () => {
     likely = tasks.limit_waits(
       effort.time_on_forecasts,
-      () => forecast_all(quarry, name, pieces, effort.on_neighbors),
+      () => likely_seams(quarry, name, pieces, effort.on_neighbors),
     )
     confirm(quarry, name, likely, pieces.size, effort.on_splits)
   })
@@ -128,38 +126,24 @@ fn largest_open_size(quarry: Quarry) -> Int {
     else panic("the jacket that's searched is open")
 }
 
+// ## Forecasting
+
 // What's known of a line. It stays unknown if the budget or the time runs out.
 type Outlook = unknown(Line) | refused | likely(Seam)
 
-fn forecast_all(quarry: Quarry, name: Name, pieces: [Piece], steps: Int) -> List<Seam> {
+// The jacket that's searched, by its pieces and what lies around them.
+data Site { quarry: read Quarry, pieces: [Piece], surroundings: read Surroundings }
+
+// The seams that are forecast before the steps or the time run out, in the order of their lines.
+fn likely_seams(quarry: Quarry, name: Name, pieces: [Piece], steps: Int) -> List<Seam> {
   surroundings = in_time(() => Frozen.of(surroundings_of(quarry, name))) else return []
   lines = lines_across(pieces)
   if lines.is_empty() { return [] }
 
-  var batches = lines.chunks(lines.size / max_batches + 1)
-    .map(batch => batch.map(line => Outlook.unknown(line)))
-
-  // A line that pulls in a whole bonebed mustn't starve the rest, of time or of steps. So every
-  // line first gets a few steps, and only then are the costly ones tried in full. Even then, half
-  // of the steps are handed out line by line.
-  half = steps / 2
-  for (spare, share) in [(0, half / effort.max_lines), (half, half / lines.size)] {
-    var budget = Budget { steps: spare }
-    for edit batch in batches {
-      (batch, budget) = in_time(() => {
-        var own = budget
-        outlooks = batch.map(outlook => {
-          own.steps += share
-          :unknown(line) = outlook else return outlook
-          forecast(quarry, pieces, surroundings, line, edit own) catch OverBudget(_) { outlook }
-        })
-
-        (outlooks, own)
-      }) else break
-    }
-  }
-
-  batches.flatten().filter_map(outlook => if outlook is :likely(seam) { seam } else { none })
+  site = Site { quarry, pieces, surroundings }
+  var outlooks = lines.map(line => Outlook.unknown(line))
+  for round in effort.rounds(steps, lines.size) { outlooks = site.run_round(outlooks, round) }
+  outlooks.filter_map(outlook => if outlook is :likely(seam) { seam } else { none })
 }
 
 fn surroundings_of(quarry: Quarry, name: Name) -> Surroundings {
@@ -169,26 +153,46 @@ fn surroundings_of(quarry: Quarry, name: Name) -> Surroundings {
   Surroundings(quarry.plan_to_split(name).block, ground, free)
 }
 
+// Works through the lines a batch at a time, so that only one batch is lost if the time runs out.
+fn Site.run_round(self, outlooks: [Outlook], round: Round) -> List<Outlook> {
+  var batches = outlooks.chunks(outlooks.size / max_batches + 1).map(batch => copy batch)
+  var budget = Budget { steps: round.pooled }
+  for edit batch in batches {
+    (batch, budget) = in_time(() => @settle(batch, budget, round.per_line)) else break
+  }
+
+  batches.flatten()
+}
+
+// Forecasts each unknown line that the budget allows. It also returns what's left of the budget.
+fn Site.settle(
+  self,
+  outlooks: [Outlook],
+  take budget: Budget,
+  steps_per_line: Int,
+) -> (List<Outlook>, Budget) {
+  settled = outlooks.map(outlook => {
+    budget.steps += steps_per_line
+    :unknown(line) = outlook else return outlook
+    @outlook_for(line, edit budget) catch OverBudget(_) { outlook }
+  })
+
+  (settled, budget)
+}
+
 // The seam that a line would be, unless SPLIT would refuse it. This doesn't notice a new corner
 // that's rounded into another jacket's trench.
-fn forecast(
-  quarry: Quarry,
-  pieces: [Piece],
-  surroundings: Surroundings,
-  line: Line,
-  edit budget: Budget,
-) -> Outlook {
-  division = splits.divide(pieces, line, piece => line.cut(piece, part_number)) catch _ {
+fn Site.outlook_for(self, line: Line, edit budget: Budget) -> Outlook {
+  division = splits.divide(@pieces, line, piece => line.cut(piece, part_number)) catch _ {
     return :refused
   }
 
-  if not quarry.has_room_to_break(division.broken) { return :refused }
+  if not @quarry.has_room_to_break(division.broken) { return :refused }
 
   (on_left, on_right) = (division.pieces_on(:left), division.pieces_on(:right))
-  left =
-    surroundings.forecast(on_left, on_right, quarry.parameters, edit budget) else return :refused
-  right =
-    surroundings.forecast(on_right, on_left, quarry.parameters, edit budget) else return :refused
+  parameters = @quarry.parameters
+  left = @surroundings.forecast(on_left, on_right, parameters, edit budget) else return :refused
+  right = @surroundings.forecast(on_right, on_left, parameters, edit budget) else return :refused
   if left.pulled.has_any(right.pulled) { return :refused }
 
   :likely(Seam { line, left: left.kilograms, right: right.kilograms, broken: division.broken })
