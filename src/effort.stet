@@ -3,6 +3,8 @@
 // Work is counted in steps, and a step was measured to take about 10 ns. With the limit on lines,
 // the steps end a search within a few seconds in an ordinary bonebed, and always at the same place.
 // But they're only estimates, so it's the times that keep it within ten seconds in any quarry.
+import cores
+import tasks
 import ./pieces { Piece }
 
 // The steps are for following the sides as they pull in neighbors, and for real splits.
@@ -63,4 +65,17 @@ pub fn rounds(steps: Int, line_count: Int) -> List<Round> {
   brief = Round { pooled: 0, per_line: half / max_lines }
   full = Round { pooled: half, per_line: half / line_count }
   [brief, full]
+}
+
+// ## Time
+
+// The server has too much other work waiting.
+pub data Busy {}
+
+// Does some work while other consoles are answered. It's dropped, and this returns none, as soon as
+// the time is up.
+pub inline fn in_time<R: Copy + Owned, E: Copy>(work: pure fn() -> R fails E) -> R? {
+  done = cores.compute(work)
+  if done is none and not tasks.is_canceled() { fail Busy {} }
+  done
 }

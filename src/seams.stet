@@ -1,8 +1,7 @@
 // Finds the lines along which a jacket can be split.
-import cores
 import tasks
 import ./convex { Direction }
-import ./effort { Budget, Effort, OverBudget, Round }
+import ./effort { Budget, Busy, Effort, OverBudget, Round, in_time }
 import ./forecasts { Surroundings }
 import ./geometry { Bounds, Point }
 import ./pieces { Name, Piece, PieceId }
@@ -57,7 +56,7 @@ fn weight(quarry: Quarry, name: Name) -> Int {
 
 // The best seam for each set of broken pieces, best first. A real split takes too long to try on
 // every line, so the lines are ranked by a forecast, and then tried in that order.
-pub fn find_best(quarry: Quarry, name: Name, effort: Effort = Effort {}) -> List<Seam> {
+pub fn find_best(quarry: Quarry, name: Name, limits: Effort = Effort {}) -> List<Seam> {
   claim if succeeds {
     result.size <= 5 and every seam in result { is_real(quarry, name, seam) }
   }
@@ -65,24 +64,18 @@ pub fn find_best(quarry: Quarry, name: Name, effort: Effort = Effort {}) -> List
   pieces = quarry.pieces_in(quarry.plan_to_split(name))
   quarry.check_room_for_jacket()
 
-  found = tasks.limit_waits(effort.time_in_all, () => {
+  found = tasks.limit_waits(limits.time_in_all, () => {
     likely = tasks.limit_waits(
-      effort.time_on_forecasts,
-      () => likely_seams(quarry, name, pieces, effort.on_neighbors),
+      limits.time_on_forecasts,
+      () => likely_seams(quarry, name, pieces, limits.on_neighbors),
     )
-    confirm(quarry, name, likely, pieces.size, effort.on_splits)
-  })
+    confirm(quarry, name, likely, pieces.size, limits.on_splits)
+  }) catch Busy(_) {
+    fail refusal.busy()
+  }
 
   if tasks.is_canceled() { fail refusal.busy() }
   found
-}
-
-// Does some work while other consoles are answered. It's dropped, and this returns none, as soon as
-// the time is up.
-inline fn in_time<R: Copy + Owned>(work: pure fn() -> R fails Refusal) -> R? {
-  done = cores.compute(work)
-  if done is none and not tasks.is_canceled() { fail refusal.busy() }
-  done
 }
 
 // Whether a real split along its line isn't refused, and has its weights and breaks.
@@ -105,9 +98,7 @@ fn confirm(quarry: Quarry, name: Name, likely: [Seam], size: Int, steps: Int) ->
     if best.any(better => better.broken == seam.broken) { continue }
 
     spent += effort.steps_to_read(quarry.piece_count()) + effort.steps_to_draw(size)
-    trial = in_time(() => try_line(quarry, name, seam.line)) catch refused {
-      if refused == refusal.busy() { fail refused }
-
+    trial = in_time(() => try_line(quarry, name, seam.line)) catch Refusal(_) {
       // It reached another jacket, and may have redrawn that too.
       spent += effort.steps_to_draw(largest_open_size(quarry))
       continue

@@ -149,14 +149,14 @@ fn with_row_past_a_break() -> Quarry {
   quarry
 }
 
-test "a search that's short of time keeps the lines that pull in nothing" {
+test "a search that's short of steps keeps the lines that pull in nothing" {
   var quarry = with_row_past_a_break()
   expect_best_seams(edit quarry, "j")
 
   all = find_best(quarry, "j")
-  hurried = find_best(quarry, "j", Effort { on_neighbors: 20_000 })
-  expect hurried != all and not hurried.is_empty()
-  for seam in hurried {
+  cramped = find_best(quarry, "j", Effort { on_neighbors: 20_000 })
+  expect cramped != all and not cramped.is_empty()
+  for seam in cramped {
     var draft = copy quarry
     _ = draft.split("j", seam.line, "k")
     expect draft.holder(PieceId { bone: "row0" }) is none
@@ -174,8 +174,8 @@ test "a search that has no time lists nothing, but one that's stopped says so" {
 
 // ## A slow model
 
-// What the ticket asks for, found by giving SPLIT every line within 900 mm of the origin. A row
-// names its line, as in "x - y = 450", since any two of its points will do.
+// The rows that README.md describes, found by giving SPLIT every line within 900 mm of the origin.
+// A row names its line, as in "x - y = 450", since any two of its points will do.
 fn rows_by_splitting(quarry: Quarry, name: Str) -> List<Text> {
   var accepted = List<((Int, Int, Int, Int, Int), Text, Text)>()
   for kind in 0..4 {
