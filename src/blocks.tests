@@ -1,4 +1,5 @@
 import ./helpers { piece, points, slab }
+import ./lines { Line }
 
 fn block_around(bone: Piece) -> Block { Contents(bone, Parameters {}).draw_block() }
 
@@ -75,7 +76,8 @@ fn block_split_on_all_sides(triangle: Str) -> Block {
   corners = points(triangle)
   var part = slab("ilium", -2_000, -2_000, 4_000, 4_000)
   for i, from in corners {
-    part = part.part_left_of(from, geometry.corner_after(corners, i), i + 1) else panic("it's cut")
+    side = Line { from, to: geometry.corner_after(corners, i) }
+    part = part.part_left_of(side, i + 1) else panic("it's cut")
   }
 
   block_around(part)

@@ -1,6 +1,7 @@
 import server/saved_state
 import ./commands
 import ./geometry { Point }
+import ./lines { Line }
 import ./pieces { Depths, Piece, PieceId }
 import ./protocol
 import ./quarry { Quarry }
@@ -63,11 +64,8 @@ pub fn slab(bone: Str, x: Int, y: Int, length: Int, width: Int) -> Piece {
 
 // Breaks a piece along a line that runs north, and returns its western and eastern parts.
 pub fn broken_at(whole: Piece, x: Int, number: Int = 1) -> (Piece, Piece) {
-  south = Point { x, y: 0 }
-  north = Point { x, y: whole.bounds.north + 1 }
-  west = whole.part_left_of(south, north, number) else panic("the line crosses it")
-  east = whole.part_left_of(north, south, number + 1) else panic("the line crosses it")
-  (west, east)
+  line = Line { from: Point { x, y: 0 }, to: Point { x, y: whole.bounds.north + 1 } }
+  whole.parts_along(line, number) catch _ { panic("the line crosses it") }
 }
 
 // Answers a line as the server does, but with no disk or network. It panics if a rule is broken.

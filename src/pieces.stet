@@ -3,7 +3,9 @@ import bytes { Bytes }
 import json { Json }
 import ./convex { Edge, HalfPlane }
 import ./geometry { Bounds, Point }
+import ./lines { Line }
 import ./outlines { Outline }
+import ./refusal { Refusal }
 
 // A side that leaves a break's line more gently than this would go too far without its margin.
 const max_run_per_rise = 5
@@ -214,9 +216,18 @@ pub spec fn Piece.keeps_margin_at(self, index: Int, wall: HalfPlane, margin: Int
   wall.clears(corner, margin) or is_excused
 }
 
-// The part that's on the left of a break, for someone who walks from one point to the other.
-pub fn Piece.part_left_of(self, from: Point, to: Point, number: Int) -> Piece? {
-  side = convex.left_of(from, to)
+// The left and right parts of a break along a line, which get this number and the next.
+pub fn Piece.parts_along(self, line: Line, number: Int) -> (Piece, Piece) {
+  (some(left), some(right)) = (
+    @part_left_of(line, number),
+    @part_left_of(line.reversed(), number + 1),
+  ) else fail Refusal(:bad, "that line doesn't cut {@id} into exactly two pieces")
+
+  (left, right)
+}
+
+pub fn Piece.part_left_of(self, line: Line, number: Int) -> Piece? {
+  side = line.half(:left)
 
   // A rounded corner may be just past a break, so the same line could shave off a sliver.
   if @breaks.any(crack => crack.side == side or crack.side == side.flipped()) { return none }
@@ -225,7 +236,8 @@ pub fn Piece.part_left_of(self, from: Point, to: Point, number: Int) -> Piece? {
   kept = try outlines.part_within(edges, side)
   outline = try outlines.from_corners(convex.corners_of(kept))
   var left = Piece(PieceId { bone: @id.bone, number }, outline, @depths)
-  left.breaks = @breaks + [Break { from, to, side, ends: outlines.ends_of_cut(edges, side) }]
+  ends = outlines.ends_of_cut(edges, side)
+  left.breaks = @breaks + [Break { from: line.from, to: line.to, side, ends }]
   left.lines = kept.map(edge => edge.line)
   left
 }

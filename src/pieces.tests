@@ -4,7 +4,7 @@ import ./plans
 
 fn left_part(whole: Piece, line: Str) -> Piece {
   ends = points(line)
-  whole.part_left_of(ends[0], ends[1], 1) else panic("the line crosses it")
+  whole.part_left_of(Line { from: ends[0], to: ends[1] }, 1) else panic("the line crosses it")
 }
 
 // The piece as the first release saved it.

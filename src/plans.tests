@@ -1,6 +1,7 @@
 import random
 import ./geometry { Point }
 import ./helpers { broken_at, piece, slab }
+import ./lines { Line }
 
 // Chooses the first piece, and returns the names of the plan's members.
 fn members_from(ground: [Piece]) -> Text {
@@ -76,8 +77,9 @@ fn random_rib(edit rng: random.Rng) -> List<Piece> {
     north = Point { x: x + rng.between(-25, 25), y: rest.bounds.north }
     if rest.outline.any(corner => corner.x < 750 and corner.x >= min(x, north.x)) { continue }
 
-    parts.push(rest.part_left_of(south, north, 2 * i + 1) else panic("the line crosses it"))
-    rest = rest.part_left_of(north, south, 2 * i + 2) else panic("the line crosses it")
+    line = Line { from: south, to: north }
+    parts.push(rest.part_left_of(line, 2 * i + 1) else panic("the line crosses it"))
+    rest = rest.part_left_of(line.reversed(), 2 * i + 2) else panic("the line crosses it")
   }
 
   parts + [rest]

@@ -1,10 +1,10 @@
 // Parses a line into a request. README.md lists the commands.
 import ./geometry { Point }
+import ./lines { Line }
 import ./outlines { Outline }
 import ./parameters { Parameter }
 import ./pieces { Depths, Name, PieceId }
 import ./refusal { Refusal }
-import ./splits { Line }
 
 // A kilometer each way, which keeps the geometry's products within an Int.
 const max_coordinate = 1_000_000

@@ -5,12 +5,13 @@ import server/store
 import ./bare_ends { BareEnd }
 import ./blocks { Block }
 import ./jackets { Jacket }
+import ./lines { Line }
 import ./outlines { Outline }
 import ./parameters { Parameter, Parameters }
 import ./pieces { Depths, Name, Piece, PieceId, PieceKey }
 import ./plans { Member, Plan }
 import ./refusal { Refusal }
-import ./splits { Line }
+import ./splits
 
 part quarry/store_rules, quarry/mapping, quarry/planning, quarry/splitting, quarry/closing
 part quarry/lifting

@@ -4,10 +4,11 @@ import ./convex { Direction }
 import ./effort { Budget, Busy, Effort, OverBudget, Round, in_time }
 import ./forecasts { Surroundings }
 import ./geometry { Bounds, Point }
+import ./lines { Line }
 import ./pieces { Name, Piece, PieceId }
 import ./quarry { Quarry }
 import ./refusal { Refusal }
-import ./splits { Line }
+import ./splits
 
 const max_rows = 5
 const max_batches = 100
@@ -174,7 +175,7 @@ fn Site.settle(
 // The seam that a line would be, unless SPLIT would refuse it. This doesn't notice a new corner
 // that's rounded into another jacket's trench.
 fn Site.outlook_for(self, line: Line, edit budget: Budget) -> Outlook {
-  division = splits.divide(@pieces, line, piece => line.cut(piece, part_number)) catch _ {
+  division = splits.divide(@pieces, line, piece => piece.parts_along(line, part_number)) catch _ {
     return :refused
   }
 

@@ -1,28 +1,8 @@
 // Divides a jacket's pieces between the two sides of a line.
 import ./convex { HalfPlane }
-import ./geometry { Point }
+import ./lines { Line, Side }
 import ./pieces { Piece, PieceId }
 import ./refusal { Refusal }
-
-// Left and right are as someone sees them who walks from one point to the other.
-pub data Line { from: Point, to: Point }
-
-pub type Side = left | right
-
-pub fn Line.half(self, side: Side) -> HalfPlane {
-  left = convex.left_of(@from, @to)
-  if side is :left { left } else { left.flipped() }
-}
-
-// A piece's left and right parts, which get this number and the next.
-pub fn Line.cut(self, piece: Piece, number: Int) -> (Piece, Piece) {
-  (some(left), some(right)) = (
-    piece.part_left_of(@from, @to, number),
-    piece.part_left_of(@to, @from, number + 1),
-  ) else fail Refusal(:bad, "that line doesn't cut {piece.id} into exactly two pieces")
-
-  (left, right)
-}
 
 // The side that a piece is on, or none if it has to be broken. `left` is the line's left half.
 fn side_of(piece: Piece, left: HalfPlane) -> Side? {

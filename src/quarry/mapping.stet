@@ -36,7 +36,7 @@ fn Quarry.break_piece(edit self, piece: Piece, line: Line) -> (Piece, Piece) {
     fail Refusal(:full, "a bone has at most {max_pieces_per_bone} pieces")
   }
 
-  (left, right) = line.cut(piece, siblings[siblings.size - 1].id.number + 1)
+  (left, right) = piece.parts_along(line, siblings[siblings.size - 1].id.number + 1)
   @pieces.remove(piece.id.key())
   @insert_piece(left)
   @insert_piece(right)
