@@ -209,22 +209,42 @@ pub fn Contents.draw_block(self) -> Block {
   Block { corners, depths, kilograms: weigh(corners, depths, parameters), trench }
 }
 
-// Whether this is the block that these pieces get now. One that an earlier release saved may not
-// be.
-pub fn Block.is_drawn_around(self, pieces: [Piece], parameters: Parameters) -> Bool {
+// The block that these pieces get now, with today's weight, or none if it hasn't this one's shape.
+// That may be so if an earlier release drew this one. The pieces join in order, and
+// `before_joining` is shown the contents that each one after the first is about to join.
+pub fn Block.drawn_again(
+  self,
+  pieces: [Piece],
+  parameters: Parameters,
+  before_joining: fn(Contents),
+) -> Block? {
   require pieces.size > 0
-  claim if result {
-    @frees(pieces, parameters) and is_estimate(@kilograms, @corners, @depths, parameters)
+  claim if result is some(block) {
+    block.has_shape_of(self)
+      and block.frees(pieces, parameters)
+      and is_estimate(block.kilograms, block.corners, block.depths, parameters)
   }
 
   var contents = Contents(pieces[0], parameters)
   for i, piece in pieces[1..] {
     invariant contents.pieces == pieces[..i + 1] and contents.parameters == parameters
 
+    before_joining(contents)
     contents.add(piece)
   }
 
-  self == contents.draw_block()
+  block = contents.draw_block()
+  if block.has_shape_of(self) { block } else { none }
+}
+
+// Whether drawing it again would change nothing, not even its weight.
+pub fn Block.is_drawn_around(self, pieces: [Piece], parameters: Parameters) -> Bool {
+  require pieces.size > 0
+  claim if result {
+    @frees(pieces, parameters) and is_estimate(@kilograms, @corners, @depths, parameters)
+  }
+
+  @drawn_again(pieces, parameters, _ => {}) == self
 }
 
 pub fn Block.has_shape_of(self, other: Block) -> Bool {

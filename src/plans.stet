@@ -60,16 +60,19 @@ pub fn Plan.reweighed(self, pieces: [Piece], parameters: Parameters) -> Plan? {
   require pieces.size == @members.size > 0
   claim if result is some(plan) { plan.has_layout_of(self) }
 
-  // With no ground, nothing is pulled in.
-  drawn = grow(pieces, [], parameters)
-  if not drawn.block.has_shape_of(@block) { return none }
-
-  members = List.filled_by(@members.size, i => Member {
-    ..@members[i],
-    added_kilograms: drawn.members[i].added_kilograms,
+  // The block's weight before each member joined, and then its weight with them all.
+  var totals: List<Int> = [0]
+  block = try @block.drawn_again(pieces, parameters, contents => {
+    totals.push(contents.draw_block().kilograms)
   })
 
-  Plan { members, block: drawn.block }
+  totals.push(block.kilograms)
+  members = List.filled_by(@members.size, i => Member {
+    ..@members[i],
+    added_kilograms: totals[i + 1] - totals[i],
+  })
+
+  Plan { members, block }
 }
 
 // A broken neighbor brings its break, and the block may then end there. So the pieces that lie
