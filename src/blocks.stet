@@ -1,4 +1,5 @@
 // The block of rock around some pieces, the trench around that block, and the block's weight.
+// In names, a trench `disturbs` a piece, `cuts` another block and `overlaps` a polygon.
 import bytes { Bytes }
 import json { Json }
 import ./convex { Direction, HalfPlane }
@@ -400,11 +401,11 @@ pub fn Block.disturbs(self, piece: Piece) -> Bool {
   // The far side of a break touches the block, and is the one place where that's allowed.
   if @trench.faces.any(face => piece.is_beyond(face)) { return false }
 
-  @digs_into(piece.outline)
+  @trench_overlaps(piece.outline)
 }
 
 // Whether the trench and a polygon have any point in common, as seen from above.
-fn Block.digs_into(self, polygon: [Point]) -> Bool {
+fn Block.trench_overlaps(self, polygon: [Point]) -> Bool {
   require polygon.size > 0
   claim if convex.overlaps(@trench.walls, polygon) { result }
   claim if result {
@@ -479,7 +480,7 @@ fn Block.cuts(self, other: Block) -> Bool {
       return false
     }
 
-    if not @digs_into(nudged) { return false }
+    if not @trench_overlaps(nudged) { return false }
   }
 
   true

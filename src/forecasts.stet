@@ -40,7 +40,7 @@ pub fn Surroundings.new(
 }
 
 // The pieces that a block disturbs, other than those that it has pulled in.
-fn Surroundings.cut_by(
+fn Surroundings.disturbed_by(
   self,
   block: Block,
   pulled: Set<PieceId>,
@@ -48,7 +48,7 @@ fn Surroundings.cut_by(
 ) -> List<Piece> {
   corners = block.trench.corners() + block.corners
   bounds = geometry.bounds_of(corners).widened(slack)
-  var cut = List<Piece>()
+  var disturbed = List<Piece>()
   for band in @bands {
     reach = convex.enclose(corners, band.outward).widened(slack).limit
     for neighbor in band.neighbors {
@@ -59,11 +59,11 @@ fn Surroundings.cut_by(
         and piece.bounds.overlaps(bounds)
         and not pulled.has(piece.id)
       budget.spend(if is_near { effort.steps_to_compare(piece) } else { effort.steps_to_pass_over })
-      if is_near and block.disturbs(piece) { cut.push(piece) }
+      if is_near and block.disturbs(piece) { disturbed.push(piece) }
     }
   }
 
-  cut
+  disturbed
 }
 
 pub data Forecast { kilograms: Int, pulled: Set<PieceId> }
@@ -81,7 +81,7 @@ pub fn Surroundings.forecast(
   var contents = Contents.of(chosen, parameters), block = contents.draw_block()
   var pulled = Set<PieceId>()
   loop {
-    var in_the_way = @cut_by(block, pulled, edit budget)
+    var in_the_way = @disturbed_by(block, pulled, edit budget)
     in_the_way.append(other_side.filter(piece => block.disturbs(piece)))
     if in_the_way.is_empty() { return Forecast { kilograms: block.kilograms, pulled } }
 

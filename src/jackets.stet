@@ -50,7 +50,10 @@ pub fn Jacket.disturbs(self, piece: Piece) -> Bool {
   @stage is not :lifted(_) and @plan is some(plan) and plan.block.disturbs(piece)
 }
 
-pub fn Jacket.cuts(self, piece: Piece) -> Bool { @disturbs(piece) and not @holds(piece.id) }
+// Whether it disturbs a piece that isn't one of its own.
+pub fn Jacket.disturbs_outsider(self, piece: Piece) -> Bool {
+  @disturbs(piece) and not @holds(piece.id)
+}
 
 pub fn Jacket.stands_in_way_of(self, block: Block) -> Bool {
   @stage is :closed(_) and @plan is some(own) and own.block.clashes_with(block)

@@ -37,12 +37,12 @@ pub fn grow(chosen: [Piece], ground: [Piece], parameters: Parameters) -> Plan {
   loop {
     invariant draft.history.is_drawn_from(draft.plan, chosen, ground)
 
-    in_the_way = ground.filter(piece => draft.cuts(piece))
+    in_the_way = ground.filter(piece => draft.disturbs_outsider(piece))
     if in_the_way.is_empty() { return draft.plan }
 
     // Each piece moves the trench, which may then miss the next one.
     for piece in in_pulling_order(in_the_way, draft.contents, parameters.margin) {
-      if draft.cuts(piece) { draft.add(piece, :pulled) }
+      if draft.disturbs_outsider(piece) { draft.add(piece, :pulled) }
     }
   }
 }
@@ -137,7 +137,7 @@ fn Draft.add(edit self, piece: Piece, role: Role) {
   )
 }
 
-fn Draft.cuts(self, piece: Piece) -> Bool {
+fn Draft.disturbs_outsider(self, piece: Piece) -> Bool {
   not @held.has(piece.id) and @plan.block.disturbs(piece)
 }
 

@@ -20,7 +20,7 @@ fn trenches_are_clear(before: Quarry, after: Quarry) -> Bool {
 fn changed_pieces_are_clear(before: Quarry, after: Quarry) -> Bool {
   after.pieces.all_changes(before.pieces, (_, _, changed) => {
     piece = changed else return true
-    not after.jackets.all().any(row => row.value().cuts(piece))
+    not after.jackets.all().any(row => row.value().disturbs_outsider(piece))
   })
 }
 
@@ -32,7 +32,7 @@ fn changed_trenches_are_clear(before: Quarry, after: Quarry) -> Bool {
     if jacket.plan is none or is_only_reweighed(earlier, jacket) { return true }
 
     if ground is none { ground = after.pieces_in_ground() }
-    ground is some(pieces) and not pieces.any(piece => jacket.cuts(piece))
+    ground is some(pieces) and not pieces.any(piece => jacket.disturbs_outsider(piece))
   })
 }
 
@@ -55,7 +55,7 @@ fn unlifts_clear_of_trenches(before: Quarry, after: Quarry) -> Bool {
 
     returned = jacket.members().filter_map(member => after.pieces.get(member.id.key()))
     not after.jackets.all().any(row => {
-      row.key() != name and returned.any(piece => row.value().cuts(piece))
+      row.key() != name and returned.any(piece => row.value().disturbs_outsider(piece))
     })
   })
 }
