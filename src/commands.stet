@@ -8,15 +8,15 @@ pub fn run(edit quarry: Quarry, command: Command) -> Text {
   match command {
     :map_bone(bone, depths, outline) => {
       redrawn = quarry.map_bone(bone, depths, outline)
-      with_redrawn("mapped {bone}", quarry, redrawn)
+      with_affected("mapped {bone}", quarry, redrawn)
     }
     :declare_break(piece, line) => {
       redrawn = quarry.declare_break(piece, line)
-      with_redrawn(reports.list_outlines(quarry, piece.bone), quarry, redrawn)
+      with_affected(reports.list_outlines(quarry, piece.bone), quarry, redrawn)
     }
     :erase(bone) => {
       redrawn = quarry.erase_bone(bone)
-      with_redrawn("erased {bone}", quarry, redrawn)
+      with_affected("erased {bone}", quarry, redrawn)
     }
     :open(jacket) => {
       quarry.open(jacket)
@@ -34,7 +34,7 @@ pub fn run(edit quarry: Quarry, command: Command) -> Text {
       split = quarry.split(jacket, line, new)
       heading = "split {jacket}, breaking {reports.list_broken(split.broken)}"
       halves = "{reports.summary(quarry, jacket)}\n{reports.summary(quarry, new)}"
-      with_redrawn("{heading}\n{halves}", quarry, split.redrawn)
+      with_affected("{heading}\n{halves}", quarry, split.redrawn)
     }
     :discard(jacket) => {
       quarry.discard(jacket)
@@ -53,15 +53,16 @@ pub fn run(edit quarry: Quarry, command: Command) -> Text {
       reports.summary(quarry, jacket)
     }
     :set(parameter, value) => {
-      redrawn = quarry.set(parameter, value)
-      with_redrawn("{parameter.name} {value}", quarry, redrawn)
+      // The reply says "redrew" of each of these, even if it was only reweighed or left as it was.
+      affected = quarry.set(parameter, value)
+      with_affected("{parameter.name} {value}", quarry, affected)
     }
   }
 }
 
-// Tells the mapper of each jacket that a command changed without naming it.
-fn with_redrawn(heading: Str, quarry: Quarry, redrawn: [Name]) -> Text {
+// Tells the mapper of each jacket that a command affects without naming it.
+fn with_affected(heading: Str, quarry: Quarry, affected: [Name]) -> Text {
   var reply: Text = heading
-  for jacket in redrawn { reply.add("\nredrew {reports.summary(quarry, jacket)}") }
+  for jacket in affected { reply.add("\nredrew {reports.summary(quarry, jacket)}") }
   reply
 }
