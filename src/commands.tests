@@ -1,4 +1,4 @@
-import ./helpers { ask, map_long_femur, quarry_after, rectangle, rib_jacket }
+import ./helpers { ask, give, map_long_femur, quarry_after, rectangle, rib_jacket }
 
 const map_femur = "BONE femur 100 300 0,0 1000,0 1000,200 0,200"
 
@@ -181,7 +181,7 @@ test "nothing can be taken out of a closed or lifted jacket" {
   var quarry = closed_femur()
   line = each("DROP j1 femur", "ERASE femur", "DISCARD j1")
   expect ask(edit quarry, line) == "ERR frozen j1 is closed"
-  expect ask(edit quarry, "LIFT j1").starts_with("OK")
+  give(edit quarry, ["LIFT j1"])
   expect ask(edit quarry, line) == "ERR frozen j1 is lifted"
 }
 
@@ -214,9 +214,7 @@ test "a deeper undercut pulls in a lower bone, which is reweighed with the rest 
   expect ask(edit quarry, "SET undercut 101")
     == "OK undercut 101\nredrew j open, 2 pieces, 153 kg, within the 400 kg limit"
 
-  for line in ["SET limit 160", "SET density 4000"] {
-    expect ask(edit quarry, line).starts_with("OK")
-  }
+  give(edit quarry, ["SET limit 160", "SET density 4000"])
 
   expect ask(edit quarry, "SHOW j") == """
     OK j open, 2 pieces, 247 kg, 87 kg over the 160 kg limit
@@ -236,7 +234,7 @@ test "a trench isn't widened if two jackets would then need the same piece" {
 
 test "a new density reweighs a jacket that waits, and not the closed one that it waits for" {
   var quarry = jacketed_after([map_a, map_b])
-  expect ask(edit quarry, "CLOSE ja").starts_with("OK")
+  give(edit quarry, ["CLOSE ja"])
   expect ask(edit quarry, "SET density 2400")
     == "OK density 2400\nredrew jb open, 1 piece, 83 kg, within the 400 kg limit"
   expect ask(edit quarry, "SHOW ja").starts_with("{ja_closed}\n")
@@ -247,7 +245,7 @@ test "a setting applies to open jackets, and not to closed ones" {
   var quarry = quarry_after([map_femur, map_rib, "OPEN j1", "ADD j1 femur"])
   expect ask(edit quarry, "SET trench 99")
     == "OK trench 99\nredrew j1 open, 1 piece, 264 kg, within the 400 kg limit"
-  expect ask(edit quarry, "SET limit 264").starts_with("OK")
+  give(edit quarry, ["SET limit 264"])
   expect ask(edit quarry, "CLOSE j1").starts_with("OK j1 closed")
 
   as_closed = ask(edit quarry, "SHOW j1")
@@ -265,7 +263,7 @@ test "a new limit, or a setting's own value, leaves a jacket as it was" {
     == "OK {setting}\nredrew j1 open, 3 pieces, 135 kg, within the 400 kg limit"
   expect ask(edit quarry, "SHOW j1") == shown
 
-  expect ask(edit quarry, "SET limit 200").starts_with("OK")
+  give(edit quarry, ["SET limit 200"])
   expect ask(edit quarry, "CLOSE j1").starts_with("OK j1 closed, 3 pieces, 135 kg")
 }
 
@@ -277,7 +275,7 @@ test "a new margin draws a jacket afresh, and may pull in more" {
 
 test "a new density or plaster reweighs each row, and meets no conflict" {
   var quarry = quarry_after(rib_jacket[..] + ["OPEN empty", "OPEN j2", "ADD j2 rib/2 c"])
-  expect ask(edit quarry, "SET limit 500").starts_with("OK")
+  give(edit quarry, ["SET limit 500"])
   expect ask(edit quarry, "SET density 2400") == """
     OK density 2400
     redrew j1 open, 3 pieces, 140 kg, within the 500 kg limit
@@ -328,7 +326,7 @@ test "a bone that's broken in an open jacket stays in it, and one in a closed ja
 test "a bone has at most 64 pieces" {
   var quarry = quarry_after([map_femur, "BREAK femur 10,0 10,1"])
   for i in 2..64 {
-    expect ask(edit quarry, "BREAK femur/{2 * i - 2} {10 * i},0 {10 * i},1").starts_with("OK")
+    give(edit quarry, ["BREAK femur/{2 * i - 2} {10 * i},0 {10 * i},1"])
   }
 
   expect ask(edit quarry, "BREAK femur/126 900,0 900,1") == "ERR full a bone has at most 64 pieces"
@@ -337,9 +335,7 @@ test "a bone has at most 64 pieces" {
 test "a bone that's too heavy comes out in two jackets that meet at a slanted break" {
   var quarry = quarry_after([map_femur, "SET limit 150", "OPEN west", "ADD west femur"])
   expect ask(edit quarry, "CLOSE west").starts_with("ERR heavy")
-  for line in ["BREAK femur 470,0 473,11", "DROP west femur/2", "CLOSE west", "OPEN east"] {
-    expect ask(edit quarry, line).starts_with("OK")
-  }
+  give(edit quarry, ["BREAK femur 470,0 473,11", "DROP west femur/2", "CLOSE west", "OPEN east"])
 
   expect ask(edit quarry, "BREAK femur/2 470,0 473,11").starts_with("ERR bad")
   expect ask(edit quarry, "ADD east femur/2").starts_with("OK east open, 1 piece")
@@ -358,7 +354,7 @@ fn broken_horseshoe(tip: Int) -> Quarry {
 test "an unbroken tip keeps its margin across the line of a break that its piece doesn't touch" {
   tip = each(451, 495, 499, 500)
   var quarry = broken_horseshoe(tip)
-  expect ask(edit quarry, "BREAK u/1 0,300 100,300").starts_with("OK")
+  give(edit quarry, ["BREAK u/1 0,300 100,300"])
   expect ask(edit quarry, "ADD j u/3").contains("\nblock x -50..{tip + 50} y 300..650 ")
 }
 
@@ -368,7 +364,7 @@ test "a piece isn't split off at its own break if that would take an unbroken ti
 
   var tight = broken_horseshoe(each(451, 495, 499, 500))
   expect ask(edit tight, "ADD j u/1").contains("\nu/2  pulled")
-  expect ask(edit tight, "BREAK u/1 0,300 100,300").starts_with("OK")
+  give(edit tight, ["BREAK u/1 0,300 100,300"])
   expect ask(edit tight, "DROP j u/3").contains("\nblock x -50..500 y -50..300 ")
 }
 
@@ -400,9 +396,7 @@ test "a far piece can be broken again and again beside a closed jacket" {
 
 test "a tip that touches a closed jacket's trench can't be parted from the break that excuses it" {
   var quarry = broken_horseshoe(500)
-  for line in ["SET trench 500", "ADD j u/2", "CLOSE j"] {
-    expect ask(edit quarry, line).starts_with("OK")
-  }
+  give(edit quarry, ["SET trench 500", "ADD j u/2", "CLOSE j"])
 
   expect ask(edit quarry, "BREAK u/1 0,300 100,300")
     == "ERR frozen u/3 would be within the trench of j, which is closed"
@@ -417,7 +411,7 @@ test "a trench still finds the side of a bone that has been broken many times" {
     "OPEN j",
   ])
   for i in 2..=35 {
-    expect ask(edit quarry, "BREAK rib/{2 * i - 2} {30 * i},0 {30 * i},1").starts_with("OK")
+    give(edit quarry, ["BREAK rib/{2 * i - 2} {30 * i},0 {30 * i},1"])
   }
 
   expect ask(edit quarry, "ADD j tooth").contains("\nrib/70 ")
@@ -482,7 +476,7 @@ test "a jacket isn't closed until a closed one that its trench would cut has bee
   var quarry =
     quarry_after([map_a, map_b, "OPEN ja", "ADD ja a", "CLOSE ja", "OPEN jb", "ADD jb b"])
   expect ask(edit quarry, "CLOSE jb") == "ERR conflict jb waits for ja to be lifted"
-  expect ask(edit quarry, "LIFT ja").starts_with("OK")
+  give(edit quarry, ["LIFT ja"])
   expect ask(edit quarry, "CLOSE jb").starts_with("OK jb closed, 1 piece, 80 kg")
 }
 
@@ -498,11 +492,11 @@ test "a jacket can be planned while it waits, and says so until the other is lif
   expect ask(edit quarry, "SHOW jb") == waiting
   expect not ask(edit quarry, "SHOW ja").contains("waits")
 
-  expect ask(edit quarry, "BONE c 100 200 0,700 50,700 0,750").starts_with("OK")
+  give(edit quarry, ["BONE c 100 200 0,700 50,700 0,750"])
   expect ask(edit quarry, "ADD jb c").ends_with("\nwaits for ja to be lifted")
   expect ask(edit quarry, "DROP jb c") == waiting
 
-  expect ask(edit quarry, "LIFT ja").starts_with("OK")
+  give(edit quarry, ["LIFT ja"])
   expect ask(edit quarry, "SHOW jb") == planned
 }
 
@@ -515,7 +509,7 @@ fn jacketed_after(lines: [Str]) -> Quarry {
 fn second_waits(take quarry: Quarry) -> Bool {
   (first, second) = each(("ja", "jb"), ("jb", "ja"))
   for name in [first, second] { expect not ask(edit quarry, "SHOW {name}").contains("waits") }
-  expect ask(edit quarry, "CLOSE {first}").starts_with("OK")
+  give(edit quarry, ["CLOSE {first}"])
 
   delay = "waits for {first} to be lifted"
   waits = ask(edit quarry, "SHOW {second}").ends_with("\n{delay}")
@@ -543,7 +537,7 @@ test "a deep jacket's trench cuts a shallow block, though the shallow one's stop
 
 test "a closed jacket keeps its wide trench when the setting is narrowed" {
   var quarry = jacketed_after([map_a, map_b])
-  for line in ["CLOSE ja", "SET trench 90"] { expect ask(edit quarry, line).starts_with("OK") }
+  give(edit quarry, ["CLOSE ja", "SET trench 90"])
   expect ask(edit quarry, "CLOSE jb") == "ERR conflict jb waits for ja to be lifted"
 
   expect not second_waits(jacketed_after(["SET trench 90", map_a, map_b]))
@@ -552,7 +546,7 @@ test "a closed jacket keeps its wide trench when the setting is narrowed" {
 test "a wide trench may pass over a deep closed block, but not cut 3 mm off its top" {
   top = each(400, 397)
   var quarry = jacketed_after(["SET trench 90", map_a, map_b_at(301, top, 500)])
-  for line in ["CLOSE jb", "SET trench 150"] { expect ask(edit quarry, line).starts_with("OK") }
+  give(edit quarry, ["CLOSE jb", "SET trench 150"])
   expect ask(edit quarry, "CLOSE ja")
     .starts_with(if top == 400 { "OK" } else { "ERR conflict ja waits for jb" })
 }
@@ -575,14 +569,12 @@ test "both sides of a break can be closed before either is lifted" {
 
 test "a refusal names every jacket in the way, unless there's another reason for it" {
   var quarry = jacketed_after([map_a, map_b, "BONE c 100 200 0,602 600,602 600,702 0,702"])
-  for line in ["OPEN jc", "ADD jc c", "CLOSE jc", "CLOSE ja"] {
-    expect ask(edit quarry, line).starts_with("OK")
-  }
+  give(edit quarry, ["OPEN jc", "ADD jc c", "CLOSE jc", "CLOSE ja"])
 
   expect ask(edit quarry, "CLOSE jb") == "ERR conflict jb waits for ja, jc to be lifted"
-  expect ask(edit quarry, "SET limit 79").starts_with("OK")
+  give(edit quarry, ["SET limit 79"])
   expect ask(edit quarry, "CLOSE jb") == "ERR heavy jb is 80 kg, and the limit is 79 kg"
-  for line in ["SET limit 400", "LIFT ja"] { expect ask(edit quarry, line).starts_with("OK") }
+  give(edit quarry, ["SET limit 400", "LIFT ja"])
   expect ask(edit quarry, "CLOSE jb") == "ERR conflict jb waits for jc to be lifted"
 }
 
@@ -621,9 +613,7 @@ test "HELP lists UNLIFT straight after LIFT" {
 test "a jacket that's taken back is frozen as it was closed, whatever the settings are now" {
   var quarry = quarry_after(close_ja[..3])
   printed = ask(edit quarry, "CLOSE ja")
-  for line in ["LIFT ja", "SET limit 50", "SET margin 80"] {
-    expect ask(edit quarry, line).starts_with("OK")
-  }
+  give(edit quarry, ["LIFT ja", "SET limit 50", "SET margin 80"])
 
   expect ask(edit quarry, "UNLIFT ja") == ja_closed
   expect ask(edit quarry, "MAP ja") == printed
@@ -633,7 +623,7 @@ test "a jacket that's taken back is frozen as it was closed, whatever the settin
 test "an open jacket waits again for one that's taken back" {
   var quarry = quarry_after(close_ja[..] + [map_b, "OPEN jb", "ADD jb b"])
   expect ask(edit quarry, "SHOW jb").ends_with("\nwaits for ja to be lifted")
-  expect ask(edit quarry, "LIFT ja").starts_with("OK")
+  give(edit quarry, ["LIFT ja"])
   expect not ask(edit quarry, "SHOW jb").contains("waits")
   expect ask(edit quarry, "UNLIFT ja") == ja_closed
   expect ask(edit quarry, "SHOW jb").ends_with("\nwaits for ja to be lifted")
@@ -659,13 +649,11 @@ test "both halves of a split can be taken back, in either order" {
 test "a jacket isn't taken back while a bone is mapped in the trench that it was closed with" {
   var quarry = lifted_ja_and(["SET trench 10", "BONE b 100 200 {rectangle(0, 300, 600, 100)}"])
   expect ask(edit quarry, "UNLIFT ja") == "ERR conflict the trench of ja would cut b"
-  for line in ["OPEN jb", "ADD jb b"] { expect ask(edit quarry, line).starts_with("OK") }
+  give(edit quarry, ["OPEN jb", "ADD jb b"])
   expect ask(edit quarry, "UNLIFT ja")
     == "ERR conflict the trench of ja would cut b, which jb needs"
 
-  for line in each(["ERASE b", map_b], ["CLOSE jb", "LIFT jb"]) {
-    expect ask(edit quarry, line).starts_with("OK")
-  }
+  give(edit quarry, each(["ERASE b", map_b], ["CLOSE jb", "LIFT jb"]))
 
   expect ask(edit quarry, "UNLIFT ja") == ja_closed
 }
@@ -674,14 +662,14 @@ test "a jacket isn't taken back while another's trench would cut its bones" {
   var quarry = lifted_ja_and(["BONE deep 600 700 0,0 400,0 200,90", "OPEN jb", "ADD jb deep"])
   expect ask(edit quarry, "UNLIFT ja")
     == "ERR conflict the trench of jb would cut a, which ja needs"
-  expect ask(edit quarry, each("DROP jb deep", "DISCARD jb")).starts_with("OK")
+  give(edit quarry, [each("DROP jb deep", "DISCARD jb")])
   expect ask(edit quarry, "UNLIFT ja") == ja_closed
 }
 
 test "of two jackets that clash, only one can be back in the ground" {
   var quarry = lifted_ja_and([map_b, "OPEN jb", "ADD jb b", "CLOSE jb"])
   expect ask(edit quarry, "UNLIFT ja") == "ERR conflict ja would clash with closed jb"
-  expect ask(edit quarry, "LIFT jb").starts_with("OK")
+  give(edit quarry, ["LIFT jb"])
   expect ask(edit quarry, "UNLIFT ja") == ja_closed
   expect ask(edit quarry, "UNLIFT jb") == "ERR conflict jb would clash with closed ja"
 }
@@ -699,6 +687,6 @@ test "a refused UNLIFT names every closed jacket that clashes, before any bone" 
     "CLOSE jb",
   ])
   expect ask(edit quarry, "UNLIFT ja") == "ERR conflict ja would clash with closed jb, jc"
-  for name in ["jb", "jc"] { expect ask(edit quarry, "LIFT {name}").starts_with("OK") }
+  give(edit quarry, ["LIFT jb", "LIFT jc"])
   expect ask(edit quarry, "UNLIFT ja") == "ERR conflict the trench of ja would cut tooth"
 }

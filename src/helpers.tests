@@ -92,14 +92,17 @@ pub fn is_allowed(before: Quarry, after: Quarry) -> Bool {
   tx.broken_rule is none
 }
 
-// Returns the quarry after these lines, each of which has to be accepted.
-pub fn quarry_after(lines: [Str]) -> Quarry {
-  var quarry = Quarry()
+// Gives these lines, each of which has to be accepted.
+pub fn give(edit quarry: Quarry, lines: [Str]) {
   for line in lines {
     reply = ask(edit quarry, line)
     expect reply.starts_with("OK")
   }
+}
 
+pub fn quarry_after(lines: [Str]) -> Quarry {
+  var quarry = Quarry()
+  give(edit quarry, lines)
   quarry
 }
 

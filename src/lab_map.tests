@@ -1,5 +1,5 @@
 import ./blocks { Contents }
-import ./helpers { ask, piece, quarry_after, slab }
+import ./helpers { ask, give, piece, quarry_after, slab }
 import ./parameters { Parameters }
 import ./quarry { Quarry }
 
@@ -50,9 +50,7 @@ test "closing a jacket prints its map, and MAP prints it again" {
     block corners -50,-21 -21,-50 2,-50 800,10 800,297 645,476 635,486 356,550 342,550 63,464 51,452 -50,295
     """
 
-  for line in ["SET margin 80", "BREAK femur/2 1200,0 1200,300"] {
-    expect ask(edit quarry, line).starts_with("OK")
-  }
+  give(edit quarry, ["SET margin 80", "BREAK femur/2 1200,0 1200,300"])
 
   expect ask(edit quarry, "MAP j1") == printed
 }
@@ -130,16 +128,16 @@ test "a map warns of a broken end whose rock left with the other half" {
     femur/2 may be right under the plaster at that break
     """
   expect ask(edit quarry, "CLOSE j2") == planned.replace("j2 open", "j2 closed")
-  for line in ["LIFT j2", "UNLIFT j1"] { expect ask(edit quarry, line).starts_with("OK") }
+  give(edit quarry, ["LIFT j2", "UNLIFT j1"])
   expect ask(edit quarry, "MAP j2") == planned.replace("j2 open", "j2 lifted")
   expect breaks_on(ask(edit quarry, "MAP j1")) == "femur/1 is broken along 800,0 800,200"
 }
 
 test "the warning comes when a new bone keeps the block from ending at the break" {
   var quarry = after_lifting("femur/1", broken_femur)
-  expect ask(edit quarry, "ADD j2 femur/2").starts_with("OK")
+  give(edit quarry, ["ADD j2 femur/2"])
   expect ask(edit quarry, "MAP j2").count("may be") == 0
-  expect ask(edit quarry, map_tooth).starts_with("OK")
+  give(edit quarry, [map_tooth])
   expect ask(edit quarry, "MAP j2").count("may be") == 1
 }
 
@@ -172,7 +170,7 @@ test "a piece is warned of if only some of the bone that met it is in the jacket
 
 // The map's warnings, each as the line that it follows.
 fn warned_of(edit quarry: Quarry, choice: Str) -> List<Text> {
-  expect ask(edit quarry, "ADD j2 {choice}").starts_with("OK")
+  give(edit quarry, ["ADD j2 {choice}"])
   lines = ask(edit quarry, "MAP j2").lines()
   var warned = List<Text>()
   for i, line in lines {

@@ -19,6 +19,13 @@ fn send(connection: Str, line: Str) -> Text {
   write_bytes(connection, "{line}\n", 10s).bytes().utf8_lossy().trim_end()
 }
 
+// Sends these lines, each of which has to be accepted.
+fn give(connection: Str, lines: [Str]) {
+  for line in lines { expect send(connection, line).starts_with("OK") }
+}
+
+fn prepare(lines: [Str]) { give("mapper", lines) }
+
 test "a mapped bone survives a power failure" {
   with_server(() => {
     expect send("before", map_femur) == "OK mapped femur"
@@ -69,10 +76,6 @@ test "a setting that's refused for a conflict keeps its value" {
     expect send("mapper", "SET trench 151") == "ERR conflict b can't be in both jb and ja"
     expect send("mapper", "SETTINGS").contains("\ntrench    150 ")
   })
-}
-
-fn prepare(lines: [Str]) {
-  for line in lines { expect send("mapper", line).starts_with("OK") }
 }
 
 test "a command that's refused partway changes nothing" {
@@ -186,7 +189,7 @@ test "a jacket still waits for a closed one after a power failure" {
     power_loss()
     start([])
     expect send("after", "CLOSE jb") == "ERR conflict jb waits for ja to be lifted"
-    expect send("after", "LIFT ja").starts_with("OK")
+    give("after", ["LIFT ja"])
     expect send("after", "CLOSE jb").starts_with("OK jb closed, 1 piece, 80 kg")
   })
 }
@@ -201,7 +204,7 @@ test "a split survives a power failure, and both halves can then be closed" {
     power_loss()
     start([])
     expect ["BONES", "SHOW j1", "SHOW j2"].map(line => send("after", line)) == shown
-    for name in ["j1", "j2"] { expect send("after", "CLOSE {name}").starts_with("OK") }
+    give("after", ["CLOSE j1", "CLOSE j2"])
   })
 }
 

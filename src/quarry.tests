@@ -2,7 +2,7 @@
 import error
 import system { FakeDisk }
 import server/rules
-import ./helpers { ask, bare_femur, is_allowed, quarry_after, rectangle, slab }
+import ./helpers { ask, bare_femur, give, is_allowed, quarry_after, rectangle, slab }
 
 const map_femur = "BONE femur 100 300 0,0 1000,0 1000,200 0,200"
 
@@ -77,14 +77,12 @@ test "jackets that an earlier release closed in each other's way don't stop the 
   maps = ["ja", "jb"].map(name => ask(edit quarry, "MAP {name}"))
 
   expect ask(edit quarry, "SET margin 60") == "OK margin 60"
-  for line in [
+  give(edit quarry, [
     "BONE far 100 200 {rectangle(5_000, 0, 600, 100)}",
     "OPEN j",
     "ADD j far",
     "CLOSE j",
-  ] {
-    expect ask(edit quarry, line).starts_with("OK")
-  }
+  ])
 
   for i, name in ["ja", "jb"] {
     expect ask(edit quarry, "MAP {name}") == maps[i]
@@ -99,7 +97,7 @@ test "jackets that an earlier release closed in each other's way don't stop the 
 test "a clash that an earlier release allowed isn't brought back by UNLIFT" {
   var quarry = with_two_open_jackets()
   for name in ["ja", "jb"] { quarry.close_blindly(name) }
-  expect ask(edit quarry, "LIFT ja").starts_with("OK")
+  give(edit quarry, ["LIFT ja"])
   expect ask(edit quarry, "UNLIFT ja") == "ERR conflict ja would clash with closed jb"
 }
 
@@ -109,9 +107,9 @@ test "a jacket that an earlier release closed keeps its map, with no warning" {
   printed = ask(edit quarry, "MAP j2")
   expect printed.contains("femur/2 is broken along") and not printed.contains("may be")
 
-  expect ask(edit quarry, "LIFT j2").starts_with("OK")
+  give(edit quarry, ["LIFT j2"])
   expect ask(edit quarry, "MAP j2") == printed.replace("j2 closed", "j2 lifted")
-  expect ask(edit quarry, "UNLIFT j2").starts_with("OK")
+  give(edit quarry, ["UNLIFT j2"])
   expect ask(edit quarry, "MAP j2") == printed
 }
 
@@ -197,14 +195,14 @@ test "a block that an earlier release drew without its margin can't be closed un
   var quarry = with_block_drawn_by(Parameters { margin: 1 })
   expect ask(edit quarry, "CLOSE j")
     == "ERR state an earlier release drew j; ADD one of its pieces again to redraw it"
-  expect ask(edit quarry, "ADD j femur").starts_with("OK")
+  give(edit quarry, ["ADD j femur"])
   expect ask(edit quarry, "CLOSE j").contains("\nblock x -50..1050 ")
 }
 
 test "a saved block around several pieces has to be redrawn too" {
   var quarry = with_block_drawn_by(Parameters { margin: 1 }, [map_a, map_b])
   expect ask(edit quarry, "CLOSE j").starts_with("ERR state")
-  expect ask(edit quarry, "ADD j a").starts_with("OK")
+  give(edit quarry, ["ADD j a"])
   expect ask(edit quarry, "CLOSE j").contains("\nblock x -50..650 y -50..451 depth 50..250\n")
 }
 
@@ -276,10 +274,10 @@ test "a split is refused if a new corner would be rounded into a neighbor's tren
   var quarry = with_trench_grazing_a_bone()
   expect ask(edit quarry, "SPLIT j1 550,0 550,9 j2")
     == "ERR conflict the trench of j3 would cut b/1, which j1 needs"
-  expect ask(edit quarry, "CLOSE j3").starts_with("OK")
+  give(edit quarry, ["CLOSE j3"])
   expect ask(edit quarry, "SPLIT j1 550,0 550,9 j2")
     == "ERR frozen b/1 would be within the trench of j3, which is closed"
-  expect ask(edit quarry, "SPLIT j1 548,0 548,9 j2").starts_with("OK")
+  give(edit quarry, ["SPLIT j1 548,0 548,9 j2"])
 }
 
 test "SEAMS passes over a line whose new corner would be rounded into a neighbor's trench" {

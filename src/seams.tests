@@ -1,7 +1,7 @@
 import random
 import tasks
 import ./refusal { Refusal }
-import ./helpers { ask, femur_jacket, points, quarry_after, rectangle, row_for, slab }
+import ./helpers { ask, femur_jacket, give, points, quarry_after, rectangle, row_for, slab }
 
 // ## One line
 
@@ -36,7 +36,7 @@ test "fewer loads beat an even split" {
   long_jacket = ["BONE long 100 300 0,0 4000,0 4000,200 0,200", "OPEN j1", "ADD j1 long"]
   var quarry = quarry_after(long_jacket)
   expect ask(edit quarry, "SEAMS j1") == "OK 1 seam\n1600,0 1600,200  395 kg + 585 kg  breaks long"
-  expect ask(edit quarry, "SPLIT j1 1600,0 1600,200 j2").starts_with("OK")
+  give(edit quarry, ["SPLIT j1 1600,0 1600,200 j2"])
   expect ask(edit quarry, "SEAMS j2")
     == "OK 1 seam\n2825,0 2825,200  296 kg + 294 kg  breaks long/2"
 
@@ -64,7 +64,7 @@ test "for the same loads, fewer breaks come first" {
 test "a tie between the diagonals goes to x + y" {
   var quarry = quarry_after(["BONE hub 0 99 {rectangle(-100, -100, 200, 200)}", "OPEN j"])
   for i, (x, y) in [(-10, 250), (250, -10), (-10, -270), (-270, -10)] {
-    expect ask(edit quarry, "BONE n{i} 0 99 {rectangle(x, y, 20, 20)}").starts_with("OK")
+    give(edit quarry, ["BONE n{i} 0 99 {rectangle(x, y, 20, 20)}"])
   }
 
   expect ask(edit quarry, "ADD j hub").starts_with("OK j open, 5 pieces")
@@ -92,9 +92,9 @@ test "a jacket that can't be split is refused, and one that no line crosses has 
   line = each("", " 5016,0 5016,9")
   expect ask(edit quarry, "SEAMS k{line}") == "ERR missing there's no jacket k"
   expect ask(edit quarry, "SEAMS j{line}") == "ERR state j is empty"
-  expect ask(edit quarry, "ADD j t").starts_with("OK")
+  give(edit quarry, ["ADD j t"])
   expect ask(edit quarry, "SEAMS j") == "OK 0 seams"
-  expect ask(edit quarry, "CLOSE j").starts_with("OK")
+  give(edit quarry, ["CLOSE j"])
   expect ask(edit quarry, "SEAMS j{line}") == "ERR frozen j is closed"
 }
 
@@ -113,7 +113,7 @@ test "a row at the edge of the grid has points that SPLIT accepts" {
   var quarry = quarry_after(["BONE b 0 99 {rectangle(x, y, 1_000, 200)}", "OPEN j1", "ADD j1 b"])
   line = "{x + 500},{y} {x + 500},{y + 200}"
   expect ask(edit quarry, "SEAMS j1").starts_with("OK 1 seam\n{line}  ")
-  expect ask(edit quarry, "SPLIT j1 {line} j2").starts_with("OK")
+  give(edit quarry, ["SPLIT j1 {line} j2"])
 }
 
 // ## Limits
@@ -141,11 +141,10 @@ fn with_row_past_a_break() -> Quarry {
     "BONE b 0 99 {rectangle(-30, 100, 20, 200)}",
   ])
   for i in 0..12 {
-    expect ask(edit quarry, "BONE row{i} 0 99 {rectangle(20 + 50 * i, 280, 20, 20)}")
-      .starts_with("OK")
+    give(edit quarry, ["BONE row{i} 0 99 {rectangle(20 + 50 * i, 280, 20, 20)}"])
   }
 
-  for line in ["OPEN j", "ADD j a/1 b"] { expect ask(edit quarry, line).starts_with("OK") }
+  give(edit quarry, ["OPEN j", "ADD j a/1 b"])
   quarry
 }
 
@@ -252,7 +251,7 @@ fn random_order(edit rng: random.Rng, quarry: Quarry) -> Text {
 test "SEAMS lists just what splitting along every line would find" (seed: u64) {
   var rng = random.new(seed), quarry = quarry_after(["OPEN j", "OPEN k"])
   for (setting, most) in [("margin", 20), ("trench", 60), ("undercut", 100), ("limit", 40)] {
-    expect ask(edit quarry, "SET {setting} {rng.between(1, most)}").starts_with("OK")
+    give(edit quarry, ["SET {setting} {rng.between(1, most)}"])
   }
 
   for i in 0..8 {

@@ -1,4 +1,4 @@
-import ./helpers { ask, femur_jacket, quarry_after, rectangle }
+import ./helpers { ask, femur_jacket, give, quarry_after, rectangle }
 import ./quarry { Quarry }
 
 // A jacket's pieces as SHOW lists them, as in "femur chosen, rib pulled".
@@ -24,7 +24,7 @@ test "a split breaks only the jacket's own bones, and both halves close with no 
     """
   expect members(edit quarry, "j1") == "femur/1 chosen, rib chosen"
   expect ask(edit quarry, "OUTLINE far").starts_with("OK 1 piece\nfar  ")
-  for name in ["j1", "j2"] { expect ask(edit quarry, "CLOSE {name}").starts_with("OK") }
+  give(edit quarry, ["CLOSE j1", "CLOSE j2"])
 }
 
 test "a half can be split again, until it's closed" {
@@ -42,7 +42,7 @@ test "a half can be split again, until it's closed" {
   expect members(edit quarry, "j2") == "femur/3 chosen, rib/2 chosen"
   expect members(edit quarry, "j3") == "femur/4 chosen"
 
-  for name in ["j1", "j2", "j3"] { expect ask(edit quarry, "CLOSE {name}").starts_with("OK") }
+  give(edit quarry, ["CLOSE j1", "CLOSE j2", "CLOSE j3"])
   expect ask(edit quarry, each("SPLIT j1 200,0 200,300 j4", "SEAMS j1"))
     == "ERR frozen j1 is closed"
 }
@@ -81,7 +81,7 @@ test "a split between two bones needs room for a trench, and one half may have t
   var quarry = jacket_of([("a", rectangle(0, 0, 600, 100)), ("b", rectangle(0, 301, 600, 100))])
   expect ask(edit quarry, "SPLIT j1 0,200 100,200 j2").starts_with("OK split j1, breaking no bone")
   expect members(edit quarry, "j1") == "b chosen" and members(edit quarry, "j2") == "a chosen"
-  expect ask(edit quarry, "CLOSE j1").starts_with("OK")
+  give(edit quarry, ["CLOSE j1"])
   expect ask(edit quarry, "CLOSE j2") == "ERR conflict j2 waits for j1 to be lifted"
 
   // Nothing is broken at either line, so a's margin isn't what's wrong at the second.
@@ -133,11 +133,11 @@ fn with_bone_past_a_break() -> Quarry {
 
 test "a half pulls in what its own trench would cut, unless another jacket needs that" {
   var quarry = with_bone_past_a_break()
-  expect ask(edit quarry, "SPLIT j1 9,500 0,500 j2").starts_with("OK")
+  give(edit quarry, ["SPLIT j1 9,500 0,500 j2"])
   expect members(edit quarry, "j2") == "b chosen, c pulled"
 
   quarry = with_bone_past_a_break()
-  for line in ["OPEN j3", "ADD j3 c"] { expect ask(edit quarry, line).starts_with("OK") }
+  give(edit quarry, ["OPEN j3", "ADD j3 c"])
   expect ask(edit quarry, "SPLIT j1 9,500 0,500 j2")
     == "ERR conflict the trench of the new jacket would cut c, which j3 needs"
 }
@@ -146,7 +146,7 @@ test "a split is refused if it would leave a bone in too many pieces" {
   var quarry = jacket_of([("b", rectangle(0, 0, 6_300, 400))])
   for i in 1..63 {
     piece = if i == 1 { "b" } else { "b/{2 * i - 2}" }
-    expect ask(edit quarry, "BREAK {piece} {i * 100},0 {i * 100},9").starts_with("OK")
+    give(edit quarry, ["BREAK {piece} {i * 100},0 {i * 100},9"])
   }
 
   expect ask(edit quarry, "SPLIT j1 0,200 9,200 j2") == "ERR full a bone has at most 64 pieces"

@@ -4,7 +4,7 @@ import random
 import ./blocks { Block }
 import ./convex { HalfPlane }
 import ./geometry { Point }
-import ./helpers { ask, points, quarry_after, rectangle, row_for }
+import ./helpers { ask, give, points, quarry_after, rectangle, row_for }
 import ./jackets { Jacket }
 import ./parameters { Parameter, Parameters }
 import ./pieces { Break, Name, Piece, PieceId }
@@ -401,7 +401,7 @@ fn saved_parts(quarry: Quarry) -> (Parameters, List<Piece>, List<(Name, Jacket)>
 
 // A LIFT can be taken back at once, and then leaves no trace.
 fn inspect_lift(before: Quarry, take after: Quarry, name: Str) {
-  expect ask(edit after, "UNLIFT {name}").starts_with("OK")
+  give(edit after, ["UNLIFT {name}"])
   expect saved_parts(after) == saved_parts(before)
 }
 
@@ -845,7 +845,7 @@ test "the two sides of any break can both be closed before either is lifted" (se
     // Where the bone's sides are too flat, one jacket takes in both pieces.
     planning = [random_break(edit rng, quarry.all_pieces()[0]), "ADD left b/1", "ADD right b/2"]
     if planning.any(line => ask(edit quarry, line).starts_with("ERR")) { continue }
-    for name in ["left", "right"] { expect ask(edit quarry, "CLOSE {name}").starts_with("OK") }
+    give(edit quarry, ["CLOSE left", "CLOSE right"])
   }
 }
 
