@@ -1,10 +1,8 @@
-import ./helpers { ask, give, map_long_femur, quarry_after, rectangle, rib_jacket }
-
-const map_femur = "BONE femur 100 300 0,0 1000,0 1000,200 0,200"
-
-// The femur's trench cuts the rib, and the rib's cuts the tooth.
-const map_rib = "BONE rib 150 200 100,350 900,350 900,390 100,390"
-const map_tooth = "BONE tooth 150 170 500,550 540,550 520,580"
+import ./fixtures {
+  broken_femur, close_ja, ja_closed, jacket_a_and_b, lift_ja, map_a, map_b, map_femur,
+  map_long_femur, map_rib, map_tooth_past_rib, rib_jacket, two_open_jackets,
+}
+import ./helpers { ask, give, quarry_after, rectangle }
 
 // ## Mapping
 
@@ -51,7 +49,7 @@ test "a command with the wrong arguments gets its usage, and HELP lists them all
 // ## Planning
 
 test "adding a bone shows which neighbors force the block to grow" {
-  var quarry = quarry_after([map_femur, map_rib, map_tooth])
+  var quarry = quarry_after([map_femur, map_rib, map_tooth_past_rib])
   expect ask(edit quarry, "OPEN j1") == "OK j1 open, empty"
   expect ask(edit quarry, "ADD j1 femur") == """
     OK j1 open, 3 pieces, 461 kg, 61 kg over the 400 kg limit
@@ -65,13 +63,19 @@ test "adding a bone shows which neighbors force the block to grow" {
 
 test "a bone that's mapped in an open jacket's trench is pulled in" {
   var quarry = quarry_after([map_femur, "OPEN j1", "ADD j1 femur femur"])
-  expect ask(edit quarry, map_tooth) == "OK mapped tooth"
+  expect ask(edit quarry, map_tooth_past_rib) == "OK mapped tooth"
   expect ask(edit quarry, map_rib).starts_with("OK mapped rib\nredrew j1 open, 3 pieces")
 }
 
 test "a piece can't be chosen for a second jacket, or pulled into one" {
-  var quarry =
-    quarry_after([map_femur, map_tooth, "OPEN j1", "ADD j1 femur", "OPEN j2", "ADD j2 tooth"])
+  var quarry = quarry_after([
+    map_femur,
+    map_tooth_past_rib,
+    "OPEN j1",
+    "ADD j1 femur",
+    "OPEN j2",
+    "ADD j2 tooth",
+  ])
   expect ask(edit quarry, "ADD j2 femur") == "ERR conflict femur can't be in both j2 and j1"
   expect ask(edit quarry, map_rib) == "ERR conflict tooth can't be in both j2 and j1"
 
@@ -114,7 +118,7 @@ test "a jacket that's empty or too heavy can't be closed or lifted" {
 
 test "a closed jacket takes nothing more, chosen or pulled" {
   var quarry = closed_femur()
-  expect ask(edit quarry, map_tooth) == "OK mapped tooth"
+  expect ask(edit quarry, map_tooth_past_rib) == "OK mapped tooth"
   expect ask(edit quarry, each("ADD j1 tooth", "CLOSE j1")) == "ERR frozen j1 is closed"
   expect ask(edit quarry, map_rib)
     == "ERR frozen rib would be within the trench of j1, which is closed"
@@ -151,14 +155,8 @@ test "a bone's name drops whichever of its pieces were chosen" {
 }
 
 test "erasing a broken bone empties each of its jackets, and its pieces are numbered afresh" {
-  var quarry = quarry_after([
-    map_long_femur,
-    "BREAK femur 800,0 800,200",
-    "OPEN j1",
-    "ADD j1 femur/1",
-    "OPEN j2",
-    "ADD j2 femur/2",
-  ])
+  var quarry =
+    quarry_after(broken_femur[..] + ["OPEN j1", "ADD j1 femur/1", "OPEN j2", "ADD j2 femur/2"])
   expect ask(edit quarry, "ERASE femur")
     == "OK erased femur\nredrew j1 open, empty\nredrew j2 open, empty"
   expect ask(edit quarry, map_long_femur) == "OK mapped femur"
@@ -170,7 +168,7 @@ test "erasing a broken bone empties each of its jackets, and its pieces are numb
 }
 
 test "erasing a bone shrinks its jacket, and discarding the jacket frees the rest" {
-  var quarry = quarry_after([map_femur, map_rib, map_tooth, "OPEN j1", "ADD j1 femur rib"])
+  var quarry = quarry_after([map_femur, map_rib, map_tooth_past_rib, "OPEN j1", "ADD j1 femur rib"])
   expect ask(edit quarry, "ERASE rib")
     == "OK erased rib\nredrew j1 open, 1 piece, 264 kg, within the 400 kg limit"
   expect ask(edit quarry, "DISCARD j1") == "OK discarded j1"
@@ -227,13 +225,13 @@ test "a deeper undercut pulls in a lower bone, which is reweighed with the rest 
 }
 
 test "a trench isn't widened if two jackets would then need the same piece" {
-  var quarry = jacketed_after([map_a, map_b])
+  var quarry = quarry_after(two_open_jackets)
   expect ask(edit quarry, "SET trench 151") == "ERR conflict b can't be in both jb and ja"
   expect ask(edit quarry, "SETTINGS").contains("\ntrench    150 ")
 }
 
 test "a new density reweighs a jacket that waits, and not the closed one that it waits for" {
-  var quarry = jacketed_after([map_a, map_b])
+  var quarry = quarry_after(two_open_jackets)
   give(edit quarry, ["CLOSE ja"])
   expect ask(edit quarry, "SET density 2400")
     == "OK density 2400\nredrew jb open, 1 piece, 83 kg, within the 400 kg limit"
@@ -467,21 +465,15 @@ test "a neighbor that would spoil another's break is pulled in last, and may the
 
 // ## Jackets in each other's way
 
-const map_a = "BONE a 100 200 0,0 600,0 600,100 0,100"
-
-// It's a millimeter clear of the trench around `a`, so that trench runs 49 mm into its block.
-const map_b = "BONE b 100 200 0,301 600,301 600,401 0,401"
-
 test "a jacket isn't closed until a closed one that its trench would cut has been lifted" {
-  var quarry =
-    quarry_after([map_a, map_b, "OPEN ja", "ADD ja a", "CLOSE ja", "OPEN jb", "ADD jb b"])
+  var quarry = quarry_after([map_b][..] + close_ja + ["OPEN jb", "ADD jb b"])
   expect ask(edit quarry, "CLOSE jb") == "ERR conflict jb waits for ja to be lifted"
   give(edit quarry, ["LIFT ja"])
   expect ask(edit quarry, "CLOSE jb").starts_with("OK jb closed, 1 piece, 80 kg")
 }
 
 test "a jacket can be planned while it waits, and says so until the other is lifted" {
-  var quarry = quarry_after([map_a, map_b, "OPEN ja", "ADD ja a", "CLOSE ja", "OPEN jb"])
+  var quarry = quarry_after([map_b][..] + close_ja + ["OPEN jb"])
   planned = """
     OK jb open, 1 piece, 80 kg, within the 400 kg limit
     block x -50..650 y 251..451 depth 50..250, trench down to 350
@@ -501,9 +493,7 @@ test "a jacket can be planned while it waits, and says so until the other is lif
 }
 
 // The quarry after these lines, with `a` chosen for `ja` and `b` for `jb`.
-fn jacketed_after(lines: [Str]) -> Quarry {
-  quarry_after(lines + ["OPEN ja", "ADD ja a", "OPEN jb", "ADD jb b"])
-}
+fn jacketed_after(lines: [Str]) -> Quarry { quarry_after(lines + jacket_a_and_b) }
 
 // Closes `ja` and `jb` in each order, and returns whether the second had to wait for the first.
 fn second_waits(take quarry: Quarry) -> Bool {
@@ -536,7 +526,7 @@ test "a deep jacket's trench cuts a shallow block, though the shallow one's stop
 }
 
 test "a closed jacket keeps its wide trench when the setting is narrowed" {
-  var quarry = jacketed_after([map_a, map_b])
+  var quarry = quarry_after(two_open_jackets)
   give(edit quarry, ["CLOSE ja", "SET trench 90"])
   expect ask(edit quarry, "CLOSE jb") == "ERR conflict jb waits for ja to be lifted"
 
@@ -558,7 +548,7 @@ test "a trench can't be sunk through the middle of a closed block, clear of its 
 
 test "both sides of a break can be closed before either is lifted" {
   expect not second_waits(quarry_after([
-    "BONE femur 100 300 0,0 1600,0 1600,200 0,200",
+    map_long_femur,
     "BREAK femur 750,0 851,200",
     "OPEN ja",
     "ADD ja femur/1",
@@ -580,10 +570,7 @@ test "a refusal names every jacket in the way, unless there's another reason for
 
 // ## Taking back a LIFT
 
-const close_ja = [map_a, "OPEN ja", "ADD ja a", "CLOSE ja"]
-const ja_closed = "OK ja closed, 1 piece, 80 kg, within the 400 kg limit"
-
-fn lifted_ja_and(lines: [Str]) -> Quarry { quarry_after(close_ja[..] + ["LIFT ja"] + lines) }
+fn lifted_ja_and(lines: [Str]) -> Quarry { quarry_after(lift_ja + lines) }
 
 test "a LIFT can be taken back, again and again" {
   var quarry = quarry_after(close_ja)

@@ -7,40 +7,6 @@ import ./protocol
 import ./quarry { Quarry }
 import ./reports
 
-// The femur pulls in the rib, and together they weigh 654 kg.
-pub const femur_jacket = [
-  "BONE femur 100 300 0,0 250,60 1350,60 1600,0 1600,280 1350,220 250,220 0,280",
-  "BONE rib 150 190 100,380 350,450 600,400 610,440 350,500 90,420",
-  "OPEN j1",
-  "ADD j1 femur",
-]
-
-pub const map_long_femur = "BONE femur 100 300 0,0 1600,0 1600,200 0,200"
-
-// The western half of a femur has left in `j1`. A tooth keeps `j2` from ending at the break.
-pub const bare_femur = [
-  map_long_femur,
-  "BREAK femur 800,0 800,200",
-  "BONE tooth 150 170 830,300 870,300 870,330 830,330",
-  "OPEN j1",
-  "ADD j1 femur/1",
-  "CLOSE j1",
-  "LIFT j1",
-  "OPEN j2",
-  "ADD j2 femur/2",
-]
-
-// It holds `a`, `b` and `rib/1`. Drawn afresh, it would pull in `c` and `rib/2` as well.
-pub const rib_jacket = [
-  "BONE a 0 100 -400,0 -60,0 -60,100 -400,100",
-  "BONE b 0 100 -400,200 -60,200 -60,300 -400,300",
-  "BONE rib 0 100 -400,400 400,400 400,450 -400,450",
-  "BREAK rib 0,0 0,9",
-  "OPEN j1",
-  "ADD j1 a",
-  "BONE c 0 100 60,0 400,0 400,100 60,100",
-]
-
 // Reads points such as "0,0 5,9".
 pub fn points(text: Str) -> List<Point> {
   text.words().map(word => {

@@ -1,4 +1,7 @@
 import ./blocks { Contents }
+import ./fixtures {
+  bare_femur, broken_femur, femur_and_rib, lift_first, map_femur, map_tooth_by_break,
+}
 import ./helpers { ask, give, piece, quarry_after, slab }
 import ./parameters { Parameters }
 import ./quarry { Quarry }
@@ -10,13 +13,8 @@ fn map_of(bones: [Piece]) -> Text {
 }
 
 test "closing a jacket prints its map, and MAP prints it again" {
-  var quarry = quarry_after([
-    "BONE femur 100 300 0,0 250,60 1350,60 1600,0 1600,280 1350,220 250,220 0,280",
-    "BONE rib 150 190 100,380 350,450 600,400 610,440 350,500 90,420",
-    "BREAK femur 800,0 800,300",
-    "OPEN j1",
-    "ADD j1 femur/1",
-  ])
+  var quarry =
+    quarry_after(femur_and_rib[..] + ["BREAK femur 800,0 800,300", "OPEN j1", "ADD j1 femur/1"])
   printed = ask(edit quarry, "CLOSE j1")
   expect printed == """
     OK j1 closed, 2 pieces, 330 kg, within the 400 kg limit
@@ -78,7 +76,7 @@ test "the legend lists every piece, even when the marks run out" {
 
 test "a map names only the breaks that its pieces touch" {
   var quarry = quarry_after([
-    "BONE femur 100 300 0,0 1000,0 1000,200 0,200",
+    map_femur,
     "BREAK femur 300,0 300,200",
     "BREAK femur/2 700,0 730,200",
     "OPEN j1",
@@ -102,15 +100,8 @@ test "a map doesn't call a tip broken because it reaches the line of a break els
 
 // ## A broken end that may be bare
 
-const broken_femur = ["BONE femur 100 300 0,0 1600,0 1600,200 0,200", "BREAK femur 800,0 800,200"]
-
-// It's too near the break for a block that holds it to be split off there.
-const map_tooth = "BONE tooth 150 170 830,300 870,300 870,330 830,330"
-
 // The quarry after these lines, once one piece has left in `j1`, and with `j2` open and empty.
-fn after_lifting(id: Str, lines: [Str]) -> Quarry {
-  quarry_after(lines + ["OPEN j1", "ADD j1 {id}", "CLOSE j1", "LIFT j1", "OPEN j2"])
-}
+fn after_lifting(id: Str, lines: [Str]) -> Quarry { quarry_after(lines + lift_first(id)) }
 
 // What a map says of its breaks.
 fn breaks_on(map: Str) -> Text {
@@ -118,8 +109,8 @@ fn breaks_on(map: Str) -> Text {
 }
 
 test "a map warns of a broken end whose rock left with the other half" {
-  var quarry = after_lifting("femur/1", broken_femur[..] + [map_tooth])
-  expect ask(edit quarry, "ADD j2 femur/2")
+  var quarry = quarry_after(bare_femur)
+  expect ask(edit quarry, "SHOW j2")
     .starts_with("OK j2 open, 2 pieces, 262 kg, within the 400 kg limit\nblock x 750..1650 ")
 
   planned = ask(edit quarry, "MAP j2")
@@ -137,16 +128,19 @@ test "the warning comes when a new bone keeps the block from ending at the break
   var quarry = after_lifting("femur/1", broken_femur)
   give(edit quarry, ["ADD j2 femur/2"])
   expect ask(edit quarry, "MAP j2").count("may be") == 0
-  give(edit quarry, [map_tooth])
+  give(edit quarry, [map_tooth_by_break])
   expect ask(edit quarry, "MAP j2").count("may be") == 1
 }
 
 test "there's no warning where the other half is in the jacket, or the block is split off" {
-  var quarry = quarry_after(broken_femur[..] + [map_tooth, "OPEN j2"])
+  var quarry = quarry_after(broken_femur[..] + [map_tooth_by_break, "OPEN j2"])
   expect ask(edit quarry, "ADD j2 femur/2").starts_with("OK j2 open, 3 pieces")
   expect ask(edit quarry, "MAP j2").count("may be") == 0
 
-  quarry = after_lifting("femur/1", broken_femur[..] + [map_tooth, "BREAK femur/2 1200,0 1200,200"])
+  quarry = after_lifting(
+    "femur/1",
+    broken_femur[..] + [map_tooth_by_break, "BREAK femur/2 1200,0 1200,200"],
+  )
   expect ask(edit quarry, "ADD j2 femur/3").starts_with("OK j2 open, 2 pieces, 138 kg")
   expect breaks_on(ask(edit quarry, "MAP j2")) == """
     femur/3 is broken along 800,200 800,0
@@ -157,7 +151,7 @@ test "there's no warning where the other half is in the jacket, or the block is 
 
 test "a piece is warned of if only some of the bone that met it is in the jacket" {
   var quarry =
-    after_lifting("femur/4", broken_femur[..] + [map_tooth, "BREAK femur/1 0,100 800,100"])
+    after_lifting("femur/4", broken_femur[..] + [map_tooth_by_break, "BREAK femur/1 0,100 800,100"])
   expect ask(edit quarry, "ADD j2 femur/2").starts_with("OK j2 open, 3 pieces, 453 kg")
   expect breaks_on(ask(edit quarry, "MAP j2")) == """
     femur/2 is broken along 800,200 800,0
@@ -181,7 +175,8 @@ fn warned_of(edit quarry: Quarry, choice: Str) -> List<Text> {
 }
 
 test "bone that has gone from further along gives no warning" {
-  var quarry = after_lifting("femur/3", broken_femur[..] + [map_tooth, "BREAK femur/1 400,0 400,9"])
+  var quarry =
+    after_lifting("femur/3", broken_femur[..] + [map_tooth_by_break, "BREAK femur/1 400,0 400,9"])
   expect warned_of(edit quarry, "femur/2 femur/4") == []
 }
 
@@ -198,7 +193,7 @@ test "pieces that touch at a corner didn't meet, but ones that share a millimete
 
 test "a piece that only comes to a point at a break is warned of too" {
   wedges = ["BREAK femur/2 800,100 900,200", "BREAK femur/4 800,100 900,0"]
-  var quarry = after_lifting("femur/1", broken_femur[..] + wedges + [map_tooth])
+  var quarry = after_lifting("femur/1", broken_femur[..] + wedges + [map_tooth_by_break])
   expect warned_of(edit quarry, "femur/5 tooth").has("femur/5 is broken along 800,200 800,0")
 }
 

@@ -1,14 +1,11 @@
 // These tests run the real main on a simulated network, disk and clock.
 import tasks
 import server/scenarios { power_loss, set_disk_fault, start, write_bytes }
-import ./helpers { bare_femur, femur_jacket, rib_jacket }
+import ./fixtures {
+  bare_femur, close_ja, femur_jacket, ja_closed, map_femur, map_rib, rib_jacket, two_open_jackets,
+}
 
 with scenarios
-
-const map_femur = "BONE femur 100 300 0,0 1000,0 1000,200 0,200"
-
-// It's in the femur's trench, and together they weigh 401 kg.
-const map_rib = "BONE rib 150 200 100,350 900,350 900,390 100,390"
 
 fn with_server(scenario: fn()) {
   scenarios.run(main, settings: ["--listen", "127.0.0.1:8090"], scenario)
@@ -72,7 +69,7 @@ test "a line may have 4,096 bytes before its newline, and no more" {
 
 test "a setting that's refused for a conflict keeps its value" {
   with_server(() => {
-    prepare_two_neighbors()
+    prepare(two_open_jackets)
     expect send("mapper", "SET trench 151") == "ERR conflict b can't be in both jb and ja"
     expect send("mapper", "SETTINGS").contains("\ntrench    150 ")
   })
@@ -163,15 +160,9 @@ test "jackets that were reweighed can be closed after a power failure" {
   })
 }
 
-// Each one's trench runs 49 mm into the other's block.
-fn prepare_two_neighbors() {
-  prepare(["BONE a 100 200 0,0 600,0 600,100 0,100", "BONE b 100 200 0,301 600,301 600,401 0,401"])
-  prepare(["OPEN ja", "ADD ja a", "OPEN jb", "ADD jb b"])
-}
-
 test "when two consoles close jackets that clash at once, one has to wait" {
   with_server(() => {
-    prepare_two_neighbors()
+    prepare(two_open_jackets)
     (a, b) = simulate(only: [], () => {
       tasks.all(() => send("south", "CLOSE ja"), () => send("north", "CLOSE jb"))
     })
@@ -183,7 +174,7 @@ test "when two consoles close jackets that clash at once, one has to wait" {
 
 test "a jacket still waits for a closed one after a power failure" {
   with_server(() => {
-    prepare_two_neighbors()
+    prepare(two_open_jackets)
     prepare(["CLOSE ja"])
     expect send("before", "CLOSE jb") == "ERR conflict jb waits for ja to be lifted"
     power_loss()
@@ -255,9 +246,6 @@ test "whatever fails, a split is saved whole or not at all" {
   })
 }
 
-const close_ja = ["BONE a 100 200 0,0 600,0 600,100 0,100", "OPEN ja", "ADD ja a", "CLOSE ja"]
-const ja_closed = "OK ja closed, 1 piece, 80 kg, within the 400 kg limit"
-
 fn views_of_ja(connection: Str) -> List<Text> {
   ["JACKETS", "BONES", "SHOW ja", "MAP ja"].map(line => send(connection, line))
 }
@@ -294,7 +282,7 @@ test "a LIFT that wasn't the last can be taken back after a restart" {
 
 test "when a LIFT is taken back just as the dig goes on there, one of the two is refused" {
   with_server(() => {
-    prepare_two_neighbors()
+    prepare(two_open_jackets)
     prepare(["CLOSE ja", "LIFT ja", "BONE deep 600 700 0,-90 400,-90 200,-10", "OPEN jd"])
     (order, refusal) = each(
       ("CLOSE jb", "ERR conflict jb waits for ja to be lifted"),

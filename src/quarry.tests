@@ -2,18 +2,13 @@
 import error
 import system { FakeDisk }
 import server/rules
-import ./helpers { ask, bare_femur, give, is_allowed, quarry_after, rectangle, slab }
-
-const map_femur = "BONE femur 100 300 0,0 1000,0 1000,200 0,200"
-
-// The trench around either runs 49 mm into the other's block.
-const map_a = "BONE a 100 200 0,0 600,0 600,100 0,100"
-const map_b = "BONE b 100 200 0,301 600,301 600,401 0,401"
+import ./fixtures { bare_femur, lift_ja, map_a, map_b, map_femur, two_open_jackets }
+import ./helpers { ask, give, is_allowed, quarry_after, rectangle, slab }
 
 // Whether the rules allow this edit of a quarry with one closed jacket and one open one.
 fn allows(make_edit: fn(edit Quarry) fails Refusal) -> Bool {
   before = quarry_after([
-    "BONE femur 100 300 {rectangle(0, 0, 1_000, 200)}",
+    map_femur,
     "BONE tibia 100 300 {rectangle(0, 1_000, 800, 200)}",
     "OPEN shut",
     "ADD shut femur",
@@ -56,12 +51,8 @@ fn Quarry.close_blindly(edit self, name: Name) {
   @jackets.put(name, jacket)
 }
 
-fn with_two_open_jackets() -> Quarry {
-  quarry_after([map_a, map_b, "OPEN ja", "ADD ja a", "OPEN jb", "ADD jb b"])
-}
-
 test "two jackets that clash can't both be closed, in one change or in two" {
-  neither = with_two_open_jackets()
+  neither = quarry_after(two_open_jackets)
   var first = copy neither
   first.close_blindly("ja")
   var both = copy first
@@ -72,7 +63,7 @@ test "two jackets that clash can't both be closed, in one change or in two" {
 }
 
 test "jackets that an earlier release closed in each other's way don't stop the dig" {
-  var quarry = with_two_open_jackets()
+  var quarry = quarry_after(two_open_jackets)
   for name in ["ja", "jb"] { quarry.close_blindly(name) }
   maps = ["ja", "jb"].map(name => ask(edit quarry, "MAP {name}"))
 
@@ -95,7 +86,7 @@ test "jackets that an earlier release closed in each other's way don't stop the 
 }
 
 test "a clash that an earlier release allowed isn't brought back by UNLIFT" {
-  var quarry = with_two_open_jackets()
+  var quarry = quarry_after(two_open_jackets)
   for name in ["ja", "jb"] { quarry.close_blindly(name) }
   give(edit quarry, ["LIFT ja"])
   expect ask(edit quarry, "UNLIFT ja") == "ERR conflict ja would clash with closed jb"
@@ -147,7 +138,7 @@ test "a jacket can be lifted and go back in the ground, but can't take another l
 
 // Whether the rules let `ja` go back in the ground, if it was lifted before these lines.
 fn allows_unlift_after(lines: [Str]) -> Bool {
-  before = quarry_after([map_a, "OPEN ja", "ADD ja a", "CLOSE ja", "LIFT ja"][..] + lines)
+  before = quarry_after(lift_ja + lines)
   var after = copy before, jacket = before.jacket("ja")
   jacket.unlift("ja")
   after.jackets.put("ja", jacket)
@@ -299,7 +290,7 @@ test "a split tells of a neighbor that it redrew" {
 }
 
 test "SEAMS lists the lines that break no more pieces than the quarry has room for" {
-  var quarry = with_two_open_jackets()
+  var quarry = quarry_after(two_open_jackets)
   quarry.discard("jb")
   quarry.add("ja", [PieceId { bone: "b" }])
 

@@ -1,7 +1,8 @@
 import random
 import tasks
 import ./refusal { Refusal }
-import ./helpers { ask, femur_jacket, give, points, quarry_after, rectangle, row_for, slab }
+import ./fixtures { femur_jacket, map_a, map_b }
+import ./helpers { ask, give, points, quarry_after, rectangle, row_for, slab }
 
 // ## One line
 
@@ -45,12 +46,7 @@ test "fewer loads beat an even split" {
 }
 
 test "for the same loads, fewer breaks come first" {
-  var quarry = quarry_after([
-    "BONE a 100 200 0,0 600,0 600,100 0,100",
-    "BONE b 100 200 0,301 600,301 600,401 0,401",
-    "OPEN j1",
-    "ADD j1 a b",
-  ])
+  var quarry = quarry_after([map_a, map_b, "OPEN j1", "ADD j1 a b"])
   expect ask(edit quarry, "SEAMS j1") == """
     OK 4 seams
     0,100 600,100  80 kg + 80 kg  breaks no bone

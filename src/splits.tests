@@ -1,4 +1,5 @@
-import ./helpers { ask, femur_jacket, give, quarry_after, rectangle }
+import ./fixtures { femur_jacket }
+import ./helpers { ask, give, quarry_after, rectangle }
 import ./quarry { Quarry }
 
 // A jacket's pieces as SHOW lists them, as in "femur chosen, rib pulled".
