@@ -3,49 +3,36 @@ import random
 import ../geometry { Point }
 import ../helpers { ask, give, points, quarry_after, rectangle }
 import ../parameters { Parameter }
-import ../pieces { Name }
 import ../quarry { Quarry }
-import ../reports
 import ./generators {
   point_near, random_break, random_command, random_hammer, random_horseshoe, random_lens,
   random_line, random_outline, random_setting,
 }
-import ./inspections { Closing, cuts_with_closed, inspect, inspect_pieces }
-import ./replies {
-  inspect_forecast, inspect_lift, inspect_setting, inspect_split, inspect_unlift, saved_parts,
+import ./inspections {
+  Closing, cuts_with_closed, inspect, inspect_closing, inspect_pieces, map_body,
 }
+import ./replies { inspect_accepted, inspect_any_reply, saved_parts }
 
 type Dig { quarry: Quarry = Quarry(), closings: Map<Text, Closing> = Map() }
 
-// Gives a command, and inspects the quarry if it's accepted.
 fn Dig.order(edit self, line: Str) {
   before = copy @quarry
   reply = ask(edit @quarry, line)
-  if line.starts_with("SPLIT") { inspect_forecast(copy before, line, reply) }
-  if line.starts_with("SET") { inspect_setting(before, @quarry, line, reply) }
-  if line.strip_prefix("UNLIFT ") is some(name)
-      and before.jacket_names().has(Name(name))
-      and before.jacket(Name(name)).stage is :lifted(_) {
-    inspect_unlift(before, Name(name), reply)
-  }
+  inspect_any_reply(before, @quarry, line, reply)
 
-  expect not reply.contains("earlier release")
+  // A refusal leaves the quarry as it was when it was last inspected.
   if reply.starts_with("ERR") { return }
-  if line.starts_with("SPLIT") { inspect_split(before, @quarry, line, reply) }
-  if line.strip_prefix("LIFT ") is some(name) { inspect_lift(before, copy @quarry, name) }
 
-  for name in @quarry.jacket_names() {
-    if @quarry.jacket(name).stage is :open or @closings.has(name) { continue }
-    for (_, cut) in cuts_with_closed(@quarry, name) { expect cut < 3.0 }
-    @closings[name] = Closing { parameters: @quarry.parameters, map: map_body(@quarry, name) }
-  }
-
+  inspect_accepted(before, @quarry, line, reply)
+  @record_closings()
   inspect(@quarry, @closings)
 }
 
-// Leaves out the heading, which changes from "closed" to "lifted".
-fn map_body(quarry: Quarry, name: Name) -> Text {
-  reports.map(quarry, name).lines()[1..].join("\n")
+fn Dig.record_closings(edit self) {
+  for name in @quarry.jacket_names() {
+    if @quarry.jacket(name).stage is :open or @closings.has(name) { continue }
+    @closings[name] = inspect_closing(@quarry, name)
+  }
 }
 
 test "every rule holds throughout a random dig" (seed: u64) {

@@ -209,6 +209,17 @@ fn inspect_wait(quarry: Quarry, name: Name) {
 // What the surveyor wrote down when a jacket was closed.
 pub data Closing { parameters: Parameters, map: Text }
 
+// A jacket that has just been closed clashes with no other that's closed.
+pub fn inspect_closing(quarry: Quarry, name: Name) -> Closing {
+  for (_, cut) in cuts_with_closed(quarry, name) { expect cut < 3.0 }
+  Closing { parameters: quarry.parameters, map: map_body(quarry, name) }
+}
+
+// Leaves out the heading, which changes from "closed" to "lifted".
+pub fn map_body(quarry: Quarry, name: Name) -> Text {
+  reports.map(quarry, name).lines()[1..].join("\n")
+}
+
 pub fn inspect(quarry: Quarry, closings: Map<Text, Closing>) {
   jackets = quarry.jacket_names().map(name => quarry.jacket(name))
   var held = Set<PieceId>(), lifted = Set<PieceId>()

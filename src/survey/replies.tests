@@ -11,9 +11,29 @@ import ./tape {
   distance_right_of, distance_to_outline, is_near_trench, rounding, spot, spots_along,
 }
 
+// These inspections run whether the command was accepted or refused.
+pub fn inspect_any_reply(before: Quarry, after: Quarry, order: Str, reply: Str) {
+  expect not reply.contains("earlier release")
+  match order.cut(' ') {
+    ("SET", _) => inspect_setting(before, after, order, reply)
+    ("SPLIT", _) => inspect_forecast(copy before, order, reply)
+    ("UNLIFT", some(name)) => inspect_unlift(before, Name(name), reply)
+    else => {}
+  }
+}
+
+// These run only if it was accepted.
+pub fn inspect_accepted(before: Quarry, after: Quarry, order: Str, reply: Str) {
+  match order.cut(' ') {
+    ("LIFT", some(name)) => inspect_lift(before, copy after, name)
+    ("SPLIT", _) => inspect_split(before, after, order, reply)
+    else => {}
+  }
+}
+
 // All the bone that was in a jacket is on its own side of the line in one of the two, and the only
 // pieces that are gone are the ones that the line crossed and the reply names.
-pub fn inspect_split(before: Quarry, after: Quarry, order: Str, reply: Str) {
+fn inspect_split(before: Quarry, after: Quarry, order: Str, reply: Str) {
   [_, name, from, to, new] = order.words().list()[..] else panic("the split was accepted")
   [a, b] = points("{from} {to}").map(spot)[..] else panic("a line has two points")
   divided = before.jacket(name).members().map(member => before.piece(member.id))
@@ -42,7 +62,7 @@ pub fn inspect_split(before: Quarry, after: Quarry, order: Str, reply: Str) {
 }
 
 // SEAMS foretells a split's weights and breaks, or its refusal.
-pub fn inspect_forecast(take before: Quarry, order: Str, reply: Str) {
+fn inspect_forecast(take before: Quarry, order: Str, reply: Str) {
   if reply.starts_with("ERR exists") { return }
 
   [_, name, from, to, _] = order.words().list()[..] else panic("a split has four arguments")
@@ -50,8 +70,11 @@ pub fn inspect_forecast(take before: Quarry, order: Str, reply: Str) {
     == if reply.starts_with("ERR") { reply } else { "OK 1 seam\n{row_for("{from} {to}", reply)}" }
 }
 
-// UNLIFT is only refused for something that's in the ground, and really in the way.
-pub fn inspect_unlift(quarry: Quarry, name: Name, reply: Str) {
+// A lifted jacket's UNLIFT is only refused for something that's in the ground, and really in the
+// way.
+fn inspect_unlift(quarry: Quarry, name: Name, reply: Str) {
+  if not quarry.has_jacket(name) or quarry.jacket(name).stage is not :lifted(_) { return }
+
   cuts = cuts_with_closed(quarry, name)
   if reply.strip_prefix("ERR conflict {name} would clash with closed ") is some(listed) {
     for named in listed.split_text(", ") {
@@ -84,13 +107,13 @@ pub fn saved_parts(quarry: Quarry) -> (Parameters, List<Piece>, List<(Name, Jack
 }
 
 // A LIFT can be taken back at once, and then leaves no trace.
-pub fn inspect_lift(before: Quarry, take after: Quarry, name: Str) {
+fn inspect_lift(before: Quarry, take after: Quarry, name: Str) {
   give(edit after, ["UNLIFT {name}"])
   expect saved_parts(after) == saved_parts(before)
 }
 
 // A setting that moves no trench is always accepted, and changes nothing in a jacket but weights.
-pub fn inspect_setting(before: Quarry, after: Quarry, order: Str, reply: Str) {
+fn inspect_setting(before: Quarry, after: Quarry, order: Str, reply: Str) {
   [_, word, value] = order.words().list()[..] else panic("a setting has a name and a value")
   parameter = Parameter.from_name(word) else panic("there's such a setting")
   is_same = value.to_int() == before.parameters.get(parameter)
