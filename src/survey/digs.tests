@@ -1,16 +1,14 @@
 // Random digs, inspected after each command as a surveyor would do it, with a tape measure.
 import random
 import ../geometry { Point }
-import ../helpers { ask, give, points, quarry_after, rectangle }
+import ../helpers { ask, points, quarry_after, rectangle }
 import ../parameters { Parameter }
 import ../quarry { Quarry }
 import ./generators {
   point_near, random_break, random_command, random_hammer, random_horseshoe, random_lens,
   random_line, random_outline, random_setting,
 }
-import ./inspections {
-  Closing, cuts_with_closed, inspect, inspect_closing, inspect_pieces, map_body,
-}
+import ./inspections { Closing, cuts_with_closed, inspect, inspect_closing, inspect_pieces }
 import ./replies { inspect_accepted, inspect_any_reply, saved_parts }
 
 type Dig { quarry: Quarry = Quarry(), closings: Map<Text, Closing> = Map() }
@@ -39,8 +37,6 @@ test "every rule holds throughout a random dig" (seed: u64) {
   var rng = random.new(seed), dig = Dig {}
   for parameter in Parameter.all { dig.order(random_setting(edit rng, parameter)) }
   for _ in 0..100 { dig.order(random_command(edit rng, dig.quarry)) }
-
-  for name, closing in dig.closings { expect map_body(dig.quarry, name) == closing.map }
 }
 
 // A whole dig seldom puts a tip or a neighbor within a margin of a break, so these aim for that.
@@ -146,8 +142,6 @@ test "every rule holds when the dig goes on between a LIFT and its UNLIFT" (seed
       first = rng.below(3)
       for i in 0..3 { dig.order("{verb} j{(first + i) % 3}") }
     }
-
-    for name, closing in dig.closings { expect map_body(dig.quarry, name) == closing.map }
   }
 }
 
@@ -181,8 +175,6 @@ test "every rule holds when a broken bone leaves the ground a piece at a time" (
         dig.order(line)
       }
     }
-
-    for name, closing in dig.closings { expect map_body(dig.quarry, name) == closing.map }
   }
 }
 
@@ -267,14 +259,19 @@ test "every rule holds when a trench just reaches a closed block, whichever way 
 test "the two sides of any break can both be closed before either is lifted" (seed: u64) {
   var rng = random.new(seed)
   for _ in 0..10 {
-    var quarry = quarry_after(["SET limit 1000000", "OPEN left", "OPEN right"])
+    var dig = Dig { quarry: quarry_after(["SET limit 1000000", "OPEN left", "OPEN right"]) }
     outline = random_outline(edit rng, Point { x: 0, y: 0 }, [8, 60, 1_500][rng.below(3)])
-    if ask(edit quarry, "BONE b 100 200 {outline}").starts_with("ERR") { continue }
+    dig.order("BONE b 100 200 {outline}")
+    bone = dig.quarry.all_pieces().first() else continue
+    for line in [random_break(edit rng, bone), "ADD left b/1", "ADD right b/2"] { dig.order(line) }
 
     // Where the bone's sides are too flat, one jacket takes in both pieces.
-    planning = [random_break(edit rng, quarry.all_pieces()[0]), "ADD left b/1", "ADD right b/2"]
-    if planning.any(line => ask(edit quarry, line).starts_with("ERR")) { continue }
-    give(edit quarry, ["CLOSE left", "CLOSE right"])
+    if ["left", "right"].any(name => dig.quarry.jacket(name).plan is none) { continue }
+
+    for name in ["left", "right"] {
+      dig.order("CLOSE {name}")
+      expect dig.quarry.jacket(name).stage is :closed(_)
+    }
   }
 }
 

@@ -216,11 +216,13 @@ pub fn inspect_closing(quarry: Quarry, name: Name) -> Closing {
 }
 
 // Leaves out the heading, which changes from "closed" to "lifted".
-pub fn map_body(quarry: Quarry, name: Name) -> Text {
+fn map_body(quarry: Quarry, name: Name) -> Text {
   reports.map(quarry, name).lines()[1..].join("\n")
 }
 
 pub fn inspect(quarry: Quarry, closings: Map<Text, Closing>) {
+  for name, closing in closings { expect map_body(quarry, name) == closing.map }
+
   jackets = quarry.jacket_names().map(name => quarry.jacket(name))
   var held = Set<PieceId>(), lifted = Set<PieceId>()
   for jacket in jackets {
