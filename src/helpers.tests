@@ -28,6 +28,11 @@ pub fn slab(bone: Str, x: Int, y: Int, length: Int, width: Int) -> Piece {
   piece(bone, rectangle(x, y, length, width))
 }
 
+pub fn middle_of(whole: Piece) -> Point {
+  bounds = whole.bounds
+  Point { x: (bounds.west + bounds.east) / 2, y: (bounds.south + bounds.north) / 2 }
+}
+
 // Breaks a piece along a line that runs north, and returns its western and eastern parts.
 pub fn broken_at(whole: Piece, x: Int, number: Int = 1) -> (Piece, Piece) {
   line = Line { from: Point { x, y: 0 }, to: Point { x, y: whole.bounds.north + 1 } }

@@ -2,7 +2,7 @@ import random
 import tasks
 import ./refusal { Refusal }
 import ./fixtures { femur_jacket, map_a, map_b }
-import ./helpers { ask, give, points, quarry_after, rectangle, row_for, slab }
+import ./helpers { ask, give, middle_of, points, quarry_after, rectangle, row_for, slab }
 
 // ## One line
 
@@ -232,8 +232,8 @@ fn random_outline(edit rng: random.Rng) -> Text {
 // Any of these may be refused. Some breaks are along lines that SEAMS tries.
 fn random_order(edit rng: random.Rng, quarry: Quarry) -> Text {
   piece = rng.choice(quarry.all_pieces()) else return "OPEN j"
-  x = ((piece.bounds.west + piece.bounds.east) / 2).floor_div(25) * 25
-  y = (piece.bounds.south + piece.bounds.north) / 2
+  middle = middle_of(piece)
+  (x, y) = (middle.x.floor_div(25) * 25, middle.y)
   match rng.below(10) {
     0..=2 => "BREAK {piece.id} {x},{y} {x + rng.below(2) * rng.between(-9, 9)},{y + 9}"
     3..=5 => "ADD j {piece.id}"

@@ -1,6 +1,7 @@
 // Random bones, settings and commands for the digs.
 import random
 import ../geometry { Point }
+import ../helpers { middle_of }
 import ../parameters { Parameter }
 import ../pieces { Piece }
 import ../quarry { Quarry }
@@ -74,16 +75,13 @@ pub fn random_setting(edit rng: random.Rng, parameter: Parameter) -> Text {
 }
 
 pub fn random_break(edit rng: random.Rng, piece: Piece) -> Text {
-  bounds = piece.bounds
-  middle = Point { x: (bounds.west + bounds.east) / 2, y: (bounds.south + bounds.north) / 2 }
+  middle = middle_of(piece)
   "BREAK {piece.id} {middle} {point_near(edit rng, middle, 40)}"
 }
 
 // A line through the middle of a piece, or near it.
 pub fn random_line(edit rng: random.Rng, piece: Piece) -> Text {
-  bounds = piece.bounds
-  middle = Point { x: (bounds.west + bounds.east) / 2, y: (bounds.south + bounds.north) / 2 }
-  from = point_near(edit rng, middle, [0, 30, 300][rng.below(3)])
+  from = point_near(edit rng, middle_of(piece), [0, 30, 300][rng.below(3)])
   "{from} {point_near(edit rng, from, 40)}"
 }
 
