@@ -1,7 +1,7 @@
 // Random digs, inspected after each command as a surveyor would do it, with a tape measure.
 import random
 import ../geometry { Point }
-import ../helpers { ask, points, quarry_after, rectangle }
+import ../helpers { ask, give, points, quarry_after, rectangle }
 import ../parameters { Parameter }
 import ../quarry { Quarry }
 import ./generators {
@@ -256,22 +256,21 @@ test "every rule holds when a trench just reaches a closed block, whichever way 
   for trench in touching - 2..=touching + 4 { dig.order("SET trench {trench}") }
 }
 
+// A full inspection would leave time for far fewer breaks, so this one isn't a Dig.
 test "the two sides of any break can both be closed before either is lifted" (seed: u64) {
   var rng = random.new(seed)
   for _ in 0..10 {
-    var dig = Dig { quarry: quarry_after(["SET limit 1000000", "OPEN left", "OPEN right"]) }
+    var quarry = quarry_after(["SET limit 1000000", "OPEN left", "OPEN right"])
     outline = random_outline(edit rng, Point { x: 0, y: 0 }, [8, 60, 1_500][rng.below(3)])
-    dig.order("BONE b 100 200 {outline}")
-    bone = dig.quarry.all_pieces().first() else continue
-    for line in [random_break(edit rng, bone), "ADD left b/1", "ADD right b/2"] { dig.order(line) }
+    if ask(edit quarry, "BONE b 100 200 {outline}").starts_with("ERR") { continue }
 
     // Where the bone's sides are too flat, one jacket takes in both pieces.
-    if ["left", "right"].any(name => dig.quarry.jacket(name).plan is none) { continue }
+    planning = [random_break(edit rng, quarry.all_pieces()[0]), "ADD left b/1", "ADD right b/2"]
+    if planning.any(line => ask(edit quarry, line).starts_with("ERR")) { continue }
 
-    for name in ["left", "right"] {
-      dig.order("CLOSE {name}")
-      expect dig.quarry.jacket(name).stage is :closed(_)
-    }
+    printed = ask(edit quarry, "CLOSE left")
+    give(edit quarry, ["CLOSE right"])
+    expect printed.starts_with("OK") and ask(edit quarry, "MAP left") == printed
   }
 }
 
