@@ -192,4 +192,4 @@ The proofs cover the calculations below, and not whole commands. That a command 
 These are checked on every change, which isn't saved if one fails: no piece is in two jackets, no trench reaches a piece in the ground outside its jacket (with the exception above), no open jacket is closed above the quarry's limit, none is closed or taken back while it clashes with a closed one in the ground, and a closed jacket and its pieces never change, except that it can be lifted and taken back. The check on trenches shares the planner's list of which pieces are still in the ground, and that list is only tested. It passes over an open jacket that's only reweighed. The check on clashes shares `CLOSE`'s comparison of two blocks.
 
 ### Only tested
-Everything else is only tested, including the map and its warnings, the ten seconds for `SEAMS`, redrawing after a change, consoles that race and recovery from a crash. src/survey/digs.tests runs random digs, with settings that change as they go, and crowds breaks with tips and neighbors. After each command it uses geometry of its own to measure the margins, trenches and weights, and to see that each block fits its bones and each pulled piece was near enough. It measures how far each trench cuts each closed block, and checks which jackets wait. It compares each map's warnings with the bone across its breaks, and each jacket with itself before a `SET`. It takes back each `LIFT` on a copy of the quarry, and measures whatever a refused `UNLIFT` names. It also compares a broken bone's pieces with the bone that was mapped, and the two halves of a split with the jacket that was split. src/seams.tests compares `SEAMS` with giving `SPLIT` every line, and the scripts test/full_seams.py, test/slow_seams.py and test/costly_seams.py time it in quarries that are laid out to slow it down. test/starved_seams.py checks that costly lines don't hide a cheap seam when the server has only a quarter of a core.
+Everything else is only tested, including the map and its warnings, the ten seconds for `SEAMS`, redrawing after a change, consoles that race and recovery from a crash. src/survey/digs.tests runs random digs, with settings that change as they go, and crowds breaks with tips and neighbors. After each command it uses geometry of its own to measure the margins, trenches and weights, and to see that each block fits its bones and each pulled piece was near enough. It measures how far each trench cuts each closed block, and checks which jackets wait. It compares each map's warnings with the bone across its breaks, and each jacket with itself before a `SET`. It takes back each `LIFT` on a copy of the quarry, and measures whatever a refused `UNLIFT` names. It also compares a broken bone's pieces with the bone that was mapped, and the two halves of a split with the jacket that was split. src/seams.tests compares `SEAMS` with giving `SPLIT` every line, and the scripts test/seams_in_time_*.py time it in quarries that are laid out to slow it down. test/cheap_seam_is_found_in_any_direction.py checks that costly lines don't hide a cheap seam when the server has only a quarter of a core.

@@ -33,7 +33,8 @@ try:
     ask(console, "ADD bed bed9699", "OK bed open, 9,70")
     seams(console, "bed")
 
-    # The most work that's never cut short: 100 pieces, 10 m across, that every line breaks.
+    # The largest jacket for which every line is tried, given the time: 100 pieces, 10 m across.
+    # Every line breaks them all.
     for i in range(100):
         ask(console, f"BONE d{i} 0 100 {disc(-50_000, 0, 5_000, i / 1_000)}")
     ask(console, "OPEN stack")
