@@ -11,11 +11,16 @@ import time
 PORT = int(os.environ["PORT"])
 
 
-def start(data="data"):
+@contextlib.contextmanager
+def running(data="data"):
+    """Starts the server on a folder, and kills it at the end with no chance to tidy up."""
     command = [os.environ["PROGRAM"], "--listen", f"127.0.0.1:{PORT}", "--data", data]
-    server = subprocess.Popen(command, stdout=subprocess.PIPE, text=True)
-    assert server.stdout.readline().startswith("listening on")
-    return server
+    with subprocess.Popen(command, stdout=subprocess.PIPE, text=True) as server:
+        try:
+            assert server.stdout.readline().startswith("listening on")
+            yield server
+        finally:
+            server.kill()
 
 
 def connect():
@@ -43,6 +48,11 @@ def seams(console, jacket):
     rows = ask(console, f"SEAMS {jacket}")[1:]
     assert time.monotonic() - began < 10
     return [row.rstrip().split("  ") for row in rows]
+
+
+def check_row(console, jacket, row):
+    """Asking for a row's own line gives that row again."""
+    assert ask(console, f"SEAMS {jacket} {row[0]}")[1].rstrip().split("  ") == row
 
 
 def seconds_worked(server):

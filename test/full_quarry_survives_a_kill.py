@@ -1,9 +1,8 @@
 #!/usr/bin/env python3
 """Fills the built server to its quotas over real sockets, kills it, and reads the quarry back."""
-from driver import ask, connect, disc, seams, start
+from driver import ask, connect, disc, running, seams
 
-server = start()
-try:
+with running():
     console = connect()
 
     # A bone bed so dense that any one bone pulls in all the rest.
@@ -27,14 +26,10 @@ try:
     ask(console, "LIFT j0")
     assert ask(console, "UNLIFT j0") == printed[:1]
 
-    server.kill()
-    server.wait()
-    server = start()
+with running() as server:
     console = connect()
     assert ask(console, "MAP j0") == printed
     assert len(ask(console, "BONES")) == 1 + 10_000
 
     server.terminate()
     assert server.wait(10) == 0
-finally:
-    server.kill()

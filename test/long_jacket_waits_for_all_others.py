@@ -1,10 +1,9 @@
 #!/usr/bin/env python3
 """One long bone runs beside a closed jacket for every other name that the quota allows. Its jacket
 waits for them all, and none of them is in the ground with it after an UNLIFT."""
-from driver import ask, connect, start
+from driver import ask, connect, running
 
-server = start()
-try:
+with running():
     console = connect()
     names = sorted(f"j{i}" for i in range(1_999))
     for i, name in enumerate(names):
@@ -28,5 +27,3 @@ try:
     for name in names:
         ask(console, f"UNLIFT {name}", f"OK {name} closed")
     ask(console, "UNLIFT long", f"ERR conflict long would clash with closed {', '.join(names)}\n")
-finally:
-    server.kill()

@@ -2,7 +2,7 @@
 """Times SEAMS on the built server, in a quarry that's laid out to slow it down."""
 import time
 
-from driver import ask, connect, disc, seams, start
+from driver import ask, connect, disc, running, seams
 
 
 def split_at_best_seam(console, jacket, new):
@@ -13,8 +13,7 @@ def split_at_best_seam(console, jacket, new):
     return heading
 
 
-server = start()
-try:
+with running():
     console = connect()
 
     # A bed of 9,700 bones lies past a break. It's pulled in by the north side of any line across b.
@@ -52,5 +51,3 @@ try:
     assert answered - began < time.monotonic() - answered
 
     assert split_at_best_seam(console, "stack", "stack2").count(",") == 100
-finally:
-    server.kill()

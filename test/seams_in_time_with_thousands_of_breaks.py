@@ -3,7 +3,7 @@
 and on steps count each piece alike, so they don't keep these searches short."""
 import math
 
-from driver import ask, connect, disc, seams, start
+from driver import ask, check_row, connect, disc, running, seams
 
 
 def ring_of_breaks(console):
@@ -32,8 +32,7 @@ def stack_of_stumps(console):
 
 
 for lay_out in [ring_of_breaks, stack_of_stumps]:
-    server = start(lay_out.__name__)
-    try:
+    with running(lay_out.__name__):
         console = connect()
         pieces = lay_out(console)
         ask(console, "OPEN j")
@@ -42,7 +41,4 @@ for lay_out in [ring_of_breaks, stack_of_stumps]:
         assert shown[0].startswith(f"OK j open, {len(pieces):,} pieces")
 
         for row in seams(console, "j")[:1]:
-            assert ask(console, f"SEAMS j {row[0]}")[1].rstrip().split("  ") == row
-    finally:
-        server.kill()
-        server.wait()
+            check_row(console, "j", row)
