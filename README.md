@@ -1,13 +1,25 @@
 # Fossil Jacket Planner
-A TCP field console that groups mapped dinosaur bones into plaster jackets light enough to lift. It draws a margin around the bones that you choose, pulls in each neighbor that the trench would cut, and shows what each one adds to the weight.
+This program helps the mapper of a dinosaur quarry to plan how its bones will leave the ground. Bones are lifted inside blocks of rock, and a block has to be light enough for the crew to carry. You map each bone and choose some to lift together. The program then works out which other bones have to come with them, what each one adds to the weight, and whether the load is within the limit. It's a server that you type commands to over TCP.
+
+These words are used throughout:
+- A **block** is the rock that's lifted around some bones. It leaves a **margin** of rock on every side of them.
+- A **jacket** is a block that's wrapped in plaster, under a name that you give it. It's **open** while you plan it, **closed** once its contents are final, and **lifted** when it has left the ground.
+- A **trench** is dug around a block to free it, down to an **undercut** below it. A bone that the trench would cut is **pulled** into the jacket, which makes the block grow.
+- A **break** is a crack across a bone that you declare, where one block may end and the next begin.
+- A **piece** is a whole bone, or one of the parts that its breaks divide it into.
+
+## Running it
+Build the server and start it:
 
     stet build
     tmp/main --listen 127.0.0.1:7000 --data data
 
-Connect with any line client, such as `nc 127.0.0.1 7000`. The quarry is saved in the `--data` folder. There's no sign-in, so listen only on a network that you trust.
+Then connect with any line client, such as `nc 127.0.0.1 7000`. The quarry is saved in the `--data` folder. There's no sign-in, so listen only on a network that you trust. If an earlier release saved your quarry, read [Upgrading](#upgrading-from-an-earlier-release) first.
 
 ## A session
-Lengths are whole millimeters. x runs east, y runs north, and depth is measured down from the quarry's datum. You type what follows `>`.
+This session starts from an empty quarry. It maps a femur and a rib, and finds that a jacket around the femur pulls in the rib and is too heavy. So it breaks the femur, drops one half, and closes the jacket, which prints a map for the laboratory.
+
+You type what follows `>`. `BONE` takes a name, the depths of the bone's top and bottom, and the corners of its outline. Lengths are whole millimeters. x runs east, y runs north, and depth is measured down from the quarry's datum.
 
     > BONE femur 100 300 0,0 250,60 1350,60 1600,0 1600,280 1350,220 250,220 0,280
     OK mapped femur
@@ -63,6 +75,17 @@ Lengths are whole millimeters. x runs east, y runs north, and depth is measured 
     femur/1 is broken along 800,0 800,300
     block corners -50,-21 -21,-50 2,-50 800,10 800,297 645,476 635,486 356,550 342,550 63,464 51,452 -50,295
 
+## How far you can rely on it
+The main calculations are proved, which means that the compiler has checked them for all inputs and not just for some examples:
+- A newly drawn jacket holds every piece in the ground that its trench reaches, except across a break. Each piece that it pulls in was in the trench's way, within rounding.
+- A block holds its bones, with the margin above and below them.
+- The estimate is no less than the block's weight, and less than 2 kg more.
+- A jacket that's estimated above the limit can't be closed, and a closed one can't be redrawn.
+
+Some rules aren't proved, but are checked on every change before it's saved. One is that no piece is in two jackets.
+
+The margin beside the bones, which blocks are in each other's way, and splitting a jacket are only partly proved. Everything else is only tested. That includes whole commands, the map, saving and recovery from a crash, and how long an answer takes. [What's proved](#whats-proved) gives the detail, with the limits of each proof.
+
 ## Commands
 | Command | What it does |
 |-|-|
@@ -94,30 +117,37 @@ A reply begins with `OK`, or with `ERR` and a code from src/refusal.stet, and en
 - A new `margin`, `trench` or `undercut` redraws every open jacket from its chosen pieces. That may pull in more, and is refused if two jackets would then need the same piece.
 - A new `limit`, `density` or `plaster` keeps each jacket's pieces, their order, which were chosen, and the block's shape. So does any `SET` to the value that it already has. A new density or plaster reweighs each open jacket, and each row of `SHOW`.
 - Either way, the reply has a `redrew` line for each open jacket that isn't empty.
-- After an upgrade, an open jacket may have a block that this release wouldn't draw. It keeps that block and its old weights, and can't be closed, until it's redrawn. `ADD` one of its pieces again, and if that's refused, `DISCARD` the jacket and plan it afresh.
 
 ## A broken end that may be bare
-If a block isn't split off at a break, it's drawn with a margin of rock beyond the broken end. But if the bone across the break left in another jacket, so did some or all of that rock. The console can't know how much, so `MAP` and `CLOSE` give a warning:
-
-    femur/2 is broken along 800,200 800,0
-    femur/2 may be right under the plaster at that break
+If a block isn't split off at a break, it's drawn with a margin of rock beyond the broken end. But if the bone across the break left in another jacket, so did some or all of that rock. The console can't know how much, so `MAP` and `CLOSE` give a warning. It follows the line that names the break, and reads like `femur/2 may be right under the plaster at that break`.
 
 - It's given if the block isn't split off along that break, and some of the bone that met this piece across the crack isn't in the jacket.
 - **The picture and the weight still count that rock.**
-- A jacket keeps the warnings that it was closed with. One that an earlier release closed has none, even if it has such an end.
+- A jacket keeps the warnings that it was closed with.
 
 ## Splitting a jacket
-In place of the `BREAK` and `DROP` above, the console can find the line:
+In place of the `BREAK` and `DROP` in the first session, the console can find a line to divide a heavy jacket along. This example goes on from that session, with two bones of the same shapes that lie 2 m to the north:
 
-    > SEAMS j1
+    > BONE tibia 100 300 0,2000 250,2060 1350,2060 1600,2000 1600,2280 1350,2220 250,2220 0,2280
+    OK mapped tibia
+    > BONE fibula 150 190 100,2380 350,2450 600,2400 610,2440 350,2500 90,2420
+    OK mapped fibula
+    > OPEN j2
+    OK j2 open, empty
+    > ADD j2 tibia
+    OK j2 open, 2 pieces, 654 kg, 254 kg over the 400 kg limit
+    block x -50..1650 y 1950..2550 depth 50..350, trench down to 450
+    tibia   chosen  +508 kg  = 508 kg  <- passes the limit
+    fibula  pulled  +146 kg  = 654 kg
+    > SEAMS j2
     OK 3 seams
-    450,0 950,500  274 kg + 275 kg  breaks femur
-    975,0 475,500  317 kg + 308 kg  breaks femur, rib
-    0,475 1600,475  10 kg + 633 kg  breaks rib
-    > SPLIT j1 450,0 950,500 j2
-    OK split j1, breaking femur
-    j1 open, 2 pieces, 274 kg, within the 400 kg limit
-    j2 open, 1 piece, 275 kg, within the 400 kg limit
+    450,2000 950,2500  274 kg + 275 kg  breaks tibia
+    975,2000 475,2500  317 kg + 308 kg  breaks tibia, fibula
+    0,2475 1600,2475  10 kg + 633 kg  breaks fibula
+    > SPLIT j2 450,2000 950,2500 j3
+    OK split j2, breaking tibia
+    j2 open, 2 pieces, 274 kg, within the 400 kg limit
+    j3 open, 1 piece, 275 kg, within the 400 kg limit
 
 - `SPLIT` breaks each of the jacket's pieces that has corners on both sides of the line, unless it's already broken along it. Nothing outside the jacket is broken.
 - What's on the left, as you walk from the first point to the second, stays. All the pieces are then chosen, in their old order. Both jackets are drawn as `ADD` would draw them, so either may pull in more, be too heavy or have to wait.
@@ -135,7 +165,6 @@ To answer within ten seconds, `SEAMS jacket` has four limits. They can leave out
 - Two jackets clash if the trench of either one, from the surface down to its floor, cuts the other's block. A closed jacket counts with the block and trench that it was closed with.
 - A cut of 3 mm or more is always a clash, a touch isn't, and anything between may go either way. Blocks that are split off on opposite sides of the same break never clash.
 - `CLOSE` is refused while the jacket clashes with any that are closed and not yet lifted, as in `ERR conflict jb waits for ja, jc to be lifted`. Its other refusals come first. An open or lifted jacket holds nobody up.
-- Jackets that an earlier release closed stay closed even if they clash, and either can be lifted first.
 - Such a jacket can still be planned. For as long as it has to wait, `SHOW`, `ADD` and `DROP` end with a line such as `waits for ja to be lifted`.
 - A closed jacket is never reopened. A bone that turns up in its trench is refused with `ERR frozen`, and is mapped after the `LIFT`.
 - Only closed blocks are protected. A trench pulls in just the bones that it would cut, so it may pass a millimeter from one, and take some of the rock around a bone that's jacketed later. That bone's block, weight and map are still drawn with the whole margin.
@@ -147,9 +176,17 @@ The dig may have gone on as if the block were gone. `UNLIFT` is then refused, fo
 
 | Refusal | What has to come first |
 |-|-|
-| `ERR conflict ja would clash with closed jb, jc` | Those jackets are lifted. This goes for a clash that an earlier release allowed, too |
+| `ERR conflict ja would clash with closed jb, jc` | Those jackets are lifted |
 | `ERR conflict the trench of jb would cut a, which ja needs` | `jb` is replanned, discarded or lifted |
 | `ERR conflict the trench of ja would cut rib` | `rib` is erased, or lifted in a jacket of its own |
+
+## Upgrading from an earlier release
+**Back up the `--data` folder first.** This release opens a quarry that an earlier one saved, but an earlier release may refuse a quarry that this one has saved.
+
+- An open jacket may have a block that this release wouldn't draw. It keeps that block and its old weights, and can't be closed, until it's redrawn. A new margin, trench or undercut does that, and so does an `ADD` of one of its own pieces. If that's refused, `DISCARD` the jacket and plan it afresh.
+- If the first release left a piece in an open jacket's trench, `CLOSE` may give `ERR down` until an `ADD` redraws that jacket.
+- A jacket that an earlier release closed without warnings still has none, even if it has a broken end that may be bare.
+- Jackets that an earlier release closed stay closed even if they clash, and either can be lifted first. `UNLIFT` refuses to bring that clash back.
 
 ## What's proved
 The proofs cover the calculations below, and not whole commands. That a command hands them the right pieces and settings, and then saves and prints their answers, is only tested. No proof says how long an answer takes, or that one comes. "Within rounding" means less than 3 mm.
@@ -176,7 +213,7 @@ The proofs cover the calculations below, and not whole commands. That a command 
 - A jacket can be closed only if it's open, isn't empty and is estimated at no more than the limit. After that, its list of pieces and its block can't be redrawn.
 - Only a closed jacket can be lifted, and only a lifted one can be taken back. Neither changes its list of pieces, its block, its warnings or the limit that it was closed under.
 - Those checks pass every jacket that meets them. `CLOSE` and `UNLIFT` also look for what's in the way, and finding it is only tested.
-- `CLOSE` compares the saved block with a newly drawn one, in case an earlier release drew it. A block that passes holds its bones with the margin above and below them, and has the trench's size and the estimate that are described above. Its margin beside the bones is only tested, and so is that `CLOSE` makes the comparison.
+- `CLOSE` compares the saved block with a newly drawn one, for the reason that [Upgrading](#upgrading-from-an-earlier-release) gives. A block that passes holds its bones with the margin above and below them, and has the trench's size and the estimate that are described above. Its margin beside the bones is only tested, and so is that `CLOSE` makes the comparison.
 
 **Which blocks clash**
 - Two blocks that are split off on opposite sides of one line never clash. Any other two do if either would have to move 3 mm or more to be out of the other's trench, in the sense of "reaches" above. They also do if a corner of either is above the other's floor, and 2 mm inside all the walls of its trench.
@@ -192,4 +229,8 @@ The proofs cover the calculations below, and not whole commands. That a command 
 These are checked on every change, which isn't saved if one fails: no piece is in two jackets, no trench reaches a piece in the ground outside its jacket (with the exception above), no open jacket is closed above the quarry's limit, none is closed or taken back while it clashes with a closed one in the ground, and a closed jacket and its pieces never change, except that it can be lifted and taken back. The check on trenches shares the planner's list of which pieces are still in the ground, and that list is only tested. It passes over an open jacket that's only reweighed. The check on clashes shares `CLOSE`'s comparison of two blocks.
 
 ### Only tested
-Everything else is only tested, including the map and its warnings, the ten seconds for `SEAMS`, redrawing after a change, consoles that race and recovery from a crash. src/survey/digs.tests runs random digs, with settings that change as they go, and crowds breaks with tips and neighbors. After each command it uses geometry of its own to measure the margins, trenches and weights, and to see that each block fits its bones and each pulled piece was near enough. It measures how far each trench cuts each closed block, and checks which jackets wait. It compares each map's warnings with the bone across its breaks, and each jacket with itself before a `SET`. It takes back each `LIFT` on a copy of the quarry, and measures whatever a refused `UNLIFT` names. It also compares a broken bone's pieces with the bone that was mapped, and the two halves of a split with the jacket that was split. src/seams.tests compares `SEAMS` with giving `SPLIT` every line, and the scripts test/seams_in_time_*.py time it in quarries that are laid out to slow it down. test/cheap_seam_is_found_in_any_direction.py checks that costly lines don't hide a cheap seam when the server has only a quarter of a core.
+Everything else is only tested, including the map and its warnings, the ten seconds for `SEAMS`, redrawing after a change, consoles that race and recovery from a crash.
+
+src/survey/ runs random digs, with settings that change as they go, and crowds breaks with tips and neighbors. After each command it uses geometry of its own to measure the margins, trenches and weights, and to see that each block fits its bones and each pulled piece was near enough. It measures how far each trench cuts each closed block, and checks which jackets wait and that no closed map has changed. It compares each map's warnings with the bone across its breaks, and each jacket with itself before a `SET`. It takes back each `LIFT` on a copy of the quarry, and measures whatever a refused `UNLIFT` names. It also compares a broken bone's pieces with the bone that was mapped, and the two halves of a split with the jacket that was split.
+
+src/seams.tests compares `SEAMS` with giving `SPLIT` every line, and the scripts test/seams_in_time_*.py time it in quarries that are laid out to slow it down. test/cheap_seam_is_found_in_any_direction.py checks that costly lines don't hide a cheap seam when the server has only a quarter of a core. src/readme.tests types in the sessions on this page.
